@@ -1,0 +1,72 @@
+// The five kinds of gesture, and the thresholds that an engineer can set on each.
+import json { Json }
+
+// Every control and gesture in a scene has its own.
+pub type Id = Int where 0 <= it <= 1_000_000_000
+
+pub type Points = Int where 1 <= it <= 120
+pub type Wait = Int where 20 <= it <= 1000
+pub type Degrees = Int where 1 <= it <= 89
+pub type TapCount = Int where 1 <= it <= 3
+
+pub table Heading | label: Str {
+  sideways        | "sideways"
+  left            | "left"
+  right           | "right"
+  vertical        | "up or down"
+  up              | "up"
+  down            | "down"
+}
+
+pub table Axis | label: Str {
+  vertical     | "up or down"
+  sideways     | "sideways"
+  free         | "any way"
+}
+
+pub data Tap { count: TapCount = 1, slop: Points = 10, longest: Wait = 300, gap: Wait = 250 }
+pub data Hold { wait: Wait = 500, slop: Points = 10 }
+pub data Scroll { axis: Axis = :vertical, distance: Points = 10 }
+pub data Pinch { distance: Points = 12 }
+
+pub data Swipe {
+  heading: Heading = :sideways,
+  distance: Points = 24,
+  angle: Degrees = 35,
+  longest: Wait = 400,
+}
+
+pub type Rule = tap(Tap) | hold(Hold) | swipe(Swipe) | scroll(Scroll) | pinch(Pinch)
+pub Rule is Json { tag = :member("type") }
+
+pub const default_rules: List<Rule> = [
+  :tap(Tap {}),
+  :hold(Hold {}),
+  :swipe(Swipe {}),
+  :scroll(Scroll {}),
+  :pinch(Pinch {}),
+]
+
+pub table Rule.name(self) -> Str {
+  :tap(Tap { count: 1, .. }) => "tap"
+  :tap(Tap { count: 2, .. }) => "double tap"
+  :tap(_)                    => "triple tap"
+  :hold(_)                   => "hold"
+  :swipe(_)                  => "swipe"
+  :scroll(_)                 => "scroll"
+  :pinch(_)                  => "pinch"
+}
+
+pub data Gesture {
+  key id: Id,
+  control: Id,
+  rule: Rule,
+  // The gestures that have to fail before this one may fire.
+  waits_for: List<Id> = [],
+  // The gestures that may win the same touch. It's enough for one of a pair to name the other.
+  runs_with: List<Id> = [],
+}
+
+pub fn can_run_together(a: Gesture, b: Gesture) -> Bool {
+  a.runs_with.has(b.id) or b.runs_with.has(a.id)
+}

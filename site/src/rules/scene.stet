@@ -1,0 +1,123 @@
+// A scene is what's on the phone: controls inside one another, and the gestures that they listen
+// for.
+import json { Json }
+import ./gesture { Gesture, Id }
+import ./touch { Point, X, Y, screen_height, screen_width }
+
+pub const least_side = 16
+pub const max_controls = 40
+pub const max_gestures = 40
+
+pub data Frame { x: X, y: Y, width: X, height: Y }
+  where least_side <= width <= screen_width - x and least_side <= height <= screen_height - y
+
+// The frame of this size, or of the nearest that's allowed, slid as little as keeps it on the
+// screen.
+pub fn Frame.fitted(x: Int, y: Int, width: Int, height: Int) -> Frame {
+  across = width.clamp(least_side, screen_width)
+  down = height.clamp(least_side, screen_height)
+  Frame {
+    x: x.clamp(0, screen_width - across),
+    y: y.clamp(0, screen_height - down),
+    width: across,
+    height: down,
+  }
+}
+
+// A frame has its top and left edges, and leaves the other two to its neighbors.
+pub fn Frame.contains(self, point: Point) -> Bool {
+  F64(@x) <= point.x < F64(@x + @width) and F64(@y) <= point.y < F64(@y + @height)
+}
+
+// How a control is drawn. It has no effect on who wins.
+pub table Look | label: Str {
+  panel        | "Panel"
+  list         | "List"
+  card         | "Card"
+  button       | "Button"
+  photo        | "Photo"
+  map          | "Map"
+}
+
+pub const max_name_size = 60
+pub type Name = Text where 1 <= it.size <= max_name_size
+
+// The frame is measured from the screen's corner, and not from the parent's.
+pub data Control { key id: Id, name: Name, parent: Id? = none, frame: Frame, look: Look = :panel }
+
+// Of two controls with the same parent, the later is on top.
+pub data Scene { name: Name, controls: List<Control>, gestures: List<Gesture> }
+  where is_sound(controls, gestures)
+
+pub Scene is Json
+
+fn is_sound(controls: [Control], gestures: [Gesture]) -> Bool {
+  ids = controls.map(control => control.id) + gestures.map(gesture => gesture.id)
+  controls.size <= max_controls
+    and gestures.size <= max_gestures
+    and Set.of(ids).size == ids.size
+    and controls.all(control => reaches_screen(controls, control.id))
+    and gestures.all(gesture => controls.any(control => control.id == gesture.control))
+    and gestures.all(gesture => names_only_others(gesture, gestures))
+}
+
+// Whether a chain of parents leads from this control to the screen, without a gap or a circle.
+fn reaches_screen(controls: [Control], id: Id) -> Bool {
+  var current = id
+  for _ in controls {
+    control = controls.first_where(other => other.id == current) else return false
+    current = control.parent else return true
+  }
+
+  false
+}
+
+fn names_only_others(gesture: Gesture, gestures: [Gesture]) -> Bool {
+  (gesture.waits_for + gesture.runs_with).all(
+    id => id != gesture.id and gestures.any(other => other.id == id)
+  )
+}
+
+pub fn Scene.control(self, id: Id) -> read Control? { @controls.first_where(it => it.id == id) }
+pub fn Scene.gesture(self, id: Id) -> read Gesture? { @gestures.first_where(it => it.id == id) }
+
+pub fn Scene.children(self, parent: Id?) -> List<Control> {
+  @controls.filter(control => control.parent == parent)
+}
+
+pub fn Scene.gestures_on(self, control: Id) -> List<Gesture> {
+  @gestures.filter(gesture => gesture.control == control)
+}
+
+// The controls that a finger landing here would touch, outermost first. As on a real phone, a
+// control hides the siblings under it, and can't be touched where it sticks out of its parent.
+pub fn Scene.controls_under(self, point: Point) -> List<Id> {
+  var path = List<Id>()
+  loop {
+    parent: Id? = path.last()
+    hit = @controls.last_where(it => it.parent == parent and it.frame.contains(point)) else break
+    path.push(hit.id)
+  }
+
+  path
+}
+
+// A control and all that it's inside, innermost first.
+pub fn Scene.lineage(self, id: Id) -> List<Id> {
+  var line: List<Id> = [id]
+  while @control(line[line.size - 1])?.parent is some(parent) { line.push(parent) }
+  line
+}
+
+// A name such as "Card swipe". Gestures that would share one are numbered.
+pub fn Scene.label(self, id: Id) -> Text {
+  name = @plain_label(@gesture(id) else return "A deleted gesture")
+  namesakes = @gestures.filter(other => @plain_label(other) == name)
+  if namesakes.size == 1 { return name }
+  "{name} {(namesakes.find_where(other => other.id == id) else 0) + 1}"
+}
+
+fn Scene.plain_label(self, gesture: Gesture) -> Text {
+  control = @control(gesture.control) else panic("a gesture is on one of its scene's controls")
+  "{control.name} {gesture.rule.name()}"
+}
