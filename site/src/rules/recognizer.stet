@@ -1,0 +1,106 @@
+// Decides when one gesture would fire or fail if it had the touch to itself.
+//
+// Throughout, `fingers` are those that land on the gesture's control, in the order that they land.
+// A goal is met as soon as it's reached, and a limit is broken only once it's passed.
+import ./gesture { Hold, Pinch, Rule, Scroll, Swipe, Tap }
+import ./measure
+import ./touch { Finger }
+
+pub type Failure =
+  | not_touched
+  | strayed
+  | pressed_too_long
+  | no_next_tap
+  | lifted_early
+  | second_finger
+  | no_second_finger
+  | off_course
+  | too_slow
+
+pub type Finding = matched | failed(Failure)
+pub data Verdict { at: Int, finding: Finding }
+
+// Looks at the touch once a millisecond. This ends, since every rule has a finding by the time
+// that the last finger has lifted and the gap between taps has passed.
+pub fn recognize(rule: Rule, fingers: [Finger]) -> Verdict {
+  first = fingers.first() else return Verdict { at: 0, finding: :failed(:not_touched) }
+  var now: Int = first.lands_at()
+  loop {
+    if examine(rule, fingers, now) is some(finding) { return Verdict { at: now, finding } }
+    now += 1
+  }
+}
+
+// Returns none while the gesture is still possible. It assumes that it was so until now.
+fn examine(rule: Rule, fingers: [Finger], now: Int) -> Finding? {
+  match rule {
+    :tap(tap) => examine_tap(tap, fingers, now)
+    :hold(hold) => examine_hold(hold, fingers, now)
+    :swipe(swipe) => examine_swipe(swipe, fingers, now)
+    :scroll(scroll) => examine_scroll(scroll, fingers[0], now)
+    :pinch(pinch) => examine_pinch(pinch, fingers, now)
+  }
+}
+
+// Whether the next finger has landed, and did so while the first was still down.
+fn has_company(fingers: [Finger], now: Int) -> Bool {
+  second = fingers.get(1) else return false
+  second.lands_at() <= now and second.lands_at() < fingers[0].lifts_at()
+}
+
+fn examine_tap(tap: Tap, fingers: [Finger], now: Int) -> Finding? {
+  for index in 0..tap.count {
+    if index == fingers.size or now < fingers[index].lands_at() {
+      pause = now - fingers[index - 1].lifts_at()
+      return if pause >= tap.gap { :failed(:no_next_tap) } else { none }
+    }
+
+    finger = fingers[index]
+    if now > finger.lifts_at() { continue }
+    if has_company(fingers[index..], now) { return :failed(:second_finger) }
+    if measure.distance(finger, now) > F64(tap.slop) { return :failed(:strayed) }
+    if now - finger.lands_at() > tap.longest { return :failed(:pressed_too_long) }
+    if finger.is_down(now) { return none }
+  }
+
+  :matched
+}
+
+fn examine_hold(hold: Hold, fingers: [Finger], now: Int) -> Finding? {
+  finger = fingers[0]
+  if has_company(fingers, now) { return :failed(:second_finger) }
+  if measure.distance(finger, now) > F64(hold.slop) { return :failed(:strayed) }
+  if now - finger.lands_at() >= hold.wait { return :matched }
+  unless_down(finger, now)
+}
+
+// A swipe's direction is judged once, when it has gone far enough.
+fn examine_swipe(swipe: Swipe, fingers: [Finger], now: Int) -> Finding? {
+  finger = fingers[0]
+  if has_company(fingers, now) { return :failed(:second_finger) }
+  if now - finger.lands_at() > swipe.longest { return :failed(:too_slow) }
+  if measure.distance(finger, now) < F64(swipe.distance) { return unless_down(finger, now) }
+  is_on_course = measure.angle(finger, now, swipe.heading) <= F64(swipe.angle)
+  if is_on_course { :matched } else { :failed(:off_course) }
+}
+
+// A scroll follows its first finger, and doesn't mind any others.
+fn examine_scroll(scroll: Scroll, finger: Finger, now: Int) -> Finding? {
+  if measure.distance(finger, now, axis: scroll.axis) >= F64(scroll.distance) { return :matched }
+  unless_down(finger, now)
+}
+
+fn examine_pinch(pinch: Pinch, fingers: [Finger], now: Int) -> Finding? {
+  first = fingers[0]
+  if not has_company(fingers, now) {
+    return if first.is_down(now) { none } else { :failed(:no_second_finger) }
+  }
+
+  second = fingers[1]
+  if measure.spread_change(first, second, now) >= F64(pinch.distance) { return :matched }
+  unless_down(first, now) else unless_down(second, now)
+}
+
+fn unless_down(finger: Finger, now: Int) -> Finding? {
+  if finger.is_down(now) { none } else { :failed(:lifted_early) }
+}
