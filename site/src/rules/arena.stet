@@ -1,0 +1,176 @@
+// Settles a touch between its candidates, given when each would fire or fail by itself.
+import ./gesture { Gesture, can_run_together }
+import ./recognizer { Verdict }
+
+pub data Candidate { gesture: Gesture, verdict: Verdict }
+
+// `to` is the winner's position among the candidates. A fate that's still open at the end is a
+// deadlock, in which gestures wait for one another.
+pub type Fate = open | won(at: Int) | failed(at: Int) | lost(at: Int, to: Int)
+
+pub fn Candidate.waits_for(self, other: Candidate) -> Bool {
+  @gesture.waits_for.has(other.gesture.id)
+}
+
+fn Candidate.matches(self) -> Bool { @verdict.finding is :matched }
+
+pub table Fate.is_out_by(self, now: Int) -> Bool {
+  :failed(at) or :lost(at, _) | _ => at <= now
+  _                           | _ => false
+}
+
+// The candidates are in order of priority, and each has the fate at the same position.
+pub type Contest { pub readonly candidates: List<Candidate>, pub readonly fates: List<Fate> }
+  claim @fates.size == @candidates.size
+  claim winners_may_run_together(@candidates, @fates)
+  claim nobody_jumps_a_wait(@candidates, @fates)
+  claim every i in 0..@fates.size { is_deserved(@candidates, @fates, i) }
+  claim every i in 0..@fates.size {
+    if @fates[i] is :open { is_stuck(@candidates, @fates, i) }
+  }
+
+// A touch has at most one winner, unless those gestures are allowed to run together.
+spec fn winners_may_run_together(candidates: [Candidate], fates: [Fate]) -> Bool {
+  require fates.size == candidates.size
+
+  every i in 0..fates.size {
+    every j in 0..fates.size {
+      if i != j and fates[i] is :won(_) and fates[j] is :won(_) {
+        (a, b) = (candidates[i].gesture, candidates[j].gesture)
+        a.runs_with.has(b.id) or b.runs_with.has(a.id)
+      }
+    }
+  }
+}
+
+// A gesture that waits for another fires only once that one is out, so the other never fires.
+spec fn nobody_jumps_a_wait(candidates: [Candidate], fates: [Fate]) -> Bool {
+  require fates.size == candidates.size
+
+  every i in 0..fates.size {
+    every j in 0..fates.size {
+      if fates[i] is :won(fired) and candidates[i].gesture.waits_for.has(candidates[j].gesture.id) {
+        match fates[j] {
+          :failed(at) | :lost(at, _) => at <= fired
+          else => false
+        }
+      }
+    }
+  }
+}
+
+// Nobody wins without matching, and nobody is put out without a cause.
+spec fn is_deserved(candidates: [Candidate], fates: [Fate], i: Int) -> Bool {
+  require 0 <= i < fates.size == candidates.size
+
+  verdict = candidates[i].verdict
+  match fates[i] {
+    :open => true
+    :won(at) => verdict.finding is :matched and verdict.at <= at
+    :failed(at) => verdict.finding is :failed(_) and verdict.at == at
+    :lost(at, to) =>
+      0 <= to < fates.size and fates[to] == :won(at) and is_shut_out(candidates[i], candidates[to])
+  }
+}
+
+// Only a gesture that has matched, and waits for one that's undecided too, is left undecided.
+spec fn is_stuck(candidates: [Candidate], fates: [Fate], i: Int) -> Bool {
+  require 0 <= i < fates.size == candidates.size
+
+  candidates[i].matches()
+    and any j in 0..fates.size { candidates[i].waits_for(candidates[j]) and fates[j] is :open }
+}
+
+// A gesture that waits for the winner is out even if the two may run together.
+fn is_shut_out(rival: Candidate, winner: Candidate) -> Bool {
+  rival.waits_for(winner) or not can_run_together(rival.gesture, winner.gesture)
+}
+
+fn is_ready(candidates: [Candidate], fates: [Fate], i: Int, now: Int) -> Bool {
+  candidate = candidates[i]
+  fates[i] is :open
+    and candidate.matches()
+    and candidate.verdict.at <= now
+    and every j in 0..fates.size {
+      not candidate.waits_for(candidates[j]) or fates[j].is_out_by(now)
+    }
+}
+
+// What's true of the fates at every step of `settle`, when it has got as far as `now`.
+spec fn is_fair_until(candidates: [Candidate], fates: [Fate], now: Int) -> Bool {
+  fates.size == candidates.size
+    and winners_may_run_together(candidates, fates)
+    and nobody_jumps_a_wait(candidates, fates)
+    and every i in 0..fates.size {
+      is_deserved(candidates, fates, i)
+        and (fates[i] is :open | :won(_) or fates[i].is_out_by(now))
+        and every j in 0..fates.size {
+          if fates[i] is :open and fates[j] is :won(_) {
+            not is_shut_out(candidates[i], candidates[j])
+          }
+        }
+    }
+}
+
+// Within one millisecond, the failures come first, and then the claims in order of priority.
+pub fn settle(take candidates: List<Candidate>) -> Contest {
+  claim identical(result.candidates, candidates)
+
+  var fates = List.filled(candidates.size, Fate.open), now = 0
+  loop {
+    invariant is_fair_until(candidates, fates, now)
+
+    record_failures(candidates, edit fates, now)
+    if first_ready(candidates, fates, now) is some(winner) {
+      award(candidates, edit fates, winner, now)
+    } else {
+      now = next_verdict(candidates, now) else break
+    }
+  }
+
+  Contest { candidates, fates }
+}
+
+fn record_failures(candidates: [Candidate], edit fates: List<Fate>, now: Int) {
+  proved require is_fair_until(candidates, fates, now)
+  claim is_fair_until(candidates, fates, now)
+  claim every i in 0..fates.size { not is_failing(candidates[i], fates[i], now) }
+
+  for i, candidate in candidates {
+    invariant is_fair_until(candidates, fates, now)
+    invariant every j in 0..i { not is_failing(candidates[j], fates[j], now) }
+
+    if is_failing(candidate, fates[i], now) { fates[i] = :failed(candidate.verdict.at) }
+  }
+}
+
+fn is_failing(candidate: Candidate, fate: Fate, now: Int) -> Bool {
+  fate is :open and not candidate.matches() and candidate.verdict.at <= now
+}
+
+fn first_ready(candidates: [Candidate], fates: [Fate], now: Int) -> Int? {
+  for i in 0..candidates.size {
+    if is_ready(candidates, fates, i, now) { return i }
+  }
+
+  none
+}
+
+fn next_verdict(candidates: [Candidate], now: Int) -> Int? {
+  claim if result is some(at) { at > now } else { candidates.all(it => it.verdict.at <= now) }
+
+  candidates.map(candidate => candidate.verdict.at).filter(at => at > now).min()
+}
+
+fn award(candidates: [Candidate], edit fates: List<Fate>, winner: Int, now: Int) {
+  proved require is_fair_until(candidates, fates, now)
+  proved require 0 <= winner < fates.size and is_ready(candidates, fates, winner, now)
+  claim is_fair_until(candidates, fates, now)
+
+  fates[winner] = :won(now)
+  for i, rival in candidates {
+    if fates[i] is :open and is_shut_out(rival, candidates[winner]) {
+      fates[i] = :lost(now, winner)
+    }
+  }
+}
