@@ -1,0 +1,102 @@
+// Small changes to a touch's timing and positions.
+import ./touch { Finger, Keyframe, Point, Touch, is_path, last_ms }
+
+// One keyframe of a touch, by the finger's position and then its own.
+pub data Spot { finger: Int, keyframe: Int }
+
+// One way in which a touch can be varied. `reach` is the largest change that still counts as
+// nearby.
+pub table Knob        | unit: Str | reach: Int {
+  turn                | "°"       | 30
+  pace                | "%"       | 50
+  stretch             | "%"       | 50
+  shift_x             | " pt"     | 30
+  shift_y             | " pt"     | 30
+  delay(finger: Int)  | " ms"     | 120
+  keyframe_time(Spot) | " ms"     | 120
+  keyframe_x(Spot)    | " pt"     | 20
+  keyframe_y(Spot)    | " pt"     | 20
+}
+
+pub data Nudge { knob: Knob, amount: Int }
+
+// How much of its knob's reach a nudge takes, which lets degrees be compared with milliseconds.
+pub fn Nudge.percent_of_reach(self) -> Int { @amount.abs() * 100 / @knob.reach }
+
+// The knobs that move whole fingers. Delaying an only finger would change nothing.
+pub fn broad_knobs(touch: Touch) -> List<Knob> {
+  var knobs: List<Knob> = [:turn, :pace, :stretch, :shift_x, :shift_y]
+  for finger in 1..touch.fingers.size { knobs.push(:delay(finger)) }
+  knobs
+}
+
+pub fn all_knobs(touch: Touch) -> List<Knob> {
+  var knobs = broad_knobs(touch)
+  for position, finger in touch.fingers {
+    for keyframe in 0..finger.keyframes.size {
+      spot = Spot { finger: position, keyframe }
+      knobs.extend([:keyframe_time(spot), :keyframe_x(spot), :keyframe_y(spot)])
+    }
+  }
+
+  knobs
+}
+
+// Returns none if keyframes would meet or change places, or the touch wouldn't fit the timeline. A
+// touch that would start before 0 ms is slid later as a whole, which can't change who wins.
+pub fn nudged(touch: Touch, nudge: Nudge) -> Touch? {
+  start = touch.starts_at()
+  var lead_in = 0
+  for position, finger in touch.fingers {
+    first = Spot { finger: position, keyframe: 0 }
+    lead_in = max(lead_in, -nudge.time_of(first, finger.lands_at(), start))
+  }
+
+  var fingers = List<Finger>()
+  for position, finger in touch.fingers {
+    var keyframes = List<Keyframe>()
+    for index, keyframe in finger.keyframes {
+      spot = Spot { finger: position, keyframe: index }
+      at = nudge.time_of(spot, keyframe.at, start) + lead_in
+      if at < 0 or at > last_ms { return none }
+      keyframes.push(Keyframe.near(at, nudge.place_of(spot, keyframe.place(), finger.landing())))
+    }
+
+    if not is_path(keyframes) { return none }
+    fingers.push(Finger { keyframes })
+  }
+
+  Touch { fingers }
+}
+
+fn Nudge.time_of(self, spot: Spot, at: Int, start: Int) -> Int {
+  match @knob {
+    :pace => start + ((at - start) * (100 + @amount) + 50) / 100
+    :delay(finger) if finger == spot.finger => at + @amount
+    :keyframe_time(moved) if moved == spot => at + @amount
+    else => at
+  }
+}
+
+// A path is turned or stretched around the place where its finger lands.
+fn Nudge.place_of(self, spot: Spot, place: Point, landing: Point) -> Point {
+  amount = F64(@amount)
+  match @knob {
+    :turn => turned(place, landing, amount.to_radians())
+    :stretch => landing.toward(place, 1.0 + amount / 100.0)
+    :shift_x => Point { ..place, x: place.x + amount }
+    :shift_y => Point { ..place, y: place.y + amount }
+    :keyframe_x(moved) if moved == spot => Point { ..place, x: place.x + amount }
+    :keyframe_y(moved) if moved == spot => Point { ..place, y: place.y + amount }
+    else => place
+  }
+}
+
+// A positive angle is clockwise, since y grows downward.
+fn turned(place: Point, center: Point, radians: F64) -> Point {
+  arm = place.minus(center)
+  Point {
+    x: center.x + arm.x * radians.cos() - arm.y * radians.sin(),
+    y: center.y + arm.x * radians.sin() + arm.y * radians.cos(),
+  }
+}

@@ -1,0 +1,37 @@
+import ./examples { Example }
+import ./nudge { Spot, all_knobs }
+import ./touch { finger }
+
+fn summary(trial: Trial, knob: Knob) -> List<(Int, Outcome)> {
+  misses_along(trial, knob).map(miss => (miss.nudge.amount, miss.outcome))
+}
+
+// The second tap lands 238 ms after the first lifts, and has 250.
+test "a second tap that's 13 ms later leaves a single tap" {
+  expect summary(Example.gallery.trial, :delay(1)) == [(13, [4])]
+  expect summary(Example.gallery.trial, :keyframe_time(Spot { finger: 0, keyframe: 1 }))
+    == [(-13, [4])]
+  expect summary(Example.gallery.trial, :turn) == []
+}
+
+// The Reply button covers 28 up to 112 across.
+test "a miss is found on each side, at the first step that crosses the line" {
+  touch = Touch { fingers: [finger([(0, 100, 350), (80, 100, 350)])] }
+  trial = Trial { ..Example.inbox.trial, touch }
+  expect summary(trial, :shift_x) == [(12, [6])]
+  expect summary(trial, :shift_y) == [(-19, [6]), (18, [6])]
+}
+
+test "a miss at the very end of a knob's reach is found, and one beyond it isn't" {
+  (x, expected) = each((82, 1), (81, 0))
+  touch = Touch { fingers: [finger([(0, x, 350), (80, x, 350)])] }
+  expect summary(Trial { ..Example.inbox.trial, touch }, :shift_x).size == expected
+}
+
+test "the nearest miss comes first, and none is listed twice" {
+  trial = Example.inbox.trial
+  found = all_knobs(trial.touch).flat_map(knob => misses_along(trial, knob))
+  listed = ranked(found + found)
+  expect listed.size == found.size and listed.is_sorted_by(miss => miss.nudge.percent_of_reach())
+  expect listed.all(miss => miss.outcome == [5])
+}
