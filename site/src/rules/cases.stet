@@ -1,0 +1,57 @@
+// Test cases. Each has its own copy of the scene, so no later edit can change how it replays.
+import json { Json }
+import ./nudge { Knob }
+import ./replay { Outcome, Trial, outcome }
+import ./search { Direction, nearest_miss }
+
+// The page shows, replays and exports only these, and each reproduces its stated outcome.
+pub type Case { pub readonly name: Text, pub readonly trial: Trial, pub readonly winners: Outcome }
+  claim @winners == outcome(@trial.scene, @trial.touch)
+
+pub fn Case.new(name: Str, take trial: Trial) -> Case {
+  claim result.name == name and identical(result.trial, trial)
+
+  winners = outcome(trial.scene, trial.touch)
+  Case { name, trial, winners }
+}
+
+// Saving a near miss keeps the outcome that the search gave for it.
+pub proof fn keeps_stated_outcome(trial: Trial, knob: Knob, direction: Direction, name: Str) {
+  claim if nearest_miss(trial, knob, direction) is some(miss) {
+    Case(name, Trial { ..trial, touch: miss.touch }).winners == miss.outcome
+  }
+}
+
+// A case as it's written in the browser's storage or in a file, where anyone may have changed it.
+pub data Record { name: Text, winners: Outcome, trial: Trial }
+
+pub fn Case.record(self) -> Record { Record { name: @name, winners: @winners, trial: @trial } }
+
+// Replays the record, and returns none if it doesn't end as it says.
+pub fn Record.verified(self) -> Case? {
+  claim (result is none) == (@winners != outcome(@trial.scene, @trial.touch))
+  claim if result is some(case) { case.winners == @winners and identical(case.trial, @trial) }
+
+  case = Case(@name, @trial)
+  if case.winners == @winners { case } else { none }
+}
+
+pub data Suite { cases: List<Record> }
+pub Suite is Json
+
+pub fn Suite.verified(self) -> List<Case> { @cases.filter_map(record => record.verified()) }
+
+// Returns false if the suite already has that case. It takes the place of a record of the same
+// trial that states another outcome.
+pub fn Suite.add(edit self, case: Case) -> Bool {
+  if @cases.any(it => it.trial == case.trial and it.winners == case.winners) { return false }
+  @remove(case.trial)
+  @cases.push(case.record())
+  true
+}
+
+pub fn Suite.remove(edit self, trial: Trial) { @cases.retain(record => record.trial != trial) }
+
+pub fn file_text(cases: [Case]) -> Text {
+  json.pretty(json.encode(Suite { cases: cases.map(case => case.record()) }))
+}

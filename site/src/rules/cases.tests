@@ -1,0 +1,30 @@
+import ./examples { Example }
+import ./nudge { broad_knobs }
+import ./search { misses_along }
+
+const swipe = Case("A swipe", Example.inbox.trial)
+
+test "a case is saved once" {
+  var suite = Suite { cases: [] }
+  expect suite.add(swipe)
+  expect not suite.add(Case("The same under another name", swipe.trial))
+  expect suite.add(Case("A pinch", Example.feed.trial))
+  suite.remove(swipe.trial)
+  expect suite.verified().map(case => case.name) == ["A pinch"]
+}
+
+test "a record that states the wrong outcome never becomes a case" {
+  var suite = Suite { cases: [Record { ..swipe.record(), winners: [5] }] }
+  expect suite.verified() == []
+  expect suite.add(swipe) and suite.cases == [swipe.record()]
+}
+
+test "near misses come back from a file with the outcomes that the search gave" {
+  trial = Example.all[each(0..5)].trial
+  misses = broad_knobs(trial.touch).flat_map(knob => misses_along(trial, knob))
+  text = file_text(misses.map(miss => Case("A miss", Trial { ..trial, touch: miss.touch })))
+  read_back = json.decode<Suite>(text).verified()
+  expect not misses.is_empty()
+  expect read_back.map(case => (case.trial.touch, case.winners))
+    == misses.map(miss => (miss.touch, miss.outcome))
+}
