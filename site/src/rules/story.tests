@@ -1,0 +1,71 @@
+import ./examples { Example }
+import ./replay { replay }
+import ./touch { Touch, finger }
+
+fn told(trial: Trial) -> List<Story> { stories(trial, replay(trial.scene, trial.touch)) }
+
+fn lines(trial: Trial, now: Int) -> List<Text> {
+  told(trial).map(it => "{it.label}, {it.phase(now).label}: {it.reason(now)}")
+}
+
+fn readings(story: Story, now: Int) -> List<Text> {
+  shown = story.gauges(now)
+  ([shown.goal].list() + shown.limits).map(gauge => "{gauge.label} {gauge.figures()}")
+}
+
+test "only the gestures under the finger have a story" {
+  expect lines(Example.inbox.trial, 108) == [
+    "Card swipe, Waiting: Needs 24 pt of travel within 35° of sideways.",
+    "Card tap, Failed: At 69 ms the finger strayed too far from where it landed.",
+    "Card hold, Failed: At 69 ms the finger strayed too far from where it landed.",
+    "List scroll, Waiting: Needs 10 pt of travel up or down.",
+  ]
+  expect told(Example.inbox.trial).map(it => it.phase(39)) == [:idle, :idle, :idle, :idle]
+  expect told(Example.inbox.trial).map(it => it.phase(109)) == [:claimed, :failed, :failed, :beaten]
+}
+
+// After 69 of 110 ms, the finger has gone 22.6 points left and 8.8 up.
+test "the gauges stop when a gesture is settled" {
+  [swipe, tap, hold, scroll] = told(Example.inbox.trial) else panic("there are four")
+  expect readings(swipe, 300)
+    == ["Moved 24.2 of 24 pt", "Off course 21.3 of 35°", "Took 69 of 400 ms"]
+  expect readings(tap, 300) == ["Tapped 0 of 1", "Strayed 10.2 of 10 pt", "Pressed 29 of 300 ms"]
+  expect readings(hold, 50) == ["Held 10 of 500 ms", "Strayed 3.5 of 10 pt"]
+  expect readings(scroll, 300) == ["Moved 8.8 of 10 pt"]
+}
+
+test "a pinch reads nothing until its second finger lands" {
+  pinch = told(Example.feed.trial)[0]
+  expect readings(pinch, 89) == ["Pinched 0 of 12 pt"]
+  expect readings(pinch, 110) == ["Pinched 8.6 of 12 pt"]
+}
+
+test "the gap between taps grows until the next one lands" {
+  double = told(Example.gallery.trial)[0]
+  expect [100, 200, 400].map(now => readings(double, now)[3])
+    == ["Gap 0 of 250 ms", "Gap 80 of 250 ms", "Gap 238 of 250 ms"]
+}
+
+test "a gesture that's held back says what for, and how that ended" {
+  gallery = Example.gallery.trial
+  expect lines(gallery, 200)[1]
+    == "Photo tap, Held back: Matched at 120 ms, but has to wait for Photo double tap to fail."
+  expect lines(gallery, 430)[1]
+    == "Photo tap, Beaten: Photo double tap claimed the touch at 430 ms, and this needed it to fail."
+
+  once = Trial { ..gallery, touch: Touch { fingers: [gallery.touch.fingers[0]] } }
+  expect lines(once, 370)[1]
+    == "Photo tap, Claimed: Matched at 120 ms, and fired at 370 ms once Photo double tap had failed."
+}
+
+test "a deadlock is called one" {
+  var trial = Example.gallery.trial
+  trial.scene.gestures[0].waits_for = [4]
+  expect lines(trial, 999)[0]
+    == "Photo double tap, Held back: Matched, but is deadlocked waiting for Photo tap to fail."
+}
+
+test "a touch beside every control has no stories" {
+  touch = Touch { fingers: [finger([(0, 5, 5), (50, 5, 5)])] }
+  expect told(Trial { ..Example.inbox.trial, touch }) == []
+}
