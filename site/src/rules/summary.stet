@@ -1,0 +1,43 @@
+// Sums up a touch in a headline and a sentence.
+import ./arena { Contest }
+import ./replay { Outcome, first_win, runner_up, winners }
+import ./scene { Scene }
+import ./story { listed }
+
+// Such as "Card swipe", or "Nobody".
+pub fn names(scene: Scene, outcome: Outcome) -> Text {
+  if outcome.is_empty() { "Nobody" } else { listed(outcome.map(id => scene.label(id))) }
+}
+
+pub fn headline(scene: Scene, outcome: Outcome) -> Text {
+  "{names(scene, outcome)} {if outcome.size > 1 { "win" } else { "wins" }}"
+}
+
+// Says how far ahead the winner was, or why there's none.
+pub fn margin(scene: Scene, contest: Contest) -> Text {
+  win = first_win(contest) else return why_nobody_wins(contest)
+  winner = contest.candidates[win.position]
+  who = if winners(contest).size > 1 { scene.label(winner.gesture.id) } else { "It" }
+  claims = "{who} claims the touch at {win.at} ms"
+  next = runner_up(contest) else return "{claims}, and no other gesture would have."
+  rival = contest.candidates[next.position]
+  name = scene.label(rival.gesture.id)
+  if next.at > win.at {
+    return "{claims}, {next.at - win.at} ms before {name} would have."
+  }
+
+  if rival.waits_for(winner) { return "{claims}, while {name} is waiting for it to fail." }
+  "{claims}. {name} is level with it, and loses on priority."
+}
+
+fn why_nobody_wins(contest: Contest) -> Str {
+  if contest.fates.has(:open) {
+    return "Some gestures are deadlocked, waiting for one another."
+  }
+
+  if contest.candidates.all(it => it.verdict.finding == :failed(:not_touched)) {
+    return "There's no gesture where the first finger lands."
+  }
+
+  "Every gesture under the finger fails."
+}

@@ -1,0 +1,35 @@
+import ./examples { Example }
+import ./replay { Trial, replay }
+import ./touch { Touch, finger }
+
+fn summed_up(trial: Trial) -> Text {
+  contest = replay(trial.scene, trial.touch)
+  "{headline(trial.scene, winners(contest))}. {margin(trial.scene, contest)}"
+}
+
+fn inbox_press(x: Int, y: Int, time: Int) -> Trial {
+  Trial { ..Example.inbox.trial, touch: Touch { fingers: [finger([(0, x, y), (time, x, y)])] } }
+}
+
+test "a win is measured against the runner-up" {
+  expect summed_up(Example.playlist.trial)
+    == "Song hold wins. It claims the touch at 540 ms, 16 ms before Songs scroll would have."
+  expect summed_up(Example.gallery.trial)
+    == "Photo double tap wins. It claims the touch at 430 ms, while Photo tap is waiting for it to fail."
+  expect summed_up(inbox_press(50, 350, 80))
+    == "Reply tap wins. It claims the touch at 80 ms. Card tap is level with it, and loses on priority."
+  expect summed_up(Example.map.trial)
+    == "Map pinch and Map scroll win. Map scroll claims the touch at 66 ms, and no other gesture would have."
+}
+
+test "a touch that nobody wins says why" {
+  expect summed_up(inbox_press(200, 350, 400))
+    == "Nobody wins. Every gesture under the finger fails."
+  expect summed_up(inbox_press(200, 10, 80))
+    == "Nobody wins. There's no gesture where the first finger lands."
+
+  var deadlock = Example.gallery.trial
+  deadlock.scene.gestures[0].waits_for = [4]
+  expect summed_up(deadlock)
+    == "Nobody wins. Some gestures are deadlocked, waiting for one another."
+}

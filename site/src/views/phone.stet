@@ -1,0 +1,27 @@
+// The mock phone, with the scene on its screen and the touch on top.
+import ../rules/touch { Finger, screen_height, screen_width }
+import ../state/editor
+import ./controls { Controls }
+
+pub view Phone() {
+  <div class="phone">
+    <svg
+      class="screen"
+      viewBox="0 0 {screen_width} {screen_height}"
+      role="group"
+      aria-label="Phone screen"
+    >
+      <text class="clock" x="30" y="24">"9:41"</text>
+      <rect class="notch" x="140" y="8" width="80" height="22" rx="11"/>
+      <text class="title" x="18" y="60">{editor.scene.name}</text>
+      <Controls scene={editor.scene}/>
+      for i, finger in editor.touch.fingers key i {
+        <polyline class="path" points={corners(finger)}/>
+      }
+    </svg>
+  </div>
+}
+
+fn corners(finger: Finger) -> Text {
+  finger.keyframes.map(keyframe => "{keyframe.x},{keyframe.y}").join(" ")
+}

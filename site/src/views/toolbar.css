@@ -1,0 +1,12 @@
+.toolbar {
+  display: flex;
+  align-items: center;
+  gap: 6px;
+  padding: 8px 16px;
+  border-bottom: 1px solid var(--border);
+  background: var(--card);
+}
+
+h1 { display: flex; align-items: center; gap: 8px; margin: 0; font-size: 16px }
+h1 :global(svg) { color: var(--primary-text) }
+.tagline { flex: 1; margin: 0 8px; color: var(--muted-foreground) }
