@@ -7,6 +7,7 @@
   --font-size: 14px;
   --spacing: 3.5px;
   --radius: 8px;
+  --playhead: light-dark(#e5283e, #ff5c6e);
   --finger: light-dark(#1c2030, #f2f4fa);
 
   /* Each gesture has one of these colors, and gray is for nobody. */
@@ -33,7 +34,7 @@
 [class*="tone-"] { --tone: var(--own) }
 [class*="blend-"] { --tone: color-mix(in oklch, var(--own), var(--other)) }
 
-body { background: light-dark(#f3f4f8, #0f1117) }
+:root, body { background: light-dark(#f3f4f8, #0f1117) }
 
 .workbench {
   display: grid;
@@ -52,4 +53,24 @@ body { background: light-dark(#f3f4f8, #0f1117) }
   border: 1px solid var(--border);
   border-radius: 12px;
   background: var(--card);
+}
+
+/* A row of the timeline has a name, and then a track that lines up with those of the other rows. */
+.lane {
+  display: grid;
+  grid-template-columns: 118px minmax(0, 1fr);
+  gap: 10px;
+  padding: 7px 18px 5px 14px;
+  border-top: 1px solid var(--border);
+}
+
+.track { position: relative; touch-action: pan-y; user-select: none }
+
+.playhead {
+  position: absolute;
+  inset-block: -4px;
+  width: 2px;
+  margin-left: -1px;
+  background: var(--playhead);
+  pointer-events: none;
 }

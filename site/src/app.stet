@@ -1,4 +1,6 @@
+import widgets/tooltips
 import ./views/phone { Phone }
+import ./views/timeline { Timeline }
 import ./views/toolbar { Toolbar }
 import ./views/verdict { Verdict }
 
@@ -11,7 +13,9 @@ view Page() {
       </div>
       <div class="results">
         <Verdict/>
+        <Timeline/>
       </div>
     </main>
+    <tooltips.Tooltips/>
   </div>
 }
