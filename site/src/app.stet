@@ -1,11 +1,13 @@
+import widgets/toasts
 import widgets/tooltips
+import ./state/dragging
 import ./views/phone { Phone }
 import ./views/timeline { Timeline }
 import ./views/toolbar { Toolbar }
 import ./views/verdict { Verdict }
 
 view Page() {
-  <div class="app">
+  <div class="app" on.keydown.escape={dragging.cancel()}>
     <Toolbar/>
     <main class="workbench">
       <div class="stage">
@@ -16,6 +18,7 @@ view Page() {
         <Timeline/>
       </div>
     </main>
+    <toasts.ToastList/>
     <tooltips.Tooltips/>
   </div>
 }

@@ -8,3 +8,15 @@ pub fn open_example(title: Str) -> BrowserTab {
 }
 
 pub fn verdict(tab: BrowserTab) -> Text { tab.texts(css(".verdict h2")).join("") }
+
+pub const screen = css(".screen")
+
+// The corners of the only finger's path, as it's drawn.
+pub fn path(tab: BrowserTab) -> Text { tab.attribute(css(".screen .path"), "points") else "" }
+
+pub fn drag_on_phone(tab: BrowserTab, from: (F64, F64), to: (F64, F64)) {
+  tab.point_at(screen, from.0, from.1)
+  tab.pointer_down()
+  tab.point_at(screen, to.0, to.1)
+  tab.pointer_up()
+}

@@ -10,6 +10,12 @@ import ./touch { Finger, Touch }
 pub data Trial { scene: Scene, touch: Touch }
 pub Trial is Json
 
+pub fn Trial.with_finger(self, position: Int, finger: Finger) -> Trial {
+  var fingers = @touch.fingers
+  fingers[position] = finger
+  Trial { ..self, touch: Touch { fingers } }
+}
+
 // The ids of the gestures that win, from lowest to highest.
 pub type Outcome = List<Id>
 

@@ -3,7 +3,7 @@ import ./arena { Candidate, Contest, Fate }
 import ./gauges { Gauges, gauges }
 import ./gesture { Id, Rule }
 import ./recognizer { Failure }
-import ./replay { Trial, fingers_on }
+import ./replay { Trial, fingers_on, replay }
 import ./touch { Finger }
 
 pub table Phase | label: Str {
@@ -52,6 +52,17 @@ pub fn stories(trial: Trial, contest: Contest) -> List<Story> {
   }
 
   told
+}
+
+// The moments at which a candidate begins, gets its own verdict or is settled, in order.
+pub fn events(trial: Trial) -> List<Int> {
+  var moments = List<Int>()
+  for story in stories(trial, replay(trial.scene, trial.touch)) {
+    moments.extend([story.starts_at(), story.watches_until()])
+    if story.settled_at() is some(at) { moments.push(at) }
+  }
+
+  moments.sorted()
 }
 
 table time_of(fate: Fate) -> Int? {

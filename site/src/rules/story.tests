@@ -1,5 +1,4 @@
 import ./examples { Example }
-import ./replay { replay }
 import ./touch { Touch, finger }
 
 fn told(trial: Trial) -> List<Story> { stories(trial, replay(trial.scene, trial.touch)) }

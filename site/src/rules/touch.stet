@@ -14,6 +14,7 @@ pub type Y = Int where 0 <= it <= screen_height
 
 pub data Point { x: F64, y: F64 }
 
+pub fn Point.plus(self, other: Point) -> Point { Point { x: @x + other.x, y: @y + other.y } }
 pub fn Point.minus(self, other: Point) -> Point { Point { x: @x - other.x, y: @y - other.y } }
 pub fn Point.length(self) -> F64 { (@x * @x + @y * @y).sqrt() }
 pub fn Point.distance_to(self, other: Point) -> F64 { @minus(other).length() }
@@ -83,6 +84,17 @@ pub fn Finger.placed(self, index: Int, place: Point) -> Finger {
 pub fn Finger.delayed(self, wanted: Int) -> Finger {
   delay = wanted.clamp(-@lands_at(), last_ms - @lifts_at())
   Finger { keyframes: @keyframes.map(keyframe => Keyframe { ..keyframe, at: keyframe.at + delay }) }
+}
+
+// Slides the whole path, and stops when any of it reaches the screen's edge.
+pub fn Finger.slid(self, across: Int, down: Int) -> Finger {
+  var x = across, y = down
+  for keyframe in @keyframes {
+    x = x.clamp(-keyframe.x, screen_width - keyframe.x)
+    y = y.clamp(-keyframe.y, screen_height - keyframe.y)
+  }
+
+  Finger { keyframes: @keyframes.map(it => Keyframe { ..it, x: it.x + x, y: it.y + y }) }
 }
 
 // Adds a keyframe where the finger already is at that time. Returns none if there's one there, or

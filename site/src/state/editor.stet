@@ -1,16 +1,58 @@
-// The trial that's being worked on, and all that follows from it.
+// The trial that's being worked on, its history, and all that follows from it.
 import storage
+import extra/undo
 import ../rules/examples { Example }
 import ../rules/replay { Trial, replay, winners }
 import ../rules/story { stories }
 
-live saved = storage.slot("trial", Example.inbox.trial)
+live saved = storage.slot("trial", Example.inbox.trial, on.outside_change: forget_history())
+var history = undo.History<Trial>.new(max_steps: 200)
 
-pub live trial: Trial = @saved.value
+// An edit that's still under way, such as a drag. It shows at once, and becomes one step of the
+// history when it's committed.
+var draft: Trial? = none
+
+// The trial as it was before the edit that's under way.
+pub live steady: Trial = @saved.value
+
+pub live trial: Trial = @draft else @steady
 pub live scene = @trial.scene
 pub live touch = @trial.touch
 pub live contest = replay(@scene, @touch)
 pub live outcome = winners(@contest)
 pub live candidates = stories(@trial, @contest)
 
-pub fn change(trial: Trial) { @saved.set(trial) }
+pub live can_undo = @history.can_undo()
+pub live can_redo = @history.can_redo()
+
+pub fn sketch(trial: Trial) { @draft = trial }
+pub fn abandon() { @draft = none }
+
+pub fn commit() {
+  if @draft.take() is some(edited) and edited != @steady { change(edited) }
+}
+
+pub fn change(trial: Trial) {
+  abandon()
+  if trial == @saved.value { return }
+  @history.record(@saved.value)
+  @saved.set(trial)
+}
+
+pub fn undo_step() {
+  abandon()
+  var restored = copy @saved.value
+  if @history.undo(edit restored) { @saved.set(restored) }
+}
+
+pub fn redo_step() {
+  abandon()
+  var restored = copy @saved.value
+  if @history.redo(edit restored) { @saved.set(restored) }
+}
+
+// Otherwise Undo would erase what another tab has just done.
+fn forget_history() {
+  abandon()
+  @history.clear()
+}

@@ -1,4 +1,5 @@
 // The playhead, and playing the touch.
+import ../rules/story { events }
 import ./editor
 
 pub table Speed | label: Str | factor: F64 {
@@ -13,16 +14,14 @@ var playhead: Int? = none
 pub var is_playing = false
 pub var speed = Speed.quarter
 
-// The moments at which a candidate lands, matches or is settled, in order.
-pub live moments = editor.candidates
-  .flat_map(story => [story.starts_at(), story.watches_until(), story.settled_at() else 0])
-  .filter(at => at >= editor.touch.starts_at())
-  .sorted()
+live moments = events(editor.trial)
+live settled_at: Int = @moments.last() else editor.touch.ends_at()
 
-pub live settled_at: Int = @moments.last() else editor.touch.ends_at()
-
-// How many milliseconds the timeline shows.
-pub live span = (max(editor.touch.ends_at(), @settled_at) + 40).ceil_div(100) * 100
+// How many milliseconds the timeline shows. It doesn't change in the middle of a drag.
+pub live span = {
+  end = max(editor.steady.touch.ends_at(), events(editor.steady).last() else 0)
+  (end + 40).ceil_div(100) * 100
+}
 
 pub live now = if @playhead is some(at) { min(at, @span) } else { @settled_at }
 

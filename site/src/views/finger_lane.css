@@ -7,6 +7,7 @@
   top: 7px;
   height: 14px;
   background: color-mix(in oklab, var(--finger) 18%, var(--card));
+  cursor: grab;
 }
 
 .keyframe {
@@ -19,4 +20,9 @@
   background: var(--card);
   translate: -50% -50%;
   rotate: 45deg;
+  cursor: ew-resize;
 }
+
+/* This makes a small diamond easier to hit. */
+.keyframe::before { content: ""; position: absolute; inset: -7px }
+.chosen, .keyframe:hover { background: var(--finger) }

@@ -10,6 +10,7 @@
   width: 100%;
   border-radius: 27px;
   background: light-dark(#eceef5, #1b1e29);
+  touch-action: none;
   user-select: none;
 }
 
@@ -17,5 +18,3 @@
 .clock { font-size: 14px }
 .title { font-size: 24px }
 .notch { fill: light-dark(#171a24, #07080c) }
-
-.path { fill: none; stroke: var(--finger); stroke-width: 2.5; stroke-linejoin: round }

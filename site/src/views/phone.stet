@@ -1,7 +1,9 @@
 // The mock phone, with the scene on its screen and the touch on top.
-import ../rules/touch { Finger, screen_height, screen_width }
+import ../rules/touch { screen_height, screen_width }
+import ../state/dragging
 import ../state/editor
 import ./controls { Controls }
+import ./finger_path { FingerPath }
 
 pub view Phone() {
   <div class="phone">
@@ -10,18 +12,17 @@ pub view Phone() {
       viewBox="0 0 {screen_width} {screen_height}"
       role="group"
       aria-label="Phone screen"
+      on.pointermove={dragging.follow(event, screen_width)}
+      on.pointerup={dragging.release(event)}
+      on.pointercancel={dragging.cancel()}
     >
       <text class="clock" x="30" y="24">"9:41"</text>
       <rect class="notch" x="140" y="8" width="80" height="22" rx="11"/>
       <text class="title" x="18" y="60">{editor.scene.name}</text>
       <Controls scene={editor.scene}/>
       for i, finger in editor.touch.fingers key i {
-        <polyline class="path" points={corners(finger)}/>
+        <FingerPath position={i} finger={finger}/>
       }
     </svg>
   </div>
-}
-
-fn corners(finger: Finger) -> Text {
-  finger.keyframes.map(keyframe => "{keyframe.x},{keyframe.y}").join(" ")
 }

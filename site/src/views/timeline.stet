@@ -2,6 +2,7 @@
 import icons { Icon }
 import ../state/editor
 import ../state/playback { Speed }
+import ./fields { IconButton }
 import ./finger_lane { FingerLane }
 import ./gesture_lane { GestureLane }
 import ./scale { along }
@@ -33,22 +34,12 @@ view Transport() {
         "Play"
       }
     </button>
-    <button
-      class="ghost icon"
-      aria-label="Previous event"
-      data-tip="Previous event"
+    <IconButton
+      label="Previous event"
+      icon={icons.skip_back}
       on.click={playback.previous_moment()}
-    >
-      <Icon name={icons.skip_back}/>
-    </button>
-    <button
-      class="ghost icon"
-      aria-label="Next event"
-      data-tip="Next event"
-      on.click={playback.next_moment()}
-    >
-      <Icon name={icons.skip_forward}/>
-    </button>
+    />
+    <IconButton label="Next event" icon={icons.skip_forward} on.click={playback.next_moment()}/>
     <span class="now">"{playback.now} ms"</span>
     <div class="segmented" role="group" aria-label="Speed">
       for speed in Speed.all {
