@@ -38,9 +38,9 @@
 
 .workbench {
   display: grid;
-  grid-template-columns: clamp(250px, 22vw, 340px) minmax(0, 1fr);
+  grid-template-columns: clamp(256px, 19vw, 300px) clamp(250px, 21.5vw, 340px) minmax(0, 1fr);
   align-items: start;
-  gap: 16px;
+  gap: 14px;
   max-width: 1760px;
   margin-inline: auto;
   padding: 16px;
@@ -54,6 +54,13 @@
   border-radius: 12px;
   background: var(--card);
 }
+
+.sheet > [role="tablist"] { padding-inline: 12px }
+.sheet > [role="tabpanel"] { margin: 0; padding: 10px 12px }
+.sheet h3 { margin: 0; font-size: 13px; overflow-wrap: anywhere }
+
+.note { margin: 6px 0; color: var(--muted-foreground); font-size: 12.5px }
+.swatch { flex: none; display: inline-block; width: 10px; height: 10px; border-radius: 3px; background: var(--tone) }
 
 /* A row of the timeline has a name, and then a track that lines up with those of the other rows. */
 .lane {

@@ -2,6 +2,7 @@ import widgets/toasts
 import widgets/tooltips
 import ./state/dragging
 import ./views/phone { Phone }
+import ./views/side_panel { SidePanel }
 import ./views/timeline { Timeline }
 import ./views/toolbar { Toolbar }
 import ./views/verdict { Verdict }
@@ -10,6 +11,7 @@ view Page() {
   <div class="app" on.keydown.escape={dragging.cancel()}>
     <Toolbar/>
     <main class="workbench">
+      <SidePanel/>
       <div class="stage">
         <Phone/>
       </div>

@@ -20,3 +20,8 @@ pub fn drag_on_phone(tab: BrowserTab, from: (F64, F64), to: (F64, F64)) {
   tab.point_at(screen, to.0, to.1)
   tab.pointer_up()
 }
+
+pub fn enter(tab: BrowserTab, field: Str, text: Str) {
+  tab.type(field, text)
+  tab.press("enter")
+}

@@ -81,6 +81,12 @@ fn names_only_others(gesture: Gesture, gestures: [Gesture]) -> Bool {
 pub fn Scene.control(self, id: Id) -> read Control? { @controls.first_where(it => it.id == id) }
 pub fn Scene.gesture(self, id: Id) -> read Gesture? { @gestures.first_where(it => it.id == id) }
 
+pub fn Scene.free_id(self) -> Id {
+  var id = 1
+  while @control(id) is not none or @gesture(id) is not none { id += 1 }
+  id
+}
+
 pub fn Scene.children(self, parent: Id?) -> List<Control> {
   @controls.filter(control => control.parent == parent)
 }

@@ -3,6 +3,7 @@ import storage
 import extra/undo
 import ../rules/examples { Example }
 import ../rules/replay { Trial, replay, winners }
+import ../rules/scene { Scene }
 import ../rules/story { stories }
 
 live saved = storage.slot("trial", Example.inbox.trial, on.outside_change: forget_history())
@@ -26,6 +27,7 @@ pub live can_undo = @history.can_undo()
 pub live can_redo = @history.can_redo()
 
 pub fn sketch(trial: Trial) { @draft = trial }
+pub fn sketch_scene(scene: Scene) { sketch(Trial { ..@trial, scene }) }
 pub fn abandon() { @draft = none }
 
 pub fn commit() {
@@ -38,6 +40,8 @@ pub fn change(trial: Trial) {
   @history.record(@saved.value)
   @saved.set(trial)
 }
+
+pub fn change_scene(scene: Scene) { change(Trial { ..@trial, scene }) }
 
 pub fn undo_step() {
   abandon()

@@ -1,5 +1,6 @@
 .who { display: grid; align-content: start; justify-items: start; gap: 3px }
-.name { color: var(--tone); font-weight: 650; overflow-wrap: anywhere }
+.name:hover { text-decoration: underline }
+.name { text-align: start; color: var(--tone); font-weight: 650; overflow-wrap: anywhere }
 
 .phase { padding: 0 8px; border-radius: 99px; background: var(--secondary); color: var(--muted-foreground); font-size: 12px; font-weight: 600 }
 .is-waiting, .is-held_back { background: none; box-shadow: inset 0 0 0 1px var(--tone); color: var(--tone) }

@@ -2,6 +2,7 @@
 import ../rules/gauges { Gauge }
 import ../rules/story { Story }
 import ../state/editor
+import ../state/inspector
 import ../state/playback
 import ./scale { Span, along, duration_of }
 import ./tones { tone }
@@ -16,7 +17,13 @@ pub view GestureLane(story: Story) {
     aria-label={story.label}
   >
     <div class="who">
-      <span class="name">{story.label}</span>
+      <button
+        class="plain name"
+        aria-label="Edit {story.label}"
+        on.click={inspector.show_gesture(story.id)}
+      >
+        {story.label}
+      </button>
       <span class="phase is-{@phase.name}">{@phase.label}</span>
     </div>
     <div class="what">

@@ -1,0 +1,54 @@
+// Lists a rule's numbers in one way, so that one form can edit any gesture.
+import ./gesture { Rule }
+
+// The ranges are those of the types in gesture.stet.
+pub table Setting | label: Str      | unit: Str | least: Int | most: Int {
+  count           | "Taps"          | ""        | 1          | 3
+  slop            | "May stray"     | "pt"      | 1          | 120
+  press           | "Longest press" | "ms"      | 20         | 1000
+  gap             | "Longest gap"   | "ms"      | 20         | 1000
+  wait            | "Hold for"      | "ms"      | 20         | 1000
+  distance        | "Starts after"  | "pt"      | 1          | 120
+  angle           | "Widest angle"  | "°"       | 1          | 89
+  time            | "Time limit"    | "ms"      | 20         | 1000
+}
+
+pub fn thresholds(rule: Rule) -> List<(Setting, Int)> {
+  match rule {
+    :tap(it) if it.count == 1 => [(:count, it.count), (:slop, it.slop), (:press, it.longest)]
+    :tap(it) => [(:count, it.count), (:slop, it.slop), (:press, it.longest), (:gap, it.gap)]
+    :hold(it) => [(:wait, it.wait), (:slop, it.slop)]
+    :swipe(it) => [(:distance, it.distance), (:angle, it.angle), (:time, it.longest)]
+    :scroll(it) => [(:distance, it.distance)]
+    :pinch(it) => [(:distance, it.distance)]
+  }
+}
+
+// A number that's out of range is brought to the nearer end of it.
+pub fn adjusted(take rule: Rule, setting: Setting, wanted: Int) -> Rule {
+  value = wanted.clamp(setting.least, setting.most)
+  match edit rule {
+    :tap(tap) => match setting {
+      :count => tap.count = value
+      :slop => tap.slop = value
+      :press => tap.longest = value
+      :gap => tap.gap = value
+      else => {}
+    }
+    :hold(hold) => match setting {
+      :wait => hold.wait = value
+      :slop => hold.slop = value
+      else => {}
+    }
+    :swipe(swipe) => match setting {
+      :distance => swipe.distance = value
+      :angle => swipe.angle = value
+      :time => swipe.longest = value
+      else => {}
+    }
+    :scroll(scroll) => if setting is :distance { scroll.distance = value }
+    :pinch(pinch) => if setting is :distance { pinch.distance = value }
+  }
+
+  rule
+}

@@ -1,0 +1,33 @@
+// What the side panel has open.
+import ../rules/gesture { Id }
+import ./editor
+
+pub table Tab | label: Str {
+  gestures    | "Gestures"
+}
+
+pub var tab = Tab.gestures
+
+// The scene's first gesture is open until someone picks another, or folds it away.
+var picked: Id? = none
+var is_folded = false
+
+pub live open_gesture: Id? = if @is_folded {
+  none
+} else if @picked is some(id) and editor.scene.gesture(id) is not none {
+  id
+} else {
+  editor.scene.gestures.first()?.id
+}
+
+pub fn show(tab: Tab) { @tab = tab }
+
+pub fn show_gesture(id: Id) {
+  show(:gestures)
+  @picked = id
+  @is_folded = false
+}
+
+pub fn toggle_gesture(id: Id) {
+  if @open_gesture == id { @is_folded = true } else { show_gesture(id) }
+}

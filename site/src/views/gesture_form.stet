@@ -1,0 +1,106 @@
+// One gesture's thresholds, and how it gets along with the others.
+import widgets/combobox
+import ../rules/gesture { Axis, Gesture, Heading, Id, Rule, Scroll, Swipe }
+import ../rules/thresholds { Setting, adjusted, thresholds }
+import ../rules/wiring
+import ../state/editor
+import ./fields { NumberField }
+
+pub view GestureForm(gesture: Gesture) {
+  fn sketch(rule: Rule) {
+    editor.sketch_scene(wiring.with_rule(editor.scene, gesture.id, rule))
+  }
+
+  fn change(rule: Rule) {
+    sketch(rule)
+    editor.commit()
+  }
+
+  <div class="gesture-form">
+    <Direction rule={gesture.rule} on.pick={change(value)}/>
+    for (setting, amount) in thresholds(gesture.rule) key setting {
+      <Threshold
+        setting={setting}
+        amount={amount}
+        on.slide={sketch(adjusted(gesture.rule, setting, value))}
+        on.set={change(adjusted(gesture.rule, setting, value))}
+      />
+    }
+    <GesturePicker
+      label="Waits for these to fail"
+      owner={gesture.id}
+      chosen={gesture.waits_for}
+      on.pick={editor.change_scene(wiring.with_waits(editor.scene, gesture.id, value))}
+    />
+    <GesturePicker
+      label="May run together with"
+      owner={gesture.id}
+      chosen={wiring.partners(editor.scene, gesture)}
+      on.pick={editor.change_scene(wiring.with_partners(editor.scene, gesture.id, value))}
+    />
+    <button
+      class="ghost small"
+      on.click={editor.change_scene(wiring.without_gestures(editor.scene, [gesture.id]))}
+    >
+      "Delete gesture"
+    </button>
+  </div>
+}
+
+view Direction(rule: Rule, on.pick: Rule) {
+  if rule is :swipe(swipe) {
+    <label class="direction">
+      "Direction"
+      <select value={swipe.heading} on.change={on.pick(:swipe(Swipe { ..swipe, heading: value }))}>
+        for heading in Heading.all { <option value={heading.name}>{heading.label}</option> }
+      </select>
+    </label>
+  } else if rule is :scroll(scroll) {
+    <label class="direction">
+      "Direction"
+      <select value={scroll.axis} on.change={on.pick(:scroll(Scroll { ..scroll, axis: value }))}>
+        for axis in Axis.all { <option value={axis.name}>{axis.label}</option> }
+      </select>
+    </label>
+  }
+}
+
+view Threshold(setting: Setting, amount: Int, on.slide: Int, on.set: Int) {
+  <div class="threshold">
+    <span>{setting.label}</span>
+    <NumberField label={setting.label} amount={amount} on.set={on.set(value)}/>
+    <small>{setting.unit}</small>
+    <input
+      type="range"
+      aria-label="{setting.label}, slider"
+      min={setting.least}
+      max={setting.most}
+      value={amount}
+      on.input={on.slide(value)}
+      on.change={on.set(value)}
+    />
+  </div>
+}
+
+view GesturePicker(label: Str, owner: Id, chosen: [Id], on.pick: List<Id>) {
+  var search = ""
+  live others = editor.scene.gestures.map(it => it.id).filter(id => id != owner).map(option_for)
+  live found = @others.filter(it => it.label.lower_ascii().contains(@search.lower_ascii()))
+
+  <div class="picker">
+    <span>{label}</span>
+    <combobox.MultiSelect
+      aria-label={label}
+      placeholder={if chosen.is_empty() { "None" } else { "" }}
+      chosen={chosen.map(option_for)}
+      options={@found}
+      no_options="No other gesture matches."
+      on.search={@search = value}
+      on.change={on.pick(value.filter_map(option => Id.of(try option.value.to_int())))}
+    />
+  </div>
+}
+
+fn option_for(id: Id) -> combobox.Option {
+  combobox.Option { value: "{id}", label: editor.scene.label(id) }
+}

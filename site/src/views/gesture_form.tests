@@ -1,0 +1,73 @@
+import test_tabs { BrowserTab, css, open_tab, role }
+import ../helpers { enter, open_example, verdict }
+
+with test_tabs
+
+fn open_gesture(tab: BrowserTab, label: Str) { tab.click(css(".fold > button", text: label)) }
+
+fn pick(tab: BrowserTab, field: Str, gesture: Str) {
+  tab.type(field, gesture)
+  tab.click(role(:option, gesture))
+  tab.press("escape")
+}
+
+test "a slider moves the line between two gestures" {
+  tab = open_tab("/")
+  tab.type("Starts after, slider", "27")
+  expect verdict(tab) == "Card swipe wins" and tab.value("Starts after") == "27"
+  tab.type("Starts after, slider", "28")
+  expect verdict(tab) == "List scroll wins"
+  tab.click("Undo")
+  expect tab.value("Starts after") == "27"
+}
+
+test "a field shows the number that was accepted" {
+  tab = open_tab("/")
+  for (typed, shown) in [("500", "89"), ("600", "89"), ("", "89"), ("20.6", "21"), ("-3", "1")] {
+    enter(tab, "Widest angle", typed)
+    expect tab.value("Widest angle") == shown
+  }
+}
+
+test "a swipe that has to go right fails to the left" {
+  tab = open_tab("/")
+  tab.type("Direction", "right")
+  expect tab.texts(css(".gauge.broken"))[0] == "Off course 158.7 of 35°"
+  expect verdict(tab) == "List scroll wins"
+}
+
+test "making the scroll wait saves the swipe" {
+  tab = open_tab("/")
+  enter(tab, "Starts after", "36")
+  expect verdict(tab) == "List scroll wins"
+  tab.click("Edit List scroll")
+  pick(tab, "Waits for these to fail", "Card swipe")
+  expect verdict(tab) == "Card swipe wins"
+  tab.type("Playhead", "125")
+  expect tab.texts(css(".reason"))[3]
+    == "Matched at 119 ms, but has to wait for Card swipe to fail."
+}
+
+test "running together shows on both gestures, and either can end it" {
+  tab = open_tab("/")
+  pick(tab, "May run together with", "List scroll")
+  expect verdict(tab) == "Card swipe and List scroll win"
+  open_gesture(tab, "List scroll")
+  tab.click(css(".chip-remove"))
+  expect verdict(tab) == "Card swipe wins"
+}
+
+test "deleting a gesture frees the one that waited for it" {
+  tab = open_example("Double-tap a photo")
+  tab.click("Delete gesture")
+  expect verdict(tab) == "Photo tap wins" and tab.texts(css(".now")) == ["120 ms"]
+  expect tab.count(css(".chip")) == 0
+}
+
+test "a new gesture joins the contest, and opens for editing" {
+  tab = open_tab("/")
+  tab.click("Add a gesture to Card")
+  tab.click(css(".kind", showing: "croll"))
+  tab.type("Direction", "any way")
+  expect verdict(tab) == "Card scroll wins"
+}
