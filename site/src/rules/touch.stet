@@ -131,6 +131,20 @@ pub fn Touch.ends_at(self) -> Ms {
   @fingers.map(finger => finger.lifts_at()).max() else panic("a touch has a finger")
 }
 
+// The new finger lands beside the last one, and stays still until the touch is over.
+pub fn Touch.with_another_finger(self, wanted: Int) -> Touch {
+  shortest_press = 80
+  lands_at = wanted.clamp(0, last_ms - shortest_press)
+  lifts_at = max(lands_at + shortest_press, @ends_at())
+  place = @fingers[@fingers.size - 1].landing().plus(Point { x: -40.0, y: 30.0 })
+  added = Finger { keyframes: [Keyframe.near(lands_at, place), Keyframe.near(lifts_at, place)] }
+  Touch { fingers: @fingers + [added] }
+}
+
+pub fn Touch.without_finger(self, position: Int) -> Touch {
+  Touch { fingers: @fingers[..position].list() + @fingers[position + 1..] }
+}
+
 // A short way to write a finger, with a time, an x and a y for each keyframe.
 pub fn finger(keyframes: [(Int, Int, Int)]) -> Finger {
   Finger { keyframes: keyframes.map(((at, x, y)) => Keyframe { at, x, y }) }

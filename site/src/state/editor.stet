@@ -5,6 +5,7 @@ import ../rules/examples { Example }
 import ../rules/replay { Trial, replay, winners }
 import ../rules/scene { Scene }
 import ../rules/story { stories }
+import ../rules/touch { Touch }
 
 live saved = storage.slot("trial", Example.inbox.trial, on.outside_change: forget_history())
 var history = undo.History<Trial>.new(max_steps: 200)
@@ -42,6 +43,7 @@ pub fn change(trial: Trial) {
 }
 
 pub fn change_scene(scene: Scene) { change(Trial { ..@trial, scene }) }
+pub fn change_touch(touch: Touch) { change(Trial { ..@trial, touch }) }
 
 pub fn undo_step() {
   abandon()

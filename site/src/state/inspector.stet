@@ -4,6 +4,7 @@ import ./editor
 
 pub table Tab | label: Str {
   gestures    | "Gestures"
+  touch       | "Touch"
 }
 
 pub var tab = Tab.gestures

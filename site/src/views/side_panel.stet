@@ -2,6 +2,7 @@
 import widgets/tabs
 import ../state/inspector { Tab }
 import ./gestures_panel { GesturesPanel }
+import ./touch_panel { TouchPanel }
 
 pub view SidePanel() {
   <section class="side-panel sheet" aria-label="Settings">
@@ -17,6 +18,7 @@ pub view SidePanel() {
     <tabs.Panel id="settings">
       match inspector.tab {
         :gestures => <GesturesPanel/>
+        :touch => <TouchPanel/>
       }
     </tabs.Panel>
   </section>
