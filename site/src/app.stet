@@ -1,6 +1,8 @@
 import widgets/toasts
 import widgets/tooltips
 import ./state/dragging
+import ./state/editor
+import ./views/explorer { Explorer }
 import ./views/phone { Phone }
 import ./views/side_panel { SidePanel }
 import ./views/timeline { Timeline }
@@ -8,7 +10,7 @@ import ./views/toolbar { Toolbar }
 import ./views/verdict { Verdict }
 
 view Page() {
-  <div class="app" on.keydown.escape={dragging.cancel()}>
+  <div class="app" on.keydown.escape={back_out()}>
     <Toolbar/>
     <main class="workbench">
       <SidePanel/>
@@ -18,9 +20,14 @@ view Page() {
       <div class="results">
         <Verdict/>
         <Timeline/>
+        <Explorer/>
       </div>
     </main>
     <toasts.ToastList/>
     <tooltips.Tooltips/>
   </div>
+}
+
+fn back_out() {
+  if dragging.is_under_way { dragging.cancel() } else { editor.look_away() }
 }

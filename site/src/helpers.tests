@@ -1,4 +1,4 @@
-import test_tabs { BrowserTab, css, open_tab }
+import test_tabs { BrowserTab, becomes_true, css, open_tab }
 
 pub fn open_example(title: Str) -> BrowserTab {
   tab = open_tab("/")
@@ -24,4 +24,9 @@ pub fn drag_on_phone(tab: BrowserTab, from: (F64, F64), to: (F64, F64)) {
 pub fn enter(tab: BrowserTab, field: Str, text: Str) {
   tab.type(field, text)
   tab.press("enter")
+}
+
+// Waits for the background searches.
+pub fn searched(tab: BrowserTab) {
+  expect becomes_true(10s, () => tab.count(css("[aria-busy=true]")) == 0)
 }

@@ -57,3 +57,19 @@ pub fn ranked(misses: [NearMiss]) -> List<NearMiss> {
 
   kept
 }
+
+pub table Closeness | label: Str {
+  knife_edge        | "Knife edge"
+  narrow            | "Narrow"
+  comfortable       | "Comfortable"
+  clear             | "Clear"
+}
+
+pub fn closeness(misses: [NearMiss]) -> Closeness {
+  match misses.map(miss => miss.nudge.percent_of_reach()).min() {
+    some(0..=15) => :knife_edge
+    some(16..=50) => :narrow
+    some(_) => :comfortable
+    none => :clear
+  }
+}

@@ -35,3 +35,14 @@ test "the nearest miss comes first, and none is listed twice" {
   expect listed.size == found.size and listed.is_sorted_by(miss => miss.nudge.percent_of_reach())
   expect listed.all(miss => miss.outcome == [5])
 }
+
+test "closeness goes by the nearest miss" {
+  touch = Example.inbox.trial.touch
+  rated = [7, -8, 25, 26].map(amount => {
+    near = NearMiss { nudge: Nudge { knob: :pace, amount }, touch, outcome: [] }
+    closeness([NearMiss { ..near, nudge: Nudge { knob: :turn, amount: 30 } }, near])
+  })
+
+  expect rated == [:knife_edge, :narrow, :narrow, :comfortable]
+  expect closeness([]) == :clear
+}

@@ -7,6 +7,7 @@ import ./editor
 data Drag { handle: Handle, pointer: Int, origin: Point, start: Trial }
 
 var drag: Drag? = none
+pub live is_under_way = @drag is not none
 
 fn place_of(event: PointerEvent) -> Point { Point { x: event.client_x, y: event.client_y } }
 

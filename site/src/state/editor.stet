@@ -14,8 +14,15 @@ var history = undo.History<Trial>.new(max_steps: 200)
 // history when it's committed.
 var draft: Trial? = none
 
-// The trial as it was before the edit that's under way.
-pub live steady: Trial = @saved.value
+// Another trial that's shown in place of one's own. Editing it makes it one's own.
+pub data Preview { title: Text, trial: Trial }
+pub var preview: Preview? = none
+
+// What's shown, apart from the edit that's under way.
+pub live steady: Trial = @preview?.trial else @saved.value
+
+// What's being worked on, apart from any preview.
+pub live own: Trial = @draft else @saved.value
 
 pub live trial: Trial = @draft else @steady
 pub live scene = @trial.scene
@@ -31,12 +38,22 @@ pub fn sketch(trial: Trial) { @draft = trial }
 pub fn sketch_scene(scene: Scene) { sketch(Trial { ..@trial, scene }) }
 pub fn abandon() { @draft = none }
 
+pub fn look_at(preview: Preview) {
+  abandon()
+  @preview = preview
+}
+
+pub fn look_away() {
+  abandon()
+  @preview = none
+}
+
 pub fn commit() {
   if @draft.take() is some(edited) and edited != @steady { change(edited) }
 }
 
 pub fn change(trial: Trial) {
-  abandon()
+  look_away()
   if trial == @saved.value { return }
   @history.record(@saved.value)
   @saved.set(trial)
@@ -46,13 +63,13 @@ pub fn change_scene(scene: Scene) { change(Trial { ..@trial, scene }) }
 pub fn change_touch(touch: Touch) { change(Trial { ..@trial, touch }) }
 
 pub fn undo_step() {
-  abandon()
+  look_away()
   var restored = copy @saved.value
   if @history.undo(edit restored) { @saved.set(restored) }
 }
 
 pub fn redo_step() {
-  abandon()
+  look_away()
   var restored = copy @saved.value
   if @history.redo(edit restored) { @saved.set(restored) }
 }

@@ -18,3 +18,5 @@
 .clock { font-size: 14px }
 .title { font-size: 24px }
 .notch { fill: light-dark(#171a24, #07080c) }
+
+.ghost-path { fill: none; stroke: var(--finger); stroke-width: 2; stroke-dasharray: 4 5; opacity: 0.55 }

@@ -3,7 +3,7 @@ import ../rules/touch { screen_height, screen_width }
 import ../state/dragging
 import ../state/editor
 import ./controls { Controls }
-import ./finger_path { FingerPath }
+import ./finger_path { FingerPath, corners }
 
 pub view Phone() {
   <div class="phone">
@@ -20,6 +20,11 @@ pub view Phone() {
       <rect class="notch" x="140" y="8" width="80" height="22" rx="11"/>
       <text class="title" x="18" y="60">{editor.scene.name}</text>
       <Controls scene={editor.scene}/>
+      if editor.preview?.trial.scene == editor.own.scene {
+        for i, finger in editor.own.touch.fingers key i {
+          <polyline class="ghost-path" points={corners(finger)}/>
+        }
+      }
       for i, finger in editor.touch.fingers key i {
         <FingerPath position={i} finger={finger}/>
       }

@@ -7,3 +7,14 @@
 
 h2 { margin: 0; color: var(--tone); font-size: 22px; overflow-wrap: anywhere }
 p { margin: 2px 0 0 }
+.previewing { border-color: var(--tone); border-style: dashed }
+
+.footer { display: flex; flex-wrap: wrap; align-items: center; gap: 4px 6px; min-height: 28px; margin-top: 4px }
+.footer p { flex: 1 1 240px; margin: 0 }
+.footer [aria-busy="true"] { opacity: 0.55; transition: opacity 0.1s 0.25s }
+.footer button { border: 1px solid var(--border); background: var(--card) }
+
+.badge { margin-right: 3px; background: var(--foreground); color: var(--card) }
+.is-knife_edge { background: var(--destructive) }
+.is-narrow { background: var(--warning) }
+.is-comfortable, .is-clear { background: var(--success) }

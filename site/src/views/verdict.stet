@@ -1,11 +1,52 @@
 // Says who wins the touch, and how narrowly.
+import ../rules/search { closeness }
 import ../rules/summary { headline, margin }
-import ../state/editor
+import ../state/editor { Preview }
+import ../state/nearby { Findings }
 import ./tones { outcome_tones }
 
 pub view Verdict() {
-  <section class="verdict {outcome_tones(editor.scene, editor.outcome)}" aria-label="Outcome">
-    <h2>{headline(editor.scene, editor.outcome)}</h2>
+  <section
+    class="verdict {outcome_tones(editor.scene, editor.outcome)}"
+    class.previewing={editor.preview is not none}
+    aria-label="Outcome"
+  >
+    <h2 aria-live="polite">{headline(editor.scene, editor.outcome)}</h2>
     <p class="margin">{margin(editor.scene, editor.contest)}</p>
+    <div class="footer">
+      if editor.preview is some(preview) {
+        <Previewing preview={preview}/>
+      } else if nearby.findings is some(findings) {
+        <Narrowness findings={findings}/>
+      }
+    </div>
   </section>
+}
+
+view Narrowness(findings: Findings) {
+  live rating = closeness(findings.misses)
+
+  <p class="narrowness" aria-busy={nearby.is_searching}>
+    <strong class="badge is-{@rating.name}">{@rating.label}</strong>
+    if findings.misses.first() is some(miss) {
+      " {findings.preview_of(miss).title}, and {headline(findings.trial.scene, miss.outcome)}."
+    } else {
+      " No single nudge within reach changes this."
+    }
+  </p>
+  if findings.misses.first() is some(miss) {
+    <button class="small" on.click={nearby.show(findings.preview_of(miss))}>"Show me"</button>
+  }
+}
+
+view Previewing(preview: Preview) {
+  <p class="preview"><strong class="badge">"Preview"</strong>" {preview.title}"</p>
+  <button
+    class="small"
+    data-tip="Takes the place of your own, until you undo"
+    on.click={editor.change(preview.trial)}
+  >
+    "Edit this"
+  </button>
+  <button class="small" on.click={editor.look_away()}>"Back to mine"</button>
 }

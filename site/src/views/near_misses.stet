@@ -1,0 +1,63 @@
+// Lists the near misses, under the outcomes that they lead to.
+import ../rules/replay { Outcome }
+import ../rules/search { NearMiss }
+import ../rules/summary { headline }
+import ../state/editor
+import ../state/nearby { Findings }
+import ./tones { outcome_tones }
+
+const rows_at_first = 4
+
+pub view NearMisses() {
+  <div class="near-misses" aria-busy={nearby.is_searching}>
+    if nearby.findings is some(findings) {
+      for outcome, misses in findings.misses.group_by(miss => miss.outcome) {
+        <Group findings={findings} outcome={outcome} misses={misses}/>
+      }
+      if findings.misses.is_empty() {
+        <p class="note">
+          "No single nudge changes who wins. The search turned the path by up to 30°, changed its pace "
+          "and length by up to half, and moved the touch by up to 30 pt and each keyframe by up to 20 pt "
+          "or 120 ms."
+        </p>
+      }
+    }
+  </div>
+}
+
+view Group(findings: Findings, outcome: Outcome, misses: [NearMiss]) {
+  var shows_all = false
+  live scene = findings.trial.scene
+
+  <div class="group {outcome_tones(@scene, outcome)}">
+    <header>
+      <h3><span class="swatch"></span>"{headline(@scene, outcome)} instead"</h3>
+      if misses.size > rows_at_first {
+        <button class="ghost small" on.click={@shows_all = not @shows_all}>
+          if @shows_all { "Show fewer" } else { "Show all {misses.size}" }
+        </button>
+      }
+    </header>
+    <ul>
+      for i, miss in misses.first_items(if @shows_all { misses.size } else { rows_at_first })
+          key i {
+        <Row findings={findings} miss={miss}/>
+      }
+    </ul>
+  </div>
+}
+
+view Row(findings: Findings, miss: NearMiss) {
+  live preview = findings.preview_of(miss)
+  live is_shown = editor.preview == @preview
+
+  <li class.shown={@is_shown}>
+    <button
+      class="plain miss"
+      aria-pressed={@is_shown}
+      on.click={if @is_shown { editor.look_away() } else { nearby.show(@preview) }}
+    >
+      {@preview.title}
+    </button>
+  </li>
+}

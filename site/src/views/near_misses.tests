@@ -1,0 +1,71 @@
+import test_tabs { css, open_tab }
+import ../helpers { drag_on_phone, enter, open_example, path, searched, verdict }
+
+with test_tabs
+
+const first_path = "310,340 274,326 200,304 100,300"
+
+test "the near misses are listed nearest first, under their outcomes" {
+  tab = open_example("Double-tap a photo")
+  searched(tab)
+  expect tab.texts(css(".near-misses h3")) == ["Photo tap wins instead", "Nobody wins instead"]
+  expect tab.texts(css(".miss")).first_items(4) == [
+    "Finger 2 comes 13 ms later",
+    "Finger 1 lifts 13 ms earlier",
+    "Finger 2 lands 13 ms later",
+    "Touch takes 6% more time",
+  ]
+  expect tab.texts(css(".narrowness"))
+    == ["Knife edge Finger 2 comes 13 ms later, and Photo tap wins."]
+}
+
+test "every listed miss ends as its heading says" {
+  tab = open_tab("/")
+  searched(tab)
+  tab.click(css(".near-misses header button"))
+  misses = tab.texts(css(".miss"))
+  expect misses.size > 4 and tab.texts(css(".near-misses h3")) == ["List scroll wins instead"]
+  for miss in misses {
+    tab.click(miss)
+    expect verdict(tab) == "List scroll wins" and tab.texts(css(".preview")) == ["Preview {miss}"]
+  }
+}
+
+test "a preview leaves one's own touch alone" {
+  tab = open_tab("/")
+  searched(tab)
+  tab.click("Show me")
+  expect path(tab) != first_path and tab.attribute(css(".ghost-path"), "points") == first_path
+  match each(0..4) {
+    0 => tab.click("Back to mine")
+    1 => tab.press("escape")
+    2 => tab.click(css(".miss[aria-pressed=true]"))
+    else => tab.reload()
+  }
+
+  expect path(tab) == first_path and verdict(tab) == "Card swipe wins" and tab.is_disabled("Undo")
+}
+
+test "editing a preview makes it one's own, until Undo" {
+  tab = open_tab("/")
+  searched(tab)
+  tab.click("Show me")
+  if each(true, false) {
+    tab.click("Edit this")
+  } else {
+    drag_on_phone(tab, (200.0, 304.0), (210.0, 304.0))
+  }
+
+  expect verdict(tab) == "List scroll wins" and not tab.is_visible("Back to mine")
+  tab.click("Undo")
+  expect path(tab) == first_path
+}
+
+test "the search follows an edit, and says when it finds nothing" {
+  tab = open_tab("/")
+  enter(tab, "Starts after", "8")
+  enter(tab, "Widest angle", "89")
+  searched(tab)
+  expect tab.texts(css(".narrowness")) == ["Clear No single nudge within reach changes this."]
+  expect tab.count(css(".miss")) == 0
+}
