@@ -9,6 +9,28 @@ pub fn describe(nudge: Nudge, touch: Touch) -> Text {
   "{subject(nudge.knob, touch)} {nudge.amount.abs()}{nudge.knob.unit} {way}"
 }
 
+pub fn describe_all(nudges: [Nudge], touch: Touch) -> Text {
+  var text = ""
+  for i, nudge in nudges {
+    part = describe(nudge, touch)
+    text.add(if i == 0 { part } else { "; {part.lower_ascii()}" })
+  }
+
+  text
+}
+
+pub fn knob_name(knob: Knob) -> Text {
+  match knob {
+    :turn => "Angle"
+    :pace => "Pace"
+    :stretch => "Length"
+    :shift_x | :keyframe_x(_) => "Left or right"
+    :shift_y | :keyframe_y(_) => "Up or down"
+    :delay(finger) => "Finger {finger + 1}'s delay"
+    :keyframe_time(_) => "Timing"
+  }
+}
+
 // The words for a negative amount and for a positive one.
 pub table ends(knob: Knob) -> (Str, Str) {
   :turn                          => ("anticlockwise", "clockwise")

@@ -50,7 +50,7 @@ pub fn step(handle: Handle, event: KeyEvent) {
   editor.change(moved(editor.trial, handle, across * size, down * size))
 }
 
-table arrow(key: Str) -> (Int, Int)? {
+pub table arrow(key: Str) -> (Int, Int)? {
   "ArrowLeft"  => (-1, 0)
   "ArrowRight" => (1, 0)
   "ArrowUp"    => (0, -1)

@@ -1,0 +1,132 @@
+// A picture of who wins all around the touch. A click on a tile previews it.
+import ../rules/nudge { Knob, broad_knobs }
+import ../rules/nudge_names { ends, knob_name }
+import ../rules/outcome_map { Cell, half_height, half_width, shares }
+import ../rules/summary { headline, names }
+import ../state/dragging
+import ../state/editor
+import ../state/mapping { Survey }
+import ../state/nearby
+import ./tones { outcome_tones }
+
+const columns = half_width * 2 + 1
+const rows = half_height * 2 + 1
+const middle = Cell { column: 0, row: 0 }
+
+pub view MapView() {
+  <div class="outcome-map" aria-busy={mapping.is_surveying}>
+    if mapping.survey is some(survey) {
+      <div class="axes">
+        <KnobPicker
+          label="Across"
+          survey={survey}
+          knob={survey.axes.across}
+          on.pick={mapping.choose_across(value)}
+        />
+        <KnobPicker
+          label="Down"
+          survey={survey}
+          knob={survey.axes.down}
+          on.pick={mapping.choose_down(value)}
+        />
+      </div>
+      <Grid survey={survey}/>
+    }
+  </div>
+}
+
+view KnobPicker(label: Str, survey: Survey, knob: Knob, on.pick: Knob) {
+  live knobs = broad_knobs(survey.trial.touch)
+
+  <label>
+    {label}
+    <select value={@knobs.find(knob) else 0} on.change={on.pick(@knobs[value])}>
+      for i, choice in @knobs key i { <option value={i}>{knob_name(choice)}</option> }
+    </select>
+  </label>
+}
+
+view Grid(survey: Survey) {
+  var pointed: Cell? = none
+  var clicked = middle
+  live scene = survey.trial.scene
+  live is_previewed = editor.preview is not none and survey.preview_of(@clicked) == editor.preview
+  live current = if @is_previewed { @clicked } else { middle }
+
+  fn pick(cell: Cell) {
+    @clicked = cell
+    if survey.preview_of(cell) is some(preview) { nearby.show(preview) } else { editor.look_away() }
+  }
+
+  fn step(event: KeyEvent) {
+    (across, down) = dragging.arrow(event.key) else return
+    event.prevent_default()
+    pick(cell_near(@current.column + across, @current.row + down))
+  }
+
+  <div class="plot">
+    <Ends class="down" knob={survey.axes.down}/>
+    <svg
+      viewBox="{-half_width} {-half_height} {columns} {rows}"
+      role="button"
+      tabindex="0"
+      aria-label="Map of who wins nearby touches. The arrow keys preview them."
+      on.keydown={step(event)}
+      on.pointermove={@pointed = cell_under(event)}
+      on.pointerleave={@pointed = none}
+      on.click={pick(cell_under(event))}
+    >
+      for tile in survey.tiles key tile.cell {
+        <rect
+          class="tile {outcome_tones(@scene, tile.outcome)}"
+          x={tile.cell.column}
+          y={tile.cell.row}
+          width="1"
+          height="1"
+        />
+      }
+      <circle class="own" cx="0.5" cy="0.5" r="0.5"/>
+      if @is_previewed {
+        <rect class="outline" x={@clicked.column} y={@clicked.row} width="1" height="1"/>
+      }
+    </svg>
+    <Ends class="across" knob={survey.axes.across}/>
+  </div>
+  <ul class="legend">
+    for (outcome, percent) in shares(survey.tiles) key outcome {
+      <li class={outcome_tones(@scene, outcome)}>
+        <span class="swatch"></span>
+        "{names(@scene, outcome)} {if percent == 0 { "<1" } else { "{percent}" }}%"
+      </li>
+    }
+  </ul>
+  <p class="note caption">{caption(survey, @pointed)}</p>
+}
+
+view Ends(knob: Knob, ...div) {
+  live words = ends(knob)
+
+  <div ...>
+    <span>"{knob.reach}{knob.unit} {@words.0}"</span>
+    <span>"{knob.reach}{knob.unit} {@words.1}"</span>
+  </div>
+}
+
+fn cell_near(column: Int, row: Int) -> Cell {
+  Cell { column: column.clamp(-half_width, half_width), row: row.clamp(-half_height, half_height) }
+}
+
+fn cell_under(event: PointerEvent) -> Cell {
+  column = (event.x / event.width * F64(columns)).to_int_clamped(0, columns)
+  row = (event.y / event.height * F64(rows)).to_int_clamped(0, rows)
+  cell_near(column - half_width, row - half_height)
+}
+
+fn caption(survey: Survey, pointed: Cell?) -> Text {
+  if survey.tiles.first_where(it => it.cell == pointed) is some(tile)
+      and survey.preview_of(tile.cell) is some(preview) {
+    return "{preview.title}: {headline(survey.trial.scene, tile.outcome)}."
+  }
+
+  "The dot is your touch. Click a tile to preview it."
+}

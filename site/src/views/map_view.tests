@@ -1,0 +1,56 @@
+import test_tabs { BrowserTab, css, open_tab }
+import ../helpers { open_example, searched, verdict }
+
+with test_tabs
+
+const map = css(".plot svg")
+
+fn click_tile(tab: BrowserTab, column: Int, row: Int) {
+  tab.point_at(map, F64(column) + 0.5, F64(row) + 0.5)
+  tab.pointer_down()
+  tab.pointer_up()
+}
+
+fn tone_at(tab: BrowserTab, column: Int, row: Int) -> Text? {
+  tab.attribute(css(".tile[x='{column}'][y='{row}']"), "class")
+}
+
+// The path leaves at 21.3°, and the scroll wins beyond 24.6°. Each column is 2°, and the second
+// rounds to a tie that the swipe wins. So the scroll has 13 columns of the 31.
+test "the map shows where the swipe turns into a scroll" {
+  tab = open_tab("/")
+  searched(tab)
+  tab.type("Across", "Angle")
+  tab.type("Down", "Pace")
+  searched(tab)
+  expect tab.texts(css(".legend li")) == ["Card swipe 58%", "List scroll 42%"]
+  expect tab.texts(css(".across span")) == ["30° anticlockwise", "30° clockwise"]
+  expect tone_at(tab, 2, 4) == "tile tone-1 blend-1" and tone_at(tab, 3, 4) == "tile tone-2 blend-2"
+
+  click_tile(tab, 5, -4)
+  title = "Path turned 10° clockwise; touch takes 20% less time"
+  expect tab.texts(css(".preview")) == ["Preview {title}"] and verdict(tab) == "List scroll wins"
+  tab.point_at(map, 5.5, -3.5)
+  expect tab.texts(css(".outcome-map .caption")) == ["{title}: List scroll wins."]
+  tab.press_in(map, "down")
+  expect tab.texts(css(".preview"))
+    == ["Preview Path turned 10° clockwise; touch takes 15% less time"]
+  click_tile(tab, 0, 0)
+  expect verdict(tab) == "Card swipe wins" and tab.count(css(".preview")) == 0
+}
+
+test "the map starts on the knobs that matter most, and never has one twice" {
+  tab = open_example("Double-tap a photo")
+  searched(tab)
+  expect tab.texts(css(".across span, .down span"))
+    == ["50% less time", "50% more time", "120 ms earlier", "120 ms later"]
+  tab.type("Down", "Finger 2's delay")
+  searched(tab)
+  expect tab.texts(css(".across span, .down span"))
+    == ["120 ms earlier", "120 ms later", "50% less time", "50% more time"]
+
+  tab.click("Touch")
+  tab.click("Remove finger 2")
+  searched(tab)
+  expect tab.texts(css(".legend li")) == ["Photo tap 100%"]
+}
