@@ -53,6 +53,7 @@
   border: 1px solid var(--border);
   border-radius: 12px;
   background: var(--card);
+  --background: var(--card);
 }
 
 .sheet > [role="tablist"] { padding-inline: 12px }
@@ -81,3 +82,6 @@
   background: var(--playhead);
   pointer-events: none;
 }
+
+/* On the right, a toast would cover the buttons of the test cases. */
+.toasts { --toasts-inset: auto auto 1rem 1rem }

@@ -4,7 +4,7 @@ import ../rules/gesture { Axis, Gesture, Heading, Id, Rule, Scroll, Swipe }
 import ../rules/thresholds { Setting, adjusted, thresholds }
 import ../rules/wiring
 import ../state/editor
-import ./fields { NumberField }
+import ./inputs { NumberField }
 
 pub view GestureForm(gesture: Gesture) {
   fn sketch(rule: Rule) {

@@ -4,9 +4,10 @@ import ../rules/search { NearMiss }
 import ../rules/summary { headline }
 import ../state/editor
 import ../state/nearby { Findings }
+import ./save_button { SaveButton }
 import ./tones { outcome_tones }
 
-const rows_at_first = 4
+const rows_at_first = 6
 
 pub view NearMisses() {
   <div class="near-misses" aria-busy={nearby.is_searching}>
@@ -59,5 +60,10 @@ view Row(findings: Findings, miss: NearMiss) {
     >
       {@preview.title}
     </button>
+    <SaveButton
+      preview={@preview}
+      class="ghost small"
+      aria-label="Save as a test case: {@preview.title}"
+    />
   </li>
 }

@@ -20,14 +20,15 @@ test "the near misses are listed nearest first, under their outcomes" {
 }
 
 test "every listed miss ends as its heading says" {
-  tab = open_tab("/")
+  tab = open_example("Pinch a photo in a feed")
   searched(tab)
-  tab.click(css(".near-misses header button"))
+  expect tab.count(css(".miss")) == 6
+  tab.click("Show all 12")
   misses = tab.texts(css(".miss"))
-  expect misses.size > 4 and tab.texts(css(".near-misses h3")) == ["List scroll wins instead"]
+  expect misses.size == 12 and tab.texts(css(".near-misses h3")) == ["Feed scroll wins instead"]
   for miss in misses {
     tab.click(miss)
-    expect verdict(tab) == "List scroll wins" and tab.texts(css(".preview")) == ["Preview {miss}"]
+    expect verdict(tab) == "Feed scroll wins" and tab.texts(css(".preview")) == ["Preview {miss}"]
   }
 }
 

@@ -2,7 +2,7 @@
 import icons { Icon }
 import ../state/editor
 import ../state/playback { Speed }
-import ./fields { IconButton }
+import ./inputs { IconButton }
 import ./finger_lane { FingerLane }
 import ./gesture_lane { GestureLane }
 import ./scale { along }

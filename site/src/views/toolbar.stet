@@ -3,7 +3,7 @@ import icons { Icon }
 import widgets/menus
 import ../rules/examples { Example }
 import ../state/editor
-import ./fields { IconButton }
+import ./inputs { IconButton }
 
 pub view Toolbar() {
   <header class="toolbar">

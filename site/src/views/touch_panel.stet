@@ -5,7 +5,7 @@ import ../rules/touch { Finger, Keyframe, Point, max_fingers }
 import ../state/editor
 import ../state/keyframes
 import ../state/playback
-import ./fields { IconButton, NumberField }
+import ./inputs { IconButton, NumberField }
 
 pub view TouchPanel() {
   for position, finger in editor.touch.fingers key position {

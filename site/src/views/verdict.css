@@ -12,7 +12,7 @@ p { margin: 2px 0 0 }
 .footer { display: flex; flex-wrap: wrap; align-items: center; gap: 4px 6px; min-height: 28px; margin-top: 4px }
 .footer p { flex: 1 1 240px; margin: 0 }
 .footer [aria-busy="true"] { opacity: 0.55; transition: opacity 0.1s 0.25s }
-.footer button { border: 1px solid var(--border); background: var(--card) }
+.footer :global(button) { border: 1px solid var(--border); background: var(--card) }
 
 .badge { margin-right: 3px; background: var(--foreground); color: var(--card) }
 .is-knife_edge { background: var(--destructive) }

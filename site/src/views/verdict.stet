@@ -3,6 +3,7 @@ import ../rules/search { closeness }
 import ../rules/summary { headline, margin }
 import ../state/editor { Preview }
 import ../state/nearby { Findings }
+import ./save_button { SaveButton }
 import ./tones { outcome_tones }
 
 pub view Verdict() {
@@ -41,6 +42,7 @@ view Narrowness(findings: Findings) {
 
 view Previewing(preview: Preview) {
   <p class="preview"><strong class="badge">"Preview"</strong>" {preview.title}"</p>
+  <SaveButton preview={preview} class="small" aria-label="Save as a test case"/>
   <button
     class="small"
     data-tip="Takes the place of your own, until you undo"

@@ -1,0 +1,11 @@
+.buttons { display: flex; flex-wrap: wrap; gap: 4px; margin-bottom: 8px }
+.buttons > button:first-child { margin-right: auto }
+.alert { margin-bottom: 8px }
+
+.case { display: grid; white-space: normal }
+.case small { color: var(--muted-foreground) }
+.winner, .with-edits, .actions { display: inline-flex; align-items: center; gap: 6px }
+.winner { white-space: normal; text-align: start }
+.with-edits { flex-wrap: wrap; gap: 2px 6px }
+.with-edits:hover .winner { text-decoration: underline }
+.actions { gap: 0 }

@@ -1,0 +1,135 @@
+// The saved test cases, each beside what its touch does with the thresholds as they are now.
+import fields
+import icons { Icon }
+import uploads
+import extra/data_table
+import ../rules/cases { Case }
+import ../rules/replay { Outcome, Trial, outcome }
+import ../rules/scene { Scene }
+import ../rules/summary { names }
+import ../state/editor { Preview }
+import ../state/nearby
+import ../state/playback
+import ../state/saved_cases
+import ./inputs { IconButton }
+import ./tones { outcome_tones }
+
+data Line { number: Int, name: Text, saved: Text, now: Text }
+Line is fields.Fields
+
+pub view CasesTable() {
+  live columns = [
+    data_table.column("name", "Case"),
+    data_table.column("saved", "When saved"),
+    data_table.column("now", "With your edits"),
+    data_table.actions_column("Actions", width: 90),
+  ]
+  live lines = List.filled_by(saved_cases.all.size, i => line_for(i + 1, saved_cases.all[i]))
+  live table = data_table.table(@lines, line => "{line.number}", @columns, is_paged: false)
+
+  <Buttons/>
+  if saved_cases.is_unreadable {
+    <p class="alert warning">"The test cases stored in this browser can't be read."</p>
+  } else if saved_cases.hidden_count > 0 {
+    <p class="alert warning">
+      "Left out: {saved_cases.hidden_count.with_noun("stored case", "stored cases")} that didn't replay as stated."
+    </p>
+  }
+  if @lines.is_empty() {
+    <p class="note">
+      "No test cases yet. Save a near miss, and then change a threshold to see whether its winner changes."
+    </p>
+  } else {
+    <data_table.Table table={@table} label="Test cases">
+      view cell(line, field) {
+        if saved_cases.all.get(line.number - 1) is some(case) {
+          <CaseCell line={line} case={case} field={field}/>
+        }
+      }
+    </data_table.Table>
+  }
+}
+
+view Buttons() {
+  <div class="buttons">
+    <button
+      class="small"
+      disabled={saved_cases.has(editor.own)}
+      on.click={saved_cases.save(Preview { title: "Touch as drawn", trial: editor.own })}
+    >
+      <Icon name={icons.bookmark_plus}/>
+      "Save my touch"
+    </button>
+    <uploads.FileButton
+      class="ghost small"
+      accept=".json,application/json"
+      on.files={for file in value { saved_cases.read_file(file) }}
+    >
+      <Icon name={icons.upload}/>
+      "Import"
+    </uploads.FileButton>
+    <button
+      class="ghost small"
+      disabled={saved_cases.all.is_empty()}
+      on.click={saved_cases.download()}
+    >
+      <Icon name={icons.download}/>
+      "Export JSON"
+    </button>
+  </div>
+}
+
+view CaseCell(line: Line, case: Case, field: Str) {
+  live edited = Trial { ..case.trial, scene: editor.own.scene }
+
+  match field {
+    "name" => <span class="case">
+      "{line.number}. {line.name}" <small>{case.trial.scene.name}</small>
+    </span>
+    "saved" => <Winner scene={case.trial.scene} winners={case.winners}/>
+    "now" if line.now.is_empty() => <span class="muted">"Another screen"</span>
+    "now" => <button
+      class="plain with-edits"
+      aria-label="Replay case {line.number} with your edits"
+      on.click={play(Preview { title: "{case.name}, with your edits", trial: @edited })}
+    >
+      <Winner scene={@edited.scene} winners={outcome(@edited.scene, @edited.touch)}/>
+      if line.now != line.saved { <span class="badge warning">"Changed"</span> }
+    </button>
+    else => <span class="actions">
+      <IconButton
+        label="Replay case {line.number}"
+        icon={icons.play}
+        on.click={play(Preview { title: case.name, trial: case.trial })}
+      />
+      <IconButton
+        label="Delete case {line.number}"
+        icon={icons.trash_2}
+        on.click={saved_cases.remove(case)}
+      />
+    </span>
+  }
+}
+
+view Winner(scene: Scene, winners: Outcome) {
+  <span class="winner {outcome_tones(scene, winners)}">
+    <span class="swatch"></span>{names(scene, winners)}
+  </span>
+}
+
+// A case is only compared with a screen of the same name.
+fn line_for(number: Int, case: Case) -> Line {
+  scene = editor.own.scene
+  now = if scene.name == case.trial.scene.name {
+    names(scene, outcome(scene, case.trial.touch))
+  } else {
+    ""
+  }
+
+  Line { number, name: case.name, saved: names(case.trial.scene, case.winners), now }
+}
+
+fn play(preview: Preview) {
+  nearby.show(preview)
+  playback.toggle()
+}

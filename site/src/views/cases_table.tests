@@ -1,0 +1,95 @@
+import test_tabs { BrowserTab, css, open_tab, wait }
+import ../helpers { enter, path, searched, verdict }
+
+with test_tabs
+
+fn with_two_cases() -> BrowserTab {
+  tab = open_tab("/")
+  searched(tab)
+  tab.click("Save as a test case: Path turned 5° clockwise")
+  expect tab.is_disabled("Save as a test case: Path turned 5° clockwise")
+  tab.click("Test cases (1)")
+  tab.click("Save my touch")
+  tab
+}
+
+fn rows(tab: BrowserTab) -> List<Text> { tab.texts(css("tbody tr")) }
+
+fn import_text(tab: BrowserTab, text: Str) {
+  tab.add_file("cases.json", "application/json", text.bytes)
+  tab.type(css("input[type=file]"), "cases.json")
+}
+
+const both_rows: List<Text> = [
+  "1. Path turned 5° clockwise Inbox List scroll List scroll",
+  "2. Touch as drawn Inbox Card swipe Card swipe",
+]
+
+test "a case replays as it was saved, however the thresholds have changed" {
+  tab = with_two_cases()
+  expect rows(tab) == both_rows
+  enter(tab, "Starts after", "15")
+  tab.reload()
+  tab.click("Test cases (2)")
+  expect rows(tab)
+    == ["1. Path turned 5° clockwise Inbox List scroll Card swipe Changed", both_rows[1]]
+
+  tab.click("Replay case 1")
+  expect verdict(tab) == "List scroll wins" and tab.value("Starts after") == "24"
+  expect path(tab).starts_with("310,340 275,323") and tab.is_visible("Pause")
+  tab.click("Replay case 1 with your edits")
+  expect verdict(tab) == "Card swipe wins" and tab.value("Starts after") == "15"
+}
+
+test "a case isn't compared with another screen, but still replays" {
+  tab = with_two_cases()
+  tab.click("Examples")
+  tab.click("Double-tap a photo")
+  expect rows(tab)[0] == "1. Path turned 5° clockwise Inbox List scroll Another screen"
+  tab.click("Replay case 1")
+  expect verdict(tab) == "List scroll wins"
+}
+
+test "a deleted case can be restored" {
+  tab = with_two_cases()
+  tab.click("Delete case 2")
+  expect rows(tab) == [both_rows[0]]
+  tab.click("Restore")
+  expect rows(tab) == both_rows
+}
+
+test "two tabs add to the same cases" {
+  (first, second) = (open_tab("/"), open_tab("/"))
+  searched(first)
+  searched(second)
+  first.click("Save as a test case: Path turned 5° clockwise")
+  second.click("Show me")
+  second.click("Save as a test case")
+  expect first.is_visible("Test cases (2)") and second.is_visible("Test cases (2)")
+}
+
+test "an exported file is replayed as it's imported, and a false case is refused" {
+  tab = with_two_cases()
+  tab.click("Export JSON")
+  text = tab.downloads()[0].text()
+
+  other = open_tab("/", browser: "colleague")
+  other.click("Test cases (0)")
+  import_text(other, "[1, 2]")
+  expect other.is_visible("That isn't a file of test cases from this page.")
+  import_text(other, text.replace(`"distance": 24`, `"distance": 15`))
+  expect other.is_visible("Imported 1 case. Refused 1 that didn't replay as stated.")
+  other.click("Delete case 1")
+  import_text(other, text)
+  import_text(other, text)
+  expect other.is_visible("Imported 0 cases. Skipped 2 that you already had.")
+  expect rows(other) == both_rows
+}
+
+test "a stored case that has been tampered with isn't shown" {
+  tab = with_two_cases()
+  stored = tab.stored(:local, "cases") else ""
+  tab.store(:local, "cases", stored.replace(`"winners":[5]`, `"winners":[6]`))
+  expect rows(tab) == ["1. Touch as drawn Inbox Card swipe Card swipe"]
+  expect tab.is_visible("Left out: 1 stored case that didn't replay as stated.")
+}
