@@ -1,4 +1,6 @@
 // The things that can be dragged, or stepped with the arrow keys, and what that does to a trial.
+import ./gesture { Id }
+import ./layout
 import ./nudge { Spot }
 import ./replay { Trial }
 import ./touch { Point }
@@ -9,6 +11,8 @@ pub type Handle =
   | contact(finger: Int)
   | keyframe_place(Spot)
   | path(finger: Int)
+  | control(Id)
+  | corner(Id)
 
 // `across` is in milliseconds on the timeline, and in points on the phone.
 pub fn moved(take trial: Trial, handle: Handle, across: Int, down: Int) -> Trial {
@@ -26,5 +30,7 @@ pub fn moved(take trial: Trial, handle: Handle, across: Int, down: Int) -> Trial
       trial.with_finger(spot.finger, finger.placed(spot.keyframe, place))
     }
     :path(position) => trial.with_finger(position, trial.touch.fingers[position].slid(across, down))
+    :control(id) => Trial { ..trial, scene: layout.slid(trial.scene, id, across, down) }
+    :corner(id) => Trial { ..trial, scene: layout.grown(trial.scene, id, across, down) }
   }
 }

@@ -1,10 +1,12 @@
 // What the side panel has open.
 import ../rules/gesture { Id }
+import ../rules/scene { Control }
 import ./editor
 
 pub table Tab | label: Str {
   gestures    | "Gestures"
   touch       | "Touch"
+  layout | "Layout"
 }
 
 pub var tab = Tab.gestures
@@ -21,6 +23,10 @@ pub live open_gesture: Id? = if @is_folded {
   editor.scene.gestures.first()?.id
 }
 
+var picked_control: Id? = none
+pub live control: Control? = editor.scene.controls.first_where(it => it.id == @picked_control)
+
+pub fn pick_control(id: Id?) { @picked_control = id }
 pub fn show(tab: Tab) { @tab = tab }
 
 pub fn show_gesture(id: Id) {

@@ -1,5 +1,6 @@
 // Small controls that several panels use.
 import icons { Icon }
+import ../rules/scene { Name, max_name_size }
 
 pub view IconButton(label: Str, icon: icons.Drawing, ...button) {
   <button type="button" class="ghost icon" aria-label={label} data-tip={label} ...>
@@ -19,4 +20,15 @@ pub view NumberField(label: Str, amount: Int, on.set: Int) {
       if value.to_float() is some(typed) { on.set(typed.round().to_int_clamped(-99_999, 99_999)) }
     }
   />
+}
+
+// A name that takes effect as a number does. A blank one is ignored, and a long one is cut short.
+pub view NameField(label: Str, name: Str, on.set: Name) {
+  <label>
+    {label}
+    <input
+      value={name}
+      on.change={if Name.of(value.trim().first_bytes(max_name_size)) is some(typed) { on.set(typed) }}
+    />
+  </label>
 }

@@ -2,8 +2,10 @@
 import ../rules/touch { screen_height, screen_width }
 import ../state/dragging
 import ../state/editor
+import ../state/inspector
 import ./controls { Controls }
 import ./finger_path { FingerPath, corners }
+import ./layout_handles { LayoutHandles }
 
 pub view Phone() {
   <div class="phone">
@@ -28,6 +30,7 @@ pub view Phone() {
       for i, finger in editor.touch.fingers key i {
         <FingerPath position={i} finger={finger}/>
       }
+      if inspector.tab is :layout { <LayoutHandles/> }
     </svg>
   </div>
 }

@@ -2,6 +2,7 @@
 import widgets/tabs
 import ../state/inspector { Tab }
 import ./gestures_panel { GesturesPanel }
+import ./layout_panel { LayoutPanel }
 import ./touch_panel { TouchPanel }
 
 pub view SidePanel() {
@@ -19,6 +20,7 @@ pub view SidePanel() {
       match inspector.tab {
         :gestures => <GesturesPanel/>
         :touch => <TouchPanel/>
+        :layout => <LayoutPanel/>
       }
     </tabs.Panel>
   </section>
