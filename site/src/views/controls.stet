@@ -1,19 +1,29 @@
 // Draws a scene's controls as a mock app.
+import ../rules/gesture { Id }
+import ../rules/reaction { Reaction, reaction }
 import ../rules/scene { Control, Frame, Scene }
+import ../rules/story { Story }
+import ../rules/touch { Point }
+import ./tones { tone }
 
 const row_height = 66
 const row_pitch = 78
 
-pub view Controls(scene: Scene) {
-  for control in scene.children(none) { <Nested scene={scene} control={control}/> }
+// The controls react to whichever of `stories` have won by `now`.
+pub view Controls(scene: Scene, stories: [Story], now: Int, parent: Id? = none) {
+  for control in scene.children(parent) {
+    <Nested scene={scene} control={control} reaction={reaction(stories, control.id, now)}>
+      <Controls scene={scene} stories={stories} now={now} parent={control.id}/>
+    </Nested>
+  }
 }
 
 // The inner <svg> cuts off whatever sticks out of the control.
-view Nested(scene: Scene, control: Control) {
+view Nested(scene: Scene, control: Control, reaction: Reaction, children: view()) {
   live frame = control.frame
-  live children = scene.children(control.id)
+  live taken = scene.children(control.id).map(child => child.frame)
 
-  <g class="control look-{control.look.name}">
+  <g class="look-{control.look.name}" transform={translation(reaction.shift)}>
     <svg
       x={@frame.x}
       y={@frame.y}
@@ -21,12 +31,40 @@ view Nested(scene: Scene, control: Control) {
       height={@frame.height}
       viewBox="{@frame.x} {@frame.y} {@frame.width} {@frame.height}"
     >
-      <g transform="translate({@frame.x} {@frame.y})">
-        <Face control={control} taken={@children.map(child => child.frame)}/>
+      <g class="contents" transform={inner_transform(reaction)}>
+        <g class="face-{control.look.name}" transform="translate({@frame.x} {@frame.y})">
+          <Face control={control} taken={@taken}/>
+        </g>
+        children()
       </g>
-      for child in @children { <Nested scene={scene} control={child}/> }
     </svg>
+    if reaction.claimant is some(id) {
+      <rect
+        class="claimed-outline tone-{tone(scene, id)}"
+        x={@frame.x + 1}
+        y={@frame.y + 1}
+        width={@frame.width - 2}
+        height={@frame.height - 2}
+        rx={corner_radius(control)}
+      />
+    }
   </g>
+}
+
+fn translation(by: Point) -> Text { "translate({by.x.to_fixed(1)} {by.y.to_fixed(1)})" }
+
+fn inner_transform(reaction: Reaction) -> Text {
+  center = reaction.zoom_center
+  back = Point { x: -center.x, y: -center.y }
+  "{translation(reaction.scroll.plus(center))} scale({reaction.zoom.to_fixed(2)}) {translation(back)}"
+}
+
+fn corner_radius(control: Control) -> Int {
+  match control.look {
+    :card => 14
+    :button => min(control.frame.width, control.frame.height) / 2
+    else => 0
+  }
 }
 
 // A face is drawn from its control's own corner.
@@ -41,7 +79,14 @@ view Face(control: Control, taken: [Frame]) {
     }
     :list => <Rows frame={control.frame} taken={taken}/>
     :card => {
-      <rect class="surface" x="1" y="1" width={@width - 2} height={@height - 2} rx="14"/>
+      <rect
+        class="surface"
+        x="1"
+        y="1"
+        width={@width - 2}
+        height={@height - 2}
+        rx={corner_radius(control)}
+      />
       <circle class="portrait" cx="34" cy="33" r="18"/>
       <text x="64" y="30">{control.name}</text>
       <rect class="line" x="64" y="39" width={max(@width - 150, 0)} height="8" rx="4"/>
@@ -50,7 +95,7 @@ view Face(control: Control, taken: [Frame]) {
       }
     }
     :button => {
-      <rect class="surface" width={@width} height={@height} rx={min(@width, @height) / 2}/>
+      <rect class="surface" width={@width} height={@height} rx={corner_radius(control)}/>
       <text x={@width / 2} y={@height / 2 + 5}>{control.name}</text>
     }
     :photo => <Landscape width={@width} height={@height}/>

@@ -1,13 +1,18 @@
 // The mock phone, with the scene on its screen and the touch on top.
+import ../rules/story { Story }
 import ../rules/touch { screen_height, screen_width }
 import ../state/dragging
 import ../state/editor
 import ../state/inspector
+import ../state/playback
 import ./controls { Controls }
 import ./finger_path { FingerPath, corners }
 import ./layout_handles { LayoutHandles }
 
 pub view Phone() {
+  // The controls keep still while they're being laid out.
+  live reacting: List<Story> = if inspector.tab is :layout { [] } else { editor.candidates }
+
   <div class="phone">
     <svg
       class="screen"
@@ -21,7 +26,7 @@ pub view Phone() {
       <text class="clock" x="30" y="24">"9:41"</text>
       <rect class="notch" x="140" y="8" width="80" height="22" rx="11"/>
       <text class="title" x="18" y="60">{editor.scene.name}</text>
-      <Controls scene={editor.scene}/>
+      <Controls scene={editor.scene} stories={@reacting} now={playback.now}/>
       if editor.preview?.trial.scene == editor.own.scene {
         for i, finger in editor.own.touch.fingers key i {
           <polyline class="ghost-path" points={corners(finger)}/>
