@@ -2,6 +2,7 @@ import widgets/toasts
 import widgets/tooltips
 import ./state/dragging
 import ./state/editor
+import ./views/close_up { CloseUp }
 import ./views/explorer { Explorer }
 import ./views/phone { Phone }
 import ./views/side_panel { SidePanel }
@@ -16,6 +17,7 @@ view Page() {
       <SidePanel/>
       <div class="stage">
         <Phone/>
+        <CloseUp/>
       </div>
       <div class="results">
         <Verdict/>
