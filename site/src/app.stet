@@ -2,9 +2,11 @@ import widgets/toasts
 import widgets/tooltips
 import ./state/dragging
 import ./state/editor
+import ./state/recorder
 import ./views/close_up { CloseUp }
 import ./views/explorer { Explorer }
 import ./views/phone { Phone }
+import ./views/recording_pad { RecordButton }
 import ./views/side_panel { SidePanel }
 import ./views/timeline { Timeline }
 import ./views/toolbar { Toolbar }
@@ -17,6 +19,7 @@ view Page() {
       <SidePanel/>
       <div class="stage">
         <Phone/>
+        <RecordButton/>
         <CloseUp/>
       </div>
       <div class="results">
@@ -31,5 +34,6 @@ view Page() {
 }
 
 fn back_out() {
+  if recorder.is_on { return recorder.stop() }
   if dragging.is_under_way { dragging.cancel() } else { editor.look_away() }
 }

@@ -20,3 +20,5 @@
 .notch { fill: light-dark(#171a24, #07080c) }
 
 .ghost-path { fill: none; stroke: var(--finger); stroke-width: 2; stroke-dasharray: 4 5; opacity: 0.55 }
+.faint { opacity: 0.4 }
+.recording { box-shadow: 0 0 0 3px var(--playhead) }

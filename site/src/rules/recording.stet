@@ -1,0 +1,54 @@
+// Turns a touch that someone has performed into a few keyframes for each finger.
+import ./touch { Finger, Keyframe, Point, Touch, last_ms, max_keyframes }
+
+// A recording starts a little way along the timeline, as the examples do.
+const lead_in = 40
+
+// How far, in points, the keyframed finger may be from the real one at any moment.
+const tolerance = 1.5
+
+// `time` is in milliseconds, on any clock.
+pub data Sample { time: F64, place: Point }
+
+// Each stroke is one finger's samples, from its landing on. Returns none if there are no strokes.
+// Whatever goes on past the end of the timeline is cut off.
+pub fn touch_from(strokes: [List<Sample>]) -> Touch? {
+  start = (try (try strokes.first()).first()).time
+  fingers = strokes.filter_map(stroke => simplified(keyframes_of(stroke, start)))
+  Touch { fingers }
+}
+
+// There's at most one for each millisecond, and two or more unless there are none.
+fn keyframes_of(samples: [Sample], start: F64) -> List<Keyframe> {
+  var keyframes = List<Keyframe>()
+  for sample in samples {
+    at = lead_in + (sample.time - start).round().to_int_clamped(0, last_ms)
+    if at >= last_ms {
+      // A finger that's still down lifts at the very end, from where it was last seen.
+      if keyframes.last() is some(latest) { keyframes.push(Keyframe { ..latest, at: last_ms }) }
+      break
+    }
+
+    if at > (keyframes.last()?.at else 0) { keyframes.push(Keyframe.near(at, sample.place)) }
+  }
+
+  if keyframes is [only] { keyframes.push(Keyframe { ..only, at: only.at + 1 }) }
+  keyframes
+}
+
+// Starts from the landing and the lift, and keeps adding the keyframe that's missed by the most.
+// That takes timing into account, so a pause is kept as a corner is.
+fn simplified(all: [Keyframe]) -> Finger? {
+  var finger = Finger { keyframes: [try all.first(), try all.last()] }
+  while finger.keyframes.size < max_keyframes {
+    worst = try all.max_by(keyframe => (error(finger, keyframe) * 100.0).to_int_clamped())
+    if error(finger, worst) <= tolerance { break }
+    finger = Finger { keyframes: (finger.keyframes + [worst]).sorted_by(keyframe => keyframe.at) }
+  }
+
+  finger
+}
+
+fn error(finger: Finger, keyframe: Keyframe) -> F64 {
+  finger.place_at(keyframe.at).distance_to(keyframe.place())
+}

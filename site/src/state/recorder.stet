@@ -1,0 +1,58 @@
+// Records a touch that someone performs on the phone, with a mouse or with real fingers.
+import ../rules/recording { Sample, touch_from }
+import ../rules/touch { Point, max_fingers, screen_width }
+import ./editor
+import ./playback
+
+// After the last finger lifts, there's this long for another tap.
+const patience = 400ms
+
+pub data Stroke { pointer: Int, samples: List<Sample>, is_down: Bool = true }
+
+pub var is_on = false
+pub var strokes: List<Stroke> = []
+
+pub fn toggle() {
+  if @is_on { return stop() }
+  playback.reset()
+  @is_on = true
+}
+
+// Stops without keeping anything.
+pub fn stop() {
+  @is_on = false
+  @strokes = []
+}
+
+fn sample_of(event: PointerEvent) -> Sample {
+  scale = F64(screen_width) / event.width
+  Sample { time: event.time_stamp, place: Point { x: event.x * scale, y: event.y * scale } }
+}
+
+fn stroke_of(event: PointerEvent) -> Int? {
+  @strokes.find_where(stroke => stroke.is_down and stroke.pointer == event.id)
+}
+
+pub fn land(event: PointerEvent) {
+  if event.button != 0 or @strokes.size == max_fingers { return }
+  @strokes.push(Stroke { pointer: event.id, samples: [sample_of(event)] })
+}
+
+pub fn follow(event: PointerEvent) {
+  if stroke_of(event) is some(i) { @strokes[i].samples.push(sample_of(event)) }
+}
+
+pub fn lift(event: PointerEvent) {
+  follow(event)
+  if stroke_of(event) is some(i) { @strokes[i].is_down = false }
+}
+
+task finish {
+  run while not @strokes.is_empty() and @strokes.all(stroke => not stroke.is_down)
+  restart on @strokes.size
+
+  await sleep(patience)
+  if touch_from(@strokes.map(stroke => stroke.samples)) is some(touch) { editor.change_touch(touch) }
+  playback.reset()
+  stop()
+}

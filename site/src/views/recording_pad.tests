@@ -1,0 +1,66 @@
+import test_tabs { css, open_tab, wait }
+import ../helpers { drag_on_phone, open_example, path, screen, verdict }
+
+with test_tabs
+
+const record = "Record your own touch"
+
+test "a recorded hold keeps its place and its length" {
+  tab = open_tab("/")
+  tab.click(record)
+  tab.point_at(screen, 200.0, 270.0)
+  tab.pointer_down()
+  wait(700ms)
+  tab.pointer_up()
+  wait(500ms)
+  expect verdict(tab) == "Card hold wins"
+    and path(tab) == "200,270 200,270"
+    and tab.is_visible(record)
+  tab.click("Undo")
+  expect verdict(tab) == "Card swipe wins"
+}
+
+test "two quick clicks are recorded as one double tap" {
+  tab = open_example("Double-tap a photo")
+  tab.click(record)
+  for _ in 0..2 {
+    drag_on_phone(tab, (100.0, 200.0), (100.0, 200.0))
+    wait(150ms)
+  }
+
+  wait(500ms)
+  expect verdict(tab) == "Photo double tap wins" and tab.is_enabled("Undo")
+  expect tab.count(css(".screen .path[points^='100,200']")) == 2
+}
+
+test "two real fingers record a pinch" {
+  tab = open_example("Pinch a photo in a feed")
+  tab.click(record)
+  tab.finger_down(screen, 150.0, 300.0)
+  tab.finger_down(screen, 200.0, 300.0, finger: 2)
+  wait(50ms)
+  tab.finger_move(screen, 300.0, 300.0, finger: 2)
+  wait(50ms)
+  tab.finger_up()
+  tab.finger_up(finger: 2)
+  wait(500ms)
+  expect verdict(tab) == "Photo pinch wins"
+    and tab.count(css(".screen .path[points$='300,300']")) == 1
+}
+
+test "a recording that's cancelled or interrupted changes nothing" {
+  tab = open_tab("/")
+  tab.click(record)
+  tab.finger_down(screen, 200.0, 500.0)
+  match each(0..3) {
+    0 => tab.cancel_touch()
+    1 => tab.press("escape")
+    else => {
+      tab.finger_up()
+      tab.click("Cancel recording")
+    }
+  }
+
+  wait(1s)
+  expect tab.is_visible(record) and tab.is_disabled("Undo") and verdict(tab) == "Card swipe wins"
+}
