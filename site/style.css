@@ -48,6 +48,23 @@
 
 .stage, .results { display: grid; grid-template-columns: minmax(0, 1fr); gap: 12px }
 
+/* With room for two columns, the settings go under the phone. */
+@media (width < 1100px) {
+  .workbench { grid-template-columns: 264px minmax(0, 1fr); grid-template-rows: auto 1fr }
+  .stage { grid-area: 1 / 1 }
+  .side-panel { grid-area: 2 / 1 }
+  .results { grid-area: 1 / 2 / 3 }
+}
+
+/* In one column, the verdict comes first and the timeline is next to the phone. */
+@media (width < 760px) {
+  .workbench { display: flex; flex-direction: column; align-items: stretch; gap: 12px; padding: 12px }
+  .stage, .results { display: contents }
+  .phone { align-self: center; width: 250px }
+  .verdict { order: -1 }
+  .close-up, .side-panel, .explorer { order: 1 }
+}
+
 /* A box that one part of the workbench sits in. */
 .sheet {
   border: 1px solid var(--border);
@@ -70,6 +87,10 @@
   gap: 10px;
   padding: 7px 18px 5px 14px;
   border-top: 1px solid var(--border);
+}
+
+@media (width < 760px) {
+  .lane { grid-template-columns: 78px minmax(0, 1fr); gap: 8px; padding-inline: 10px 14px }
 }
 
 .track { position: relative; touch-action: pan-y; user-select: none }

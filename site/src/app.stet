@@ -1,10 +1,10 @@
+import widgets/dialog
 import widgets/toasts
 import widgets/tooltips
-import ./state/dragging
-import ./state/editor
-import ./state/recorder
+import ./state/commands
 import ./views/close_up { CloseUp }
 import ./views/explorer { Explorer }
+import ./views/help { Help }
 import ./views/phone { Phone }
 import ./views/recording_pad { RecordButton }
 import ./views/side_panel { SidePanel }
@@ -13,7 +13,7 @@ import ./views/toolbar { Toolbar }
 import ./views/verdict { Verdict }
 
 view Page() {
-  <div class="app" on.keydown.escape={back_out()}>
+  <div class="app" on.keydown={commands.press(event)}>
     <Toolbar/>
     <main class="workbench">
       <SidePanel/>
@@ -28,12 +28,9 @@ view Page() {
         <Explorer/>
       </div>
     </main>
+    if commands.shows_help { <Help/> }
+    <dialog.ConfirmDialog/>
     <toasts.ToastList/>
     <tooltips.Tooltips/>
   </div>
-}
-
-fn back_out() {
-  if recorder.is_on { return recorder.stop() }
-  if dragging.is_under_way { dragging.cancel() } else { editor.look_away() }
 }

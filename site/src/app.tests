@@ -1,4 +1,5 @@
 import test_tabs { css, open_tab }
+import ./helpers { enter, searched, verdict }
 
 with test_tabs
 
@@ -16,4 +17,64 @@ test "an example is still there after a reload" {
   tab.click("Pinch a photo in a feed")
   tab.reload()
   expect tab.texts(css(".verdict h2")) == ["Photo pinch wins"]
+}
+
+test "an example doesn't replace one's own work without asking" {
+  tab = open_tab("/")
+  enter(tab, "Starts after", "40")
+  for (answer, expected) in [("Keep mine", "List scroll wins"), ("Replace", "Photo pinch wins")] {
+    tab.click("Examples")
+    tab.click("Pinch a photo in a feed")
+    tab.click(answer)
+    expect verdict(tab) == expected
+  }
+
+  tab.click("Undo")
+  expect tab.value("Starts after") == "40"
+}
+
+test "the keys step the playhead, undo and open the help" {
+  tab = open_tab("/")
+  for key in ["[", ",", ",", "."] { tab.press(key) }
+  expect tab.texts(css(".now")) == ["68 ms"]
+  tab.press_in("Contact of finger 1", "right")
+  tab.press("ctrl+z")
+  expect tab.is_disabled("Undo") and tab.is_enabled("Redo")
+  tab.press("?")
+  expect tab.is_visible("How a touch is settled")
+  tab.press("escape")
+  expect not tab.is_visible("How a touch is settled")
+}
+
+test "typing to find a control doesn't set off a shortcut" {
+  tab = open_tab("/")
+  tab.click("Layout")
+  tab.press_in(css("[role=tree]"), "r")
+  expect tab.is_visible("Record your own touch")
+}
+
+test "the page fits every width of window" {
+  tab = open_tab("/")
+  searched(tab)
+  tab.click("Show me")
+  tab.click("Save as a test case")
+  for width in [360, 800, 1100] {
+    tab.resize(width, 800)
+    for panel in ["Touch", "Layout", "Gestures", "Test cases (1)", "Near misses"] {
+      tab.click(panel)
+      expect not tab.overflows_horizontally(css("html, .sheet"))
+    }
+  }
+}
+
+test "a stored trial that can't be read gives way to the first example" {
+  tab = open_tab("/")
+  tab.store(:local, "trial", `{"scene": 3}`)
+  tab.reload()
+  expect verdict(tab) == "Card swipe wins"
+}
+
+test "nothing that's clicked or typed at random breaks the page" {
+  set_time_limit(120s)
+  open_tab("/").run_random_steps(120)
 }

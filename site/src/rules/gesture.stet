@@ -9,13 +9,13 @@ pub type Wait = Int where 20 <= it <= 1000
 pub type Degrees = Int where 1 <= it <= 89
 pub type TapCount = Int where 1 <= it <= 3
 
-pub table Heading | label: Str | axis: Axis {
-  sideways        | "sideways" | :sideways
-  left            | "left" | :sideways
-  right           | "right" | :sideways
+pub table Heading | label: Str   | axis: Axis {
+  sideways        | "sideways"   | :sideways
+  left            | "left"       | :sideways
+  right           | "right"      | :sideways
   vertical        | "up or down" | :vertical
-  up              | "up" | :vertical
-  down            | "down" | :vertical
+  up              | "up"         | :vertical
+  down            | "down"       | :vertical
 }
 
 pub table Axis | label: Str {

@@ -18,7 +18,7 @@ test "each example has the winners that it's meant to show" {
   ]
 }
 
-test "the inner control has a tie" {
+test "a tie goes to the inner control" {
   expect names(inbox, [finger([(0, 50, 350), (80, 50, 350)])]) == ["Reply tap"]
   expect names(inbox, [finger([(0, 200, 350), (80, 200, 350)])]) == ["Card tap"]
 }

@@ -6,7 +6,7 @@ import ./editor
 pub table Tab | label: Str {
   gestures    | "Gestures"
   touch       | "Touch"
-  layout | "Layout"
+  layout      | "Layout"
 }
 
 pub var tab = Tab.gestures

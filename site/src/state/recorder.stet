@@ -52,7 +52,10 @@ task finish {
   restart on @strokes.size
 
   await sleep(patience)
-  if touch_from(@strokes.map(stroke => stroke.samples)) is some(touch) { editor.change_touch(touch) }
+  if touch_from(@strokes.map(stroke => stroke.samples)) is some(touch) {
+    editor.change_touch(touch)
+  }
+
   playback.reset()
   stop()
 }

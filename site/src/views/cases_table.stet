@@ -132,4 +132,5 @@ fn line_for(number: Int, case: Case) -> Line {
 fn play(preview: Preview) {
   nearby.show(preview)
   playback.toggle()
+  Window.scroll_into_view("outcome")
 }

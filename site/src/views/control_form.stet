@@ -8,9 +8,17 @@ import ./inputs { NameField, NumberField }
 pub view ControlForm(control: Control) {
   live frame = control.frame
 
-  fn change(changed: Control) { editor.change_scene(layout.with_control(editor.scene, changed)) }
-  fn slide(x: Int, y: Int) { editor.change_scene(layout.slid(editor.scene, control.id, x, y)) }
-  fn grow(x: Int, y: Int) { editor.change_scene(layout.grown(editor.scene, control.id, x, y)) }
+  fn change(changed: Control) {
+    editor.change_scene(layout.with_control(editor.scene, changed))
+  }
+
+  fn slide(x: Int, y: Int) {
+    editor.change_scene(layout.slid(editor.scene, control.id, x, y))
+  }
+
+  fn grow(x: Int, y: Int) {
+    editor.change_scene(layout.grown(editor.scene, control.id, x, y))
+  }
 
   fn delete() {
     editor.change_scene(layout.without_control(editor.scene, control.id))
@@ -18,7 +26,11 @@ pub view ControlForm(control: Control) {
   }
 
   <div class="control-form">
-    <NameField label="Name" name={control.name} on.set={change(Control { ..control, name: value })}/>
+    <NameField
+      label="Name"
+      name={control.name}
+      on.set={change(Control { ..control, name: value })}
+    />
     <label>
       "Look"
       <select value={control.look} on.change={change(Control { ..control, look: value })}>

@@ -28,7 +28,9 @@ pub view NameField(label: Str, name: Str, on.set: Name) {
     {label}
     <input
       value={name}
-      on.change={if Name.of(value.trim().first_bytes(max_name_size)) is some(typed) { on.set(typed) }}
+      on.change={
+        if Name.of(value.trim().first_bytes(max_name_size)) is some(typed) { on.set(typed) }
+      }
     />
   </label>
 }

@@ -9,7 +9,13 @@ pub view LayoutHandles() {
     frame = control.frame
     <rect class="bounds" x={frame.x} y={frame.y} width={frame.width} height={frame.height}/>
   }
-  <rect class="picker" width={screen_width} height={screen_height} on.pointerdown={pick(event)} on.pointermove={}/>
+  <rect
+    class="picker"
+    width={screen_width}
+    height={screen_height}
+    on.pointerdown={pick(event)}
+    on.pointermove={}
+  />
   if inspector.control is some(control) {
     frame = control.frame
     <rect

@@ -13,7 +13,11 @@ import ./recording_pad { RecordingPad }
 
 pub view Phone() {
   // The controls keep still while they're being laid out or touched.
-  live reacting: List<Story> = if inspector.tab is :layout or recorder.is_on { [] } else { editor.candidates }
+  live reacting: List<Story> = if inspector.tab is :layout or recorder.is_on {
+    []
+  } else {
+    editor.candidates
+  }
 
   <div class="phone" class.recording={recorder.is_on}>
     <svg

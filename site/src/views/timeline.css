@@ -1,5 +1,5 @@
 .timeline { overflow: clip }
-.transport { display: flex; align-items: center; gap: 4px; padding: 8px 14px }
+.transport { display: flex; flex-wrap: wrap; align-items: center; gap: 4px; padding: 8px 14px }
 .play { min-width: 84px }
 .now { flex: 1; margin-inline: 8px; font-size: 17px; font-weight: 650; font-variant-numeric: tabular-nums; white-space: nowrap }
 

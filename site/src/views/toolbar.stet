@@ -1,8 +1,13 @@
 // The bar along the top of the page.
 import icons { Icon }
+import widgets/dialog
 import widgets/menus
 import ../rules/examples { Example }
+import ../state/commands
 import ../state/editor
+import ../state/inspector
+import ../state/playback
+import ../state/recorder
 import ./inputs { IconButton }
 
 pub view Toolbar() {
@@ -21,11 +26,37 @@ pub view Toolbar() {
       disabled={not editor.can_redo}
       on.click={editor.redo_step()}
     />
+    <IconButton
+      label="How it works"
+      icon={icons.circle_question_mark}
+      on.click={commands.run(:help)}
+    />
     <menus.Menu>
       view label() { "Examples" <Icon name={icons.chevron_down}/> }
       for example in Example.all {
-        <menus.MenuItem on.click={editor.change(example.trial)}>{example.title}</menus.MenuItem>
+        <menus.MenuItem on.click={open_example(example)}>{example.title}</menus.MenuItem>
       }
     </menus.Menu>
   </header>
+}
+
+action open_example(example: Example) {
+  skip if running
+
+  is_edited = not Example.all.any(it => it.trial == editor.own)
+  if is_edited and not await confirm_replacing() { return }
+  recorder.stop()
+  editor.change(example.trial)
+  playback.reset()
+  inspector.pick_control(none)
+  if example is :blank { inspector.show(:layout) }
+}
+
+fn confirm_replacing() -> Bool {
+  await dialog.confirm(
+    "Replace your layout and touch?",
+    detail: "Undo brings them back until you leave the page. Your test cases stay.",
+    accept: "Replace",
+    decline: "Keep mine",
+  )
 }

@@ -10,6 +10,7 @@ pub view Verdict() {
   <section
     class="verdict {outcome_tones(editor.scene, editor.outcome)}"
     class.previewing={editor.preview is not none}
+    id="outcome"
     aria-label="Outcome"
   >
     <h2 aria-live="polite">{headline(editor.scene, editor.outcome)}</h2>
