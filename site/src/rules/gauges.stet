@@ -44,7 +44,11 @@ pub fn gauges(rule: Rule, fingers: [Finger], now: Int) -> Gauges {
 fn tap_gauges(tap: Tap, fingers: [Finger], now: Int) -> Gauges {
   taps = fingers.first_items(tap.count)
   done = taps.count(finger => finger.lifts_at() <= now)
-  latest = taps.last_where(finger => finger.lands_at() <= now) else taps[0]
+
+  // A tap is still judged in the millisecond that it lifts, even if the next has landed.
+  latest = taps.first_where(finger => finger.lands_at() <= now <= finger.lifts_at())
+    else taps.last_where(finger => finger.lands_at() <= now)
+    else taps[0]
   var limits: List<Gauge> = [
     points("Strayed", measure.distance(latest, now), tap.slop),
     time_down("Pressed", latest, now, tap.longest),

@@ -61,6 +61,13 @@ pub fn winners(contest: Contest) -> Outcome {
   ids.sorted()
 }
 
+// The harm that the rule about winners is there to prevent: one touch doing two things, in an app
+// whose engineer never asked for that.
+pub proof fn one_touch_does_one_thing(scene: Scene, touch: Touch, a: Id, b: Id) {
+  require scene.gestures.all(gesture => gesture.runs_with.is_empty())
+  claim if outcome(scene, touch).has(a) and outcome(scene, touch).has(b) { a == b }
+}
+
 pub data Win { position: Int, at: Int }
 
 pub fn first_win(contest: Contest) -> Win? {

@@ -45,6 +45,15 @@ test "the gap between taps grows until the next one lands" {
     == ["Gap 0 of 250 ms", "Gap 80 of 250 ms", "Gap 238 of 250 ms"]
 }
 
+test "a tap that strays as the next one lands shows its own readings" {
+  fingers: List<Finger> = [
+    finger([(0, 99, 200), (1, 99, 211)]),
+    finger([(1, 99, 200), (9, 99, 200)]),
+  ]
+  double = told(Trial { ..Example.gallery.trial, touch: Touch { fingers } })[0]
+  expect readings(double, 1)[1] == "Strayed 11 of 10 pt"
+}
+
 test "a gesture that's held back says what for, and how that ended" {
   gallery = Example.gallery.trial
   expect lines(gallery, 200)[1]
