@@ -1,5 +1,5 @@
 import test_tabs { BrowserTab, css, open_tab }
-import ../helpers { drag_on_phone, path, screen, verdict }
+import ../helpers { drag_on_phone, open_example, path, screen, verdict }
 
 with test_tabs
 
@@ -45,6 +45,14 @@ test "a whole path slides, and keeps its shape at the screen's edge" {
   tab = open_tab("/")
   drag_on_phone(tab, (150.0, 302.0), (350.0, 322.0))
   expect path(tab) == "360,360 324,346 250,324 150,320"
+}
+
+test "a finger's number moves a tap without stretching it" {
+  tab = open_example("Start from a blank screen")
+  tab.click("Touch")
+  drag_on_phone(tab, (180.0, 293.0), (100.0, 393.0))
+  tab.press_in("Path of finger 1", "up")
+  expect path(tab) == "100,419 100,419"
 }
 
 test "a press that doesn't move anything leaves nothing to undo" {

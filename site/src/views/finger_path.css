@@ -12,13 +12,7 @@ polyline { fill: none; stroke-linecap: round; stroke-linejoin: round }
 .reach { fill: transparent }
 .dot:focus-visible .reach { stroke: var(--ring); stroke-width: 2.5 }
 
-text {
-  fill: var(--finger);
-  stroke: var(--card);
-  stroke-width: 4;
-  paint-order: stroke;
-  font-size: 15px;
-  font-weight: 700;
-  text-anchor: middle;
-  pointer-events: none;
-}
+.tag { outline: none; cursor: move }
+.tag circle { fill: var(--finger) }
+.tag:focus-visible circle { stroke: var(--ring); stroke-width: 4 }
+.tag text { fill: var(--card); font-size: 14px; font-weight: 700; text-anchor: middle }

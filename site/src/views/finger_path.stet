@@ -1,7 +1,7 @@
 // A finger on the phone: its path, its keyframes to drag, and where it is at the playhead.
 import ../rules/nudge { Spot }
 import ../rules/replay { first_win }
-import ../rules/touch { Finger, Keyframe, last_ms }
+import ../rules/touch { Finger, Keyframe, Point, last_ms }
 import ../state/dragging
 import ../state/editor
 import ../state/keyframes
@@ -41,6 +41,24 @@ pub view FingerPath(position: Int, finger: Finger) {
     for index, keyframe in finger.keyframes key index {
       <Dot spot={Spot { finger: position, keyframe: index }} keyframe={keyframe}/>
     }
+    <Tag position={position} landing={finger.landing()}/>
+  </g>
+}
+
+// The finger's number moves its whole path. A tap's path is too short to take hold of.
+view Tag(position: Int, landing: Point) {
+  <g
+    class="tag"
+    transform="translate({landing.x} {landing.y + (if landing.y < 50.0 { 27.0 } else { -27.0 })})"
+    role="button"
+    tabindex="0"
+    aria-label="Path of finger {position + 1}"
+    on.pointerdown={dragging.grab(:path(position), event)}
+    on.pointermove={}
+    on.keydown={dragging.step(:path(position), event)}
+  >
+    <circle r="11"/>
+    <text y="5">"{position + 1}"</text>
   </g>
 }
 
@@ -59,6 +77,5 @@ view Dot(spot: Spot, keyframe: Keyframe) {
   >
     <circle class="reach" r="14"/>
     <rect x="-5.5" y="-5.5" width="11" height="11" rx="2" transform="rotate(45)"/>
-    if spot.keyframe == 0 { <text y="-15">"{spot.finger + 1}"</text> }
   </g>
 }

@@ -21,7 +21,7 @@ pub view TouchPanel() {
   </button>
   <p class="note">
     "New keyframes and fingers go at the playhead. You can also drag the diamonds on the phone and "
-    "on the timeline, or double-click a finger's track to add one."
+    "on the timeline, or double-click a finger's track to add one. A finger's number moves its whole path."
   </p>
 }
 
