@@ -32,7 +32,7 @@
 .tone-7 { --own: var(--tone-7) } .blend-7 { --other: var(--tone-7) }
 .tone-8 { --own: var(--tone-8) } .blend-8 { --other: var(--tone-8) }
 [class*="tone-"] { --tone: var(--own) }
-[class*="blend-"] { --tone: color-mix(in oklch, var(--own), var(--other)) }
+[class*="blend-"] { --tone: color-mix(in oklab, var(--own), var(--other)) }
 
 :root, body { background: light-dark(#f3f4f8, #0f1117) }
 

@@ -21,7 +21,7 @@ pub table Heading | label: Str   | axis: Axis {
 pub table Axis | label: Str {
   vertical     | "up or down"
   sideways     | "sideways"
-  free         | "any way"
+  free         | "in any direction"
 }
 
 pub data Tap { count: TapCount = 1, slop: Points = 10, longest: Wait = 300, gap: Wait = 250 }

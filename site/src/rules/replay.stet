@@ -70,14 +70,17 @@ pub proof fn one_touch_does_one_thing(scene: Scene, touch: Touch, a: Id, b: Id) 
 
 pub data Win { position: Int, at: Int }
 
-pub fn first_win(contest: Contest) -> Win? {
-  var wins = List<Win>()
+// The earliest comes first.
+pub fn wins(contest: Contest) -> List<Win> {
+  var found = List<Win>()
   for position, fate in contest.fates {
-    if fate is :won(at) { wins.push(Win { position, at }) }
+    if fate is :won(at) { found.push(Win { position, at }) }
   }
 
-  wins.min_by(win => win.at)
+  found.sorted_by(win => win.at)
 }
+
+pub fn first_win(contest: Contest) -> Win? { wins(contest).first() }
 
 // Who would have had the touch, if each winner had failed at the moment that it won.
 pub fn runner_up(contest: Contest) -> Win? {

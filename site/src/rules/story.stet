@@ -144,7 +144,7 @@ fn Story.if_it_was_waiting(self) -> Str {
 fn need(rule: Rule) -> Text {
   match rule {
     :tap(tap) => "{tap.count.with_noun("press", "presses")} of {tap.longest} ms or less"
-    :hold(hold) => "{hold.wait} ms with the finger still"
+    :hold(hold) => "{hold.wait} ms of holding still"
     :swipe(swipe) => "{swipe.distance} pt of travel within {swipe.angle}° of {swipe.heading.label}"
     :scroll(scroll) => "{scroll.distance} pt of travel {scroll.axis.label}"
     :pinch(pinch) => "two fingers closing or opening by {pinch.distance} pt"

@@ -1,6 +1,6 @@
 // Sums up a touch in a headline and a sentence.
 import ./arena { Contest }
-import ./replay { Outcome, first_win, runner_up, winners }
+import ./replay { Outcome, first_win, runner_up, winners, wins }
 import ./scene { Scene }
 import ./story { listed }
 
@@ -16,9 +16,10 @@ pub fn headline(scene: Scene, outcome: Outcome) -> Text {
 // Says how far ahead the winner was, or why there's none.
 pub fn margin(scene: Scene, contest: Contest) -> Text {
   win = first_win(contest) else return why_nobody_wins(contest)
+  if winners(contest).size > 1 { return who_runs_together(scene, contest) }
+
   winner = contest.candidates[win.position]
-  who = if winners(contest).size > 1 { scene.label(winner.gesture.id) } else { "It" }
-  claims = "{who} claims the touch at {win.at} ms"
+  claims = "It claims the touch at {win.at} ms"
   next = runner_up(contest) else return "{claims}, and no other gesture would have."
   rival = contest.candidates[next.position]
   name = scene.label(rival.gesture.id)
@@ -28,6 +29,14 @@ pub fn margin(scene: Scene, contest: Contest) -> Text {
 
   if rival.waits_for(winner) { return "{claims}, while {name} is waiting for it to fail." }
   "{claims}. {name} is level with it, and loses on priority."
+}
+
+fn who_runs_together(scene: Scene, contest: Contest) -> Text {
+  claims = wins(contest).map(win => {
+    "{scene.label(contest.candidates[win.position].gesture.id)} from {win.at} ms"
+  })
+
+  "They're allowed to run together: {listed(claims)}."
 }
 
 fn why_nobody_wins(contest: Contest) -> Str {

@@ -18,8 +18,10 @@ test "a win is measured against the runner-up" {
     == "Photo double tap wins. It claims the touch at 430 ms, while Photo tap is waiting for it to fail."
   expect summed_up(inbox_press(50, 350, 80))
     == "Reply tap wins. It claims the touch at 80 ms. Card tap is level with it, and loses on priority."
+  expect summed_up(inbox_press(200, 350, 80))
+    == "Card tap wins. It claims the touch at 80 ms, and no other gesture would have."
   expect summed_up(Example.map.trial)
-    == "Map pinch and Map scroll win. Map scroll claims the touch at 66 ms, and no other gesture would have."
+    == "Map pinch and Map scroll win. They're allowed to run together: Map scroll from 66 ms and Map pinch from 358 ms."
 }
 
 test "a touch that nobody wins says why" {

@@ -5,6 +5,7 @@ import ../rules/outcome_map { Axes, Cell, Tile, choose_axes, half_height, tiles_
 import ../rules/replay { Trial }
 import ./editor { Preview }
 import ./nearby
+import ./slices { is_tired, rest }
 
 pub data Survey { trial: Trial, axes: Axes, tiles: List<Tile> }
 
@@ -28,10 +29,10 @@ task map_outcomes {
   trial = copy (nearby.findings?.trial else return)
   knobs = copy (@axes else return)
   var tiles = List<Tile>()
-  var rested_at = await nearby.rest()
+  var rested_at = await rest()
   for row in -half_height..=half_height {
     tiles.extend(tiles_in_row(trial, knobs, row))
-    if nearby.is_tired(rested_at) { rested_at = await nearby.rest() }
+    if is_tired(rested_at) { rested_at = await rest() }
   }
 
   @survey = Survey { trial, axes: knobs, tiles }

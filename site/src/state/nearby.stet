@@ -5,6 +5,7 @@ import ../rules/replay { Trial }
 import ../rules/search { NearMiss, misses_along, ranked }
 import ./editor { Preview }
 import ./playback
+import ./slices { is_tired, rest }
 
 // The misses stay with the trial that they were found for, which may since have been edited.
 pub data Findings { trial: Trial, misses: List<NearMiss> }
@@ -31,14 +32,6 @@ task search {
   }
 
   @findings = Findings { trial, misses: ranked(found) }
-}
-
-// Long work is done in slices, so that a drag stays smooth.
-pub fn is_tired(rested_at: MonotonicTime) -> Bool { Clock.monotonic() - rested_at > 8ms }
-
-pub fn rest() -> MonotonicTime {
-  await sleep(1ms)
-  Clock.monotonic()
 }
 
 pub fn show(preview: Preview) {

@@ -68,6 +68,6 @@ test "a new gesture joins the contest, and opens for editing" {
   tab = open_tab("/")
   tab.click("Add a gesture to Card")
   tab.click(css(".kind", showing: "croll"))
-  tab.type("Direction", "any way")
+  tab.type("Direction", "in any direction")
   expect verdict(tab) == "Card scroll wins"
 }

@@ -26,6 +26,8 @@ pub view LayoutPanel() {
     </div>
     if inspector.control is some(control) {
       <ControlForm key={control.id} control={control}/>
+    } else if editor.scene.controls.is_empty() {
+      <p class="note">"Add a list or a card to begin, and then give it some gestures."</p>
     } else {
       <p class="note">
         "Pick a control here or on the phone, where you can drag it. Drag one row onto another to nest it."

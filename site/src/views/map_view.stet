@@ -1,4 +1,5 @@
 // A picture of who wins all around the touch. A click on a tile previews it.
+import icons { Icon }
 import ../rules/nudge { Knob, broad_knobs }
 import ../rules/nudge_names { ends, knob_name }
 import ../rules/outcome_map { Cell, half_height, half_width, shares }
@@ -19,12 +20,14 @@ pub view MapView() {
       <div class="axes">
         <KnobPicker
           label="Across"
+          arrow={icons.move_horizontal}
           survey={survey}
           knob={survey.axes.across}
           on.pick={mapping.choose_across(value)}
         />
         <KnobPicker
           label="Down"
+          arrow={icons.move_vertical}
           survey={survey}
           knob={survey.axes.down}
           on.pick={mapping.choose_down(value)}
@@ -35,12 +38,12 @@ pub view MapView() {
   </div>
 }
 
-view KnobPicker(label: Str, survey: Survey, knob: Knob, on.pick: Knob) {
+view KnobPicker(label: Str, arrow: icons.Drawing, survey: Survey, knob: Knob, on.pick: Knob) {
   live knobs = broad_knobs(survey.trial.touch)
 
   <label>
-    {label}
-    <select value={@knobs.find(knob) else 0} on.change={on.pick(@knobs[value])}>
+    <Icon name={arrow}/>
+    <select aria-label={label} value={@knobs.find(knob) else 0} on.change={on.pick(@knobs[value])}>
       for i, choice in @knobs key i { <option value={i}>{knob_name(choice)}</option> }
     </select>
   </label>
