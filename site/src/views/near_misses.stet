@@ -17,9 +17,8 @@ pub view NearMisses() {
       }
       if findings.misses.is_empty() {
         <p class="note">
-          "No single nudge changes who wins. The search turned the path by up to 30°, changed its pace "
-          "and length by up to half, and moved the touch by up to 30 pt and each keyframe by up to 20 pt "
-          "or 120 ms."
+          "No single nudge changes who wins. The search turned, stretched, shifted and retimed the touch, "
+          "and moved each keyframe by itself. The map tries two nudges at once."
         </p>
       }
     }

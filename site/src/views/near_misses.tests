@@ -32,6 +32,17 @@ test "every listed miss ends as its heading says" {
   }
 }
 
+test "Show me moves the path just as the verdict says" {
+  tab = open_tab("/")
+  searched(tab)
+  expect tab.texts(css(".narrowness"))
+    == ["Knife edge Finger 1 lands 3 pt lower, and List scroll wins."]
+  tab.click("Show me")
+  expect path(tab) == "310,343 274,326 200,304 100,300"
+  tab.click("Finger 1's keyframe 2 is 6 pt to the right")
+  expect path(tab) == "310,340 280,326 200,304 100,300"
+}
+
 test "a preview leaves one's own touch alone" {
   tab = open_tab("/")
   searched(tab)

@@ -38,6 +38,18 @@ test "the tracks show each story at its own time" {
     == true
 }
 
+test "the crosses, the keyframes and the fingertip are where the numbers say" {
+  tab = open_tab("/")
+  tab.type("Playhead", "190")
+  expect time_at(tab, "[aria-label='Card tap'] .cross", 400.0) == 69.0
+  expect time_at(tab, "[aria-label='List scroll'] .cross", 400.0) == 109.0
+  expect ["cx", "cy"].map(name => tab.attribute(css(".fingertip"), name)) == ["237", "315"]
+  expect tab.count(css(".playhead[style*='left: 47.5%']")) == 5
+  expect tab.count(css(".keyframe[style*='left: 57.5%']")) == 1
+  tab.type("Playhead", "320")
+  expect tab.count(css(".fingertip")) == 0
+}
+
 test "a press on a track moves the playhead there" {
   tab = open_tab("/")
   track = css("[aria-label='List scroll'] .track")
