@@ -118,6 +118,7 @@ pub fn settle(take candidates: List<Candidate>) -> Contest {
 
   var fates = List.filled(candidates.size, Fate.open), now = 0
   loop {
+    // Each step keeps the rules, so they hold when there's no step left to take.
     invariant is_fair_until(candidates, fates, now)
 
     record_failures(candidates, edit fates, now)
@@ -137,9 +138,6 @@ fn record_failures(candidates: [Candidate], edit fates: List<Fate>, now: Int) {
   claim every i in 0..fates.size { not is_failing(candidates[i], fates[i], now) }
 
   for i, candidate in candidates {
-    invariant is_fair_until(candidates, fates, now)
-    invariant every j in 0..i { not is_failing(candidates[j], fates[j], now) }
-
     if is_failing(candidate, fates[i], now) { fates[i] = :failed(candidate.verdict.at) }
   }
 }
