@@ -20,6 +20,9 @@ pub table Fate.is_out_by(self, now: Int) -> Bool {
 }
 
 // The candidates are in order of priority, and each has the fate at the same position.
+//
+// The claims call only the spec functions below, and none of the code's helpers. Keep the two
+// apart however alike they look, so that one slip can't change both.
 pub type Contest { pub readonly candidates: List<Candidate>, pub readonly fates: List<Fate> }
   claim @fates.size == @candidates.size
   claim winners_may_run_together(@candidates, @fates)
@@ -29,6 +32,21 @@ pub type Contest { pub readonly candidates: List<Candidate>, pub readonly fates:
     if @fates[i] is :open { is_stuck(@candidates, @fates, i) }
   }
 
+spec fn must_wait(candidate: Candidate, other: Candidate) -> Bool {
+  candidate.gesture.waits_for.has(other.gesture.id)
+}
+
+spec fn may_share(a: Candidate, b: Candidate) -> Bool {
+  a.gesture.runs_with.has(b.gesture.id) or b.gesture.runs_with.has(a.gesture.id)
+}
+
+spec fn has_gone_by(fate: Fate, time: Int) -> Bool {
+  match fate {
+    :failed(at) | :lost(at, _) => at <= time
+    else => false
+  }
+}
+
 // A touch has at most one winner, unless those gestures are allowed to run together.
 spec fn winners_may_run_together(candidates: [Candidate], fates: [Fate]) -> Bool {
   require fates.size == candidates.size
@@ -36,8 +54,7 @@ spec fn winners_may_run_together(candidates: [Candidate], fates: [Fate]) -> Bool
   every i in 0..fates.size {
     every j in 0..fates.size {
       if i != j and fates[i] is :won(_) and fates[j] is :won(_) {
-        (a, b) = (candidates[i].gesture, candidates[j].gesture)
-        a.runs_with.has(b.id) or b.runs_with.has(a.id)
+        may_share(candidates[i], candidates[j])
       }
     }
   }
@@ -49,11 +66,8 @@ spec fn nobody_jumps_a_wait(candidates: [Candidate], fates: [Fate]) -> Bool {
 
   every i in 0..fates.size {
     every j in 0..fates.size {
-      if fates[i] is :won(fired) and candidates[i].gesture.waits_for.has(candidates[j].gesture.id) {
-        match fates[j] {
-          :failed(at) | :lost(at, _) => at <= fired
-          else => false
-        }
+      if fates[i] is :won(fired) and must_wait(candidates[i], candidates[j]) {
+        has_gone_by(fates[j], fired)
       }
     }
   }
@@ -68,8 +82,9 @@ spec fn is_deserved(candidates: [Candidate], fates: [Fate], i: Int) -> Bool {
     :open => true
     :won(at) => verdict.finding is :matched and verdict.at <= at
     :failed(at) => verdict.finding is :failed(_) and verdict.at == at
-    :lost(at, to) =>
-      0 <= to < fates.size and fates[to] == :won(at) and is_shut_out(candidates[i], candidates[to])
+    :lost(at, to) => 0 <= to < fates.size
+      and fates[to] == :won(at)
+      and (must_wait(candidates[i], candidates[to]) or not may_share(candidates[i], candidates[to]))
   }
 }
 
@@ -77,8 +92,9 @@ spec fn is_deserved(candidates: [Candidate], fates: [Fate], i: Int) -> Bool {
 spec fn is_stuck(candidates: [Candidate], fates: [Fate], i: Int) -> Bool {
   require 0 <= i < fates.size == candidates.size
 
-  candidates[i].matches()
-    and any j in 0..fates.size { candidates[i].waits_for(candidates[j]) and fates[j] is :open }
+  candidates[i].verdict.finding is :matched and any j in 0..fates.size {
+    must_wait(candidates[i], candidates[j]) and fates[j] is :open
+  }
 }
 
 // A gesture that waits for the winner is out even if the two may run together.
@@ -103,10 +119,10 @@ spec fn is_fair_until(candidates: [Candidate], fates: [Fate], now: Int) -> Bool 
     and nobody_jumps_a_wait(candidates, fates)
     and every i in 0..fates.size {
       is_deserved(candidates, fates, i)
-        and (fates[i] is :open | :won(_) or fates[i].is_out_by(now))
+        and (fates[i] is :open | :won(_) or has_gone_by(fates[i], now))
         and every j in 0..fates.size {
           if fates[i] is :open and fates[j] is :won(_) {
-            not is_shut_out(candidates[i], candidates[j])
+            may_share(candidates[i], candidates[j]) and not must_wait(candidates[i], candidates[j])
           }
         }
     }
