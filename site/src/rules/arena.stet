@@ -31,6 +31,7 @@ pub type Contest { pub readonly candidates: List<Candidate>, pub readonly fates:
   claim every i in 0..@fates.size {
     if @fates[i] is :open { is_stuck(@candidates, @fates, i) }
   }
+  claim every i in 0..@fates.size { had_its_turn(@candidates, @fates, i) }
 
 spec fn must_wait(candidate: Candidate, other: Candidate) -> Bool {
   candidate.gesture.waits_for.has(other.gesture.id)
@@ -97,6 +98,32 @@ spec fn is_stuck(candidates: [Candidate], fates: [Fate], i: Int) -> Bool {
   }
 }
 
+// Whether a gesture has matched by this time, and all that it waits for are out.
+spec fn is_free_by(candidates: [Candidate], fates: [Fate], i: Int, time: Int) -> Bool {
+  require 0 <= i < fates.size == candidates.size
+
+  verdict = candidates[i].verdict
+  time >= 0 and verdict.finding is :matched and verdict.at <= time and every j in 0..fates.size {
+    if must_wait(candidates[i], candidates[j]) { has_gone_by(fates[j], time) }
+  }
+}
+
+// The first to be free to fire wins, since nobody wins or is beaten later than the millisecond in
+// which it's free. Of those that match together and wait for nobody, the one with priority wins.
+spec fn had_its_turn(candidates: [Candidate], fates: [Fate], i: Int) -> Bool {
+  require 0 <= i < fates.size == candidates.size
+
+  verdict = candidates[i].verdict
+  match fates[i] {
+    :open | :failed(_) => true
+    :won(at) => not is_free_by(candidates, fates, i, at - 1)
+    :lost(at, to) => not is_free_by(candidates, fates, i, at - 1)
+      and if verdict.at <= at {
+        verdict.finding is :matched and (to < i or not candidates[i].gesture.waits_for.is_empty())
+      }
+  }
+}
+
 // A gesture that waits for the winner is out even if the two may run together.
 fn is_shut_out(rival: Candidate, winner: Candidate) -> Bool {
   rival.waits_for(winner) or not can_run_together(rival.gesture, winner.gesture)
@@ -128,14 +155,36 @@ spec fn is_fair_until(candidates: [Candidate], fates: [Fate], now: Int) -> Bool 
     }
 }
 
+// The rest of what's true at every step: all that was due before `now` has been done.
+spec fn is_prompt_until(candidates: [Candidate], fates: [Fate], now: Int) -> Bool {
+  now >= 0 and fates.size == candidates.size and every i in 0..fates.size {
+    had_its_turn(candidates, fates, i) and match fates[i] {
+      :won(at) | :failed(at) | :lost(at, _) => at <= now
+      :open => not is_free_by(candidates, fates, i, now - 1)
+        and (candidates[i].verdict.finding is :matched
+          or now == 0
+          or now <= candidates[i].verdict.at)
+    }
+  }
+}
+
+spec fn undecided(fates: [Fate]) -> Int { fates.count(fate => fate is :open) }
+
+spec fn verdicts_to_come(candidates: [Candidate], now: Int) -> Int {
+  candidates.count(candidate => candidate.verdict.at > now)
+}
+
 // Within one millisecond, the failures come first, and then the claims in order of priority.
 pub fn settle(take candidates: List<Candidate>) -> Contest {
   claim identical(result.candidates, candidates)
+  claim terminates
+  claim never panics
 
   var fates = List.filled(candidates.size, Fate.open), now = 0
   loop {
     // Each step keeps the rules, so they hold when there's no step left to take.
-    invariant is_fair_until(candidates, fates, now)
+    invariant is_fair_until(candidates, fates, now) and is_prompt_until(candidates, fates, now)
+    decreases (verdicts_to_come(candidates, now), undecided(fates))
 
     record_failures(candidates, edit fates, now)
     if first_ready(candidates, fates, now) is some(winner) {
@@ -149,9 +198,10 @@ pub fn settle(take candidates: List<Candidate>) -> Contest {
 }
 
 fn record_failures(candidates: [Candidate], edit fates: List<Fate>, now: Int) {
-  proved require is_fair_until(candidates, fates, now)
-  claim is_fair_until(candidates, fates, now)
+  proved require is_fair_until(candidates, fates, now) and is_prompt_until(candidates, fates, now)
+  claim is_fair_until(candidates, fates, now) and is_prompt_until(candidates, fates, now)
   claim every i in 0..fates.size { not is_failing(candidates[i], fates[i], now) }
+  claim undecided(fates) <= undecided(old fates)
 
   for i, candidate in candidates {
     if is_failing(candidate, fates[i], now) { fates[i] = :failed(candidate.verdict.at) }
@@ -172,14 +222,21 @@ fn first_ready(candidates: [Candidate], fates: [Fate], now: Int) -> Int? {
 
 fn next_verdict(candidates: [Candidate], now: Int) -> Int? {
   claim if result is some(at) { at > now } else { candidates.all(it => it.verdict.at <= now) }
+  claim if result is some(at) {
+    verdicts_to_come(candidates, at) < verdicts_to_come(candidates, now)
+      and candidates.all(it => it.verdict.at <= now or at <= it.verdict.at)
+  }
 
   candidates.map(candidate => candidate.verdict.at).filter(at => at > now).min()
 }
 
 fn award(candidates: [Candidate], edit fates: List<Fate>, winner: Int, now: Int) {
-  proved require is_fair_until(candidates, fates, now)
+  proved require is_fair_until(candidates, fates, now) and is_prompt_until(candidates, fates, now)
   proved require 0 <= winner < fates.size and is_ready(candidates, fates, winner, now)
-  claim is_fair_until(candidates, fates, now)
+  proved require every i in 0..winner { not is_ready(candidates, fates, i, now) }
+  proved require every i in 0..fates.size { not is_failing(candidates[i], fates[i], now) }
+  claim is_fair_until(candidates, fates, now) and is_prompt_until(candidates, fates, now)
+  claim undecided(fates) < undecided(old fates)
 
   fates[winner] = :won(now)
   for i, rival in candidates {
