@@ -2,9 +2,12 @@
 //
 // Throughout, `fingers` are those that land on the gesture's control, in the order that they land.
 // A goal is met as soon as it's reached, and a limit is broken only once it's passed.
+import ./definitions { completes }
 import ./gesture { Hold, Pinch, Rule, Scroll, Swipe, Tap }
 import ./measure
-import ./touch { Finger }
+import ./touch { Finger, last_ms }
+
+part proofs/recognizer
 
 pub type Failure =
   | not_touched
@@ -20,19 +23,55 @@ pub type Failure =
 pub type Finding = matched | failed(Failure)
 pub data Verdict { at: Int, finding: Finding }
 
-// Looks at the touch once a millisecond. This ends, since every rule has a finding by the time
-// that the last finger has lifted and the gap between taps has passed.
+// Every rule has a finding once the last finger has lifted and the longest gap between taps has
+// passed.
+const latest_verdict = last_ms + 1000
+
+// Looks at the touch once a millisecond.
 pub fn recognize(rule: Rule, fingers: [Finger]) -> Verdict {
+  proved require fingers.is_sorted_by(finger => finger.lands_at())
+  claim if result.finding is :matched { completes(rule, fingers, result.at) }
+  claim every at: Int {
+    if completes(rule, fingers, at) { result == Verdict { at, finding: :matched } }
+  }
+
+  claim terminates
+  claim never panics
+
   first = fingers.first() else return Verdict { at: 0, finding: :failed(:not_touched) }
   var now: Int = first.lands_at()
   loop {
-    if examine(rule, fingers, now) is some(finding) { return Verdict { at: now, finding } }
+    invariant is_open_until(rule, fingers, now)
+    invariant every at: Int {
+      if completes(rule, fingers, at) { now <= at }
+    }
+
+    decreases latest_verdict - now
+
+    prove every at: Int {
+      if completes(rule, fingers, at) {
+        examine(rule, fingers, now) == if now == at { some(:matched) } else { none }
+      }
+    } by {
+      is_never_missed(rule, fingers, at, now)
+    }
+
+    if examine(rule, fingers, now) is some(finding) {
+      prove if finding is :matched { completes(rule, fingers, now) } by {
+        is_never_mistaken(rule, fingers, now)
+      }
+
+      return Verdict { at: now, finding }
+    }
+
     now += 1
   }
 }
 
 // Returns none while the gesture is still possible. It assumes that it was so until now.
 fn examine(rule: Rule, fingers: [Finger], now: Int) -> Finding? {
+  proved require fingers.size > 0 and fingers[0].lands_at() <= now <= latest_verdict
+
   match rule {
     :tap(tap) => examine_tap(tap, fingers, now)
     :hold(hold) => examine_hold(hold, fingers, now)
@@ -49,6 +88,9 @@ fn has_company(fingers: [Finger], now: Int) -> Bool {
 }
 
 fn examine_tap(tap: Tap, fingers: [Finger], now: Int) -> Finding? {
+  proved require fingers.size > 0 and fingers[0].lands_at() <= now <= latest_verdict
+  claim never panics
+
   for index in 0..tap.count {
     if index == fingers.size or now < fingers[index].lands_at() {
       pause = now - fingers[index - 1].lifts_at()
