@@ -51,6 +51,11 @@ pub data Scene { name: Name, controls: List<Control>, gestures: List<Gesture> }
 
 pub Scene is Json
 
+pub proof fn ids_differ(scene: Scene) {
+  claim scene.controls.all_distinct(control => control.id)
+  claim scene.gestures.all_distinct(gesture => gesture.id)
+}
+
 fn is_sound(controls: [Control], gestures: [Gesture]) -> Bool {
   ids = controls.map(control => control.id) + gestures.map(gesture => gesture.id)
   controls.size <= max_controls
@@ -98,14 +103,49 @@ pub fn Scene.gestures_on(self, control: Id) -> List<Gesture> {
 // The controls that a finger landing here would touch, outermost first. As on a real phone, a
 // control hides the siblings under it, and can't be touched where it sticks out of its parent.
 pub fn Scene.controls_under(self, point: Point) -> List<Id> {
+  claim every depth in 0..result.size {
+    is_on_top(@controls, point, result[..depth].last(), result[depth])
+  }
+
+  claim every control in @controls { not is_hit(control, point, result.last()) }
+  claim terminates
+  claim never panics
+
+  proof ids_differ(self)
   var path = List<Id>()
   loop {
+    invariant every depth in 0..path.size {
+      is_on_top(@controls, point, path[..depth].last(), path[depth])
+    }
+
+    invariant path.all_distinct(id => id) and path.size <= @controls.size
+    decreases @controls.size - path.size
+
     parent: Id? = path.last()
     hit = @controls.last_where(it => it.parent == parent and it.frame.contains(point)) else break
+    prove not path.has(hit.id)
     path.push(hit.id)
+    proof pigeonhole(path, id => id, @controls.map(control => control.id))
   }
 
   path
+}
+
+// Whether a control is a child of this parent, and has the point in its frame.
+spec fn is_hit(control: Control, point: Point, parent: Id?) -> Bool {
+  Frame { x, y, width, height } = control.frame
+  control.parent == parent
+    and F64(x) <= point.x < F64(x + width)
+    and F64(y) <= point.y < F64(y + height)
+}
+
+// Whether `id` is the last of this parent's children that are hit.
+spec fn is_on_top(controls: [Control], point: Point, parent: Id?, id: Id) -> Bool {
+  any i in 0..controls.size {
+    controls[i].id == id
+      and is_hit(controls[i], point, parent)
+      and every above in i + 1..controls.size { not is_hit(controls[above], point, parent) }
+  }
 }
 
 // A control and all that it's inside, innermost first.
