@@ -23,10 +23,16 @@ pub table Fate.is_out_by(self, now: Int) -> Bool {
 //
 // The claims call only the spec functions below, and none of the code's helpers. Keep the two
 // apart however alike they look, so that one slip can't change both.
-pub type Contest { pub readonly candidates: List<Candidate>, pub readonly fates: List<Fate> }
+pub type Contest {
+  pub readonly candidates: List<Candidate>,
+  pub readonly fates: List<Fate>,
+  // The winners' positions. Times alone can't tell which of two fired first within a millisecond.
+  pub readonly firing_order: List<Int>,
+}
   claim @fates.size == @candidates.size
   claim winners_may_run_together(@candidates, @fates)
   claim nobody_jumps_a_wait(@candidates, @fates)
+  claim nobody_ends_its_own_wait(@candidates, @fates, @firing_order)
   claim every i in 0..@fates.size { is_deserved(@candidates, @fates, i) }
   claim every i in 0..@fates.size {
     if @fates[i] is :open { is_stuck(@candidates, @fates, i) }
@@ -72,6 +78,21 @@ spec fn nobody_jumps_a_wait(candidates: [Candidate], fates: [Fate]) -> Bool {
       }
     }
   }
+}
+
+// A gesture can't end its wait by firing and so beating the other, nor can two do that for each
+// other. If what it waits for was beaten, that was by a winner that had fired before it.
+spec fn nobody_ends_its_own_wait(candidates: [Candidate], fates: [Fate], order: [Int]) -> Bool {
+  require fates.size == candidates.size
+
+  (every i in 0..fates.size { (fates[i] is :won(_)) == order.has(i) })
+    and every turn, winner in order {
+      0 <= winner < fates.size and every j in 0..fates.size {
+        if must_wait(candidates[winner], candidates[j]) and fates[j] is :lost(_, to) {
+          order[..turn].has(to)
+        }
+      }
+    }
 }
 
 // Nobody wins without matching, and nobody is put out without a cause.
@@ -180,21 +201,23 @@ pub fn settle(take candidates: List<Candidate>) -> Contest {
   claim terminates
   claim never panics
 
-  var fates = List.filled(candidates.size, Fate.open), now = 0
+  var fates = List.filled(candidates.size, Fate.open), firing_order = List<Int>(), now = 0
   loop {
     // Each step keeps the rules, so they hold when there's no step left to take.
     invariant is_fair_until(candidates, fates, now) and is_prompt_until(candidates, fates, now)
+    invariant nobody_ends_its_own_wait(candidates, fates, firing_order)
     decreases (verdicts_to_come(candidates, now), undecided(fates))
 
     record_failures(candidates, edit fates, now)
     if first_ready(candidates, fates, now) is some(winner) {
       award(candidates, edit fates, winner, now)
+      firing_order.push(winner)
     } else {
       now = next_verdict(candidates, now) else break
     }
   }
 
-  Contest { candidates, fates }
+  Contest { candidates, fates, firing_order }
 }
 
 fn record_failures(candidates: [Candidate], edit fates: List<Fate>, now: Int) {
@@ -202,6 +225,9 @@ fn record_failures(candidates: [Candidate], edit fates: List<Fate>, now: Int) {
   claim is_fair_until(candidates, fates, now) and is_prompt_until(candidates, fates, now)
   claim every i in 0..fates.size { not is_failing(candidates[i], fates[i], now) }
   claim undecided(fates) <= undecided(old fates)
+  claim every i, fate in fates {
+    fate == (old fates)[i] or ((old fates)[i] is :open and fate is :failed(_))
+  }
 
   for i, candidate in candidates {
     if is_failing(candidate, fates[i], now) { fates[i] = :failed(candidate.verdict.at) }
@@ -237,6 +263,12 @@ fn award(candidates: [Candidate], edit fates: List<Fate>, winner: Int, now: Int)
   proved require every i in 0..fates.size { not is_failing(candidates[i], fates[i], now) }
   claim is_fair_until(candidates, fates, now) and is_prompt_until(candidates, fates, now)
   claim undecided(fates) < undecided(old fates)
+  claim fates[winner] == :won(now)
+  claim every i, fate in fates {
+    i == winner
+      or fate == (old fates)[i]
+      or ((old fates)[i] is :open and fate == :lost(now, winner))
+  }
 
   fates[winner] = :won(now)
   for i, rival in candidates {

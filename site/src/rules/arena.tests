@@ -40,6 +40,18 @@ test "losing to a third gesture ends a wait" {
     == [:won(40), :lost(40, 2), :won(40)]
 }
 
+test "a wait that ends within a millisecond still puts the firings in order" {
+  contest = settle([ready(0, 10, waits_for: [1], runs_with: [2]), ready(1, 70), ready(2, 40)])
+  expect contest.firing_order == [2, 0]
+}
+
+test "two gestures can't each beat what the other waits for" {
+  first = ready(0, 10, waits_for: [2], runs_with: [1, 2])
+  second = ready(1, 10, waits_for: [3], runs_with: [3])
+  expect fates([first, second, doomed(2, 50), doomed(3, 60)])
+    == [:won(50), :won(50), :failed(50), :lost(50, 0)]
+}
+
 test "gestures that wait for each other never fire" {
   expect fates([ready(0, 10, waits_for: [1]), ready(1, 20, waits_for: [0])]) == [:open, :open]
 }
