@@ -1,10 +1,12 @@
 // Plays a touch on a scene.
 import json { Json }
 import ./arena { Candidate, Contest, settle }
-import ./gesture { Id }
+import ./gesture { Gesture, Id }
 import ./recognizer { Verdict, recognize }
 import ./scene { Scene }
 import ./touch { Finger, Touch }
+
+part proofs/replay
 
 // All that's needed to replay a touch.
 pub data Trial { scene: Scene, touch: Touch }
@@ -23,25 +25,66 @@ pub type Outcome = List<Id>
 // aren't under the first finger fail at once, so nothing is kept waiting for them.
 pub fn replay(scene: Scene, touch: Touch) -> Contest {
   claim is_permutation(result.candidates.map(candidate => candidate.gesture), scene.gestures)
+  claim every candidate in result.candidates {
+    candidate.verdict == own_verdict(scene, touch, candidate.gesture)
+  }
 
-  path = scene.controls_under(touch.in_landing_order()[0].landing())
-  ranked = scene.gestures.sorted_by(gesture => -(path.find(gesture.control) else -1))
-  settle(ranked.map(gesture => Candidate {
-    gesture,
-    verdict: recognize(gesture.rule, fingers_on(scene, touch, gesture.control)),
-  }))
+  claim result.candidates.is_sorted_by(candidate => -depth(scene, touch, candidate.gesture))
+  claim terminates
+  claim never panics
+
+  landed = landings(scene, touch)
+  ranked = scene.gestures.sorted_by(gesture => -(landed[0].controls.find(gesture.control) else -1))
+  var candidates = List<Candidate>()
+  for done, gesture in ranked {
+    // This keeps the proof that every gesture takes part short.
+    invariant identical(candidates.map(candidate => candidate.gesture), ranked[..done])
+
+    fingers = fingers_on(landed, gesture.control)
+    proof sees_its_own_fingers(scene, touch, landed, gesture)
+    candidates.push(Candidate { gesture, verdict: recognize(gesture.rule, fingers) })
+  }
+
+  settle(candidates)
+}
+
+// A finger, and the controls that it lands on, outermost first.
+pub data Landing { finger: Finger, controls: List<Id> }
+
+// They're in the order that the fingers land.
+pub fn landings(scene: Scene, touch: Touch) -> List<Landing> {
+  claim are_landings(result, scene, touch)
+
+  touch.in_landing_order()
+    .map(finger => Landing { finger, controls: scene.controls_under(finger.landing()) })
 }
 
 // The fingers that land on a control, in order. There are none if the touch's first finger misses
 // it.
-pub fn fingers_on(scene: Scene, touch: Touch, control: Id) -> List<Finger> {
-  fingers = touch.in_landing_order()
-  if not lands_on(scene, fingers[0], control) { return [] }
-  fingers.filter(finger => lands_on(scene, finger, control))
+pub fn fingers_on(landed: [Landing], control: Id) -> List<Finger> {
+  if not landed[0].controls.has(control) { return [] }
+  landed.filter(it => it.controls.has(control)).map(it => it.finger)
 }
 
-fn lands_on(scene: Scene, finger: Finger, control: Id) -> Bool {
-  scene.controls_under(finger.landing()).has(control)
+// The claims' own account of what a gesture sees. Keep it apart from `fingers_on`.
+spec fn own_fingers(scene: Scene, touch: Touch, gesture: Gesture) -> [Finger] {
+  fingers = touch.in_landing_order()
+  if not is_under(scene, fingers[0], gesture) { return [] }
+  fingers.filter(finger => is_under(scene, finger, gesture))
+}
+
+spec fn is_under(scene: Scene, finger: Finger, gesture: Gesture) -> Bool {
+  scene.controls_under(finger.keyframes[0].place()).has(gesture.control)
+}
+
+spec fn own_verdict(scene: Scene, touch: Touch, gesture: Gesture) -> Verdict {
+  recognize(gesture.rule, own_fingers(scene, touch, gesture))
+}
+
+// How many controls are around a gesture's own, or -1 if that isn't under the first finger.
+spec fn depth(scene: Scene, touch: Touch, gesture: Gesture) -> Int {
+  first = touch.in_landing_order()[0]
+  scene.controls_under(first.keyframes[0].place()).find(gesture.control) else -1
 }
 
 pub fn outcome(scene: Scene, touch: Touch) -> Outcome { winners(replay(scene, touch)) }
@@ -52,6 +95,8 @@ pub fn winners(contest: Contest) -> Outcome {
       contest.fates[i] is :won(_) and contest.candidates[i].gesture.id == id
     }
   }
+
+  claim result.is_sorted_by(id => id)
 
   var ids = List<Id>()
   for i, candidate in contest.candidates {

@@ -3,7 +3,7 @@ import ./arena { Candidate, Contest, Fate }
 import ./gauges { Gauges, gauges }
 import ./gesture { Id, Rule }
 import ./recognizer { Failure }
-import ./replay { Trial, fingers_on, replay }
+import ./replay { Trial, fingers_on, landings, replay }
 import ./touch { Finger }
 
 pub table Phase | label: Str {
@@ -33,9 +33,10 @@ pub data Story {
 pub fn stories(trial: Trial, contest: Contest) -> List<Story> {
   scene = trial.scene
   labels = contest.candidates.map(candidate => scene.label(candidate.gesture.id))
+  landed = landings(scene, trial.touch)
   var told = List<Story>()
   for i, candidate in contest.candidates {
-    fingers = fingers_on(scene, trial.touch, candidate.gesture.control)
+    fingers = fingers_on(landed, candidate.gesture.control)
     if fingers.is_empty() { continue }
 
     var blockers = List<Blocker>()

@@ -122,6 +122,9 @@ pub Touch is Json
 
 // The fingers in the order that they land. A tie goes to the one that's listed first.
 pub fn Touch.in_landing_order(self) -> List<Finger> {
+  claim is_permutation(result, @fingers)
+  claim result.is_sorted_by(finger => finger.keyframes[0].at)
+
   @fingers.sorted_by(finger => finger.lands_at())
 }
 
