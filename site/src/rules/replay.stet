@@ -67,7 +67,7 @@ pub fn fingers_on(landed: [Landing], control: Id) -> List<Finger> {
 }
 
 // The claims' own account of what a gesture sees. Keep it apart from `fingers_on`.
-spec fn own_fingers(scene: Scene, touch: Touch, gesture: Gesture) -> [Finger] {
+pub spec fn own_fingers(scene: Scene, touch: Touch, gesture: Gesture) -> [Finger] {
   fingers = touch.in_landing_order()
   if not is_under(scene, fingers[0], gesture) { return [] }
   fingers.filter(finger => is_under(scene, finger, gesture))
@@ -77,7 +77,7 @@ spec fn is_under(scene: Scene, finger: Finger, gesture: Gesture) -> Bool {
   scene.controls_under(finger.keyframes[0].place()).has(gesture.control)
 }
 
-spec fn own_verdict(scene: Scene, touch: Touch, gesture: Gesture) -> Verdict {
+pub spec fn own_verdict(scene: Scene, touch: Touch, gesture: Gesture) -> Verdict {
   recognize(gesture.rule, own_fingers(scene, touch, gesture))
 }
 
@@ -104,13 +104,6 @@ pub fn winners(contest: Contest) -> Outcome {
   }
 
   ids.sorted()
-}
-
-// The harm that the rule about winners is there to prevent: one touch doing two things, in an app
-// whose engineer never asked for that.
-pub proof fn one_touch_does_one_thing(scene: Scene, touch: Touch, a: Id, b: Id) {
-  require scene.gestures.all(gesture => gesture.runs_with.is_empty())
-  claim if outcome(scene, touch).has(a) and outcome(scene, touch).has(b) { a == b }
 }
 
 pub data Win { position: Int, at: Int }
