@@ -20,8 +20,15 @@ pub table Knob        | unit: Str | reach: Int {
 
 pub data Nudge { knob: Knob, amount: Int }
 
+// Every knob's reach divides this, so a share of it is never rounded.
+pub const whole_reach = 600
+
 // How much of its knob's reach a nudge takes, which lets degrees be compared with milliseconds.
-pub fn Nudge.percent_of_reach(self) -> Int { @amount.abs() * 100 / @knob.reach }
+pub fn Nudge.share_of_reach(self) -> Int {
+  claim result * @knob.reach == @amount.abs() * whole_reach
+
+  @amount.abs() * (whole_reach / @knob.reach)
+}
 
 // The knobs that move whole fingers. Delaying an only finger would change nothing.
 pub fn broad_knobs(touch: Touch) -> List<Knob> {

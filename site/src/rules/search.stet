@@ -1,5 +1,5 @@
 // Looks for touches close to a trial's that end differently.
-import ./nudge { Knob, Nudge, nudged }
+import ./nudge { Knob, Nudge, nudged, whole_reach }
 import ./replay { Outcome, Trial, outcome }
 import ./touch { Touch }
 
@@ -51,7 +51,7 @@ pub fn misses_along(trial: Trial, knob: Knob) -> List<NearMiss> {
 // Puts the nearest first, and keeps only one of several nudges that lead to the same touch.
 pub fn ranked(misses: [NearMiss]) -> List<NearMiss> {
   var kept = List<NearMiss>()
-  for miss in misses.sorted_by(it => it.nudge.percent_of_reach()) {
+  for miss in misses.sorted_by(it => it.nudge.share_of_reach()) {
     if not kept.any(other => other.touch == miss.touch) { kept.push(miss) }
   }
 
@@ -66,10 +66,7 @@ pub table Closeness | label: Str {
 }
 
 pub fn closeness(misses: [NearMiss]) -> Closeness {
-  match misses.map(miss => miss.nudge.percent_of_reach()).min() {
-    some(0..=15) => :knife_edge
-    some(16..=50) => :narrow
-    some(_) => :comfortable
-    none => :clear
-  }
+  nearest = misses.map(miss => miss.nudge.share_of_reach()).min() else return :clear
+  if nearest <= whole_reach * 15 / 100 { return :knife_edge }
+  if nearest <= whole_reach / 2 { :narrow } else { :comfortable }
 }

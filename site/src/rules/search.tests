@@ -32,7 +32,7 @@ test "the nearest miss comes first, and none is listed twice" {
   trial = Example.inbox.trial
   found = all_knobs(trial.touch).flat_map(knob => misses_along(trial, knob))
   listed = ranked(found + found)
-  expect listed.size == found.size and listed.is_sorted_by(miss => miss.nudge.percent_of_reach())
+  expect listed.size == found.size and listed.is_sorted_by(miss => miss.nudge.share_of_reach())
   expect listed.all(miss => miss.outcome == [5])
 }
 
@@ -45,4 +45,22 @@ test "closeness goes by the nearest miss" {
 
   expect rated == [:knife_edge, :narrow, :narrow, :comfortable]
   expect closeness([]) == :clear
+}
+
+// 19 ms and 61 ms are 15.8% and 50.8% of the reach.
+test "a share of the reach isn't rounded down" {
+  touch = Example.inbox.trial.touch
+  rated = [18, 19, 60, 61].map(amount => {
+    closeness([NearMiss { nudge: Nudge { knob: :delay(1), amount }, touch, outcome: [] }])
+  })
+
+  expect rated == [:knife_edge, :narrow, :narrow, :comfortable]
+}
+
+// 13 ms is 10.8% of its reach, and 3° is 10%.
+test "misses that are less than a percent apart are still in order" {
+  (one, other) = (Example.inbox.trial.touch, Example.feed.trial.touch)
+  later = NearMiss { nudge: Nudge { knob: :delay(1), amount: 13 }, touch: one, outcome: [] }
+  turned = NearMiss { nudge: Nudge { knob: :turn, amount: 3 }, touch: other, outcome: [] }
+  expect ranked([later, turned]) == [turned, later]
 }
