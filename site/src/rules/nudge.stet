@@ -30,23 +30,51 @@ pub fn Nudge.share_of_reach(self) -> Int {
   @amount.abs() * (whole_reach / @knob.reach)
 }
 
-// The knobs that move whole fingers. Delaying an only finger would change nothing.
+// The knobs that move whole fingers. Delaying an only finger would change nothing, and delaying
+// the first of two is the same as hurrying the second.
 pub fn broad_knobs(touch: Touch) -> List<Knob> {
   var knobs: List<Knob> = [:turn, :pace, :stretch, :shift_x, :shift_y]
-  for finger in 1..touch.fingers.size { knobs.push(:delay(finger)) }
+  first = if touch.fingers.size <= 2 { 1 } else { 0 }
+  for finger in first..touch.fingers.size { knobs.push(:delay(finger)) }
   knobs
 }
 
+// Whether a touch has this knob to turn.
+pub spec fn has_knob(touch: Touch, knob: Knob) -> Bool {
+  match knob {
+    :delay(finger) => 0 <= finger < touch.fingers.size and (finger > 0 or touch.fingers.size > 2)
+    :keyframe_time(spot) | :keyframe_x(spot) | :keyframe_y(spot) =>
+      touch.fingers.get(spot.finger) is some(finger) and 0 <= spot.keyframe < finger.keyframes.size
+    else => true
+  }
+}
+
 pub fn all_knobs(touch: Touch) -> List<Knob> {
+  claim every knob: Knob { result.has(knob) == has_knob(touch, knob) }
+
   var knobs = broad_knobs(touch)
   for position, finger in touch.fingers {
+    invariant are_knobs_before(knobs, touch, position, 0)
+
     for keyframe in 0..finger.keyframes.size {
+      invariant are_knobs_before(knobs, touch, position, keyframe)
+
       spot = Spot { finger: position, keyframe }
       knobs.extend([:keyframe_time(spot), :keyframe_x(spot), :keyframe_y(spot)])
     }
   }
 
   knobs
+}
+
+spec fn are_knobs_before(knobs: [Knob], touch: Touch, finger: Int, keyframe: Int) -> Bool {
+  every knob: Knob {
+    knobs.has(knob) == (has_knob(touch, knob) and match knob {
+      :keyframe_time(spot) | :keyframe_x(spot) | :keyframe_y(spot) =>
+        spot.finger < finger or (spot.finger == finger and spot.keyframe < keyframe)
+      else => true
+    })
+  }
 }
 
 // Returns none if keyframes would meet or change places, or the touch wouldn't fit the timeline. A

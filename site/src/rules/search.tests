@@ -1,6 +1,7 @@
 import ./examples { Example }
 import ./nudge { Spot, all_knobs }
 import ./touch { finger }
+import ./wiring { without_gestures }
 
 fn summary(trial: Trial, knob: Knob) -> List<(Int, Outcome)> {
   misses_along(trial, knob).map(miss => (miss.nudge.amount, miss.outcome))
@@ -63,4 +64,15 @@ test "misses that are less than a percent apart are still in order" {
   later = NearMiss { nudge: Nudge { knob: :delay(1), amount: 13 }, touch: one, outcome: [] }
   turned = NearMiss { nudge: Nudge { knob: :turn, amount: 3 }, touch: other, outcome: [] }
   expect ranked([later, turned]) == [turned, later]
+}
+
+// The tap is spoiled by both of the others, and no one keyframe can get out of the way.
+test "the first of three fingers is delayed too" {
+  resting = finger([(200, 200, 300), (201, 200, 300), (600, 200, 300)])
+  tapping = finger([(200, 200, 300), (219, 200, 300), (220, 200, 300)])
+  only_tap = without_gestures(Example.inbox.trial.scene, [4, 5, 7, 8])
+  trial = Trial { scene: only_tap, touch: Touch { fingers: [tapping, resting, resting] } }
+  found = all_knobs(trial.touch).flat_map(knob => misses_along(trial, knob))
+  expect found.map(miss => (miss.nudge, miss.outcome))
+    == [(Nudge { knob: :delay(0), amount: -20 }, [6])]
 }
