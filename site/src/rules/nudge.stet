@@ -18,7 +18,8 @@ pub table Knob        | unit: Str | reach: Int {
   keyframe_y(Spot)    | " pt"     | 20
 }
 
-pub data Nudge { knob: Knob, amount: Int }
+pub type Amount = Int where -last_ms <= it <= last_ms
+pub data Nudge { knob: Knob, amount: Amount }
 
 // Every knob's reach divides this, so a share of it is never rounded.
 pub const whole_reach = 600
@@ -69,17 +70,21 @@ pub fn all_knobs(touch: Touch) -> List<Knob> {
 
 spec fn are_knobs_before(knobs: [Knob], touch: Touch, finger: Int, keyframe: Int) -> Bool {
   every knob: Knob {
-    knobs.has(knob) == (has_knob(touch, knob) and match knob {
-      :keyframe_time(spot) | :keyframe_x(spot) | :keyframe_y(spot) =>
-        spot.finger < finger or (spot.finger == finger and spot.keyframe < keyframe)
-      else => true
-    })
+    knobs.has(knob)
+      == (has_knob(touch, knob) and match knob {
+        :keyframe_time(spot) | :keyframe_x(spot) | :keyframe_y(spot) =>
+          spot.finger < finger or (spot.finger == finger and spot.keyframe < keyframe)
+        else => true
+      })
   }
 }
 
 // Returns none if keyframes would meet or change places, or the touch wouldn't fit the timeline. A
 // touch that would start before 0 ms is slid later as a whole, which can't change who wins.
 pub fn nudged(touch: Touch, nudge: Nudge) -> Touch? {
+  claim terminates
+  claim never panics
+
   start = touch.starts_at()
   var lead_in = 0
   for position, finger in touch.fingers {

@@ -72,7 +72,6 @@ test "the first of three fingers is delayed too" {
   tapping = finger([(200, 200, 300), (219, 200, 300), (220, 200, 300)])
   only_tap = without_gestures(Example.inbox.trial.scene, [4, 5, 7, 8])
   trial = Trial { scene: only_tap, touch: Touch { fingers: [tapping, resting, resting] } }
-  found = all_knobs(trial.touch).flat_map(knob => misses_along(trial, knob))
-  expect found.map(miss => (miss.nudge, miss.outcome))
+  expect Findings(trial).misses.map(miss => (miss.nudge, miss.outcome))
     == [(Nudge { knob: :delay(0), amount: -20 }, [6])]
 }

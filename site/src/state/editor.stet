@@ -2,6 +2,7 @@
 import storage
 import extra/undo
 import ../rules/examples { Example }
+import ../rules/preview { Preview }
 import ../rules/replay { Trial, replay, winners }
 import ../rules/scene { Scene }
 import ../rules/story { stories }
@@ -15,7 +16,6 @@ var history = undo.History<Trial>.new(max_steps: 200)
 var draft: Trial? = none
 
 // Another trial that's shown in place of one's own. Editing it makes it one's own.
-pub data Preview { title: Text, trial: Trial }
 pub var preview: Preview? = none
 
 // What's shown, apart from the edit that's under way.

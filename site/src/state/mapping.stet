@@ -2,8 +2,9 @@
 import ../rules/nudge { Knob }
 import ../rules/nudge_names { describe_all }
 import ../rules/outcome_map { Axes, Cell, Tile, choose_axes, half_height, tiles_in_row }
+import ../rules/preview { Preview }
 import ../rules/replay { Trial }
-import ./editor { Preview }
+import ./editor
 import ./nearby
 import ./slices { is_tired, rest }
 

@@ -4,8 +4,8 @@ import json
 import storage
 import widgets/toasts
 import ../rules/cases { Case, Suite, file_text }
+import ../rules/preview { Preview }
 import ../rules/replay { Trial }
-import ./editor { Preview }
 
 live stored = storage.slot("cases", Suite { cases: [] })
 

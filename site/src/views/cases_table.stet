@@ -7,7 +7,8 @@ import ../rules/cases { Case }
 import ../rules/replay { Outcome, Trial, outcome }
 import ../rules/scene { Scene }
 import ../rules/summary { names }
-import ../state/editor { Preview }
+import ../rules/preview { Preview }
+import ../state/editor
 import ../state/nearby
 import ../state/playback
 import ../state/saved_cases

@@ -1,9 +1,9 @@
 // Lists the near misses, under the outcomes that they lead to.
 import ../rules/replay { Outcome }
-import ../rules/search { NearMiss }
+import ../rules/search { Findings, NearMiss }
 import ../rules/summary { headline }
 import ../state/editor
-import ../state/nearby { Findings }
+import ../state/nearby
 import ./save_button { SaveButton }
 import ./tones { outcome_tones }
 

@@ -1,5 +1,5 @@
 import icons { Icon }
-import ../state/editor { Preview }
+import ../rules/preview { Preview }
 import ../state/saved_cases
 
 // Saves a touch as a test case, and then says that it has.

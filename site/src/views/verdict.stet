@@ -1,8 +1,9 @@
 // Says who wins the touch, and how narrowly.
-import ../rules/search { closeness }
+import ../rules/search { Findings }
 import ../rules/summary { headline, margin }
-import ../state/editor { Preview }
-import ../state/nearby { Findings }
+import ../rules/preview { Preview }
+import ../state/editor
+import ../state/nearby
 import ./save_button { SaveButton }
 import ./tones { outcome_tones }
 
@@ -26,7 +27,7 @@ pub view Verdict() {
 }
 
 view Narrowness(findings: Findings) {
-  live rating = closeness(findings.misses)
+  live rating = findings.rating()
 
   <p class="narrowness" aria-busy={nearby.is_searching}>
     <strong class="badge is-{@rating.name}">{@rating.label}</strong>
