@@ -1,5 +1,7 @@
 // Who wins when two knobs are turned at once, on a grid with the trial's own touch in the middle.
 import ./nudge { Knob, Nudge, broad_knobs, nudged }
+import ./nudge_names { describe_all }
+import ./preview { Preview }
 import ./replay { Outcome, Trial, outcome }
 import ./search { NearMiss }
 import ./touch { Touch }
@@ -9,7 +11,9 @@ pub const half_width = 15
 pub const half_height = 10
 
 // Columns count to the right from the middle, and rows count down from it.
-pub data Cell { column: Int, row: Int }
+pub type Column = Int where -half_width <= it <= half_width
+pub type Row = Int where -half_height <= it <= half_height
+pub data Cell { column: Column, row: Row }
 pub data Axes { across: Knob, down: Knob }
 pub data Tile { cell: Cell, outcome: Outcome }
 
@@ -27,8 +31,41 @@ pub fn Axes.touch_at(self, touch: Touch, cell: Cell) -> Touch? {
   changed
 }
 
-// A cell has no tile if its nudges don't leave a valid touch.
-pub fn tiles_in_row(trial: Trial, axes: Axes, row: Int) -> List<Tile> {
+// The map that the page shows. A cell has no tile if its nudges don't leave a valid touch.
+pub type Survey {
+  pub readonly trial: Trial,
+  pub readonly axes: Axes,
+  pub readonly tiles: List<Tile>,
+}
+  claim every tile in @tiles { is_true_of(@trial, @axes, tile) }
+  claim every row in -half_height..=half_height { fills_row(@trial, @axes, @tiles, row) }
+
+spec fn is_true_of(trial: Trial, axes: Axes, tile: Tile) -> Bool {
+  axes.touch_at(trial.touch, tile.cell) is some(touch)
+    and tile.outcome == outcome(trial.scene, touch)
+}
+
+spec fn fills_row(trial: Trial, axes: Axes, tiles: [Tile], row: Row) -> Bool {
+  every column in -half_width..=half_width {
+    cell = Cell { column, row }
+    axes.touch_at(trial.touch, cell) is none or tiles.any(tile => tile.cell == cell)
+  }
+}
+
+pub fn Survey.new(take trial: Trial, axes: Axes) -> Survey {
+  claim identical(result.trial, trial) and result.axes == axes
+  claim terminates
+  claim never panics
+
+  var tiles = List<Tile>()
+  for row in -half_height..=half_height { tiles.extend(tiles_in_row(trial, axes, row)) }
+  Survey { trial, axes, tiles }
+}
+
+fn tiles_in_row(trial: Trial, axes: Axes, row: Row) -> List<Tile> {
+  claim every tile in result { is_true_of(trial, axes, tile) }
+  claim fills_row(trial, axes, result, row)
+
   var tiles = List<Tile>()
   for column in -half_width..=half_width {
     cell = Cell { column, row }
@@ -37,6 +74,14 @@ pub fn tiles_in_row(trial: Trial, axes: Axes, row: Int) -> List<Tile> {
   }
 
   tiles
+}
+
+// It's none in the middle, and where there's no tile.
+pub fn Survey.preview_of(self, cell: Cell) -> Preview? {
+  nudges = @axes.nudges(cell)
+  if nudges.is_empty() { return none }
+  touch = try @axes.touch_at(@trial.touch, cell)
+  Preview { title: describe_all(nudges, @trial.touch), trial: Trial { ..@trial, touch } }
 }
 
 // Keeps the knobs that someone has chosen, if the touch still has them, and fills in with those

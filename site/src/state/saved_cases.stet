@@ -17,7 +17,7 @@ pub live is_unreadable = @stored.is_unreadable
 
 pub fn has(trial: Trial) -> Bool { @all.any(case => case.trial == trial) }
 
-pub fn save(preview: Preview) { _ = add_all([Case(preview.title, preview.trial)]) }
+pub fn save(preview: Preview) { _ = add_all([Case.of(preview)]) }
 
 // Returns how many of them were new.
 fn add_all(cases: [Case]) -> Int {

@@ -2,11 +2,11 @@
 import icons { Icon }
 import ../rules/nudge { Knob, broad_knobs }
 import ../rules/nudge_names { ends, knob_name }
-import ../rules/outcome_map { Cell, half_height, half_width, shares }
+import ../rules/outcome_map { Cell, Survey, half_height, half_width, shares }
 import ../rules/summary { headline, names }
 import ../state/dragging
 import ../state/editor
-import ../state/mapping { Survey }
+import ../state/mapping
 import ../state/nearby
 import ./tones { outcome_tones }
 

@@ -39,6 +39,24 @@ test "the map shows where the swipe turns into a scroll" {
   expect verdict(tab) == "Card swipe wins" and tab.count(css(".preview")) == 0
 }
 
+test "a case saved from a tile has the winner that the tile showed" {
+  (column, tone, winner) = each((2, "tone-1", "Card swipe"), (3, "tone-2", "List scroll"))
+  tab = open_tab("/")
+  searched(tab)
+  tab.type("Across", "Angle")
+  tab.type("Down", "Pace")
+  searched(tab)
+  expect tone_at(tab, column, 4)?.contains(tone) == true
+  click_tile(tab, column, 4)
+  tab.click("Save as a test case")
+  tab.reload()
+  tab.click("Test cases (1)")
+  title = "Path turned {column * 2}° clockwise; touch takes 20% more time"
+  expect tab.texts(css("tbody tr")) == ["1. {title} Inbox {winner} {winner}"]
+  tab.click("Replay case 1")
+  expect verdict(tab) == "{winner} wins"
+}
+
 test "the map starts on the knobs that matter most, and never has one twice" {
   tab = open_example("Double-tap a photo")
   searched(tab)
