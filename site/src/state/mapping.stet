@@ -14,6 +14,7 @@ pub live is_surveying = @survey?.trial != editor.own or @survey?.axes != @axes
 task map_outcomes {
   restart on nearby.findings, @axes
 
+  if nearby.findings is none { @survey = none }
   trial = copy (nearby.findings?.trial else return)
   knobs = copy (@axes else return)
   @survey = await worker.run(() => Survey(trial, knobs)) else Survey(trial, knobs)

@@ -12,7 +12,19 @@ task search {
   restart on editor.own
 
   trial = copy editor.own
+
+  // If the worker's script can't be loaded, it's better to hold up the page than to find nothing.
   @findings = await worker.run(() => Findings(trial)) else Findings(trial)
+}
+
+// The last findings stay, dimmed, while a quick search runs. A large scene's can take minutes,
+// and they'd be taken for its answer.
+task withdraw_old_findings {
+  run while @is_searching
+  restart on editor.own
+
+  await sleep(1s)
+  @findings = none
 }
 
 pub fn show(preview: Preview) {

@@ -21,6 +21,8 @@ pub view NearMisses() {
           "and moved each keyframe by itself. The map tries two nudges at once."
         </p>
       }
+    } else {
+      <p class="note">"Trying every nudge. With many slow gestures, this can take minutes."</p>
     }
   </div>
 }

@@ -21,6 +21,8 @@ pub view Verdict() {
         <Previewing preview={preview}/>
       } else if nearby.findings is some(findings) {
         <Narrowness findings={findings}/>
+      } else {
+        <p class="narrowness" aria-busy="true">"Looking for near misses…"</p>
       }
     </div>
   </section>
