@@ -1,4 +1,5 @@
 import ./examples { Example }
+import ./helpers { any_trial }
 import ./nudge { broad_knobs }
 import ./search { misses_along }
 
@@ -27,4 +28,10 @@ test "near misses come back from a file with the outcomes that the search gave" 
   expect not misses.is_empty()
   expect read_back.map(case => (case.trial.touch, case.winners))
     == misses.map(miss => (miss.touch, miss.outcome))
+}
+
+test "any case comes back unchanged from a file and from storage" (name: Text) {
+  case = Case(name, any_trial())
+  expect json.decode<Suite>(file_text([case])).verified() == [case]
+  expect json.decode<Suite>(json.encode(Suite { cases: [case.record()] })).verified() == [case]
 }

@@ -1,10 +1,11 @@
 // Plays generated touches on generated scenes, through all of the rules at once.
 import ./gesture { Gesture, Id, Rule }
+import ./helpers { any_trial, between }
 import ./replay { Trial, outcome, replay }
 import ./scene { Control, Frame, Scene }
 import ./story { Story, stories }
 import ./summary { margin }
-import ./touch { Finger, Keyframe, Touch }
+import ./touch { Finger, Keyframe, Touch, last_ms }
 
 type Slot = Int where 0 <= it <= 3
 data Plan { rule: Rule, is_inner: Bool, waits_for: Slot?, runs_with: Slot? }
@@ -65,7 +66,14 @@ test "the gauges bear out every verdict, and every moment has a reason" (
   first: Stroke,
   more: List<Stroke>,
 ) {
-  trial = trial_of(plans, first, more)
+  expect_a_true_story(trial_of(plans, first, more))
+}
+
+test "so they do in scenes and touches up to the limits" (_run: u16) {
+  expect_a_true_story(any_trial())
+}
+
+fn expect_a_true_story(trial: Trial) {
   contest = replay(trial.scene, trial.touch)
   expect margin(trial.scene, contest).ends_with(".")
   for story in stories(trial, contest) {
@@ -85,4 +93,12 @@ test "when a touch begins makes no difference" (
   trial = trial_of(plans, first, more)
   later = Touch { fingers: trial.touch.fingers.map(finger => finger.delayed(delay)) }
   expect outcome(trial.scene, later) == outcome(trial.scene, trial.touch)
+}
+
+// The search relies on this when it slides a touch that would begin before 0 ms.
+test "nor does it anywhere on the timeline, in scenes up to the limits" (_run: u16) {
+  trial = any_trial()
+  delay = between(-trial.touch.starts_at(), last_ms - trial.touch.ends_at())
+  slid = Touch { fingers: trial.touch.fingers.map(finger => finger.delayed(delay)) }
+  expect outcome(trial.scene, slid) == outcome(trial.scene, trial.touch)
 }
