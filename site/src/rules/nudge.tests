@@ -1,3 +1,5 @@
+import sim
+import ./helpers { any_touch, between }
 import ./touch { finger }
 
 const first = finger([(20, 100, 100), (120, 200, 100)])
@@ -46,4 +48,58 @@ test "a nudge that breaks the touch gives none" {
   expect after(:keyframe_time(Spot { finger: 0, keyframe: 0 }), 100) is none
   expect after(:keyframe_time(Spot { finger: 0, keyframe: 1 }), -121) is none
   expect after(:delay(1), 3781) is none
+}
+
+// Where and when a keyframe should be, before it's rounded and kept on the screen.
+fn model_keyframe(touch: Touch, nudge: Nudge, spot: Spot) -> (F64, F64, F64) {
+  keyframes = touch.fingers[spot.finger].keyframes
+  (own, landing, amount) = (keyframes[spot.keyframe], keyframes[0], F64(nudge.amount))
+  (at, x, y) = (F64(own.at), F64(own.x), F64(own.y))
+  (across, down) = (F64(own.x - landing.x), F64(own.y - landing.y))
+  start = F64(touch.fingers.map(it => it.keyframes[0].at).min() else 0)
+  match nudge.knob {
+    :turn => {
+      (length, bearing) = (across.hypot(down), down.atan2(across) + amount.to_radians())
+      (at, x - across + length * bearing.cos(), y - down + length * bearing.sin())
+    }
+    :pace => (at + (at - start) * amount / 100.0, x, y)
+    :stretch => (at, x + across * amount / 100.0, y + down * amount / 100.0)
+    :shift_x => (at, x + amount, y)
+    :shift_y => (at, x, y + amount)
+    :delay(finger) => (if finger == spot.finger { at + amount } else { at }, x, y)
+    :keyframe_time(it) => (if it == spot { at + amount } else { at }, x, y)
+    :keyframe_x(it) => (at, if it == spot { x + amount } else { x }, y)
+    :keyframe_y(it) => (at, x, if it == spot { y + amount } else { y })
+  }
+}
+
+fn rounds(exact: F64, whole: Int) -> Bool { (exact - F64(whole)).abs() <= 0.50001 }
+
+// The search's claims hold whatever a nudge does, even if every nudge is refused.
+test "any nudge does what it says, and is refused only if it breaks the touch" (_run: u16) {
+  touch = any_touch()
+  knob = sim.one_of(if Sim.below(2) == 0 { broad_knobs(touch) } else { all_knobs(touch) })
+  nudge = Nudge { knob, amount: between(-knob.reach, knob.reach) }
+  wanted = List.filled_by(touch.fingers.size, position => {
+    List.filled_by(touch.fingers[position].keyframes.size, keyframe => {
+      model_keyframe(touch, nudge, Spot { finger: position, keyframe })
+    })
+  })
+
+  times = wanted.map(path => path.map(it => it.0.round().to_int_clamped()))
+  lead_in = max(0, -(times.map(it => it[0]).min() else 0))
+  fits = times.all(
+    it => it[it.size - 1] + lead_in <= last_ms and every i in 1..it.size { it[i - 1] < it[i] }
+  )
+  found = nudged(touch, nudge)
+  expect (found is not none) == fits
+  fingers = found?.fingers else return
+  expect fingers.map(it => it.keyframes.size) == times.map(it => it.size)
+  for position, path in fingers {
+    for index, keyframe in path.keyframes {
+      (_, x, y) = wanted[position][index]
+      expect keyframe.at == times[position][index] + lead_in
+      expect rounds(x.clamp(0.0, 360.0), keyframe.x) and rounds(y.clamp(0.0, 640.0), keyframe.y)
+    }
+  }
 }
