@@ -67,18 +67,39 @@ pub fn Record.verified(self) -> Case? {
 pub data Suite { cases: List<Record> }
 pub Suite is Json
 
-pub fn Suite.verified(self) -> List<Case> { @cases.filter_map(record => record.verified()) }
+pub fn Suite.verified(self) -> List<Case> {
+  // Each case states what its record did, and every record that's true gives one.
+  claim every case in result { @states(case.trial, case.winners) }
+  claim every record in @cases {
+    if record.winners == outcome(record.trial.scene, record.trial.touch) {
+      result.any(case => case.trial == record.trial and case.winners == record.winners)
+    }
+  }
+
+  @cases.filter_map(record => record.verified())
+}
+
+spec fn Suite.states(self, trial: Trial, winners: Outcome) -> Bool {
+  any record in @cases { record.trial == trial and record.winners == winners }
+}
 
 // Returns false if the suite already has that case. It takes the place of a record of the same
 // trial that states another outcome.
 pub fn Suite.add(edit self, case: Case) -> Bool {
+  claim @states(case.trial, case.winners)
+  claim every record in old @cases { record.trial == case.trial or @cases.has(record) }
+
   if @cases.any(it => it.trial == case.trial and it.winners == case.winners) { return false }
   @remove(case.trial)
   @cases.push(case.record())
   true
 }
 
-pub fn Suite.remove(edit self, trial: Trial) { @cases.retain(record => record.trial != trial) }
+pub fn Suite.remove(edit self, trial: Trial) {
+  claim identical(@cases, (old @cases).filter(record => record.trial != trial))
+
+  @cases.retain(record => record.trial != trial)
+}
 
 pub fn file_text(cases: [Case]) -> Text {
   json.pretty(json.encode(Suite { cases: cases.map(case => case.record()) }))

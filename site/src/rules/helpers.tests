@@ -20,7 +20,12 @@ fn any_rule() -> Rule {
   match Sim.below(5) {
     0 => :tap(Tap { count: between(1, 3), slop: distance, longest: time, gap: between(20, 1000) })
     1 => :hold(Hold { wait: time, slop: distance })
-    2 => :swipe(Swipe { heading: sim.one_of(Heading.all), distance, angle: between(1, 89), longest: time })
+    2 => :swipe(Swipe {
+      heading: sim.one_of(Heading.all),
+      distance,
+      angle: between(1, 89),
+      longest: time,
+    })
     3 => :scroll(Scroll { axis: sim.one_of(Axis.all), distance })
     else => :pinch(Pinch { distance })
   }
@@ -28,7 +33,12 @@ fn any_rule() -> Rule {
 
 // Most controls are inside the one before and cover most of the screen, so fingers reach deep.
 fn any_control(id: Id) -> Control {
-  parent: Id? = if id == 0 { none } else { id - 1 - if Sim.below(12) == 0 { Sim.below(id) } else { 0 } }
+  parent: Id? = if id == 0 {
+    none
+  } else {
+    id - 1 - if Sim.below(12) == 0 { Sim.below(id) } else { 0 }
+  }
+
   inset = if Sim.below(12) == 0 { between(0, 170) } else { id }
   Control {
     id,
