@@ -30,11 +30,13 @@ pub fn replay(scene: Scene, touch: Touch) -> Contest {
   }
 
   claim result.candidates.is_sorted_by(candidate => -depth(scene, touch, candidate.gesture))
+  claim keeps_listed_order(scene, result.candidates.map(candidate => candidate.gesture))
   claim terminates
   claim never panics
 
   landed = landings(scene, touch)
   ranked = scene.gestures.sorted_by(gesture => -(landed[0].controls.find(gesture.control) else -1))
+  prove keeps_listed_order(scene, ranked)
   var candidates = List<Candidate>()
   for done, gesture in ranked {
     // This keeps the proof that every gesture takes part short.
@@ -87,6 +89,17 @@ spec fn depth(scene: Scene, touch: Touch, gesture: Gesture) -> Int {
   scene.controls_under(first.keyframes[0].place()).find(gesture.control) else -1
 }
 
+// Of two gestures on one control, the one that's listed first has priority.
+spec fn keeps_listed_order(scene: Scene, ranked: [Gesture]) -> Bool {
+  every later in 0..ranked.size {
+    every earlier in 0..later {
+      if ranked[earlier].control == ranked[later].control {
+        appears_before(scene.gestures, ranked[earlier], ranked[later])
+      }
+    }
+  }
+}
+
 pub fn outcome(scene: Scene, touch: Touch) -> Outcome { winners(replay(scene, touch)) }
 
 pub fn winners(contest: Contest) -> Outcome {
@@ -110,6 +123,13 @@ pub data Win { position: Int, at: Int }
 
 // The earliest comes first.
 pub fn wins(contest: Contest) -> List<Win> {
+  claim every win in result { contest.fates.get(win.position) == :won(win.at) }
+  claim every position, fate in contest.fates {
+    if fate is :won(at) { result.has(Win { position, at }) }
+  }
+
+  claim result.is_sorted_by(win => win.at)
+
   var found = List<Win>()
   for position, fate in contest.fates {
     if fate is :won(at) { found.push(Win { position, at }) }

@@ -23,6 +23,20 @@ test "a tie goes to the inner control" {
   expect names(inbox, [finger([(0, 200, 350), (80, 200, 350)])]) == ["Card tap"]
 }
 
+test "on one control, a tie goes to the gesture that's listed first" {
+  twin = Gesture { ..inbox.gestures[2], id: 9 }
+  touch = Touch { fingers: [finger([(0, 200, 350), (80, 200, 350)])] }
+  expect outcome(Scene { ..inbox, gestures: inbox.gestures + [twin] }, touch) == [6]
+  expect outcome(Scene { ..inbox, gestures: [twin].list() + inbox.gestures }, touch) == [9]
+}
+
+test "of two fingers that land together, the one that's listed first picks the candidates" {
+  on_card = finger([(40, 200, 350), (90, 200, 350)])
+  on_title = finger([(40, 200, 10), (90, 200, 10)])
+  expect names(inbox, [on_card, on_title]) == ["Card tap"]
+  expect names(inbox, [on_title, on_card]) == []
+}
+
 test "the first finger to land picks the candidates, wherever it's listed" {
   on_card = finger([(50, 200, 350), (90, 200, 350)])
   on_title = finger([(40, 200, 10), (45, 200, 10)])
