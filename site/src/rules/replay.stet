@@ -1,7 +1,7 @@
 // Plays a touch on a scene.
 import json { Json }
 import ./arena { Candidate, Contest, settle }
-import ./gesture { Gesture, Id }
+import ./gesture { Gesture, Id, Rule }
 import ./recognizer { Verdict, recognize }
 import ./scene { Scene }
 import ./touch { Finger, Touch }
@@ -37,17 +37,40 @@ pub fn replay(scene: Scene, touch: Touch) -> Contest {
   landed = landings(scene, touch)
   ranked = scene.gestures.sorted_by(gesture => -(landed[0].controls.find(gesture.control) else -1))
   prove keeps_listed_order(scene, ranked)
-  var candidates = List<Candidate>()
+  var candidates = List<Candidate>(), known = Verdicts {}
   for done, gesture in ranked {
     // This keeps the proof that every gesture takes part short.
     invariant identical(candidates.map(candidate => candidate.gesture), ranked[..done])
 
     fingers = fingers_on(landed, gesture.control)
     proof sees_its_own_fingers(scene, touch, landed, gesture)
-    candidates.push(Candidate { gesture, verdict: recognize(gesture.rule, fingers) })
+    candidates.push(Candidate { gesture, verdict: known.of(gesture.rule, fingers) })
   }
 
   settle(candidates)
+}
+
+// Recognizing is nearly all of a search's work, and in a large scene many gestures have the same
+// rule and see the same fingers.
+data Judged { rule: Rule, fingers: List<Finger>, verdict: Verdict }
+
+type Verdicts { judged: List<Judged> = [] }
+  claim every it in @judged {
+    it.fingers.is_sorted_by(finger => finger.lands_at())
+      and it.verdict == recognize(it.rule, it.fingers)
+  }
+
+fn Verdicts.of(edit self, rule: Rule, take fingers: List<Finger>) -> Verdict {
+  proved require fingers.is_sorted_by(finger => finger.lands_at())
+  claim result == recognize(rule, fingers)
+
+  if @judged.first_where(it => it.rule == rule and it.fingers == fingers) is some(twin) {
+    return twin.verdict
+  }
+
+  verdict = recognize(rule, fingers)
+  @judged.push(Judged { rule, fingers, verdict })
+  verdict
 }
 
 // A finger, and the controls that it lands on, outermost first.

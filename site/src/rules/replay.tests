@@ -51,6 +51,13 @@ test "a gesture doesn't see a finger that lands outside its control" {
   expect names(feed, [still, finger([(10, 200, 161), (300, 200, 100)])]) == []
 }
 
+test "gestures with the same rule are judged apart if they see different fingers" {
+  var scene = Example.feed.trial.scene
+  scene.gestures[1].rule = scene.gestures[0].rule
+  on_photo = finger([(0, 200, 200), (300, 200, 200)])
+  expect names(scene, [on_photo, finger([(10, 200, 161), (300, 200, 100)])]) == ["Feed pinch"]
+}
+
 test "nothing waits for a gesture that isn't under the finger" {
   var scene = inbox
   scene.gestures[2].waits_for = [8]
