@@ -30,6 +30,7 @@ test "the map shows where the swipe turns into a scroll" {
   click_tile(tab, 5, -4)
   title = "Path turned 10° clockwise; touch takes 20% less time"
   expect tab.texts(css(".preview")) == ["Preview {title}"] and verdict(tab) == "List scroll wins"
+  expect ["x", "y"].map(name => tab.attribute(css(".plot .outline"), name)) == ["5", "-4"]
   tab.point_at(map, 5.5, -3.5)
   expect tab.texts(css(".outcome-map .caption")) == ["{title}: List scroll wins."]
   tab.press_in(map, "down")
@@ -37,6 +38,15 @@ test "the map shows where the swipe turns into a scroll" {
     == ["Preview Path turned 10° clockwise; touch takes 15% less time"]
   click_tile(tab, 0, 0)
   expect verdict(tab) == "Card swipe wins" and tab.count(css(".preview")) == 0
+}
+
+// The second tap comes after 238 ms, and has 250. Each row is 5% of the pace and each column 8 ms.
+test "the map's rows and columns go the way that its labels say" {
+  tab = open_example("Double-tap a photo")
+  searched(tab)
+  (double, single) = ("tile tone-1 blend-1", "tile tone-2 blend-2")
+  expect [-2, 1, 2].map(row => tone_at(tab, 0, row)) == [double, double, single]
+  expect [-2, 1, 2].map(column => tone_at(tab, column, 0)) == [double, double, single]
 }
 
 test "a case saved from a tile has the winner that the tile showed" {

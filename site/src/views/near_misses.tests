@@ -1,5 +1,10 @@
+import json
 import test_tabs { css, open_tab }
 import ../helpers { drag_on_phone, enter, open_example, path, searched, verdict }
+import ../rules/examples { Example }
+import ../rules/replay { Trial }
+import ../rules/touch { Touch, finger }
+import ../rules/wiring { without_gestures }
 
 with test_tabs
 
@@ -80,4 +85,20 @@ test "the search follows an edit, and says when it finds nothing" {
   searched(tab)
   expect tab.texts(css(".narrowness")) == ["Clear No single nudge within reach changes this."]
   expect tab.count(css(".miss")) == 0
+}
+
+// Only the card's tap is left, which allows 300 ms and 10 pt. These take 14% and 42% of the pace's
+// reach, and 55% of a keyframe's.
+test "the rating follows the nearest miss" {
+  (press, expected) = each(
+    (282, "Knife edge Touch takes 7% more time"),
+    (250, "Narrow Touch takes 21% more time"),
+    (100, "Comfortable Finger 1 lands 11 pt to the left"),
+  )
+  scene = without_gestures(Example.inbox.trial.scene, [4, 5, 7, 8])
+  touch = Touch { fingers: [finger([(0, 200, 300), (press, 200, 300)])] }
+  tab = open_tab("/")
+  tab.store(:local, "trial", json.encode(Trial { scene, touch }))
+  searched(tab)
+  expect tab.texts(css(".narrowness")) == ["{expected}, and Nobody wins."]
 }

@@ -50,6 +50,20 @@ test "the crosses, the keyframes and the fingertip are where the numbers say" {
   expect tab.count(css(".fingertip")) == 0
 }
 
+// The swipe claims at (287.4, 331.2). At 68 ms the scroll has seen 3.6 of its 10 points.
+test "the claimed path and the gauges' bars are as long as the numbers say" {
+  tab = open_tab("/")
+  expect tab.attribute(css(".claimed-path"), "points") == "287.4,331.2 274,326 200,304 100,300"
+  tab.type("Playhead", "68")
+  expect tab.count(css("[aria-label='List scroll'] .bar > [style*='width: 36%']")) == 1
+}
+
+// It's held back from 120 ms to 430 ms, of 500.
+test "a gesture's stripes end when its wait does" {
+  tab = open_example("Double-tap a photo")
+  expect tab.count(css(".held-back[style*='left: 24%'][style*='width: 62%']")) == 1
+}
+
 test "a press on a track moves the playhead there" {
   tab = open_tab("/")
   track = css("[aria-label='List scroll'] .track")
