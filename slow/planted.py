@@ -1,0 +1,109 @@
+#!/usr/bin/env python3
+"""Plants mistakes one at a time in a scratch clone, and sees that each is caught.
+
+Run it from the project's top. It takes about five minutes, or give it words to choose mistakes
+by name. It clones the last commit, so commit first.
+"""
+import pathlib
+import subprocess
+import sys
+import tempfile
+
+# Each has a name, a file under site/src, the right code and the wrong code. They're listed under
+# the tests that have to catch them, or under "prove".
+MISTAKES = {
+    "views/timeline.tests": [
+        ("the cross is at the gesture's own verdict", "views/gesture_lane.stet",
+         '"cross" style.left="{along(at)}%"', '"cross" style.left="{along(max(at, story.candidate.verdict.at))}%"'),
+        ("the fingertip stays at the landing", "views/finger_path.stet",
+         "finger.place_at(playback.now)", "finger.landing()"),
+        ("the fingertip stays after the lift", "views/finger_path.stet",
+         "finger.is_down(playback.now)", "finger.lands_at() <= playback.now"),
+        ("a gesture's playhead is late", "views/gesture_lane.stet", "along(playback.now)", "along(playback.now + 10)"),
+        ("a finger's playhead is late", "views/finger_lane.stet", "along(playback.now)", "along(playback.now + 10)"),
+        ("a keyframe is drawn late", "views/finger_lane.stet", "along(at)", "along(at + 10)"),
+        ("the claimed path starts at the landing", "views/finger_path.stet",
+         "corners(finger, from: @claimed_at)", "corners(finger)"),
+        ("a held-back gesture's stripes run to the end", "views/gesture_lane.stet",
+         "to={@settled_at}", "to={playback.span}"),
+        ("a gauge's bar is half as long", "views/gesture_lane.stet", "gauge.share() * 100.0}%", "gauge.share() * 50.0}%"),
+    ],
+    "views/near_misses.tests": [
+        ("Show me shows the farthest miss", "views/verdict.stet",
+         "if findings.misses.first() is some(miss) {\n    <button", "if findings.misses.last() is some(miss) {\n    <button"),
+        ("higher and lower are swapped", "rules/nudge_names.stet", '("higher", "lower")', '("lower", "higher")'),
+        ("left and right are swapped", "rules/nudge_names.stet",
+         '("to the left", "to the right")', '("to the right", "to the left")'),
+        ("two ratings have each other's words", "rules/search.stet",
+         '"Narrow"\n  comfortable       | "Comfortable"', '"Comfortable"\n  comfortable       | "Narrow"'),
+    ],
+    "views/map_view.tests": [
+        ("Save stores one's own touch", "views/verdict.stet",
+         "<SaveButton preview={preview}", "<SaveButton preview={Preview { ..preview, trial: editor.own }}"),
+        ("the map is upside down", "views/map_view.stet", "y={tile.cell.row}", "y={-tile.cell.row}"),
+        ("the outline is on another tile", "views/map_view.stet", "x={@clicked.column}", "x={@clicked.row}"),
+    ],
+    "rules": [
+        ("shorter and longer are swapped", "rules/nudge_names.stet", '("shorter", "longer")', '("longer", "shorter")'),
+        ("a reading is rounded down", "rules/measure.stet", "(reading * 10.0).round()", "(reading * 10.0).floor()"),
+        ("a nudge of the last finger is refused", "rules/nudge.stet",
+         "if not is_path(keyframes) {", "if not is_path(keyframes) or (position == 2 and nudge.amount > 0) {"),
+    ],
+    "prove": [
+        ("partners shut each other out", "rules/arena.stet",
+         "rival.waits_for(winner) or not can", "rival.gesture.waits_for.size > 1 or rival.waits_for(winner) or not can"),
+        ("a gesture waits for its partners", "rules/arena.stet",
+         "@gesture.waits_for.has(other.gesture.id)\n}\n\nfn",
+         "@gesture.waits_for.has(other.gesture.id) or @gesture.runs_with.has(other.gesture.id)\n}\n\nfn"),
+        ("a late match doesn't count", "rules/arena.stet",
+         "-> Bool { @verdict.finding is :matched }", "-> Bool { @verdict.finding is :matched and @verdict.at < 3000 }"),
+        ("a gesture doesn't wait for one that it would beat", "rules/arena.stet",
+         "or fates[j].is_out_by(now)",
+         "or fates[j].is_out_by(now) or (j != i and fates[j] is :open and is_shut_out(candidates[j], candidate))"),
+        ("every gesture fails", "rules/replay.stet", "known.of(gesture.rule, fingers)", "known.of(gesture.rule, [])"),
+        ("a verdict is shared by gestures with other fingers", "rules/replay.stet", " and it.fingers == fingers", ""),
+        ("a hold fires early", "rules/recognizer.stet", ">= hold.wait", ">= hold.wait - 1"),
+        ("the list leaves out the last knob", "rules/search.stet",
+         "knobs = all_knobs(trial.touch)", "knobs = all_knobs(trial.touch).first_items(100)"),
+        ("a knife edge reaches further", "rules/search.stet", "whole_reach * 15 / 100", "whole_reach * 16 / 100"),
+        ("a tile shows the outcome of one's own touch", "rules/outcome_map.stet",
+         "outcome: outcome(trial.scene, touch)", "outcome: outcome(trial.scene, if row == 9 { trial.touch } else { touch })"),
+    ],
+}
+
+
+def passes(folder, *arguments):
+    return subprocess.run(["stet", *arguments], cwd=folder, capture_output=True).returncode == 0
+
+
+def outcome_of(folder, command, file, right, wrong):
+    path = pathlib.Path(folder, "site/src", file)
+    source = path.read_text()
+    if source.count(right) != 1:
+        return "OUT OF DATE"
+    path.write_text(source.replace(right, wrong))
+    try:
+        if not passes(folder, "check"):
+            return "DOESN'T COMPILE"
+        return "MISSED" if passes(folder, *command) else "caught"
+    finally:
+        path.write_text(source)
+
+
+def main():
+    outcomes = []
+    with tempfile.TemporaryDirectory() as folder:
+        subprocess.run(["git", "clone", "--quiet", ".", folder], check=True)
+        for catcher, mistakes in MISTAKES.items():
+            chosen = [it for it in mistakes if all(word in it[0] for word in sys.argv[1:])]
+            command = ["prove"] if catcher == "prove" else ["test", f"site/src/{catcher}"]
+            if chosen and not passes(folder, *command):
+                sys.exit(f"{catcher} fails with nothing planted")
+            for name, *change in chosen:
+                outcomes.append(outcome_of(folder, command, *change))
+                print(f"{outcomes[-1]}: {name}", flush=True)
+
+    sys.exit(any(outcome != "caught" for outcome in outcomes))
+
+
+main()
