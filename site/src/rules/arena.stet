@@ -2,6 +2,8 @@
 import ./gesture { Gesture, can_run_together }
 import ./recognizer { Verdict }
 
+part proofs/arena
+
 pub data Candidate { gesture: Gesture, verdict: Verdict }
 
 // `to` is the winner's position among the candidates. A fate that's still open at the end is a
@@ -151,6 +153,8 @@ fn is_shut_out(rival: Candidate, winner: Candidate) -> Bool {
 }
 
 fn is_ready(candidates: [Candidate], fates: [Fate], i: Int, now: Int) -> Bool {
+  proved require 0 <= i < fates.size == candidates.size
+
   candidate = candidates[i]
   fates[i] is :open
     and candidate.matches()
@@ -158,41 +162,6 @@ fn is_ready(candidates: [Candidate], fates: [Fate], i: Int, now: Int) -> Bool {
     and every j in 0..fates.size {
       not candidate.waits_for(candidates[j]) or fates[j].is_out_by(now)
     }
-}
-
-// What's true of the fates at every step of `settle`, when it has got as far as `now`.
-spec fn is_fair_until(candidates: [Candidate], fates: [Fate], now: Int) -> Bool {
-  fates.size == candidates.size
-    and winners_may_run_together(candidates, fates)
-    and nobody_jumps_a_wait(candidates, fates)
-    and every i in 0..fates.size {
-      is_deserved(candidates, fates, i)
-        and (fates[i] is :open | :won(_) or has_gone_by(fates[i], now))
-        and every j in 0..fates.size {
-          if fates[i] is :open and fates[j] is :won(_) {
-            may_share(candidates[i], candidates[j]) and not must_wait(candidates[i], candidates[j])
-          }
-        }
-    }
-}
-
-// The rest of what's true at every step: all that was due before `now` has been done.
-spec fn is_prompt_until(candidates: [Candidate], fates: [Fate], now: Int) -> Bool {
-  now >= 0 and fates.size == candidates.size and every i in 0..fates.size {
-    had_its_turn(candidates, fates, i) and match fates[i] {
-      :won(at) | :failed(at) | :lost(at, _) => at <= now
-      :open => not is_free_by(candidates, fates, i, now - 1)
-        and (candidates[i].verdict.finding is :matched
-          or now == 0
-          or now <= candidates[i].verdict.at)
-    }
-  }
-}
-
-spec fn undecided(fates: [Fate]) -> Int { fates.count(fate => fate is :open) }
-
-spec fn verdicts_to_come(candidates: [Candidate], now: Int) -> Int {
-  candidates.count(candidate => candidate.verdict.at > now)
 }
 
 // Within one millisecond, the failures come first, and then the claims in order of priority.
@@ -213,7 +182,9 @@ pub fn settle(take candidates: List<Candidate>) -> Contest {
       award(candidates, edit fates, winner, now)
       firing_order.push(winner)
     } else {
-      now = next_verdict(candidates, now) else break
+      next = next_verdict(candidates, now) else break
+      proof time_may_pass(candidates, fates, now, next)
+      now = next
     }
   }
 
@@ -239,6 +210,8 @@ fn is_failing(candidate: Candidate, fate: Fate, now: Int) -> Bool {
 }
 
 fn first_ready(candidates: [Candidate], fates: [Fate], now: Int) -> Int? {
+  proved require fates.size == candidates.size
+
   for i in 0..candidates.size {
     if is_ready(candidates, fates, i, now) { return i }
   }

@@ -78,7 +78,7 @@ pub data Landing { finger: Finger, controls: List<Id> }
 
 // They're in the order that the fingers land.
 pub fn landings(scene: Scene, touch: Touch) -> List<Landing> {
-  claim are_landings(result, scene, touch)
+  claim not result.is_empty() and are_landings(result, scene, touch)
 
   touch.in_landing_order()
     .map(finger => Landing { finger, controls: scene.controls_under(finger.landing()) })
@@ -87,6 +87,8 @@ pub fn landings(scene: Scene, touch: Touch) -> List<Landing> {
 // The fingers that land on a control, in order. There are none if the touch's first finger misses
 // it.
 pub fn fingers_on(landed: [Landing], control: Id) -> List<Finger> {
+  proved require not landed.is_empty()
+
   if not landed[0].controls.has(control) { return [] }
   landed.filter(it => it.controls.has(control)).map(it => it.finger)
 }
