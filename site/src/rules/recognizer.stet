@@ -41,6 +41,7 @@ pub fn recognize(rule: Rule, fingers: [Finger]) -> Verdict {
   first = fingers.first() else return Verdict { at: 0, finding: :failed(:not_touched) }
   var now: Int = first.lands_at()
   loop {
+    // Nothing has been found so far, and no completed gesture has been passed by.
     invariant is_open_until(rule, fingers, now)
     invariant every at: Int {
       if completes(rule, fingers, at) { now <= at }

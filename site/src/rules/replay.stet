@@ -36,7 +36,6 @@ pub fn replay(scene: Scene, touch: Touch) -> Contest {
 
   landed = landings(scene, touch)
   ranked = scene.gestures.sorted_by(gesture => -(landed[0].controls.find(gesture.control) else -1))
-  prove keeps_listed_order(scene, ranked)
   var candidates = List<Candidate>(), known = Verdicts {}
   for done, gesture in ranked {
     // This keeps the proof that every gesture takes part short.

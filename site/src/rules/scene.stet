@@ -118,12 +118,12 @@ pub fn Scene.controls_under(self, point: Point) -> List<Id> {
       is_on_top(@controls, point, path[..depth].last(), path[depth])
     }
 
+    // No control is met twice, so the path can't outgrow the scene.
     invariant path.all_distinct(id => id) and path.size <= @controls.size
     decreases @controls.size - path.size
 
     parent: Id? = path.last()
     hit = @controls.last_where(it => it.parent == parent and it.frame.contains(point)) else break
-    prove not path.has(hit.id)
     path.push(hit.id)
     proof pigeonhole(path, id => id, @controls.map(control => control.id))
   }

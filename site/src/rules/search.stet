@@ -95,9 +95,7 @@ pub fn ranked(misses: [NearMiss]) -> List<NearMiss> {
   for done, miss in sorted {
     invariant every it in kept { sorted[..done].has(it) }
     invariant every it in sorted[..done] { has_twin(kept, it) }
-    invariant is_nearest_first(kept)
 
-    prove every it in kept { share(it.nudge) <= share(miss.nudge) }
     if not kept.any(other => other.touch == miss.touch) { kept.push(miss) }
   }
 
@@ -128,24 +126,10 @@ pub fn Findings.new(take trial: Trial) -> Findings {
 
     invariant every it in knobs[..done] { covers_knob(trial, found, it) }
 
-    more = misses_along(trial, knob)
-    prove every it in knobs[..=done] { covers_knob(trial, found + more, it) } by {
-      if it == knob {
-        still_covers(trial, more, found + more, it)
-      } else {
-        still_covers(trial, found, found + more, it)
-      }
-    }
-
-    found.extend(more)
+    found.extend(misses_along(trial, knob))
   }
 
-  misses = ranked(found)
-  prove every knob in knobs { covers_knob(trial, misses, knob) } by {
-    still_covers(trial, found, misses, knob)
-  }
-
-  Findings { trial, misses }
+  Findings { trial, misses: ranked(found) }
 }
 
 pub fn Findings.preview_of(self, miss: NearMiss) -> Preview {

@@ -46,8 +46,4 @@ proof fn time_may_pass(candidates: [Candidate], fates: [Fate], now: Int, next: I
   require now < next and candidates.all(it => it.verdict.at <= now or next <= it.verdict.at)
   claim is_fair_until(candidates, fates, next)
   claim is_prompt_until(candidates, fates, next)
-
-  prove every i in 0..fates.size {
-    if fates[i] is :open { not is_free_by(candidates, fates, i, next - 1) }
-  }
 }

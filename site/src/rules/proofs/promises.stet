@@ -14,15 +14,12 @@ proof fn takes_part_once(scene: Scene, contest: Contest, gesture: Gesture) {
   claim winners(contest).has(gesture.id) == (contest.fates[own] is :won(_))
 
   ids_differ(scene)
-  permutation_distinct(contest.candidates.map(it => it.gesture), scene.gestures, it => it.id)
 }
 
 proof fn is_in_scene(scene: Scene, contest: Contest, i: Int) {
   require is_between(scene, contest) and 0 <= i < contest.candidates.size
   claim scene.gestures.has(contest.candidates[i].gesture)
   claim position(contest, contest.candidates[i].gesture) == i
-
-  prove identical(contest.candidates.map(it => it.gesture)[i], contest.candidates[i].gesture)
 
   takes_part_once(scene, contest, contest.candidates[i].gesture)
 }
@@ -43,7 +40,6 @@ proof fn wait_was_over(scene: Scene, contest: Contest, waiter: Gesture, other: G
   is_in_scene(scene, contest, to)
   prove fires_by(contest, third, fired)
   prove contest.firing_order[..turn(contest, waiter)].has(to)
-  prove turn(contest, third) < turn(contest, waiter)
 }
 
 proof fn is_settled_at_once(scene: Scene, contest: Contest, gesture: Gesture, at: Int) {

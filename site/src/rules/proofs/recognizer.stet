@@ -43,12 +43,6 @@ proof fn tap_is_watched(tap: Tap, fingers: [Finger], index: Int, now: Int) {
   }
 }
 
-proof fn tap_matches_once_lifted(tap: Tap, fingers: [Finger], now: Int) {
-  require fingers.size > 0 and fingers[0].lands_at() <= now <= latest_verdict
-  require examine_tap(tap, fingers, now) is not some(:failed(_))
-  claim (examine_tap(tap, fingers, now) is some(:matched)) == has_lifted(fingers, tap.count, now)
-}
-
 // The first `count` taps are good ones, and each has lifted before the next.
 proof fn taps_were_good(tap: Tap, fingers: [Finger], count: Int, now: Int) {
   require 0 <= count <= tap.count and has_lifted(fingers, tap.count, now)
@@ -64,7 +58,6 @@ proof fn taps_were_good(tap: Tap, fingers: [Finger], count: Int, now: Int) {
   last = count - 1
   finger = fingers[last]
   taps_were_good(tap, fingers, last, now)
-  prove has_lifted(fingers, last, finger.lands_at())
   prove every time in finger.lands_at()..=finger.lifts_at() {
     not (measure.distance(finger, time) > F64(tap.slop))
   } by {
@@ -83,7 +76,5 @@ proof fn tap_is_never_mistaken(tap: Tap, fingers: [Finger], now: Int) {
     and examine_tap(tap, fingers, now) == some(:matched)
   claim definitions.completes_tap(tap, fingers, now)
 
-  tap_matches_once_lifted(tap, fingers, now)
   taps_were_good(tap, fingers, tap.count, now)
-  tap_matches_once_lifted(tap, fingers, fingers[tap.count - 1].lifts_at())
 }
