@@ -6,6 +6,7 @@ It's written in Stet, whose pages are experimental. It has only been tried in Ch
 
     stet run --watch    # serves it at http://127.0.0.1:8080, with Node 22.15 or later
     stet test           # runs the tests, many of them in Chromium
+    stet test --scripts # also runs the built site at its limits
     stet prove          # proves the claims
     stet release        # writes the site to site/dist
 
@@ -23,25 +24,65 @@ Press `?` for the keys.
 
 ## The rules that it keeps
 
-**A touch has at most one winner, unless those gestures are allowed to run together.** This is proved for every pair of winners, in any scene and for any touch.
+### What's proved
 
-**A gesture that's waiting for another to fail never fires first.** It's proved to fire only once the other has failed or been beaten, which may be in the same millisecond. So it never fires if the other wins.
+These hold for any scene and any touch.
 
-It's also proved that the page doesn't keep those two by letting nobody win. Every gesture in the scene takes part. One is only put out by its own failure, or by a winner that it waits for or may not run with. One is only left undecided if it has matched and waits for another that's undecided. None wins before it has matched.
+**A touch has at most one winner, unless those gestures are allowed to run together.** That's so of every pair of winners, whatever the rest of the scene allows.
 
-**Every saved near miss reproduces its stated outcome when replayed.** A case has its own copy of the layout and the thresholds. It's proved that a case's winners are those that replaying it gives, and that a case made from a near miss has the winners that the search found. Storage and files can be changed by hand, so cases from there are checked by replaying them each time that they're read. Those that don't end as stated are left out, and the page says so.
+**A gesture that's waiting for another to fail never fires first.** The two never both win. By the time that it fires, the other has failed, or has been beaten by a third gesture that fired first, which may be in the same millisecond.
 
-**A listed near miss is the nearest of its kind.** It's proved to have other winners than the touch that it came from, that no smaller whole step of that nudge in that direction does, and that if none is found, there's none within reach.
+**The page doesn't keep those two by letting nobody win.**
 
-The proofs are about calls that return. That a replay always ends, without a panic, is only tested.
+- Every gesture in the scene is judged by its own rule, on the fingers that land on its control. A finger lands on the topmost control under it, and then on the topmost inside that one, all the way in.
+- A tap, hold, swipe, scroll or pinch matches exactly when those fingers complete it, as site/src/rules/definitions.stet says. None wins before that.
+- Once it has matched and all that it waits for are out, it fires in that millisecond, unless it has been beaten. Among those that wait for nobody, a tie goes to the innermost control and then to the one that's listed first.
+- One is only put out by its own failure, or by a winner that it waits for or may not run with. One is only left undecided if it has matched and waits for another that's undecided.
+
+**Every saved near miss reproduces its stated outcome when replayed.** A case has its own copy of the layout and the thresholds, and its winners are those that replaying it gives. One that's made from the list has the winners that it was listed under, and one from the map has its tile's. Saving or deleting a case leaves those of other trials alone.
+
+**The list of near misses is true and complete.** Each miss has other winners than the touch that it came from, and no smaller whole step of its nudge in that direction does. Any nudge within reach that changes the winners has a miss that stands for it, which has the touch that this nudge or a smaller step of it gives. The nearest come first, and no touch is listed twice.
+
+**The rating is right.** It's "Knife edge" exactly when some nudge of at most 15% of its reach changes the winners, and else "Narrow" when one of at most half does. The list is empty, and the rating "Clear", exactly when no nudge within reach does.
+
+**The map is true.** Each cell whose nudges leave a valid touch has a tile, with that touch's winners.
+
+**A replay, the search and the map always end, without a panic,** given enough memory. The proofs about a case that's made from the list or the map assume that wording its title does too.
+
+### Where the proofs stop
+
+- They take the readings as given: where a finger is between keyframes, and the distances and angles. The code and the claims share those.
+- They take what a nudge does as given too, and which nudges are refused for breaking the touch. So "no nudge" means none that the page can make.
+- They say whether a gesture fails, but not in which millisecond or for what reason. That moment is also when a gesture that waits for it is let go.
+- They end at the values that the page is given. No claim says what it draws, or that a button acts on the right one.
+
+### What's checked as it runs
+
+Storage and files can be changed by hand. So a scene or a touch from there is refused unless it keeps the limits below, and each case is replayed whenever it's read. Those that don't end as stated are left out, and the page says so. It's proved that this check keeps just the true ones.
 
 ### What's only tested
 
-- When each gesture matches or fails, and which controls a finger lands on. The tests try both sides of the thresholds, and check on generated touches that the readings bear out the verdicts.
-- That the earliest match wins, and how ties go. This is compared with a separate model on generated contests.
-- What each nudge does to a touch, the order of the list, the map, and the lead over the runner-up.
-- That a case comes back unchanged from storage or a file.
-- Editing, recording, undo, and all that the page draws and says.
+- The readings and the nudges, against separate models, on generated paths of any length.
+- When and why each gesture fails. The tests try both sides of the thresholds, and check that the gauges bear out the verdicts, on generated scenes and touches up to the limits.
+- Ties between gestures that had to wait, against a separate model, and between fingers that land together.
+- That a touch has the same winners wherever it is on the timeline, which the search relies on.
+- That a case comes back unchanged from storage or a file, on generated trials up to the limits.
+- The lead over the runner-up, the map's axes and percentages, editing, recording, undo, and all that the page draws and says.
+- That the page stays responsive during a search, in test/limits.mjs.
+
+slow/planted.py plants 29 mistakes, one at a time, and sees that a test or a proof catches each.
+
+## What a large scene costs
+
+The search and the map replay up to 13,000 touches, a millisecond at a time, after every edit. These times are from Chromium on one machine, and slow/limits.mjs measures the last two.
+
+| Trial | The search and the map |
+|-|-|
+| The first example | 30 ms |
+| 40 nested controls, 40 gestures with their usual thresholds, and 3 fingers of 12 keyframes over 3.5 seconds | 6 seconds |
+| The same, but with 40 different pinches that all watch to the end | 3 minutes |
+
+They run in a worker, so you can go on working, and an edit starts them again. The longest pause on those two was 0.2 seconds. If a search takes over a second, the old list, rating and map give way to "Looking for near misses…". If the browser can't load the worker, the page does the work itself, and is frozen until it's done.
 
 ## Choices where the brief is silent
 
@@ -52,12 +93,12 @@ This is a model of its own, in the spirit of iOS's and Android's, and not a copy
 - Fingers are read every millisecond, to a tenth of a point or a degree. A goal is met when it's reached, and a limit is broken when it's passed. In one millisecond, failures come first, and a tie goes to the innermost control and then to the gesture that's listed first.
 - A swipe's angle is judged once, when it has gone far enough. A scroll counts only travel along its axis, and ignores other fingers. A second finger fails a tap, a hold or a swipe.
 - Running together goes both ways, and doesn't chain. Gestures may be made to wait for one another, and the page then shows the deadlock.
-- Nudges reach 30°, half of the pace or the length, 30 pt for the whole touch, 20 pt for a keyframe, and 120 ms. Keyframes stay on whole points of the screen. "Knife edge" means that the nearest miss takes at most 15% of its reach, and "Narrow" at most half.
+- Nudges reach 30°, half of the pace or the length, 30 pt for the whole touch, 20 pt for a keyframe, and 120 ms. Keyframes stay on whole points of the screen. A nudge isn't tried if keyframes would meet, or the touch would outlast the 4 seconds. With two fingers only the second is delayed, either way, since that's the same as moving the first.
 - A case is compared with your edits only while your screen has the same name as its own. It's marked "Changed" if the winners' names differ.
 
 ## The code
 
-- site/src/rules/ has no vars or views. A touch goes through `recognizer`, `arena` and `replay`, and `nudge`, `search` and `cases` build on those. The claims are there.
+- site/src/rules/ has no vars or views. A touch goes through `recognizer`, `arena` and `replay`, and `nudge`, `search` and `cases` build on those. The claims are there. `promises` states the rules about winners of a whole scene, `definitions` says what each gesture is, and proofs/ has the longer proofs.
 - site/src/state/ has the page's vars, and site/src/views/ draws them. Each file's tests and styles are beside it.
 
 The page uses Stet's look, tabs, menus, dialogs, toasts, tooltips, shortcuts, MultiSelect, file button, undo history, tree view and data table. It leaves these parts:
