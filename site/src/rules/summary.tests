@@ -1,6 +1,7 @@
 import ./examples { Example }
 import ./replay { Trial, replay }
 import ./touch { Touch, finger }
+import ./wiring { with_waits }
 
 fn summed_up(trial: Trial) -> Text {
   contest = replay(trial.scene, trial.touch)
@@ -22,6 +23,13 @@ test "a win is measured against the runner-up" {
     == "Card tap wins. It claims the touch at 80 ms, and no other gesture would have."
   expect summed_up(Example.map.trial)
     == "Map pinch and Map scroll win. They're allowed to run together: Map scroll from 66 ms and Map pinch from 358 ms."
+}
+
+// The scroll would match 10 ms after the swipe, but can't fire however slow the swipe is.
+test "there's no lead over a gesture that waits for the winner" {
+  inbox = Example.inbox.trial
+  expect summed_up(Trial { ..inbox, scene: with_waits(inbox.scene, 5, [4]) })
+    == "Card swipe wins. It claims the touch at 109 ms, while List scroll is waiting for it to fail."
 }
 
 test "a touch that nobody wins says why" {
