@@ -1,7 +1,8 @@
 // Plays generated touches on generated scenes, through all of the rules at once.
+import ./arena { Contest, settle }
 import ./gesture { Gesture, Id, Rule }
 import ./helpers { any_trial, between }
-import ./replay { Trial, outcome, replay }
+import ./replay { Trial, Win, outcome, replay, wins }
 import ./scene { Control, Frame, Scene }
 import ./story { Story, stories }
 import ./summary { margin }
@@ -81,6 +82,29 @@ fn expect_a_true_story(trial: Trial) {
     for now in [0, story.starts_at(), story.watches_until(), 5000] {
       expect not story.reason(now).contains("  ")
     }
+  }
+}
+
+// Whether the winner would still be the first to fire, if it were this much slower.
+fn can_afford(contest: Contest, win: Win, delay: Int) -> Bool {
+  var candidates = contest.candidates
+  candidates[win.position].verdict.at = win.at + delay
+  settle(candidates).firing_order.first() == win.position
+}
+
+test "a lead is the time that the winner has to spare" (_run: u16) {
+  trial = any_trial()
+  contest = replay(trial.scene, trial.touch)
+  [win] = wins(contest) else return
+  sentence = margin(trial.scene, contest)
+  (start, rest) = sentence.cut_text(" ms before ")
+  if rest is not none {
+    lead = start.cut_last(' ').1?.to_int() else panic("a lead is a number")
+    expect can_afford(contest, win, lead - 1) and not can_afford(contest, win, lead + 1)
+  } else if sentence.contains("level with it") {
+    expect not can_afford(contest, win, 1)
+  } else {
+    expect can_afford(contest, win, 2 * last_ms)
   }
 }
 
