@@ -164,13 +164,13 @@ pub fn wins(contest: Contest) -> List<Win> {
 
 pub fn first_win(contest: Contest) -> Win? { wins(contest).first() }
 
-// Who would have had the touch, if each winner had failed at the moment that it won.
+// Who would have had the touch, if the winners had stayed undecided until every other verdict was
+// in, and then failed. So it's one that waits for a winner only if no other could have fired.
 pub fn runner_up(contest: Contest) -> Win? {
+  last = try contest.candidates.map(candidate => candidate.verdict.at).max()
   var candidates = contest.candidates
-  for i, fate in contest.fates {
-    if fate is :won(at) {
-      candidates[i].verdict = Verdict { at, finding: :failed(:not_touched) }
-    }
+  for win in wins(contest) {
+    candidates[win.position].verdict = Verdict { at: last + 1, finding: :failed(:not_touched) }
   }
 
   first_win(settle(candidates))

@@ -23,11 +23,11 @@ pub fn margin(scene: Scene, contest: Contest) -> Text {
   next = runner_up(contest) else return "{claims}, and no other gesture would have."
   rival = contest.candidates[next.position]
   name = scene.label(rival.gesture.id)
+  if rival.waits_for(winner) { return "{claims}, while {name} is waiting for it to fail." }
   if next.at > win.at {
     return "{claims}, {next.at - win.at} ms before {name} would have."
   }
 
-  if rival.waits_for(winner) { return "{claims}, while {name} is waiting for it to fail." }
   "{claims}. {name} is level with it, and loses on priority."
 }
 
