@@ -1,4 +1,5 @@
 import ./examples { Example }
+import ./gesture { Tap }
 import ./touch { Touch, finger }
 
 fn told(trial: Trial) -> List<Story> { stories(trial, replay(trial.scene, trial.touch)) }
@@ -64,6 +65,17 @@ test "a gesture that's held back says what for, and how that ended" {
   once = Trial { ..gallery, touch: Touch { fingers: [gallery.touch.fingers[0]] } }
   expect lines(once, 370)[1]
     == "Photo tap, Claimed: Matched at 120 ms, and fired at 370 ms once Photo double tap had failed."
+}
+
+test "a wait that ends with a defeat isn't put down to a failure" {
+  var trial = Example.inbox.trial
+  trial.scene.gestures[0].waits_for = [6]
+  trial.scene.gestures[0].runs_with = [5]
+  trial.scene.gestures[2].rule = :tap(Tap { slop: 100 })
+  expect lines(trial, 119)[..2] == [
+    "Card swipe, Claimed: Matched at 109 ms, and fired at 119 ms once Card tap had been beaten.",
+    "Card tap, Beaten: List scroll claimed the touch at 119 ms.",
+  ]
 }
 
 test "a deadlock is called one" {
