@@ -173,5 +173,7 @@ pub fn runner_up(contest: Contest) -> Win? {
     candidates[win.position].verdict = Verdict { at: last + 1, finding: :failed(:not_touched) }
   }
 
-  first_win(settle(candidates))
+  rerun = settle(candidates)
+  first = try rerun.firing_order.first()
+  wins(rerun).first_where(win => win.position == first)
 }

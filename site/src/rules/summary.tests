@@ -1,4 +1,5 @@
 import ./examples { Example }
+import ./gesture { Scroll }
 import ./replay { Trial, replay }
 import ./touch { Touch, finger }
 import ./wiring { with_waits }
@@ -30,6 +31,16 @@ test "there's no lead over a gesture that waits for the winner" {
   inbox = Example.inbox.trial
   expect summed_up(Trial { ..inbox, scene: with_waits(inbox.scene, 5, [4]) })
     == "Card swipe wins. It claims the touch at 109 ms, while List scroll is waiting for it to fail."
+}
+
+// Had the scroll beaten the swipe, the card's own scroll would have fired in that millisecond too.
+test "a gesture that waits for the winner doesn't hide a real rival" {
+  var trial = Example.inbox.trial
+  trial.scene.gestures[2].rule = :scroll(Scroll { axis: :free })
+  trial.scene.gestures[2].waits_for = [4]
+  trial.scene.gestures[2].runs_with = [5]
+  expect summed_up(trial)
+    == "Card swipe wins. It claims the touch at 109 ms, 10 ms before List scroll would have."
 }
 
 test "a touch that nobody wins says why" {
