@@ -62,6 +62,17 @@ fn expect_gauges_to_agree(story: Story) {
   }
 }
 
+// What one lane says of another gesture is what that gesture's own lane shows.
+fn expect_lanes_to_agree(story: Story, others: [Story]) {
+  now = story.settled_at() else return
+  reason = story.reason(now)
+  for other in others {
+    if reason.contains("{other.label} had failed") { expect other.phase(now) is :failed }
+    if reason.contains("{other.label} had been beaten") { expect other.phase(now) is :beaten }
+    if reason.starts_with("{other.label} claimed") { expect other.phase(now) is :claimed }
+  }
+}
+
 test "the gauges bear out every verdict, and every moment has a reason" (
   plans: [Plan; 4],
   first: Stroke,
@@ -77,8 +88,10 @@ test "so they do in scenes and touches up to the limits" (_run: u16) {
 fn expect_a_true_story(trial: Trial) {
   contest = replay(trial.scene, trial.touch)
   expect margin(trial.scene, contest).ends_with(".")
-  for story in stories(trial, contest) {
+  told = stories(trial, contest)
+  for story in told {
     expect_gauges_to_agree(story)
+    expect_lanes_to_agree(story, told)
     for now in [0, story.starts_at(), story.watches_until(), 5000] {
       expect not story.reason(now).contains("  ")
     }
