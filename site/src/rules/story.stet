@@ -15,8 +15,8 @@ pub table Phase | label: Str {
   beaten        | "Beaten"
 }
 
-// A gesture that another keeps waiting, until `until`, or for ever if that's none.
-data Blocker { label: Text, until: Int? }
+// A gesture that another waits for.
+data Blocker { label: Text, fate: Fate }
 
 pub data Story {
   key id: Id,
@@ -42,7 +42,7 @@ pub fn stories(trial: Trial, contest: Contest) -> List<Story> {
     var blockers = List<Blocker>()
     for j, other in contest.candidates {
       if candidate.waits_for(other) {
-        blockers.push(Blocker { label: labels[j], until: time_of(contest.fates[j]) })
+        blockers.push(Blocker { label: labels[j], fate: contest.fates[j] })
       }
     }
 
@@ -117,7 +117,7 @@ pub fn Story.reason(self, now: Int) -> Text {
 }
 
 fn Story.why_held_back(self, now: Int) -> Text {
-  left = @blockers.filter(blocker => blocker.until is none or (blocker.until else 0) > now)
+  left = @blockers.filter(blocker => not blocker.fate.is_out_by(now))
   names = listed(left.map(blocker => blocker.label))
   if @fate is :open {
     return "Matched, but is deadlocked waiting for {names} to fail."
@@ -133,8 +133,11 @@ fn Story.why_claimed(self) -> Text {
     return "At {fired} ms it had {need(@candidate.gesture.rule)}."
   }
 
-  last = @blockers.filter(blocker => blocker.until == fired).map(blocker => blocker.label)
-  "Matched at {matched} ms, and fired at {fired} ms once {listed(last)} had failed."
+  last = @blockers.filter(blocker => time_of(blocker.fate) == fired).map(blocker => {
+    "{blocker.label} had {if blocker.fate is :failed(_) { "failed" } else { "been beaten" }}"
+  })
+
+  "Matched at {matched} ms, and fired at {fired} ms once {listed(last)}."
 }
 
 fn Story.if_it_was_waiting(self) -> Str {
