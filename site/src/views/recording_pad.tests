@@ -1,5 +1,5 @@
 import test_tabs { css, open_tab, wait }
-import ../helpers { drag_on_phone, open_example, path, screen, verdict }
+import ../helpers { drag_on_phone, enter, open_example, path, screen, verdict }
 
 with test_tabs
 
@@ -20,6 +20,18 @@ test "a recorded hold keeps its place and its length" {
   expect verdict(tab) == "Card swipe wins"
 }
 
+test "a hold that's followed by a quick drag is recorded as a hold" {
+  tab = open_example("Hold a song to reorder it")
+  tab.click(record)
+  tab.point_at(screen, 200.0, 270.0)
+  tab.pointer_down()
+  wait(700ms)
+  tab.point_at(screen, 200.0, 290.0)
+  tab.pointer_up()
+  wait(500ms)
+  expect verdict(tab) == "Song hold wins" and path(tab) == "200,270 200,270 200,290"
+}
+
 test "two quick clicks are recorded as one double tap" {
   tab = open_example("Double-tap a photo")
   tab.click(record)
@@ -31,6 +43,19 @@ test "two quick clicks are recorded as one double tap" {
   wait(500ms)
   expect verdict(tab) == "Photo double tap wins" and tab.is_enabled("Undo")
   expect tab.count(css(".screen .path[points^='100,200']")) == 2
+}
+
+test "a double tap is recorded whole if the gesture allows its gap" {
+  tab = open_example("Double-tap a photo")
+  enter(tab, "Longest gap", "600")
+  tab.click(record)
+  for _ in 0..2 {
+    drag_on_phone(tab, (100.0, 200.0), (100.0, 200.0))
+    wait(500ms)
+  }
+
+  wait(1s)
+  expect tab.count(css(".finger-lane")) == 2 and verdict(tab) == "Photo double tap wins"
 }
 
 test "two real fingers record a pinch" {
