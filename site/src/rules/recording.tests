@@ -33,3 +33,23 @@ test "any scribble makes a touch that starts where it did" (moves: List<(u8, i16
 
   expect touch_from([stroke])?.fingers[0].keyframes[0] == Keyframe { at: 40, x: 7, y: 7 }
 }
+
+type Pause = Int where 51 <= it <= 700
+
+// A pointer that isn't moving sends nothing.
+test "a finger stays where it was last seen, until just before it's seen again" (
+  moves: [(Pause, u8, u8); 5],
+) {
+  var stroke: List<Sample> = [sample(0, 7, 7)], times: List<Int> = [0]
+  for i, (pause, x, y) in moves {
+    times.push(times[i] + pause)
+    stroke.push(sample(times[i + 1], x, y))
+  }
+
+  recorded = touch_from([stroke])?.fingers[0] else panic("there's a stroke")
+  for i in 0..moves.size {
+    for time in times[i]..=times[i + 1] - 20 {
+      expect recorded.place_at(40 + time).distance_to(stroke[i].place) <= 1.5
+    }
+  }
+}

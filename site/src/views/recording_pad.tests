@@ -58,6 +58,22 @@ test "a double tap is recorded whole if the gesture allows its gap" {
   expect tab.count(css(".finger-lane")) == 2 and verdict(tab) == "Photo double tap wins"
 }
 
+test "a recording waits for each tap that could count, and for one that's a little late" {
+  (gap, lateness) = (each(20, 250, 1000), each(0, 100))
+  tab = open_example("Double-tap a photo")
+  tab.set_frame_rate(4)
+  enter(tab, "Taps", "3")
+  enter(tab, "Longest gap", "{gap}")
+  tab.click(record)
+  for _ in 0..3 {
+    drag_on_phone(tab, (100.0, 200.0), (100.0, 200.0))
+    wait(Duration.from_ms(gap + lateness))
+  }
+
+  wait(1s)
+  expect tab.count(css(".finger-lane")) == 3 and tab.is_visible(record)
+}
+
 test "two real fingers record a pinch" {
   tab = open_example("Pinch a photo in a feed")
   tab.click(record)
