@@ -1,4 +1,6 @@
 // Turns a touch that someone has performed into a few keyframes for each finger.
+import ./gesture { Tap }
+import ./scene { Scene }
 import ./touch { Finger, Keyframe, Point, Touch, last_ms, max_keyframes }
 
 // A recording starts a little way along the timeline, as the examples do.
@@ -6,6 +8,22 @@ const lead_in = 40
 
 // How far, in points, the keyframed finger may be from the real one at any moment.
 const tolerance = 1.5
+
+// A pointer that's at rest sends nothing. So after a silence of more milliseconds than this, it's
+// taken to have stayed where it was until a frame ago.
+const longest_silence = 50
+const frame = 16
+
+// How long a recording waits for another finger. That's enough for a tap that comes a little too
+// late for any of the scene's gestures, or for a usual double tap.
+pub fn patience(scene: Scene) -> Duration {
+  var gap: Int = Tap {}.gap
+  for gesture in scene.gestures {
+    if gesture.rule is :tap(tap) and tap.count > 1 { gap = max(gap, tap.gap) }
+  }
+
+  Duration.from_ms(gap + 150)
+}
 
 // `time` is in milliseconds, on any clock.
 pub data Sample { time: F64, place: Point }
@@ -27,6 +45,10 @@ fn keyframes_of(samples: [Sample], start: F64) -> List<Keyframe> {
       // A finger that's still down lifts at the very end, from where it was last seen.
       if keyframes.last() is some(latest) { keyframes.push(Keyframe { ..latest, at: last_ms }) }
       break
+    }
+
+    if keyframes.last() is some(latest) and at - latest.at > longest_silence {
+      keyframes.push(Keyframe { ..latest, at: at - frame })
     }
 
     if at > (keyframes.last()?.at else 0) { keyframes.push(Keyframe.near(at, sample.place)) }

@@ -1,11 +1,8 @@
 // Records a touch that someone performs on the phone, with a mouse or with real fingers.
-import ../rules/recording { Sample, touch_from }
+import ../rules/recording { Sample, patience, touch_from }
 import ../rules/touch { Point, max_fingers, screen_width }
 import ./editor
 import ./playback
-
-// After the last finger lifts, there's this long for another tap.
-const patience = 400ms
 
 pub data Stroke { pointer: Int, samples: List<Sample>, is_down: Bool = true }
 
@@ -51,7 +48,7 @@ task finish {
   run while not @strokes.is_empty() and @strokes.all(stroke => not stroke.is_down)
   restart on @strokes.size
 
-  await sleep(patience)
+  await sleep(patience(editor.scene))
   if touch_from(@strokes.map(stroke => stroke.samples)) is some(touch) {
     editor.change_touch(touch)
   }

@@ -59,6 +59,7 @@ test "a double tap is recorded whole if the gesture allows its gap" {
 }
 
 test "a recording waits for each tap that could count, and for one that's a little late" {
+  set_time_limit(120s)
   (gap, lateness) = (each(20, 250, 1000), each(0, 100))
   tab = open_example("Double-tap a photo")
   tab.set_frame_rate(4)
