@@ -15,6 +15,12 @@ test "a second tap that's 13 ms later leaves a single tap" {
   expect summary(Example.gallery.trial, :turn) == []
 }
 
+test "so it does when the second tap lifts at the very end of the timeline" {
+  gallery = Example.gallery.trial
+  touch = Touch { fingers: gallery.touch.fingers.map(it => it.delayed(3570)) }
+  expect touch.ends_at() == 4000 and summary(Trial { ..gallery, touch }, :delay(1)) == [(13, [4])]
+}
+
 // The Reply button covers 28 up to 112 across.
 test "a miss is found on each side, at the first step that crosses the line" {
   touch = Touch { fingers: [finger([(0, 100, 350), (80, 100, 350)])] }
