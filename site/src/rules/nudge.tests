@@ -75,11 +75,15 @@ fn model_keyframe(touch: Touch, nudge: Nudge, spot: Spot) -> (F64, F64, F64) {
 
 fn rounds(exact: F64, whole: Int) -> Bool { (exact - F64(whole)).abs() <= 0.50001 }
 
+fn any_nudge(touch: Touch) -> Nudge {
+  knob = sim.one_of(if Sim.below(2) == 0 { broad_knobs(touch) } else { all_knobs(touch) })
+  Nudge { knob, amount: between(-knob.reach, knob.reach) }
+}
+
 // The search's claims hold whatever a nudge does, even if every nudge is refused.
 test "any nudge does what it says, and is refused only if it breaks the touch" (_run: u16) {
   touch = any_touch()
-  knob = sim.one_of(if Sim.below(2) == 0 { broad_knobs(touch) } else { all_knobs(touch) })
-  nudge = Nudge { knob, amount: between(-knob.reach, knob.reach) }
+  nudge = any_nudge(touch)
   wanted = List.filled_by(touch.fingers.size, position => {
     List.filled_by(touch.fingers[position].keyframes.size, keyframe => {
       model_keyframe(touch, nudge, Spot { finger: position, keyframe })
@@ -102,4 +106,16 @@ test "any nudge does what it says, and is refused only if it breaks the touch" (
       expect rounds(x.clamp(0.0, 360.0), keyframe.x) and rounds(y.clamp(0.0, 640.0), keyframe.y)
     }
   }
+}
+
+fn slid_to(touch: Touch, start: Int) -> Touch {
+  Touch { fingers: touch.fingers.map(finger => finger.delayed(start - touch.starts_at())) }
+}
+
+test "a nudge does the same wherever the touch is on the timeline" (_run: u16) {
+  early = slid_to(any_touch(), 0)
+  moved = slid_to(early, between(0, last_ms - early.ends_at()))
+  nudge = any_nudge(early)
+  expect nudged(moved, nudge).map(it => slid_to(it, 0))
+    == nudged(early, nudge).map(it => slid_to(it, 0))
 }
