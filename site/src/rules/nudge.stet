@@ -79,17 +79,19 @@ spec fn are_knobs_before(knobs: [Knob], touch: Touch, finger: Int, keyframe: Int
   }
 }
 
-// Returns none if keyframes would meet or change places, or the touch wouldn't fit the timeline. A
-// touch that would start before 0 ms is slid later as a whole, which can't change who wins.
+// Returns none if keyframes would meet or change places, or the touch would be longer than the
+// timeline. One that would run off either end is slid back as a whole, which can't change who wins.
 pub fn nudged(touch: Touch, nudge: Nudge) -> Touch? {
   claim terminates
   claim never panics
 
   start = touch.starts_at()
-  var lead_in = 0
+  var lead_in = 0, overrun = 0
   for position, finger in touch.fingers {
     first = Spot { finger: position, keyframe: 0 }
+    last = Spot { finger: position, keyframe: finger.keyframes.size - 1 }
     lead_in = max(lead_in, -nudge.time_of(first, finger.lands_at(), start))
+    overrun = max(overrun, nudge.time_of(last, finger.lifts_at(), start) - last_ms)
   }
 
   var fingers = List<Finger>()
@@ -97,7 +99,7 @@ pub fn nudged(touch: Touch, nudge: Nudge) -> Touch? {
     var keyframes = List<Keyframe>()
     for index, keyframe in finger.keyframes {
       spot = Spot { finger: position, keyframe: index }
-      at = nudge.time_of(spot, keyframe.at, start) + lead_in
+      at = nudge.time_of(spot, keyframe.at, start) + lead_in - overrun
       if at < 0 or at > last_ms { return none }
       keyframes.push(Keyframe.near(at, nudge.place_of(spot, keyframe.place(), finger.landing())))
     }

@@ -37,6 +37,10 @@ test "a finger can be made to land before the timeline starts" {
   expect after(:delay(1), -70) == [first.delayed(10), second.delayed(-60)]
 }
 
+test "or to lift after it ends" {
+  expect after(:delay(1), 3800) == [first.delayed(-20), second.delayed(3780)]
+}
+
 test "one keyframe moves by itself" {
   lift = Spot { finger: 1, keyframe: 1 }
   expect after(:keyframe_time(lift), -9) == [first, finger([(60, 50, 300), (211, 50, 400)])]
@@ -47,7 +51,7 @@ test "one keyframe moves by itself" {
 test "a nudge that breaks the touch gives none" {
   expect after(:keyframe_time(Spot { finger: 0, keyframe: 0 }), 100) is none
   expect after(:keyframe_time(Spot { finger: 0, keyframe: 1 }), -121) is none
-  expect after(:delay(1), 3781) is none
+  expect after(:delay(1), 3801) is none
 }
 
 // Where and when a keyframe should be, before it's rounded and kept on the screen.
@@ -91,10 +95,10 @@ test "any nudge does what it says, and is refused only if it breaks the touch" (
   })
 
   times = wanted.map(path => path.map(it => it.0.round().to_int_clamped()))
-  lead_in = max(0, -(times.map(it => it[0]).min() else 0))
-  fits = times.all(
-    it => it[it.size - 1] + lead_in <= last_ms and every i in 1..it.size { it[i - 1] < it[i] }
-  )
+  (start, end) =
+    (times.map(it => it[0]).min() else 0, times.map(it => it[it.size - 1]).max() else 0)
+  slide = if start < 0 { -start } else { min(0, last_ms - end) }
+  fits = end - start <= last_ms and times.all(it => every i in 1..it.size { it[i - 1] < it[i] })
   found = nudged(touch, nudge)
   expect (found is not none) == fits
   fingers = found?.fingers else return
@@ -102,7 +106,7 @@ test "any nudge does what it says, and is refused only if it breaks the touch" (
   for position, path in fingers {
     for index, keyframe in path.keyframes {
       (_, x, y) = wanted[position][index]
-      expect keyframe.at == times[position][index] + lead_in
+      expect keyframe.at == times[position][index] + slide
       expect rounds(x.clamp(0.0, 360.0), keyframe.x) and rounds(y.clamp(0.0, 640.0), keyframe.y)
     }
   }

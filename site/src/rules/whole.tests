@@ -132,7 +132,7 @@ test "when a touch begins makes no difference" (
   expect outcome(trial.scene, later) == outcome(trial.scene, trial.touch)
 }
 
-// The search relies on this when it slides a touch that would begin before 0 ms.
+// The search relies on this when it slides a touch that would run off the timeline.
 test "nor does it anywhere on the timeline, in scenes up to the limits" (_run: u16) {
   trial = any_trial()
   delay = between(-trial.touch.starts_at(), last_ms - trial.touch.ends_at())
