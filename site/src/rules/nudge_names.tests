@@ -1,4 +1,5 @@
 import ./examples { Example }
+import ./touch { finger }
 
 fn both_ways(knob: Knob) -> List<Text> {
   [-4, 4].map(amount => describe(Nudge { knob, amount }, Example.feed.trial.touch))
@@ -17,4 +18,12 @@ test "each nudge is named for what it does" {
     == ["Finger 2 lands 4 pt to the left", "Finger 2 lands 4 pt to the right"]
   expect both_ways(:keyframe_y(Spot { finger: 1, keyframe: 1 }))
     == ["Finger 2's keyframe 2 is 4 pt higher", "Finger 2's keyframe 2 is 4 pt lower"]
+}
+
+// The lift can't go any further left, so it only rises, and the path gets steeper.
+test "a nudge that the screen's edge cuts short says so" {
+  touch = Touch { fingers: [finger([(40, 200, 340), (240, 0, 255)])] }
+  expect describe(Nudge { knob: :stretch, amount: 12 }, touch)
+    == "Path 12% longer (stopped by the screen's edge)"
+  expect describe(Nudge { knob: :stretch, amount: -12 }, touch) == "Path 12% shorter"
 }
