@@ -1,5 +1,6 @@
 import sim
 import ./helpers { any_touch, between }
+import ./nudge_names { describe_all }
 import ./touch { finger }
 
 const first = finger([(20, 100, 100), (120, 200, 100)])
@@ -110,6 +111,28 @@ test "any nudge does what it says, and is refused only if it breaks the touch" (
       expect rounds(x.clamp(0.0, 360.0), keyframe.x) and rounds(y.clamp(0.0, 640.0), keyframe.y)
     }
   }
+}
+
+// A keyframe that's just half a point over the edge may be rounded either way.
+fn expect_a_true_title(title: Str, before: Touch, nudge: Nudge) {
+  var overshoot = 0.0
+  for position, path in before.fingers {
+    for keyframe in 0..path.keyframes.size {
+      (_, x, y) = model_keyframe(before, nudge, Spot { finger: position, keyframe })
+      for beyond in [-x, x - 360.0, -y, y - 640.0] { overshoot = max(overshoot, beyond) }
+    }
+  }
+
+  expect if title.contains("edge") { overshoot > 0.49999 } else { overshoot < 0.50001 }
+}
+
+test "a title mentions the edge just when a keyframe would have left the screen" (_run: u16) {
+  touch = any_touch()
+  (one, other) = (any_nudge(touch), any_nudge(touch))
+  halfway = nudged(touch, one) else return
+  titles = describe_all([one, other], touch).split(';').list()
+  expect_a_true_title(titles[0], touch, one)
+  expect_a_true_title(titles[1], halfway, other)
 }
 
 fn slid_to(touch: Touch, start: Int) -> Touch {
