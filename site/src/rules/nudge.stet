@@ -111,6 +111,18 @@ pub fn nudged(touch: Touch, nudge: Nudge) -> Touch? {
   Touch { fingers }
 }
 
+// Whether the screen's edge stops a keyframe short of where the nudge would put it.
+pub fn Nudge.meets_edge(self, touch: Touch) -> Bool {
+  for position, finger in touch.fingers {
+    for index, keyframe in finger.keyframes {
+      spot = Spot { finger: position, keyframe: index }
+      if not @place_of(spot, keyframe.place(), finger.landing()).is_on_screen() { return true }
+    }
+  }
+
+  false
+}
+
 fn Nudge.time_of(self, spot: Spot, at: Int, start: Int) -> Int {
   match @knob {
     :pace => start + ((at - start) * (100 + @amount) + 50) / 100

@@ -1,22 +1,21 @@
 // Puts nudges into words.
-import ./nudge { Knob, Nudge, Spot }
+import ./nudge { Knob, Nudge, Spot, nudged }
 import ./touch { Touch }
 
 // Such as "Path turned 4° clockwise".
 pub fn describe(nudge: Nudge, touch: Touch) -> Text {
   (lower, higher) = ends(nudge.knob)
   way = if nudge.amount < 0 { lower } else { higher }
-  "{subject(nudge.knob, touch)} {nudge.amount.abs()}{nudge.knob.unit} {way}"
+  caveat = if nudge.meets_edge(touch) { " (stopped by the screen's edge)" } else { "" }
+  "{subject(nudge.knob, touch)} {nudge.amount.abs()}{nudge.knob.unit} {way}{caveat}"
 }
 
+// Each nudge is made on the touch that the one before it leaves, so only the last may be refused.
 pub fn describe_all(nudges: [Nudge], touch: Touch) -> Text {
-  var text = ""
-  for i, nudge in nudges {
-    part = describe(nudge, touch)
-    text.add(if i == 0 { part } else { "; {part.lower_ascii()}" })
-  }
-
-  text
+  first = nudges.first() else return ""
+  if nudges.size == 1 { return describe(first, touch) }
+  next = nudged(touch, first) else panic("the nudge leaves a touch")
+  "{describe(first, touch)}; {describe_all(nudges[1..], next).lower_ascii()}"
 }
 
 pub fn knob_name(knob: Knob) -> Text {

@@ -24,6 +24,11 @@ pub fn Point.toward(self, other: Point, share: F64) -> Point {
   Point { x: @x + (other.x - @x) * share, y: @y + (other.y - @y) * share }
 }
 
+// Whether the nearest whole point is one where a keyframe can be.
+pub fn Point.is_on_screen(self) -> Bool {
+  0.0 <= @x.round() <= F64(screen_width) and 0.0 <= @y.round() <= F64(screen_height)
+}
+
 pub data Keyframe { at: Ms, x: X, y: Y }
 
 // A keyframe at the whole point on the screen that's nearest to `place`.
