@@ -41,6 +41,26 @@ test "a case replays as it was saved, however the thresholds have changed" {
   expect verdict(tab) == "Card swipe wins" and tab.value("Starts after") == "15"
 }
 
+fn add_swipe(tab: BrowserTab) {
+  tab.click("Add a gesture to Card")
+  tab.click(css(".kind", showing: "wipe"))
+}
+
+test "a case is marked by which gesture wins, and not by its number" {
+  tab = open_tab("/")
+  tab.click("Test cases (0)")
+  tab.click("Save my touch")
+  for _ in 0..2 { add_swipe(tab) }
+  tab.click("Save my touch")
+  before = rows(tab)[0]
+  tab.click("Edit Card swipe 1")
+  tab.click("Delete gesture")
+  expect [before, rows(tab)[1]] == [
+    "1. Touch as drawn Inbox Card swipe Card swipe 1",
+    "2. Touch as drawn Inbox Card swipe 1 Card swipe 1 Changed",
+  ]
+}
+
 test "a case isn't compared with another screen, but still replays" {
   tab = with_two_cases()
   tab.click("Examples")
