@@ -4,7 +4,9 @@ import ./nudge { Knob }
 import ./outcome_map { Cell, Survey, Tile }
 import ./preview { Preview }
 import ./replay { Outcome, Trial, outcome }
+import ./scene { Scene }
 import ./search { Direction, Findings, NearMiss, nearest_miss }
+import ./summary { names }
 
 // The page shows, replays and exports only these, and each reproduces its stated outcome.
 pub type Case { pub readonly name: Text, pub readonly trial: Trial, pub readonly winners: Outcome }
@@ -15,6 +17,15 @@ pub fn Case.new(name: Str, take trial: Trial) -> Case {
 
   winners = outcome(trial.scene, trial.touch)
   Case { name, trial, winners }
+}
+
+// Whether the winners on an edited scene are those that the case was saved with.
+pub fn Case.agrees_with(self, scene: Scene, winners: Outcome) -> Bool {
+  // No change of winner goes unmarked, and no case is marked before there's been an edit.
+  claim if result { winners == @winners }
+  claim if identical(scene, @trial.scene) and winners == @winners { result }
+
+  names(scene, winners) == names(@trial.scene, @winners)
 }
 
 // Saving a near miss keeps the outcome that the search gave for it.

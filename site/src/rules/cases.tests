@@ -2,6 +2,7 @@ import ./examples { Example }
 import ./helpers { any_trial }
 import ./nudge { broad_knobs }
 import ./search { misses_along }
+import ./wiring { without_gestures }
 
 const swipe = Case("A swipe", Example.inbox.trial)
 
@@ -34,4 +35,13 @@ test "any case comes back unchanged from a file and from storage" (name: Text) {
   case = Case(name, any_trial())
   expect json.decode<Suite>(file_text([case])).verified() == [case]
   expect json.decode<Suite>(json.encode(Suite { cases: [case.record()] })).verified() == [case]
+}
+
+test "deleting a gesture marks a case just if that changes who wins" (_run: u16) {
+  case = Case("Any", any_trial())
+  for gesture in case.trial.scene.gestures.first_items(5) {
+    scene = without_gestures(case.trial.scene, [gesture.id])
+    winners = outcome(scene, case.trial.touch)
+    expect case.agrees_with(scene, winners) == (winners == case.winners)
+  }
 }

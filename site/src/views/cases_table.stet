@@ -15,7 +15,7 @@ import ../state/saved_cases
 import ./inputs { IconButton }
 import ./tones { outcome_tones }
 
-data Line { number: Int, name: Text, saved: Text, now: Text }
+data Line { number: Int, name: Text, saved: Text, now: Text, is_changed: Bool = false }
 Line is fields.Fields
 
 pub view CasesTable() {
@@ -95,7 +95,7 @@ view CaseCell(line: Line, case: Case, field: Str) {
       on.click={play(Preview { title: "{case.name}, with your edits", trial: @edited })}
     >
       <Winner scene={@edited.scene} winners={outcome(@edited.scene, @edited.touch)}/>
-      if line.now != line.saved { <span class="badge warning">"Changed"</span> }
+      if line.is_changed { <span class="badge warning">"Changed"</span> }
     </button>
     else => <span class="actions">
       <IconButton
@@ -121,13 +121,11 @@ view Winner(scene: Scene, winners: Outcome) {
 // A case is only compared with a screen of the same name.
 fn line_for(number: Int, case: Case) -> Line {
   scene = editor.own.scene
-  now = if scene.name == case.trial.scene.name {
-    names(scene, outcome(scene, case.trial.touch))
-  } else {
-    ""
-  }
+  line = Line { number, name: case.name, saved: names(case.trial.scene, case.winners), now: "" }
+  if scene.name != case.trial.scene.name { return line }
 
-  Line { number, name: case.name, saved: names(case.trial.scene, case.winners), now }
+  winners = outcome(scene, case.trial.touch)
+  Line { ..line, now: names(scene, winners), is_changed: not case.agrees_with(scene, winners) }
 }
 
 fn play(preview: Preview) {
