@@ -6,7 +6,6 @@ import ./preview { Preview }
 import ./replay { Outcome, Trial, outcome }
 import ./scene { Scene }
 import ./search { Direction, Findings, NearMiss, nearest_miss }
-import ./summary { names }
 
 // The page shows, replays and exports only these, and each reproduces its stated outcome.
 pub type Case { pub readonly name: Text, pub readonly trial: Trial, pub readonly winners: Outcome }
@@ -25,7 +24,8 @@ pub fn Case.agrees_with(self, scene: Scene, winners: Outcome) -> Bool {
   claim if result { winners == @winners }
   claim if identical(scene, @trial.scene) and winners == @winners { result }
 
-  names(scene, winners) == names(@trial.scene, @winners)
+  // A deleted gesture's id is used again, so the control's name and the kind have to match too.
+  winners == @winners and winners.all(id => scene.plain_label(id) == @trial.scene.plain_label(id))
 }
 
 // Saving a near miss keeps the outcome that the search gave for it.

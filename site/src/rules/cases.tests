@@ -1,8 +1,9 @@
 import ./examples { Example }
+import ./gesture { Scroll }
 import ./helpers { any_trial }
 import ./nudge { broad_knobs }
 import ./search { misses_along }
-import ./wiring { without_gestures }
+import ./wiring { with_rule, without_gestures }
 
 const swipe = Case("A swipe", Example.inbox.trial)
 
@@ -44,4 +45,9 @@ test "deleting a gesture marks a case just if that changes who wins" (_run: u16)
     winners = outcome(scene, case.trial.touch)
     expect case.agrees_with(scene, winners) == (winners == case.winners)
   }
+}
+
+test "another kind of gesture that has taken the winner's id is a change" {
+  scene = with_rule(swipe.trial.scene, 4, :scroll(Scroll { axis: :free }))
+  expect outcome(scene, swipe.trial.touch) == [4] and not swipe.agrees_with(scene, [4])
 }

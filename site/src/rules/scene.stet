@@ -157,13 +157,18 @@ pub fn Scene.lineage(self, id: Id) -> List<Id> {
 
 // A name such as "Card swipe". Gestures that would share one are numbered.
 pub fn Scene.label(self, id: Id) -> Text {
-  name = @plain_label(@gesture(id) else return "A deleted gesture")
-  namesakes = @gestures.filter(other => @plain_label(other) == name)
-  if namesakes.size == 1 { return name }
+  name = @plain_label(id)
+  namesakes = @gestures.filter(other => @name_of(other) == name)
+  if namesakes.size <= 1 { return name }
   "{name} {(namesakes.find_where(other => other.id == id) else 0) + 1}"
 }
 
-fn Scene.plain_label(self, gesture: Gesture) -> Text {
+// The label without its number.
+pub fn Scene.plain_label(self, id: Id) -> Text {
+  @name_of(@gesture(id) else return "A deleted gesture")
+}
+
+fn Scene.name_of(self, gesture: Gesture) -> Text {
   control = @control(gesture.control) else panic("a gesture is on one of its scene's controls")
   "{control.name} {gesture.rule.name()}"
 }
