@@ -1,5 +1,5 @@
 import test_tabs { BrowserTab, css, open_tab }
-import ../helpers { open_example, searched, verdict }
+import ../helpers { enter, open_example, searched, verdict }
 
 with test_tabs
 
@@ -65,6 +65,19 @@ test "a case saved from a tile has the winner that the tile showed" {
   expect tab.texts(css("tbody tr")) == ["1. {title} Inbox {winner} {winner}"]
   tab.click("Replay case 1")
   expect verdict(tab) == "{winner} wins"
+}
+
+// At 23% less time, the keyframes at 150 and 151 ms would meet.
+test "the arrow keys cross a gap in the map" {
+  tab = open_tab("/")
+  tab.click("Touch")
+  enter(tab, "Milliseconds at keyframe 3 of finger 1", "151")
+  searched(tab)
+  tab.type("Across", "Pace")
+  searched(tab)
+  expect tab.count(css(".tile[x='-7']")) == 0
+  for _ in 0..7 { tab.press_in(map, "left") }
+  expect tab.texts(css(".preview")) == ["Preview Touch takes 26% less time"]
 }
 
 test "the map starts on the knobs that matter most, and never has one twice" {
