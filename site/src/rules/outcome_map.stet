@@ -84,6 +84,16 @@ pub fn Survey.preview_of(self, cell: Cell) -> Preview? {
   Preview { title: describe_all(nudges, @trial.touch), trial: Trial { ..@trial, touch } }
 }
 
+// Where an arrow key leads from a cell.
+pub fn Survey.step_from(self, cell: Cell, across: Int, down: Int) -> Cell {
+  claim result == cell or @tiles.any(tile => tile.cell == result)
+
+  Cell {
+    column: (cell.column + across).clamp(-half_width, half_width),
+    row: (cell.row + down).clamp(-half_height, half_height),
+  }
+}
+
 // Keeps the knobs that someone has chosen, if the touch still has them, and fills in with those
 // that the outcome is most sensitive to. `misses` are nearest first.
 pub fn choose_axes(touch: Touch, misses: [NearMiss], chosen: [Knob]) -> Axes {

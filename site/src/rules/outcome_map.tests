@@ -1,4 +1,6 @@
+import sim
 import ./examples { Example }
+import ./helpers { any_touch }
 import ./touch { finger }
 
 fn tile_at(survey: Survey, column: Column, row: Row) -> Outcome? {
@@ -26,4 +28,22 @@ test "a cell whose touch would outlast the timeline has no tile and no preview" 
   expect tile_at(survey, 3, 0) == [7] and tile_at(survey, 4, 0) is none
   expect survey.preview_of(Cell { column: 3, row: 0 })?.title == "Touch takes 10% more time"
   expect survey.preview_of(Cell { column: 4, row: 0 }) is none
+}
+
+test "the arrow keys lead from the middle to every tile, and nowhere else" (_run: u16) {
+  touch = any_touch()
+  axes = Axes { across: sim.one_of(broad_knobs(touch)), down: sim.one_of(broad_knobs(touch)) }
+  survey = Survey(Trial { ..Example.blank.trial, touch }, axes)
+  var reached = Set.of([Cell { column: 0, row: 0 }])
+  for (across, down) in [(-1, 0), (1, 0), (0, -1), (0, 1)] {
+    for start in copy reached {
+      var cell = survey.step_from(start, across, down)
+      while not reached.has(cell) {
+        reached.add(cell)
+        cell = survey.step_from(cell, across, down)
+      }
+    }
+  }
+
+  expect reached.size == survey.tiles.size and survey.tiles.all(tile => reached.has(tile.cell))
 }

@@ -64,7 +64,7 @@ view Grid(survey: Survey) {
   fn step(event: KeyEvent) {
     (across, down) = dragging.arrow(event.key) else return
     event.prevent_default()
-    pick(cell_near(@current.column + across, @current.row + down))
+    pick(survey.step_from(@current, across, down))
   }
 
   <div class="plot">
