@@ -84,14 +84,18 @@ pub fn Survey.preview_of(self, cell: Cell) -> Preview? {
   Preview { title: describe_all(nudges, @trial.touch), trial: Trial { ..@trial, touch } }
 }
 
-// Where an arrow key leads from a cell.
+// Where an arrow key leads from a cell: over any gap to the next tile, or nowhere if there's none.
 pub fn Survey.step_from(self, cell: Cell, across: Int, down: Int) -> Cell {
   claim result == cell or @tiles.any(tile => tile.cell == result)
 
-  Cell {
-    column: (cell.column + across).clamp(-half_width, half_width),
-    row: (cell.row + down).clamp(-half_height, half_height),
+  for steps in 1..=2 * half_width {
+    column = Column.of(cell.column + across * steps) else break
+    row = Row.of(cell.row + down * steps) else break
+    next = Cell { column, row }
+    if @tiles.any(tile => tile.cell == next) { return next }
   }
+
+  cell
 }
 
 // Keeps the knobs that someone has chosen, if the touch still has them, and fills in with those
