@@ -24,6 +24,9 @@ pub live steady: Trial = @preview?.trial else @saved.value
 // What's being worked on, apart from any preview.
 pub live own: Trial = @draft else @saved.value
 
+// A draft that changed nothing would pass a preview off as one's own.
+tested claim @draft != @steady
+
 pub live trial: Trial = @draft else @steady
 pub live scene = @trial.scene
 pub live touch = @trial.touch

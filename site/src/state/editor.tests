@@ -1,5 +1,5 @@
-import test_tabs { BrowserTab, css, open_tab }
-import ../helpers { enter, searched }
+import test_tabs { BrowserTab, css, open_tab, wait }
+import ../helpers { drag_on_phone, enter, searched }
 
 with test_tabs
 
@@ -18,6 +18,71 @@ test "tuning a replayed case doesn't cost one's own work unasked" {
   enter(tab, "Widest angle", "40")
   tab.reload()
   expect tab.value("Starts after") == "15"
+}
+
+type Edit =
+  | field
+  | slider
+  | drag
+  | key
+  | new_gesture
+  | new_finger
+  | screen_name
+  | recording
+  | button
+
+fn make(tab: BrowserTab, change: Edit) {
+  match change {
+    :field => enter(tab, "Widest angle", "40")
+    :slider => tab.type("Widest angle, slider", "40")
+    :drag => drag_on_phone(tab, (200.0, 304.0), (210.0, 304.0))
+    :key => tab.press_in("Place of keyframe 2 of finger 1", "delete")
+    :new_gesture => {
+      tab.click("Add a gesture to Reply")
+      tab.click(css(".kind", showing: "old"))
+    }
+    :new_finger => {
+      tab.click("Touch")
+      tab.click("Add a finger")
+    }
+    :screen_name => {
+      tab.click("Layout")
+      enter(tab, "Screen's name", "Mail")
+    }
+    :recording => {
+      tab.click("Record your own touch")
+      drag_on_phone(tab, (200.0, 300.0), (200.0, 300.0))
+      wait(500ms)
+    }
+    :button => tab.click("Edit this")
+  }
+}
+
+test "however a replayed case is edited, one's own work goes only with a yes" {
+  set_time_limit(120s)
+  change = Edit.all[each(0..Edit.all.size)]
+  tab = replaying_an_old_case()
+  mine = tab.stored(:local, "trial")
+  make(tab, change)
+  expect tab.stored(:local, "trial") == mine
+  tab.click("Keep mine")
+  expect tab.stored(:local, "trial") == mine and tab.is_visible("Back to mine")
+
+  make(tab, change)
+  tab.click("Replace")
+  expect tab.stored(:local, "trial") != mine and not tab.is_visible("Back to mine")
+  tab.click("Undo")
+  expect tab.stored(:local, "trial") == mine
+}
+
+test "it goes only with a yes for a near miss too, if another tab has changed it since" {
+  tab = open_tab("/")
+  searched(tab)
+  tab.click("Show me")
+  enter(open_tab("/"), "Starts after", "15")
+  mine = tab.stored(:local, "trial")
+  make(tab, :field)
+  expect tab.stored(:local, "trial") == mine and tab.is_visible("Keep mine")
 }
 
 test "a slider that's put back where it was leaves a preview a preview" {
