@@ -81,7 +81,8 @@ pub fn Survey.preview_of(self, cell: Cell) -> Preview? {
   nudges = @axes.nudges(cell)
   if nudges.is_empty() { return none }
   touch = try @axes.touch_at(@trial.touch, cell)
-  Preview { title: describe_all(nudges, @trial.touch), trial: Trial { ..@trial, touch } }
+  title = describe_all(nudges, @trial.touch)
+  Preview { title, trial: Trial { ..@trial, touch }, origin: @trial }
 }
 
 // Where an arrow key leads from a cell: over any gap to the next tile, or nowhere if there's none.

@@ -136,6 +136,7 @@ pub fn Findings.preview_of(self, miss: NearMiss) -> Preview {
   Preview {
     title: describe(miss.nudge, @trial.touch),
     trial: Trial { ..@trial, touch: miss.touch },
+    origin: @trial,
   }
 }
 

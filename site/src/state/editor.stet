@@ -1,6 +1,7 @@
 // The trial that's being worked on, its history, and all that follows from it.
 import storage
 import extra/undo
+import widgets/dialog
 import ../rules/examples { Example }
 import ../rules/preview { Preview }
 import ../rules/replay { Trial, replay, winners }
@@ -37,7 +38,10 @@ pub live candidates = stories(@trial, @contest)
 pub live can_undo = @history.can_undo()
 pub live can_redo = @history.can_redo()
 
-pub fn sketch(trial: Trial) { @draft = trial }
+pub fn sketch(trial: Trial) {
+  @draft = if trial == @steady { none } else { trial }
+}
+
 pub fn sketch_scene(scene: Scene) { sketch(Trial { ..@trial, scene }) }
 pub fn abandon() { @draft = none }
 
@@ -52,10 +56,48 @@ pub fn look_away() {
 }
 
 pub fn commit() {
-  if @draft.take() is some(edited) and edited != @steady { change(edited) }
+  if @draft.take() is some(edited) { change(edited) }
 }
 
 pub fn change(trial: Trial) {
+  abandon()
+  if trial != @steady { adopt(trial) }
+}
+
+// Makes what's shown, or an edit of it, one's own. Unless that's one's own trial or a nudge of it,
+// this asks first.
+pub fn adopt(trial: Trial) {
+  if @preview is some(shown) and shown.trial != @saved.value and shown.origin != @saved.value {
+    ask_to_adopt(trial)
+  } else {
+    store(trial)
+  }
+}
+
+action ask_to_adopt(trial: Trial) {
+  skip if running
+
+  _ = await replace_own(trial)
+}
+
+// Puts an unrelated trial in place of one's own. Returns false if the person would keep theirs.
+pub fn replace_own(trial: Trial) -> Bool {
+  is_edited = not Example.all.any(it => it.trial == @saved.value)
+  if is_edited and not await confirm_replacing() { return false }
+  store(trial)
+  true
+}
+
+fn confirm_replacing() -> Bool {
+  await dialog.confirm(
+    "Replace your layout and touch?",
+    detail: "Undo brings them back until you leave the page. Your test cases stay.",
+    accept: "Replace",
+    decline: "Keep mine",
+  )
+}
+
+fn store(trial: Trial) {
   look_away()
   if trial == @saved.value { return }
   @history.record(@saved.value)

@@ -1,6 +1,5 @@
 // The bar along the top of the page.
 import icons { Icon }
-import widgets/dialog
 import widgets/menus
 import ../rules/examples { Example }
 import ../state/commands
@@ -43,20 +42,9 @@ pub view Toolbar() {
 action open_example(example: Example) {
   skip if running
 
-  is_edited = not Example.all.any(it => it.trial == editor.own)
-  if is_edited and not await confirm_replacing() { return }
+  if not await editor.replace_own(example.trial) { return }
   recorder.stop()
-  editor.change(example.trial)
   playback.reset()
   inspector.pick_control(none)
   if example is :blank { inspector.show(:layout) }
-}
-
-fn confirm_replacing() -> Bool {
-  await dialog.confirm(
-    "Replace your layout and touch?",
-    detail: "Undo brings them back until you leave the page. Your test cases stay.",
-    accept: "Replace",
-    decline: "Keep mine",
-  )
 }

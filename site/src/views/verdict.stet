@@ -50,7 +50,7 @@ view Previewing(preview: Preview) {
   <button
     class="small"
     data-tip="Takes the place of your own, until you undo"
-    on.click={editor.change(preview.trial)}
+    on.click={editor.adopt(preview.trial)}
   >
     "Edit this"
   </button>
