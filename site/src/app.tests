@@ -67,11 +67,13 @@ test "the page fits every width of window" {
   }
 }
 
-test "a stored trial that can't be read gives way to the first example" {
+test "a stored trial that can't be read gives way to the first example, and the page says so" {
   tab = open_tab("/")
+  notice = "The layout and touch stored in this browser can't be read. An edit will replace them."
+  expect not tab.is_visible(notice)
   tab.store(:local, "trial", `{"scene": 3}`)
   tab.reload()
-  expect verdict(tab) == "Card swipe wins"
+  expect verdict(tab) == "Card swipe wins" and tab.is_visible(notice)
 }
 
 test "nothing that's clicked or typed at random breaks the page" {

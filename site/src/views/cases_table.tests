@@ -113,3 +113,18 @@ test "a stored case that has been tampered with isn't shown" {
   expect rows(tab) == ["1. Touch as drawn Inbox Card swipe Card swipe"]
   expect tab.is_visible("Left out: 1 stored case that didn't replay as stated.")
 }
+
+test "a case that breaks a limit doesn't take the others with it" {
+  tab = with_two_cases()
+  damaged = (tab.stored(:local, "cases") else "").replace(`"x":275`, `"x":975`)
+  tab.store(:local, "cases", damaged)
+  tab.reload()
+  expect tab.is_visible("Test cases (1)")
+  tab.click("Test cases (1)")
+  expect tab.is_visible("Left out: 1 stored case that didn't replay as stated.")
+  tab.click("Delete case 1")
+  expect tab.stored(:local, "cases")?.contains(`"x":975`) == true
+
+  import_text(tab, damaged)
+  expect tab.is_visible("Imported 1 case. Refused 1 that didn't replay as stated.")
+}
