@@ -63,6 +63,7 @@ pub proof fn keeps_mapped_outcome(survey: Survey, tile: Tile) {
 
 // A case as it's written in the browser's storage or in a file, where anyone may have changed it.
 pub data Record { name: Text, winners: Outcome, trial: Trial }
+pub Record is Json
 
 pub fn Case.record(self) -> Record { Record { name: @name, winners: @winners, trial: @trial } }
 
@@ -77,6 +78,11 @@ pub fn Record.verified(self) -> Case? {
 
 pub data Suite { cases: List<Record> }
 pub Suite is Json
+
+// Returns none if the text isn't a suite's.
+pub fn read_suite(text: Str) -> Suite? { json.try_decode<Suite>(text) }
+
+pub fn stored_text(suite: Suite) -> Text { json.encode(suite) }
 
 pub fn Suite.verified(self) -> List<Case> {
   // Each case states what its record did, and every record that's true gives one.

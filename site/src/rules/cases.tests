@@ -34,8 +34,24 @@ test "near misses come back from a file with the outcomes that the search gave" 
 
 test "any case comes back unchanged from a file and from storage" (name: Text) {
   case = Case(name, any_trial())
-  expect json.decode<Suite>(file_text([case])).verified() == [case]
-  expect json.decode<Suite>(json.encode(Suite { cases: [case.record()] })).verified() == [case]
+  expect read_suite(file_text([case]))?.verified() == [case]
+  expect read_suite(stored_text(Suite { cases: [case.record()] }))?.verified() == [case]
+}
+
+test "whichever part of a stored case is damaged, it's kept and the others still work" {
+  (pinch, tap) = (Case("A pinch", Example.feed.trial), Case("A tap", Example.gallery.trial))
+  sound = json.encode(swipe.record())
+  for at in 0..sound.size {
+    if not sound[at].is_digit() { continue }
+
+    damaged = "{sound[..at]}99999{sound[at..]}"
+    text = "\{\"cases\":[{damaged},{json.encode(pinch.record())}]}"
+    var suite = read_suite(text) else Suite { cases: [] }
+    _ = suite.add(tap)
+    saved = stored_text(suite)
+    cases = read_suite(saved)?.verified() else []
+    expect cases.has(pinch) and cases.has(tap) and saved.contains(damaged)
+  }
 }
 
 test "deleting a gesture marks a case just if that changes who wins" (_run: u16) {

@@ -1,13 +1,12 @@
 // The saved test cases, and the files that carry them to and from a team.
 import browser
-import json
 import storage
 import widgets/toasts
-import ../rules/cases { Case, Suite, file_text }
+import ../rules/cases { Case, Suite, file_text, read_suite, stored_text }
 import ../rules/preview { Preview }
 import ../rules/replay { Trial }
 
-live stored = storage.slot("cases", Suite { cases: [] })
+live stored = storage.slot("cases", Suite { cases: [] }, from_text: read_suite, to_text: stored_text)
 
 pub live all: List<Case> = @stored.value.verified()
 
@@ -46,7 +45,7 @@ pub action read_file(file: File) {
   queue if running
 
   text = (await Files.read_text(file)) else ""
-  suite = json.try_decode<Suite>(text)
+  suite = read_suite(text)
     else return toasts.show("That isn't a file of test cases from this page.", kind: :error)
   sound = suite.verified()
   added = add_all(sound)
