@@ -2,6 +2,7 @@ import widgets/dialog
 import widgets/toasts
 import widgets/tooltips
 import ./state/commands
+import ./state/editor
 import ./views/close_up { CloseUp }
 import ./views/explorer { Explorer }
 import ./views/help { Help }
@@ -23,6 +24,11 @@ view Page() {
         <CloseUp/>
       </div>
       <div class="results">
+        if editor.is_unreadable {
+          <p class="alert warning">
+            "The layout and touch stored in this browser can't be read. An edit will replace them."
+          </p>
+        }
         <Verdict/>
         <Timeline/>
         <Explorer/>

@@ -1,5 +1,5 @@
 // Test cases. Each has its own copy of the scene, so no later edit can change how it replays.
-import json { Json }
+import json { Json, RawJson }
 import ./nudge { Knob }
 import ./outcome_map { Cell, Survey, Tile }
 import ./preview { Preview }
@@ -76,13 +76,38 @@ pub fn Record.verified(self) -> Case? {
   if case.winners == @winners { case } else { none }
 }
 
-pub data Suite { cases: List<Record> }
-pub Suite is Json
+// `damaged` has the entries that aren't records at all. They're stored again as they were found.
+pub data Suite { cases: List<Record>, damaged: List<RawJson> = [] }
 
-// Returns none if the text isn't a suite's.
-pub fn read_suite(text: Str) -> Suite? { json.try_decode<Suite>(text) }
+pub Suite is Json {
+  skip damaged
+  is_saved = true
+}
 
-pub fn stored_text(suite: Suite) -> Text { json.encode(suite) }
+data Entries { cases: List<RawJson> }
+Entries is Json
+
+// Returns none if there's no list of cases.
+pub fn read_suite(text: Str) -> Suite? {
+  if json.try_decode<Suite>(text) is some(whole) { return whole }
+
+  // Each is read by itself, so that a damaged one doesn't take the others with it.
+  var suite = Suite { cases: [] }
+  for entry in (try json.try_decode<Entries>(text)).cases {
+    match json.try_decode<Record>(entry.text()) {
+      some(record) => suite.cases.push(record)
+      none => suite.damaged.push(entry)
+    }
+  }
+
+  suite
+}
+
+pub fn stored_text(suite: Suite) -> Text {
+  json.encode(Entries { cases: suite.cases.map(record => json.encode_raw(record)) + suite.damaged })
+}
+
+pub fn Suite.entry_count(self) -> Int { @cases.size + @damaged.size }
 
 pub fn Suite.verified(self) -> List<Case> {
   // Each case states what its record did, and every record that's true gives one.
@@ -105,6 +130,7 @@ spec fn Suite.states(self, trial: Trial, winners: Outcome) -> Bool {
 pub fn Suite.add(edit self, case: Case) -> Bool {
   claim @states(case.trial, case.winners)
   claim every record in old @cases { record.trial == case.trial or @cases.has(record) }
+  claim identical(@damaged, old @damaged)
 
   if @cases.any(it => it.trial == case.trial and it.winners == case.winners) { return false }
   @remove(case.trial)
@@ -114,6 +140,7 @@ pub fn Suite.add(edit self, case: Case) -> Bool {
 
 pub fn Suite.remove(edit self, trial: Trial) {
   claim identical(@cases, (old @cases).filter(record => record.trial != trial))
+  claim identical(@damaged, old @damaged)
 
   @cases.retain(record => record.trial != trial)
 }

@@ -10,6 +10,7 @@ import ../rules/story { stories }
 import ../rules/touch { Touch }
 
 live saved = storage.slot("trial", Example.inbox.trial, on.outside_change: forget_history())
+pub live is_unreadable = @saved.is_unreadable
 var history = undo.History<Trial>.new(max_steps: 200)
 
 // An edit that's still under way, such as a drag. It shows at once, and becomes one step of the

@@ -6,12 +6,14 @@ import ../rules/cases { Case, Suite, file_text, read_suite, stored_text }
 import ../rules/preview { Preview }
 import ../rules/replay { Trial }
 
-live stored = storage.slot("cases", Suite { cases: [] }, from_text: read_suite, to_text: stored_text)
+live stored =
+  storage.slot("cases", Suite { cases: [] }, from_text: read_suite, to_text: stored_text)
 
 pub live all: List<Case> = @stored.value.verified()
 
-// Records that don't reproduce are left in storage, in case someone wants to mend them.
-pub live hidden_count = @stored.value.cases.size - @all.size
+// Entries that can't be read or don't reproduce are left in storage, in case someone wants to mend
+// them.
+pub live hidden_count = @stored.value.entry_count() - @all.size
 pub live is_unreadable = @stored.is_unreadable
 
 pub fn has(trial: Trial) -> Bool { @all.any(case => case.trial == trial) }
@@ -49,7 +51,7 @@ pub action read_file(file: File) {
     else return toasts.show("That isn't a file of test cases from this page.", kind: :error)
   sound = suite.verified()
   added = add_all(sound)
-  refused = suite.cases.size - sound.size
+  refused = suite.entry_count() - sound.size
   toasts.show(
     import_report(added, sound.size - added, refused),
     kind: if refused > 0 { :warning } else { :info },

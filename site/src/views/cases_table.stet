@@ -30,7 +30,9 @@ pub view CasesTable() {
 
   <Buttons/>
   if saved_cases.is_unreadable {
-    <p class="alert warning">"The test cases stored in this browser can't be read."</p>
+    <p class="alert warning">
+      "The test cases stored in this browser can't be read. Saving one will replace them."
+    </p>
   } else if saved_cases.hidden_count > 0 {
     <p class="alert warning">
       "Left out: {saved_cases.hidden_count.with_noun("stored case", "stored cases")} that didn't replay as stated."
