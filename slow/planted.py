@@ -63,6 +63,11 @@ MISTAKES = {
         ("every gesture fails", "rules/replay.stet", "known.of(gesture.rule, fingers)", "known.of(gesture.rule, [])"),
         ("a verdict is shared by gestures with other fingers", "rules/replay.stet", " and it.fingers == fingers", ""),
         ("a hold fires early", "rules/recognizer.stet", ">= hold.wait", ">= hold.wait - 1"),
+        ("a double tap gives up as soon as no second tap is coming", "rules/recognizer.stet",
+         "if pause >= tap.gap {", "if pause >= tap.gap or index == fingers.size {"),
+        ("a gesture that's going to fail isn't beaten", "rules/arena.stet",
+         "if fates[i] is :open and is_shut_out(", "if fates[i] is :open and rival.matches() and is_shut_out("),
+        ("each winner is named twice", "rules/replay.stet", "ids.sorted()", "(ids + ids).sorted()"),
         ("the list leaves out the last knob", "rules/search.stet",
          "knobs = all_knobs(trial.touch)", "knobs = all_knobs(trial.touch).first_items(100)"),
         ("a knife edge reaches further", "rules/search.stet", "whole_reach * 15 / 100", "whole_reach * 16 / 100"),

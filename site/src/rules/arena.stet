@@ -34,6 +34,7 @@ pub type Contest {
   claim @fates.size == @candidates.size
   claim winners_may_run_together(@candidates, @fates)
   claim nobody_jumps_a_wait(@candidates, @fates)
+  claim nobody_outlasts_a_rival(@candidates, @fates)
   claim nobody_ends_its_own_wait(@candidates, @fates, @firing_order)
   claim every i in 0..@fates.size { is_deserved(@candidates, @fates, i) }
   claim every i in 0..@fates.size {
@@ -77,6 +78,21 @@ spec fn nobody_jumps_a_wait(candidates: [Candidate], fates: [Fate]) -> Bool {
     every j in 0..fates.size {
       if fates[i] is :won(fired) and must_wait(candidates[i], candidates[j]) {
         has_gone_by(fates[j], fired)
+      }
+    }
+  }
+}
+
+// Once a gesture fires, each that may not run with it or that waits for it is out.
+spec fn nobody_outlasts_a_rival(candidates: [Candidate], fates: [Fate]) -> Bool {
+  require fates.size == candidates.size
+
+  every i in 0..fates.size {
+    every j in 0..fates.size {
+      if i != j and fates[j] is :won(fired) {
+        has_gone_by(fates[i], fired)
+          or (may_share(candidates[i], candidates[j])
+            and not must_wait(candidates[i], candidates[j]))
       }
     }
   }

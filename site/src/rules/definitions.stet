@@ -82,3 +82,22 @@ spec fn completes_pinch(pinch: Pinch, fingers: [Finger], at: Int) -> Bool {
       (measure.spread_change(first, second, now) >= F64(pinch.distance)) == (now == at)
     }
 }
+
+// Whether nobody could tell two touches apart by the end of the millisecond `until`.
+pub spec fn begin_alike(these: [Finger], those: [Finger], until: Int) -> Bool {
+  every i in 0..max(these.size, those.size) {
+    if has_landed(these, i, until) or has_landed(those, i, until) {
+      i < these.size and i < those.size and move_alike(these[i], those[i], until)
+    }
+  }
+}
+
+spec fn has_landed(fingers: [Finger], position: Int, until: Int) -> Bool {
+  fingers.get(position) is some(finger) and finger.lands_at() <= until
+}
+
+spec fn move_alike(a: Finger, b: Finger, until: Int) -> Bool {
+  a.keyframes[0] == b.keyframes[0]
+    and min(a.lifts_at(), until + 1) == min(b.lifts_at(), until + 1)
+    and every now in 0..=until { identical(a.place_at(now), b.place_at(now)) }
+}

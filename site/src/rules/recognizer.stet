@@ -2,7 +2,7 @@
 //
 // Throughout, `fingers` are those that land on the gesture's control, in the order that they land.
 // A goal is met as soon as it's reached, and a limit is broken only once it's passed.
-import ./definitions { completes }
+import ./definitions { begin_alike, completes }
 import ./gesture { Hold, Pinch, Rule, Scroll, Swipe, Tap }
 import ./measure
 import ./touch { Finger, last_ms }
@@ -35,6 +35,7 @@ pub fn recognize(rule: Rule, fingers: [Finger]) -> Verdict {
     if completes(rule, fingers, at) { result == Verdict { at, finding: :matched } }
   }
 
+  claim if not fingers.is_empty() { is_first_finding(rule, fingers, result) }
   claim terminates
   claim never panics
 
@@ -66,6 +67,24 @@ pub fn recognize(rule: Rule, fingers: [Finger]) -> Verdict {
     }
 
     now += 1
+  }
+}
+
+// A failure lets go of the gestures that wait for it, so it mustn't come too soon. By the time that
+// a gesture fails, nothing that the fingers could go on to do would complete it.
+pub proof fn never_fails_too_soon(rule: Rule, fingers: [Finger], other: [Finger], at: Int) {
+  require fingers.is_sorted_by(finger => finger.lands_at()) and not fingers.is_empty()
+  require other.is_sorted_by(finger => finger.lands_at())
+
+  spec verdict = recognize(rule, fingers)
+  claim if verdict.finding is :failed(_) and begin_alike(fingers, other, verdict.at) {
+    not completes(rule, other, at)
+  }
+
+  if begin_alike(fingers, other, verdict.at) and completes(rule, other, at) {
+    now = min(at, verdict.at)
+    is_never_missed(rule, other, at, now)
+    sees_no_future(rule, fingers, other, now, verdict.at)
   }
 }
 

@@ -134,6 +134,7 @@ pub fn winners(contest: Contest) -> Outcome {
   }
 
   claim result.is_sorted_by(id => id)
+  claim result.size == contest.fates.count(fate => fate is :won(_))
 
   var ids = List<Id>()
   for i, candidate in contest.candidates {

@@ -6,6 +6,7 @@ spec fn is_fair_until(candidates: [Candidate], fates: [Fate], now: Int) -> Bool 
   fates.size == candidates.size
     and winners_may_run_together(candidates, fates)
     and nobody_jumps_a_wait(candidates, fates)
+    and nobody_outlasts_a_rival(candidates, fates)
     and every i in 0..fates.size {
       is_deserved(candidates, fates, i)
         and (fates[i] is :open | :won(_) or has_gone_by(fates[i], now))

@@ -78,3 +78,14 @@ proof fn tap_is_never_mistaken(tap: Tap, fingers: [Finger], now: Int) {
 
   taps_were_good(tap, fingers, tap.count, now)
 }
+
+spec fn is_first_finding(rule: Rule, fingers: [Finger], verdict: Verdict) -> Bool {
+  is_open_until(rule, fingers, verdict.at) and examine(rule, fingers, verdict.at) == verdict.finding
+}
+
+// What's found in a millisecond depends only on what the fingers have done by then.
+proof fn sees_no_future(rule: Rule, fingers: [Finger], other: [Finger], now: Int, until: Int) {
+  require fingers.size > 0 and other.size > 0 and begin_alike(fingers, other, until)
+  require fingers[0].lands_at() <= now <= until <= latest_verdict
+  claim examine(rule, fingers, now) == examine(rule, other, now) by { cases rule }
+}
