@@ -120,6 +120,7 @@ pub fn Findings.new(take trial: Trial) -> Findings {
   var found = List<NearMiss>()
   knobs = all_knobs(trial.touch)
   for done, knob in knobs {
+    // Every miss so far is true, and each knob so far has all of its own.
     invariant every miss in found {
       has_knob(trial.touch, miss.nudge.knob) and is_nearest_of_its_kind(trial, miss)
     }
