@@ -10,6 +10,17 @@ It's written in Stet, whose pages are experimental. It has only been tried in Ch
     stet prove          # proves the claims
     stet release        # writes the site to site/dist
 
+## Open questions
+
+The brief doesn't settle these. Each says what the page does today.
+
+- **Should work outlast a crash?** A browser that's killed loses its latest saves, even those marked "Saved". Storage that survives this exists, but what people have stored would have to be moved to it.
+- **Should two winners ever share a color?** There are eight colors, so the first gesture and the ninth look alike, and the map then shows no line between them. Its legend and caption still tell them apart. It could draw borders between outcomes.
+- **Does being beaten count as failing?** It does here, so a gesture that waits may fire once a third has beaten the one that it waits for. Otherwise it would go on waiting for that one's own failure.
+- **Must the taps of a double tap be near each other?** Here they only have to be on the same control, though phones limit the distance. That would be one more threshold.
+- **Should renaming a control mark its cases "Changed"?** It does, since ids are used again and a renamed control can't be told from a new one. Gestures would need ids that are never reused.
+- **Is the search quick enough at the limits?** See "What a large scene costs".
+
 ## Using it
 
 It opens on a card swipe that beats its list's scroll by 10 ms. **Examples** has four more conflicts and a blank screen.
@@ -17,7 +28,7 @@ It opens on a card swipe that beats its list's scroll by 10 ms. **Examples** has
 1. **Scrub or play the timeline.** Each candidate gesture has a lane, with its state, the reason, and its readings against its thresholds.
 2. **Change the touch.** Drag the keyframes on the phone or the timeline, type them under **Touch**, or record your own with a mouse or real fingers.
 3. **Change the app.** **Gestures** has the thresholds, and says which gestures wait for others or run with them. **Layout** adds, nests and moves controls.
-4. **Look at the near misses.** The list has the smallest nudges that change who wins, and the map tries two nudges at once. Click one to preview it. Editing a preview makes it your own, until you undo.
+4. **Look at the near misses.** The list has the smallest nudges that change who wins, and the map tries two nudges at once. Click one to preview it. Editing a preview makes it your own, until you undo. If it isn't a nudge of your own trial, as when you replay a case, the page asks before it replaces your work.
 5. **Save some as test cases.** The table shows each one's winner when it was saved, beside its winner with your edits since. Cases can be exported and imported as JSON.
 
 Press `?` for the keys.
@@ -30,16 +41,16 @@ These hold for any scene and any touch.
 
 **A touch has at most one winner, unless those gestures are allowed to run together.** That's so of every pair of winners, whatever the rest of the scene allows.
 
-**A gesture that's waiting for another to fail never fires first.** The two never both win. By the time that it fires, the other has failed, or has been beaten by a third gesture that fired first, which may be in the same millisecond.
+**A gesture that's waiting for another to fail never fires first.** The two never both win. By the time that it fires, the other has failed, or has been beaten by a third gesture that fired first, which may be in the same millisecond. Nor does the other fail too soon: if it's under the first finger, it fails only once nothing that the fingers could go on to do would complete it.
 
 **The page doesn't keep those two by letting nobody win.**
 
 - Every gesture in the scene is judged by its own rule, on the fingers that land on its control. A finger lands on the topmost control under it, and then on the topmost inside that one, all the way in.
 - A tap, hold, swipe, scroll or pinch matches exactly when those fingers complete it, as site/src/rules/definitions.stet says. None wins before that.
 - Once it has matched and all that it waits for are out, it fires in that millisecond, unless it has been beaten. Among those that wait for nobody, a tie goes to the innermost control and then to the one that's listed first.
-- One is only put out by its own failure, or by a winner that it waits for or may not run with. One is only left undecided if it has matched and waits for another that's undecided.
+- One is only put out by its own failure, or by a winner that it waits for or may not run with. It's out by the time that such a winner fires. One is only left undecided if it has matched and waits for another that's undecided.
 
-**Every saved near miss reproduces its stated outcome when replayed.** A case has its own copy of the layout and the thresholds, and its winners are those that replaying it gives. One that's made from the list has the winners that it was listed under, and one from the map has its tile's. Saving or deleting a case leaves those of other trials alone.
+**Every saved near miss reproduces its stated outcome when replayed.** A case has its own copy of the layout and the thresholds, and its winners are those that replaying it gives. One that's made from the list has the winners that it was listed under, and one from the map has its tile's. Saving or deleting a case leaves the others that were read from storage alone, apart from any of the same trial. A case whose winners are other gestures after an edit never counts as unchanged.
 
 **The list of near misses is true and complete.** Each miss has other winners than the touch that it came from, and no smaller whole step of its nudge in that direction does. Any nudge within reach that changes the winners has a miss that stands for it, which has the touch that this nudge or a smaller step of it gives. The nearest come first, and no touch is listed twice.
 
@@ -52,25 +63,29 @@ These hold for any scene and any touch.
 ### Where the proofs stop
 
 - They take the readings as given: where a finger is between keyframes, and the distances and angles. The code and the claims share those.
-- They take what a nudge does as given too, and which nudges are refused for breaking the touch. So "no nudge" means none that the page can make.
-- They say whether a gesture fails, but not in which millisecond or for what reason. That moment is also when a gesture that waits for it is let go.
+- They take what a nudge does as given too, and how far it reaches, and which nudges are refused for breaking the touch. So "no nudge" means none that the page can make.
+- They say whether a gesture fails, and that it isn't too soon, but not that it's prompt or for what reason. A late failure would hold up a gesture that waits for it.
 - They end at the values that the page is given. No claim says what it draws, or that a button acts on the right one.
 
 ### What's checked as it runs
 
-Storage and files can be changed by hand. So a scene or a touch from there is refused unless it keeps the limits below, and each case is replayed whenever it's read. Those that don't end as stated are left out, and the page says so. It's proved that this check keeps just the true ones.
+Storage and files can be changed by hand. So a scene or a touch from there is refused unless it keeps the limits below, and each case is replayed whenever it's read. Those that can't be read or don't end as stated are left out, and the page says so. They stay in storage, and the rest still work. It's proved that this check keeps just the true ones, of those that can be read.
+
+If the stored trial can't be read, or the list of cases as a whole, the page says so and starts afresh. At the next save, the old text moves to the key "trial.unread" or "cases.unread".
 
 ### What's only tested
 
 - The readings and the nudges, against separate models, on generated paths of any length.
-- When and why each gesture fails. The tests try both sides of the thresholds, and check that the gauges bear out the verdicts, on generated scenes and touches up to the limits.
+- How promptly and why each gesture fails. The tests try both sides of the thresholds, and check that the gauges bear out the verdicts, on generated scenes and touches up to the limits.
 - Ties between gestures that had to wait, against a separate model, and between fingers that land together.
 - That a touch has the same winners wherever it is on the timeline, which the search relies on.
-- That a case comes back unchanged from storage or a file, on generated trials up to the limits.
-- The lead over the runner-up, the map's axes and percentages, editing, recording, undo, and all that the page draws and says.
+- That a case comes back unchanged from storage or a file, on generated trials up to the limits, and that a damaged one costs no others.
+- That the lead over the runner-up is the time that the winner has to spare, on generated trials.
+- That no kind of edit to a replayed case replaces your own work without asking.
+- The titles of near misses, the map's axes and percentages, editing, recording, undo, and all that the page draws and says.
 - That the page stays responsive during a search, in test/limits.mjs.
 
-slow/planted.py plants 29 mistakes, one at a time, and sees that a test or a proof catches each.
+slow/planted.py plants 32 mistakes, one at a time, and sees that a test or a proof catches each.
 
 ## What a large scene costs
 
@@ -84,6 +99,8 @@ The search and the map replay up to 13,000 touches, a millisecond at a time, aft
 
 They run in a worker, so you can go on working, and an edit starts them again. The longest pause on those two was 0.2 seconds. If a search takes over a second, the old list, rating and map give way to "Looking for near misses…". If the browser can't load the worker, the page does the work itself, and is frozen until it's done.
 
+Saved cases are replayed on the page's own thread, whenever they change, and after each edit while their table shows. With 200 cases of the second trial that's a pause of 0.2 seconds, and with 100 of the third it's 1 to 2 seconds.
+
 ## Choices where the brief is silent
 
 This is a model of its own, in the spirit of iOS's and Android's, and not a copy of either.
@@ -93,8 +110,10 @@ This is a model of its own, in the spirit of iOS's and Android's, and not a copy
 - Fingers are read every millisecond, to a tenth of a point or a degree. A goal is met when it's reached, and a limit is broken when it's passed. In one millisecond, failures come first, and a tie goes to the innermost control and then to the gesture that's listed first.
 - A swipe's angle is judged once, when it has gone far enough. A scroll counts only travel along its axis, and ignores other fingers. A second finger fails a tap, a hold or a swipe.
 - Running together goes both ways, and doesn't chain. Gestures may be made to wait for one another, and the page then shows the deadlock.
-- Nudges reach 30°, half of the pace or the length, 30 pt for the whole touch, 20 pt for a keyframe, and 120 ms. Keyframes stay on whole points of the screen. A nudge isn't tried if keyframes would meet, or the touch would outlast the 4 seconds. With two fingers only the second is delayed, either way, since that's the same as moving the first.
-- A case is compared with your edits only while your screen has the same name as its own. It's marked "Changed" if the winners' names differ.
+- Nudges reach 30°, half of the pace or the length, 30 pt for the whole touch, 20 pt for a keyframe, and 120 ms. Keyframes stay on whole points of the screen, and a title says so if the edge stopped one, since that bends the path. A touch that would run off the timeline is slid back onto it. A nudge isn't tried if keyframes would meet, or the touch would last over 4 seconds. With two fingers only the second is delayed, either way, since that's the same as moving the first.
+- A case is compared with your edits only while your screen has the same name as its own. It's marked "Changed" if other gestures win, or a winner's kind or its control's name has changed.
+- A lead is how much later the winner could have fired and still been first, so there's none over a gesture that waits for it.
+- A recording takes a pointer that's silent for over 50 ms to be at rest. After the last lift, it waits 150 ms more than the scene's longest gap between taps, and at least 400 ms.
 
 ## The code
 
