@@ -50,7 +50,7 @@ These hold for any scene and any touch.
 - Once it has matched and all that it waits for are out, it fires in that millisecond, unless it has been beaten. Among those that wait for nobody, a tie goes to the innermost control and then to the one that's listed first.
 - One is only put out by its own failure, or by a winner that it waits for or may not run with. It's out by the time that such a winner fires. One is only left undecided if it has matched and waits for another that's undecided.
 
-**Every saved near miss reproduces its stated outcome when replayed.** A case has its own copy of the layout and the thresholds, and its winners are those that replaying it gives. One that's made from the list has the winners that it was listed under, and one from the map has its tile's. Saving or deleting a case leaves the others that were read from storage alone, apart from any of the same trial. A case whose winners are other gestures after an edit never counts as unchanged.
+**Every saved near miss reproduces its stated outcome when replayed.** A case has its own copy of the layout and the thresholds, and its winners are those that replaying it gives. One that's made from the list has the winners that it was listed under, and one from the map has its tile's. Saving or deleting a case leaves the others that were read from storage alone, apart from any of the same trial. A case never counts as unchanged if its winners have other ids after an edit.
 
 **The list of near misses is true and complete.** Each miss has other winners than the touch that it came from, and no smaller whole step of its nudge in that direction does. Any nudge within reach that changes the winners has a miss that stands for it, which has the touch that this nudge or a smaller step of it gives. The nearest come first, and no touch is listed twice.
 
