@@ -1,4 +1,23 @@
-import test_tabs { BrowserTab, becomes_true, css, open_tab }
+import json
+import test_tabs { BrowserTab, becomes_true, css, open_blank_tab, open_tab }
+import ./rules/examples { Example }
+import ./rules/gesture { Gesture, Tap }
+import ./rules/replay { Trial }
+
+pub fn open_trial(trial: Trial) -> BrowserTab {
+  tab = open_blank_tab()
+  tab.store(:local, "trial", json.encode(trial))
+  tab.visit("/")
+  tab
+}
+
+// The inbox with nine gestures: Card swipe, seven taps on Reply, and List scroll.
+pub fn crowded_inbox() -> Trial {
+  var trial = Example.inbox.trial
+  taps = List.filled_by(7, i => Gesture { id: 10 + i, control: 3, rule: :tap(Tap {}) })
+  trial.scene.gestures = [trial.scene.gestures[0]].list() + taps + [trial.scene.gestures[1]]
+  trial
+}
 
 pub fn open_example(title: Str) -> BrowserTab {
   tab = open_tab("/")
