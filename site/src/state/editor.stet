@@ -3,6 +3,7 @@ import storage
 import extra/undo
 import widgets/dialog
 import ../rules/examples { Example }
+import ../rules/palette { Palette }
 import ../rules/preview { Preview }
 import ../rules/replay { Trial, replay, winners }
 import ../rules/scene { Scene }
@@ -35,6 +36,7 @@ pub live touch = @trial.touch
 pub live contest = replay(@scene, @touch)
 pub live outcome = winners(@contest)
 pub live candidates = stories(@trial, @contest)
+pub live palette = Palette(@own, @trial)
 
 pub live can_undo = @history.can_undo()
 pub live can_redo = @history.can_redo()

@@ -115,7 +115,7 @@ view CaseCell(line: Line, case: Case, field: Str) {
 }
 
 view Winner(scene: Scene, winners: Outcome) {
-  <span class="winner {outcome_tones(scene, winners)}">
+  <span class="winner {outcome_tones(winners)}">
     <span class="swatch"></span>{names(scene, winners)}
   </span>
 }

@@ -23,7 +23,7 @@ pub view CloseUp() {
       aria-label="The first finger's path among the thresholds"
     >
       for story in editor.candidates {
-        <g class="zone tone-{tone(editor.scene, story.id)}">
+        <g class="zone tone-{tone(story.id)}">
           <Zone rule={story.candidate.gesture.rule} scale={@scale}/>
         </g>
       }

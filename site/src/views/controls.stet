@@ -40,7 +40,7 @@ view Nested(scene: Scene, control: Control, reaction: Reaction, children: view()
     </svg>
     if reaction.claimant is some(id) {
       <rect
-        class="claimed-outline tone-{tone(scene, id)}"
+        class="claimed-outline tone-{tone(id)}"
         x={@frame.x + 1}
         y={@frame.y + 1}
         width={@frame.width - 2}

@@ -20,7 +20,7 @@ pub view FingerPath(position: Int, finger: Finger) {
   live claimed_at = first_win(editor.contest)?.at else last_ms
   live tip = finger.place_at(playback.now)
 
-  <g class={outcome_tones(editor.scene, editor.outcome)}>
+  <g class={outcome_tones(editor.outcome)}>
     if finger.is_down(playback.now) {
       <circle
         class="fingertip"

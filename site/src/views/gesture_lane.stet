@@ -11,11 +11,7 @@ pub view GestureLane(story: Story) {
   live phase = story.phase(playback.now)
   live gauges = story.gauges(playback.now)
 
-  <div
-    class="lane gesture-lane tone-{tone(editor.scene, story.id)}"
-    role="group"
-    aria-label={story.label}
-  >
+  <div class="lane gesture-lane tone-{tone(story.id)}" role="group" aria-label={story.label}>
     <div class="who">
       <button
         class="plain name"

@@ -44,7 +44,7 @@ view ControlGroup(control: Control) {
 view Fold(gesture: Gesture) {
   live is_open = inspector.open_gesture == gesture.id
 
-  <div class="fold tone-{tone(editor.scene, gesture.id)}" class.open={@is_open}>
+  <div class="fold tone-{tone(gesture.id)}" class.open={@is_open}>
     <button class="plain" aria-expanded={@is_open} on.click={inspector.toggle_gesture(gesture.id)}>
       <span class="swatch"></span>
       <span class="title">{editor.scene.label(gesture.id)}</span>

@@ -81,7 +81,7 @@ view Grid(survey: Survey) {
     >
       for tile in survey.tiles key tile.cell {
         <rect
-          class="tile {outcome_tones(@scene, tile.outcome)}"
+          class="tile {outcome_tones(tile.outcome)}"
           x={tile.cell.column}
           y={tile.cell.row}
           width="1"
@@ -97,7 +97,7 @@ view Grid(survey: Survey) {
   </div>
   <ul class="legend">
     for (outcome, percent) in shares(survey.tiles) key outcome {
-      <li class={outcome_tones(@scene, outcome)}>
+      <li class={outcome_tones(outcome)}>
         <span class="swatch"></span>
         "{names(@scene, outcome)} {if percent == 0 { "<1" } else { "{percent}" }}%"
       </li>

@@ -31,7 +31,7 @@ view Group(findings: Findings, outcome: Outcome, misses: [NearMiss]) {
   var shows_all = false
   live scene = findings.trial.scene
 
-  <div class="group {outcome_tones(@scene, outcome)}">
+  <div class="group {outcome_tones(outcome)}">
     <header>
       <h3><span class="swatch"></span>"{headline(@scene, outcome)} instead"</h3>
       if misses.size > rows_at_first {

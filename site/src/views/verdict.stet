@@ -9,7 +9,7 @@ import ./tones { outcome_tones }
 
 pub view Verdict() {
   <section
-    class="verdict {outcome_tones(editor.scene, editor.outcome)}"
+    class="verdict {outcome_tones(editor.outcome)}"
     class.previewing={editor.preview is not none}
     id="outcome"
     aria-label="Outcome"
