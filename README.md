@@ -58,6 +58,8 @@ These hold for any scene and any touch.
 
 **The map is true.** Each cell whose nudges leave a valid touch has a tile, with that touch's winners.
 
+**While a touch has at most eight candidates, no two of them share a color.** During a preview, that's so of both the previewed touch and your own.
+
 **A replay, the search and the map always end, without a panic,** given enough memory. The proofs about a case that's made from the list or the map assume that wording its title does too.
 
 ### Where the proofs stop
@@ -112,6 +114,7 @@ This is a model of its own, in the spirit of iOS's and Android's, and not a copy
 - Running together goes both ways, and doesn't chain. Gestures may be made to wait for one another, and the page then shows the deadlock.
 - Nudges reach 30°, half of the pace or the length, 30 pt for the whole touch, 20 pt for a keyframe, and 120 ms. Keyframes stay on whole points of the screen, and a title says so if the edge stopped one, since that bends the path. A touch that would run off the timeline is slid back onto it. A nudge isn't tried if keyframes would meet, or the touch would last over 4 seconds. With two fingers only the second is delayed, either way, since that's the same as moving the first.
 - A case is compared with your edits only while your screen has the same name as its own. It's marked "Changed" if other gestures win, or a winner's kind or its control's name has changed.
+- There are eight colors, which go by the order of the gestures. A candidate takes a free one if a rival has its own, so in a large scene an edit or a preview can recolor it, all over the page at once. Gestures that aren't both candidates may share a color, and so may candidates when there are over eight.
 - A lead is how much later the winner could have fired and still been first, so there's none over a gesture that waits for it.
 - A recording takes a pointer that's silent for over 50 ms to be at rest. After the last lift, it waits 150 ms more than the scene's longest gap between taps, and at least 400 ms.
 
