@@ -1,5 +1,5 @@
 import test_tabs { BrowserTab, css, open_tab }
-import ../helpers { enter, open_example, searched, verdict }
+import ../helpers { crowded_inbox, enter, open_example, open_trial, searched, verdict }
 
 with test_tabs
 
@@ -94,4 +94,22 @@ test "the map starts on the knobs that matter most, and never has one twice" {
   tab.click("Remove finger 2")
   searched(tab)
   expect tab.texts(css(".legend li")) == ["Photo tap 100%"]
+}
+
+// The path leaves at 21.3°, so the line runs between the columns for 4° and 6°. In one row,
+// rounding gives the scroll the tile for 4° too, and the line goes around that.
+test "a line runs between the map's two regions, and nowhere else" {
+  tab = open_trial(crowded_inbox())
+  searched(tab)
+  tab.type("Across", "Angle")
+  tab.type("Down", "Pace")
+  searched(tab)
+  expect tab.texts(css(".legend li")) == ["Card swipe 58%", "List scroll 42%"]
+  expect tab.count(css(".border")) == 21 + 2
+  expect tab.count(css(".border[x1='3'][x2='3']")) == 20
+  for (x1, y1, x2, y2) in [
+    (3, -10, 3, -9), (3, 10, 3, 11), (2, 3, 3, 3), (2, 3, 2, 4), (2, 4, 3, 4),
+  ] {
+    expect tab.count(css(".border[x1='{x1}'][y1='{y1}'][x2='{x2}'][y2='{y2}']")) == 1
+  }
 }
