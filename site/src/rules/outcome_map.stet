@@ -76,6 +76,26 @@ fn tiles_in_row(trial: Trial, axes: Axes, row: Row) -> List<Tile> {
   tiles
 }
 
+// The side that a cell shares with the one to its right, or the one below it.
+pub data Border { cell: Cell, neighbor: Cell }
+
+// There's a border between neighboring tiles exactly where their outcomes differ.
+pub fn Survey.borders(self) -> List<Border> {
+  claim every border: Border { result.has(border) == divides(@tiles, border) }
+
+  []
+}
+
+spec fn divides(tiles: [Tile], border: Border) -> Bool {
+  (across, down) =
+    (border.neighbor.column - border.cell.column, border.neighbor.row - border.cell.row)
+  across >= 0 and down >= 0 and across + down == 1 and any a in tiles {
+    any b in tiles {
+      a.cell == border.cell and b.cell == border.neighbor and a.outcome != b.outcome
+    }
+  }
+}
+
 // It's none in the middle, and where there's no tile.
 pub fn Survey.preview_of(self, cell: Cell) -> Preview? {
   nudges = @axes.nudges(cell)
