@@ -56,7 +56,7 @@ These hold for any scene and any touch.
 
 **The rating is right.** It's "Knife edge" exactly when some nudge of at most 15% of its reach changes the winners, and else "Narrow" when one of at most half does. The list is empty, and the rating "Clear", exactly when no nudge within reach does.
 
-**The map is true.** Each cell whose nudges leave a valid touch has a tile, with that touch's winners.
+**The map is true.** Each cell whose nudges leave a valid touch has a tile, with that touch's winners. There's a line between two tiles that share a side exactly where their winners differ.
 
 **While a touch has at most eight candidates, no two of them share a color.** During a preview, that's so of both the previewed touch and your own.
 

@@ -83,7 +83,19 @@ pub data Border { cell: Cell, neighbor: Cell }
 pub fn Survey.borders(self) -> List<Border> {
   claim every border: Border { result.has(border) == divides(@tiles, border) }
 
-  []
+  @tiles.flat_map(tile => {
+    @tiles
+      .filter(other => other.cell.follows(tile.cell) and other.outcome != tile.outcome)
+      .map(other => Border { cell: tile.cell, neighbor: other.cell })
+  })
+}
+
+fn Cell.follows(self, cell: Cell) -> Bool {
+  if @row == cell.row {
+    @column == cell.column + 1
+  } else {
+    @row == cell.row + 1 and @column == cell.column
+  }
 }
 
 spec fn divides(tiles: [Tile], border: Border) -> Bool {

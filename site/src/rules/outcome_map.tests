@@ -47,3 +47,14 @@ test "the arrow keys lead from the middle to every tile, and nowhere else" (_run
 
   expect reached.size == survey.tiles.size and survey.tiles.all(tile => reached.has(tile.cell))
 }
+
+// The button's region reaches the map's left edge, so it has three sides.
+test "the borders go around the button" {
+  touch = Touch { fingers: [finger([(0, 100, 350), (80, 100, 350)])] }
+  survey = Survey(Trial { ..Example.inbox.trial, touch }, Axes { across: :shift_x, down: :shift_y })
+  borders = survey.borders()
+  expect borders.size == 21 + 12 + 21
+  expect borders.count(it => it.cell.row == -7 and it.neighbor.row == -6) == 21
+  expect borders.count(it => it.cell.column == 5 and it.neighbor.column == 6) == 12
+  expect borders.count(it => it.cell.row == 5 and it.neighbor.row == 6) == 21
+}

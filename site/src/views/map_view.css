@@ -11,8 +11,9 @@ select { flex: 1; width: 0; min-height: 26px; height: 26px; padding-block: 0; co
 .down { writing-mode: vertical-rl }
 
 svg { display: block; width: 100%; border-radius: 6px; background: var(--muted); cursor: pointer }
-.tile { fill: var(--tone); fill-opacity: 0.75; stroke: var(--card); stroke-width: 0.06 }
+.tile { fill: var(--tone); fill-opacity: 0.75; shape-rendering: crispEdges }
 .tile:hover { fill-opacity: 1 }
+.border { stroke: var(--foreground); stroke-width: 0.2; stroke-linecap: square; shape-rendering: crispEdges; pointer-events: none }
 .own { fill: #fff; stroke: #14161f; stroke-width: 0.22; pointer-events: none }
 .outline { fill: none; stroke: var(--foreground); stroke-width: 0.25; pointer-events: none }
 

@@ -53,6 +53,7 @@ view Grid(survey: Survey) {
   var pointed: Cell? = none
   var clicked = middle
   live scene = survey.trial.scene
+  live borders = survey.borders()
   live is_previewed = editor.preview is not none and survey.preview_of(@clicked) == editor.preview
   live current = if @is_previewed { @clicked } else { middle }
 
@@ -86,6 +87,15 @@ view Grid(survey: Survey) {
           y={tile.cell.row}
           width="1"
           height="1"
+        />
+      }
+      for border in @borders key border {
+        <line
+          class="border"
+          x1={border.neighbor.column}
+          y1={border.neighbor.row}
+          x2={border.cell.column + 1}
+          y2={border.cell.row + 1}
         />
       }
       <circle class="own" cx="0.5" cy="0.5" r="0.5"/>
