@@ -49,3 +49,11 @@ pub fn enter(tab: BrowserTab, field: Str, text: Str) {
 pub fn searched(tab: BrowserTab) {
   expect becomes_true(10s, () => tab.count(css("[aria-busy=true]")) == 0)
 }
+
+// These two need the table of test cases to be showing.
+pub fn rows(tab: BrowserTab) -> List<Text> { tab.texts(css("tbody tr")) }
+
+pub fn import_text(tab: BrowserTab, text: Str) {
+  tab.add_file("cases.json", "application/json", text.bytes)
+  tab.type(css("input[type=file]"), "cases.json")
+}

@@ -1,5 +1,5 @@
 import test_tabs { BrowserTab, css, open_tab, wait }
-import ../helpers { enter, path, searched, verdict }
+import ../helpers { enter, import_text, path, rows, searched, verdict }
 
 with test_tabs
 
@@ -11,13 +11,6 @@ fn with_two_cases() -> BrowserTab {
   tab.click("Test cases (1)")
   tab.click("Save my touch")
   tab
-}
-
-fn rows(tab: BrowserTab) -> List<Text> { tab.texts(css("tbody tr")) }
-
-fn import_text(tab: BrowserTab, text: Str) {
-  tab.add_file("cases.json", "application/json", text.bytes)
-  tab.type(css("input[type=file]"), "cases.json")
 }
 
 const both_rows: List<Text> = [

@@ -1,0 +1,32 @@
+// Work that an earlier version of the page stored or exported, just as it wrote it.
+import test_tabs { css, open_blank_tab, open_tab }
+import ./helpers { import_text, rows, verdict }
+
+with test_tabs
+
+// Two taps on opposite corners of the photo.
+const far_taps = `{"scene":{"name":"Gallery","controls":[`
+  + `{"id":1,"name":"Pager","frame":{"x":0,"y":72,"width":360,"height":568},"look":"panel"},`
+  + `{"id":2,"name":"Photo","parent":1,"frame":{"x":12,"y":150,"width":336,"height":380},`
+  + `"look":"photo"}],"gestures":[`
+  + `{"id":3,"control":2,"rule":{"type":"tap","count":2,"slop":10,"longest":300,"gap":250},`
+  + `"waits_for":[],"runs_with":[]},`
+  + `{"id":4,"control":2,"rule":{"type":"tap","count":1,"slop":10,"longest":300,"gap":250},`
+  + `"waits_for":[3],"runs_with":[]},`
+  + `{"id":5,"control":1,"rule":{"type":"scroll","axis":"sideways","distance":16},`
+  + `"waits_for":[],"runs_with":[]}]},"touch":{"fingers":[`
+  + `{"keyframes":[{"at":40,"x":15,"y":155},{"at":120,"x":15,"y":155}]},`
+  + `{"keyframes":[{"at":200,"x":345,"y":525},{"at":280,"x":345,"y":525}]}]}}`
+
+const suite = `{"cases":[{"name":"Touch as drawn","winners":[3],"trial":` + far_taps + "}]}"
+
+test "an old case of distant taps still replays as a double tap, from storage or a file" {
+  tab = open_tab("/")
+  tab.click("Test cases (0)")
+  if each(true, false) { tab.store(:local, "cases", suite) } else { import_text(tab, suite) }
+  tab.reload()
+  tab.click("Test cases (1)")
+  expect rows(tab) == ["1. Touch as drawn Gallery Photo double tap Another screen"]
+  tab.click("Replay case 1")
+  expect verdict(tab) == "Photo double tap wins"
+}
