@@ -89,3 +89,42 @@ test "a touch beside every control has no stories" {
   touch = Touch { fingers: [finger([(0, 5, 5), (50, 5, 5)])] }
   expect told(Trial { ..Example.inbox.trial, touch }) == []
 }
+
+// The taps don't move, and last from 40 to 120 ms, 200 to 280 ms and 360 to 440 ms.
+fn gallery_taps(places: [(Int, Int)]) -> Trial {
+  var trial = Example.gallery.trial
+  if edit trial.scene.gestures[0].rule is :tap(tap) { tap.count = places.size }
+  fingers = List.filled_by(places.size, i => {
+    (x, y) = places[i]
+    finger([(40 + 160 * i, x, y), (120 + 160 * i, x, y)])
+  })
+
+  Trial { ..trial, touch: Touch { fingers } }
+}
+
+// The fates of the double or triple tap and of the single one, and the first's last reading.
+fn ending(trial: Trial) -> (Fate, Fate, Text?) {
+  [several, single, ..] = told(trial) else panic("both taps are candidates")
+  (several.fate, single.fate, readings(several, 999).last())
+}
+
+test "taps on opposite corners of the photo aren't a double tap" {
+  trial = gallery_taps([(15, 155), (345, 525)])
+  expect ending(trial) == (:failed(200), :won(200), "Apart 495.8 of 100 pt")
+  expect lines(trial, 200)[0]
+    == "Photo double tap, Failed: At 200 ms a tap landed too far from the one before it."
+}
+
+test "taps may be exactly the limit apart" {
+  expect ending(gallery_taps([(100, 300), (160, 380)]))
+    == (:won(280), :lost(280, 0), "Apart 100 of 100 pt")
+  expect ending(gallery_taps([(100, 300), (161, 380)]))
+    == (:failed(200), :won(200), "Apart 100.6 of 100 pt")
+}
+
+test "each tap of three is measured from the one before it" {
+  expect ending(gallery_taps([(60, 300), (150, 300), (240, 300)]))
+    == (:won(440), :lost(440, 0), "Apart 90 of 100 pt")
+  expect ending(gallery_taps([(60, 300), (150, 300), (251, 300)]))
+    == (:failed(360), :won(360), "Apart 101 of 100 pt")
+}
