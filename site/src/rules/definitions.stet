@@ -2,7 +2,7 @@
 // these say so. They look at the whole touch at once, where a recognizer steps through it.
 //
 // `fingers` are those on the gesture's control, in the order that they land.
-import ./gesture { Hold, Pinch, Points, Rule, Scroll, Swipe, Tap }
+import ./gesture { Hold, Pinch, Points, Rule, Scroll, Separation, Swipe, Tap }
 import ./measure
 import ./touch { Finger, Ms }
 
@@ -44,6 +44,11 @@ pub spec fn is_good_tap(tap: Tap, fingers: [Finger], position: Int) -> Bool {
     and stays_within(tap.slop, finger, finger.lifts_at())
     and is_alone(fingers, position, finger.lifts_at())
     and (position == 0 or finger.lands_at() - fingers[position - 1].lifts_at() <= tap.gap)
+    and (position == 0 or land_within(tap.apart, fingers[position - 1], finger))
+}
+
+pub spec fn land_within(apart: Separation?, first: Finger, second: Finger) -> Bool {
+  if apart is some(limit) { not (measure.separation(first, second) > F64(limit)) }
 }
 
 spec fn completes_hold(hold: Hold, fingers: [Finger], at: Int) -> Bool {

@@ -1,5 +1,5 @@
 // The trials that the page comes with. Each is a familiar conflict, played close to the line.
-import ./gesture { Gesture, Hold, Id, Pinch, Scroll, Swipe, Tap }
+import ./gesture { Gesture, Hold, Id, Pinch, Scroll, Swipe, Tap, usual_tap }
 import ./replay { Trial }
 import ./scene { Control, Frame, Look, Scene }
 import ./touch { Touch, finger }
@@ -31,9 +31,9 @@ const inbox_trial = Trial {
     gestures: [
       Gesture { id: 4, control: 2, rule: :swipe(Swipe {}) },
       Gesture { id: 5, control: 1, rule: :scroll(Scroll {}) },
-      Gesture { id: 6, control: 2, rule: :tap(Tap {}) },
+      Gesture { id: 6, control: 2, rule: :tap(usual_tap) },
       Gesture { id: 7, control: 2, rule: :hold(Hold {}) },
-      Gesture { id: 8, control: 3, rule: :tap(Tap {}) },
+      Gesture { id: 8, control: 3, rule: :tap(usual_tap) },
     ],
   },
   touch: Touch {
@@ -49,8 +49,8 @@ const gallery_trial = Trial {
       control(2, "Photo", :photo, 1, (12, 150, 336, 380)),
     ],
     gestures: [
-      Gesture { id: 3, control: 2, rule: :tap(Tap { count: 2 }) },
-      Gesture { id: 4, control: 2, rule: :tap(Tap {}), waits_for: [3] },
+      Gesture { id: 3, control: 2, rule: :tap(Tap { ..usual_tap, count: 2 }) },
+      Gesture { id: 4, control: 2, rule: :tap(usual_tap), waits_for: [3] },
       Gesture { id: 5, control: 1, rule: :scroll(Scroll { axis: :sideways, distance: 16 }) },
     ],
   },
@@ -72,7 +72,7 @@ const feed_trial = Trial {
     gestures: [
       Gesture { id: 3, control: 2, rule: :pinch(Pinch {}) },
       Gesture { id: 4, control: 1, rule: :scroll(Scroll {}) },
-      Gesture { id: 5, control: 2, rule: :tap(Tap { count: 2 }) },
+      Gesture { id: 5, control: 2, rule: :tap(Tap { ..usual_tap, count: 2 }) },
     ],
   },
   touch: Touch {
@@ -93,7 +93,7 @@ const playlist_trial = Trial {
     gestures: [
       Gesture { id: 3, control: 2, rule: :hold(Hold {}) },
       Gesture { id: 4, control: 1, rule: :scroll(Scroll {}) },
-      Gesture { id: 5, control: 2, rule: :tap(Tap {}) },
+      Gesture { id: 5, control: 2, rule: :tap(usual_tap) },
     ],
   },
   touch: Touch {

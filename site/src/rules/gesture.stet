@@ -7,6 +7,7 @@ pub type Id = Int where 0 <= it <= 1_000_000_000
 pub type Points = Int where 1 <= it <= 120
 pub type Wait = Int where 20 <= it <= 1000
 pub type Degrees = Int where 1 <= it <= 89
+pub type Separation = Int where 1 <= it <= 400
 pub type TapCount = Int where 1 <= it <= 3
 
 pub table Heading | label: Str   | axis: Axis {
@@ -24,7 +25,18 @@ pub table Axis | label: Str {
   free         | "in any direction"
 }
 
-pub data Tap { count: TapCount = 1, slop: Points = 10, longest: Wait = 300, gap: Wait = 250 }
+pub data Tap {
+  count: TapCount = 1,
+  slop: Points = 10,
+  longest: Wait = 300,
+  gap: Wait = 250,
+  // How far a tap may land from the one before. A stored tap that doesn't say has no limit, so a
+  // new one starts from `usual_tap`.
+  apart: Separation? = none,
+}
+
+pub const usual_tap = Tap { apart: 100 }
+
 pub data Hold { wait: Wait = 500, slop: Points = 10 }
 pub data Scroll { axis: Axis = :vertical, distance: Points = 10 }
 pub data Pinch { distance: Points = 12 }
@@ -40,7 +52,7 @@ pub type Rule = tap(Tap) | hold(Hold) | swipe(Swipe) | scroll(Scroll) | pinch(Pi
 pub Rule is Json { tag = :member("type") }
 
 pub const default_rules: List<Rule> = [
-  :tap(Tap {}),
+  :tap(usual_tap),
   :hold(Hold {}),
   :swipe(Swipe {}),
   :scroll(Scroll {}),

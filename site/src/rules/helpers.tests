@@ -18,7 +18,13 @@ pub fn between(low: Int, high: Int) -> Int {
 fn any_rule() -> Rule {
   (distance, time) = (between(1, sim.one_of([15, 120])), between(20, 1000))
   match Sim.below(5) {
-    0 => :tap(Tap { count: between(1, 3), slop: distance, longest: time, gap: between(20, 1000) })
+    0 => :tap(Tap {
+      count: between(1, 3),
+      slop: distance,
+      longest: time,
+      gap: between(20, 1000),
+      apart: if Sim.below(3) == 0 { none } else { between(1, 400) },
+    })
     1 => :hold(Hold { wait: time, slop: distance })
     2 => :swipe(Swipe {
       heading: sim.one_of(Heading.all),

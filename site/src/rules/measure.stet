@@ -32,6 +32,11 @@ table split(travel: Point, heading: Heading) -> (F64, F64) {
   _ | :down     => (travel.y, travel.x)
 }
 
+// How far apart two fingers land.
+pub fn separation(first: Finger, second: Finger) -> F64 {
+  to_tenth(first.landing().distance_to(second.landing()))
+}
+
 pub fn spread(first: Finger, second: Finger, now: Int) -> F64 {
   first.place_at(now).distance_to(second.place_at(now))
 }

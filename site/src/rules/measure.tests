@@ -49,6 +49,8 @@ test "the readings agree with a model, on any path" (_run: u16) {
   expect rounds((to.0 - from.0).abs(), distance(first, now, axis: :sideways))
   expect rounds((to.1 - from.1).abs(), distance(first, now, axis: :vertical))
 
+  expect rounds(model_gap(from, model_place(second, 0)), separation(first, second))
+
   at_first = model_gap(model_place(first, second.lands_at()), model_place(second, 0))
   expect rounds(
     (model_gap(to, model_place(second, now)) - at_first).abs(),

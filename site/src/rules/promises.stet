@@ -3,6 +3,7 @@
 import ./arena { Contest }
 import ./definitions { completes }
 import ./gesture { Gesture, Id }
+import ./measure
 import ./replay { outcome, own_fingers, own_verdict, replay, winners }
 import ./scene { Scene, ids_differ }
 import ./touch { Touch }
@@ -107,6 +108,19 @@ pub proof fn a_winner_was_performed(scene: Scene, touch: Touch, gesture: Gesture
   }
 
   takes_part_once(scene, contest, gesture)
+}
+
+// A double or triple tap never wins with consecutive taps farther apart than its limit.
+pub proof fn distant_taps_never_win(scene: Scene, touch: Touch, gesture: Gesture) {
+  require scene.gestures.has(gesture) and outcome(scene, touch).has(gesture.id)
+
+  spec taps = own_fingers(scene, touch, gesture)
+  claim if gesture.rule is :tap(tap) and tap.apart is some(limit) {
+    taps.size >= tap.count
+      and every i in 1..tap.count { not (measure.separation(taps[i - 1], taps[i]) > F64(limit)) }
+  }
+
+  a_winner_was_performed(scene, touch, gesture)
 }
 
 // The rules aren't kept by letting nobody win. Once the fingers have made a gesture that waits for
