@@ -50,6 +50,8 @@ These hold for any scene and any touch.
 - Once it has matched and all that it waits for are out, it fires in that millisecond, unless it has been beaten. Among those that wait for nobody, a tie goes to the innermost control and then to the one that's listed first.
 - One is only put out by its own failure, or by a winner that it waits for or may not run with. It's out by the time that such a winner fires. One is only left undecided if it has matched and waits for another that's undecided.
 
+**A double or triple tap never wins with consecutive taps farther apart than its limit.** It has failed by the millisecond in which such a tap lands.
+
 **Every saved near miss reproduces its stated outcome when replayed.** A case has its own copy of the layout and the thresholds, and its winners are those that replaying it gives. One that's made from the list has the winners that it was listed under, and one from the map has its tile's. Saving or deleting a case leaves the others that were read from storage alone, apart from any of the same trial. A case never counts as unchanged if its winners have other ids after an edit.
 
 **The list of near misses is true and complete.** Each miss has other winners than the touch that it came from, and no smaller whole step of its nudge in that direction does. Any nudge within reach that changes the winners has a miss that stands for it, which has the touch that this nudge or a smaller step of it gives. The nearest come first, and no touch is listed twice.
@@ -66,7 +68,7 @@ These hold for any scene and any touch.
 
 - They take the readings as given: where a finger is between keyframes, and the distances and angles. The code and the claims share those.
 - They take what a nudge does as given too, and how far it reaches, and which nudges are refused for breaking the touch. So "no nudge" means none that the page can make.
-- They say whether a gesture fails, and that it isn't too soon, but not that it's prompt or for what reason. A late failure would hold up a gesture that waits for it.
+- They say whether a gesture fails, and that it isn't too soon, but not for what reason, nor that it's prompt, except for a distant tap. A late failure would hold up a gesture that waits for it.
 - They end at the values that the page is given. No claim says what it draws, or that a button acts on the right one.
 
 ### What's checked as it runs
@@ -111,6 +113,7 @@ This is a model of its own, in the spirit of iOS's and Android's, and not a copy
 - The first finger to land picks the candidates: the gestures on the control under it, and on those around that one. A later finger counts for a gesture only if it lands on that gesture's control. Any other gesture fails at once, so nothing waits for it.
 - Fingers are read every millisecond, to a tenth of a point or a degree. A goal is met when it's reached, and a limit is broken when it's passed. In one millisecond, failures come first, and a tie goes to the innermost control and then to the gesture that's listed first.
 - A swipe's angle is judged once, when it has gone far enough. A scroll counts only travel along its axis, and ignores other fingers. A second finger fails a tap, a hold or a swipe.
+- "Farthest apart" is measured from one tap's landing to the next's. It's 100 pt in the examples and in new gestures, and work that was stored or exported without it has no limit. A finger that lands while the last is still down fails the gesture as a second finger, however far away it is.
 - Running together goes both ways, and doesn't chain. Gestures may be made to wait for one another, and the page then shows the deadlock.
 - Nudges reach 30°, half of the pace or the length, 30 pt for the whole touch, 20 pt for a keyframe, and 120 ms. Keyframes stay on whole points of the screen, and a title says so if the edge stopped one, since that bends the path. A touch that would run off the timeline is slid back onto it. A nudge isn't tried if keyframes would meet, or the touch would last over 4 seconds. With two fingers only the second is delayed, either way, since that's the same as moving the first.
 - A case is compared with your edits only while your screen has the same name as its own. It's marked "Changed" if other gestures win, or a winner's kind or its control's name has changed.

@@ -55,6 +55,9 @@ fn tap_gauges(tap: Tap, fingers: [Finger], now: Int) -> Gauges {
   ]
   if tap.count > 1 {
     limits.push(milliseconds("Gap", latest_gap(taps, tap, now), tap.gap))
+    if tap.apart is some(apart) {
+      limits.push(points("Apart", latest_separation(taps, apart, now), apart))
+    }
   }
 
   goal = Gauge { label: "Tapped", reading: F64(done), threshold: tap.count, unit: "" }
@@ -67,6 +70,18 @@ fn latest_gap(taps: [Finger], tap: Tap, now: Int) -> Int {
     else return 0
   end = if taps.get(index + 1) is some(next) { min(now, next.lands_at()) } else { now }
   max(end - taps[index].lifts_at(), 0)
+}
+
+// How far the latest tap landed from the one before. It stays with a tap that was too far, even if
+// the next lands in the same millisecond.
+fn latest_separation(taps: [Finger], limit: Int, now: Int) -> F64 {
+  var reading = 0.0
+  for i in 1..taps.size {
+    if now < taps[i].lands_at() or reading > F64(limit) { break }
+    reading = measure.separation(taps[i - 1], taps[i])
+  }
+
+  reading
 }
 
 fn pinched(fingers: [Finger], now: Int) -> F64 {

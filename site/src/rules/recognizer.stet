@@ -2,7 +2,7 @@
 //
 // Throughout, `fingers` are those that land on the gesture's control, in the order that they land.
 // A goal is met as soon as it's reached, and a limit is broken only once it's passed.
-import ./definitions { begin_alike, completes }
+import ./definitions { begin_alike, completes, land_within }
 import ./gesture { Hold, Pinch, Rule, Scroll, Swipe, Tap }
 import ./measure
 import ./touch { Finger, last_ms }
@@ -14,6 +14,7 @@ pub type Failure =
   | strayed
   | pressed_too_long
   | no_next_tap
+  | too_far_apart
   | lifted_early
   | second_finger
   | no_second_finger
@@ -88,6 +89,18 @@ pub proof fn never_fails_too_soon(rule: Rule, fingers: [Finger], other: [Finger]
   }
 }
 
+// A tap that lands too far from the one before has failed the gesture by that millisecond.
+pub proof fn fails_as_a_distant_tap_lands(tap: Tap, fingers: [Finger], position: Int) {
+  require fingers.is_sorted_by(finger => finger.lands_at())
+  require 1 <= position < min(tap.count, fingers.size)
+  require not land_within(tap.apart, fingers[position - 1], fingers[position])
+
+  spec verdict = recognize(:tap(tap), fingers)
+  claim verdict.finding is :failed(_) and verdict.at <= fingers[position].lands_at()
+
+  prove examine(:tap(tap), fingers, fingers[position].lands_at()) is some(:failed(_))
+}
+
 // Returns none while the gesture is still possible. It assumes that it was so until now.
 fn examine(rule: Rule, fingers: [Finger], now: Int) -> Finding? {
   proved require fingers.size > 0 and fingers[0].lands_at() <= now <= latest_verdict
@@ -119,6 +132,7 @@ fn examine_tap(tap: Tap, fingers: [Finger], now: Int) -> Finding? {
 
     finger = fingers[index]
     if now > finger.lifts_at() { continue }
+    if index > 0 and is_too_far(tap, fingers[index - 1], finger) { return :failed(:too_far_apart) }
     if has_company(fingers[index..], now) { return :failed(:second_finger) }
     if measure.distance(finger, now) > F64(tap.slop) { return :failed(:strayed) }
     if now - finger.lands_at() > tap.longest { return :failed(:pressed_too_long) }
@@ -126,6 +140,10 @@ fn examine_tap(tap: Tap, fingers: [Finger], now: Int) -> Finding? {
   }
 
   :matched
+}
+
+fn is_too_far(tap: Tap, previous: Finger, finger: Finger) -> Bool {
+  tap.apart is some(limit) and measure.separation(previous, finger) > F64(limit)
 }
 
 fn examine_hold(hold: Hold, fingers: [Finger], now: Int) -> Finding? {

@@ -39,6 +39,29 @@ test "each tap of several has to come within the gap" {
   expect recognize(triple, [press(0, 80), press(100, 150), press(300, 310)]) == matches(310)
 }
 
+// A still press that's this far to the right of `press`, and this far below it.
+fn press_beside(x: Int, y: Int, from: Int, to: Int) -> Finger { press(from, to).slid(x, y) }
+
+test "a tap that lands too far away fails then, unless the gesture is already out" {
+  double = Rule.tap(Tap { count: 2, gap: 200, apart: 100 })
+  first = press(0, 80)
+  expect recognize(double, [first, press_beside(100, 3, 90, 150)]) == matches(150)
+  expect recognize(double, [first, press_beside(100, 4, 90, 150)]) == gives_up(90, :too_far_apart)
+  expect recognize(double, [first, press_beside(0, 101, 80, 150)]) == gives_up(80, :too_far_apart)
+  expect recognize(double, [first, press_beside(0, 101, 79, 150)]) == gives_up(79, :second_finger)
+  expect recognize(double, [first, press_beside(0, 101, 280, 300)]) == gives_up(280, :too_far_apart)
+  expect recognize(double, [first, press_beside(0, 101, 281, 300)]) == gives_up(280, :no_next_tap)
+}
+
+test "only the landings of a gesture's own taps are measured" {
+  tap = Tap { count: 2, apart: 100 }
+  (drifting, far) = (finger([(0, 100, 100), (80, 91, 100)]), press_beside(0, 400, 150, 170))
+  expect recognize(:tap(tap), [drifting, finger([(90, 200, 100), (150, 209, 100)]), far])
+    == matches(150)
+  expect recognize(:tap(Tap { ..tap, count: 1 }), [press(0, 150), far]) == matches(150)
+  expect recognize(:tap(Tap { ..tap, apart: none }), [drifting, far]) == matches(170)
+}
+
 test "a hold fires while the finger is still down" {
   hold = Rule.hold(Hold { wait: 500, slop: 10 })
   expect recognize(hold, [press(20, 900)]) == matches(520)

@@ -160,6 +160,7 @@ table excuse(failure: Failure) -> Str {
   :strayed          => "the finger strayed too far from where it landed"
   :pressed_too_long => "the finger had been down too long"
   :no_next_tap      => "the time for the next tap ran out"
+  :too_far_apart    => "a tap landed too far from the one before it"
   :lifted_early     => "a finger lifted too soon"
   :second_finger    => "a second finger landed"
   :no_second_finger => "the finger lifted, and no second one had joined it"

@@ -122,6 +122,16 @@ test "taps may be exactly the limit apart" {
     == (:failed(200), :won(200), "Apart 100.6 of 100 pt")
 }
 
+test "the reading is of the latest tap, or of the one that was too far" {
+  triple = told(gallery_taps([(60, 300), (150, 300), (180, 300)]))[0]
+  expect [199, 200, 359, 360].map(now => readings(triple, now)[4])
+    == ["Apart 0 of 100 pt", "Apart 90 of 100 pt", "Apart 90 of 100 pt", "Apart 30 of 100 pt"]
+
+  together = gallery_taps([(60, 300), (200, 300), (210, 300)])
+  expect ending(together.with_finger(2, together.touch.fingers[2].delayed(-160)))
+    == (:failed(200), :won(200), "Apart 140 of 100 pt")
+}
+
 test "each tap of three is measured from the one before it" {
   expect ending(gallery_taps([(60, 300), (150, 300), (240, 300)]))
     == (:won(440), :lost(440, 0), "Apart 90 of 100 pt")

@@ -56,7 +56,7 @@ fn expect_gauges_to_agree(story: Story) {
   is_reached = shown.goal.reading >= F64(shown.goal.threshold)
   match verdict.finding {
     :matched => expect is_reached and shown.limits.all(it => it.reading <= F64(it.threshold))
-    :failed(:strayed | :pressed_too_long | :too_slow) => expect is_broken
+    :failed(:strayed | :pressed_too_long | :too_slow | :too_far_apart) => expect is_broken
     :failed(:second_finger | :off_course) => {}
     :failed(_) => expect not is_reached and not is_broken
   }

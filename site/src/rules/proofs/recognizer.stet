@@ -40,6 +40,7 @@ proof fn tap_is_watched(tap: Tap, fingers: [Finger], index: Int, now: Int) {
     definitions.is_alone(fingers, index, now)
       and not (measure.distance(fingers[index], now) > F64(tap.slop))
       and now - fingers[index].lands_at() <= tap.longest
+      and (index == 0 or land_within(tap.apart, fingers[index - 1], fingers[index]))
   }
 }
 
