@@ -1,6 +1,6 @@
 // Work that an earlier version of the page stored or exported, just as it wrote it.
 import test_tabs { css, open_blank_tab, open_tab }
-import ./helpers { import_text, rows, verdict }
+import ./helpers { enter, import_text, rows, verdict }
 
 with test_tabs
 
@@ -28,5 +28,16 @@ test "an old case of distant taps still replays as a double tap, from storage or
   tab.click("Test cases (1)")
   expect rows(tab) == ["1. Touch as drawn Gallery Photo double tap Another screen"]
   tab.click("Replay case 1")
-  expect verdict(tab) == "Photo double tap wins"
+  expect verdict(tab) == "Photo double tap wins" and tab.is_checked("No limit")
+}
+
+test "an old trial has no limit on its taps' distance, until it's given one" {
+  tab = open_blank_tab()
+  tab.store(:local, "trial", far_taps)
+  tab.visit("/")
+  expect verdict(tab) == "Photo double tap wins" and tab.texts(css(".now")) == ["280 ms"]
+  expect tab.value("Farthest apart") == "" and tab.is_checked("No limit")
+  enter(tab, "Farthest apart", "100")
+  expect verdict(tab) == "Photo tap wins" and not tab.is_checked("No limit")
+  expect tab.texts(css(".gauge.broken")) == ["Apart 495.8 of 100 pt"]
 }

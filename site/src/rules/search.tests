@@ -21,6 +21,13 @@ test "so it does when the second tap lifts at the very end of the timeline" {
   expect touch.ends_at() == 4000 and summary(Trial { ..gallery, touch }, :delay(1)) == [(13, [4])]
 }
 
+test "the gallery's near misses are the same with no limit on its taps' distance" {
+  var unlimited = Example.gallery.trial
+  if edit unlimited.scene.gestures[0].rule is :tap(tap) { tap.apart = none }
+  expect unlimited != Example.gallery.trial
+  expect Findings(unlimited).misses == Findings(Example.gallery.trial).misses
+}
+
 // The Reply button covers 28 up to 112 across.
 test "a miss is found on each side, at the first step that crosses the line" {
   touch = Touch { fingers: [finger([(0, 100, 350), (80, 100, 350)])] }

@@ -2,21 +2,29 @@
 import ./gesture { Rule }
 
 // The ranges are those of the types in gesture.stet.
-pub table Setting | label: Str      | unit: Str | least: Int | most: Int {
-  count           | "Taps"          | ""        | 1          | 3
-  slop            | "May stray"     | "pt"      | 1          | 120
-  press           | "Longest press" | "ms"      | 20         | 1000
-  gap             | "Longest gap"   | "ms"      | 20         | 1000
-  wait            | "Hold for"      | "ms"      | 20         | 1000
-  distance        | "Starts after"  | "pt"      | 1          | 120
-  angle           | "Widest angle"  | "°"       | 1          | 89
-  time            | "Time limit"    | "ms"      | 20         | 1000
+pub table Setting | label: Str       | unit: Str | least: Int | most: Int {
+  count           | "Taps"           | ""        | 1          | 3
+  slop            | "May stray"      | "pt"      | 1          | 120
+  press           | "Longest press"  | "ms"      | 20         | 1000
+  gap             | "Longest gap"    | "ms"      | 20         | 1000
+  apart           | "Farthest apart" | "pt"      | 1          | 400
+  wait            | "Hold for"       | "ms"      | 20         | 1000
+  distance        | "Starts after"   | "pt"      | 1          | 120
+  angle           | "Widest angle"   | "°"       | 1          | 89
+  time            | "Time limit"     | "ms"      | 20         | 1000
 }
 
-pub fn thresholds(rule: Rule) -> List<(Setting, Int)> {
+// The number is none where there's no limit.
+pub fn thresholds(rule: Rule) -> List<(Setting, Int?)> {
   match rule {
     :tap(it) if it.count == 1 => [(:count, it.count), (:slop, it.slop), (:press, it.longest)]
-    :tap(it) => [(:count, it.count), (:slop, it.slop), (:press, it.longest), (:gap, it.gap)]
+    :tap(it) => [
+      (:count, it.count),
+      (:slop, it.slop),
+      (:press, it.longest),
+      (:gap, it.gap),
+      (:apart, it.apart),
+    ]
     :hold(it) => [(:wait, it.wait), (:slop, it.slop)]
     :swipe(it) => [(:distance, it.distance), (:angle, it.angle), (:time, it.longest)]
     :scroll(it) => [(:distance, it.distance)]
@@ -33,6 +41,7 @@ pub fn adjusted(take rule: Rule, setting: Setting, wanted: Int) -> Rule {
       :slop => tap.slop = value
       :press => tap.longest = value
       :gap => tap.gap = value
+      :apart => tap.apart = value
       else => {}
     }
     :hold(hold) => match setting {

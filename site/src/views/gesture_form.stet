@@ -1,6 +1,6 @@
 // One gesture's thresholds, and how it gets along with the others.
 import widgets/combobox
-import ../rules/gesture { Axis, Gesture, Heading, Id, Rule, Scroll, Swipe }
+import ../rules/gesture { Axis, Gesture, Heading, Id, Rule, Scroll, Swipe, Tap, usual_tap }
 import ../rules/thresholds { Setting, adjusted, thresholds }
 import ../rules/wiring
 import ../state/editor
@@ -25,6 +25,9 @@ pub view GestureForm(gesture: Gesture) {
         on.slide={sketch(adjusted(gesture.rule, setting, value))}
         on.set={change(adjusted(gesture.rule, setting, value))}
       />
+      if setting is :apart and gesture.rule is :tap(tap) {
+        <NoLimit tap={tap} on.pick={change(value)}/>
+      }
     }
     <GesturePicker
       label="Waits for these to fail"
@@ -65,7 +68,9 @@ view Direction(rule: Rule, on.pick: Rule) {
   }
 }
 
-view Threshold(setting: Setting, amount: Int, on.slide: Int, on.set: Int) {
+view Threshold(setting: Setting, amount: Int?, on.slide: Int, on.set: Int) {
+  live position: Int = amount else setting.most
+
   <div class="threshold">
     <span>{setting.label}</span>
     <NumberField label={setting.label} amount={amount} on.set={on.set(value)}/>
@@ -75,11 +80,22 @@ view Threshold(setting: Setting, amount: Int, on.slide: Int, on.set: Int) {
       aria-label="{setting.label}, slider"
       min={setting.least}
       max={setting.most}
-      value={amount}
+      value={@position}
       on.input={on.slide(value)}
       on.change={on.set(value)}
     />
   </div>
+}
+
+view NoLimit(tap: Tap, on.pick: Rule) {
+  <label class="no-limit">
+    <input
+      type="checkbox"
+      checked={tap.apart is none}
+      on.change={on.pick(:tap(Tap { ..tap, apart: if checked { none } else { usual_tap.apart } }))}
+    />
+    "No limit"
+  </label>
 }
 
 view GesturePicker(label: Str, owner: Id, chosen: [Id], on.pick: List<Id>) {

@@ -29,6 +29,38 @@ test "a field shows the number that was accepted" {
   }
 }
 
+test "the limit on how far apart taps land can be set, lifted and put back" {
+  tab = open_example("Double-tap a photo")
+  expect tab.value("Farthest apart") == "100" and not tab.is_checked("No limit")
+  enter(tab, "Farthest apart", "45")
+  expect verdict(tab) == "Photo tap wins"
+    and tab.texts(css(".gauge.broken")) == ["Apart 46 of 45 pt"]
+  tab.click("No limit")
+  tab.reload()
+  expect verdict(tab) == "Photo double tap wins" and tab.count(css(".gauge"), showing: "Apart") == 0
+  expect tab.value("Farthest apart") == "" and tab.is_checked("No limit")
+  tab.click("No limit")
+  expect tab.value("Farthest apart") == "100"
+  for (typed, shown) in [("500", "400"), ("0", "1")] {
+    enter(tab, "Farthest apart", typed)
+    expect tab.value("Farthest apart") == shown
+  }
+}
+
+test "a new tap, or an example's, has a limit of 100 pt once it's made a double" {
+  tab = open_tab("/")
+  if each(true, false) {
+    tab.click("Add a gesture to List")
+    tab.click(css(".kind", showing: "ap"))
+  } else {
+    open_gesture(tab, "Reply tap")
+  }
+
+  expect not tab.is_visible("Farthest apart") and not tab.is_visible("No limit")
+  enter(tab, "Taps", "2")
+  expect tab.is_visible("No limit") and tab.value("Farthest apart") == "100"
+}
+
 test "a swipe that has to go right fails to the left" {
   tab = open_tab("/")
   tab.type("Direction", "right")

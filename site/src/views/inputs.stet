@@ -10,12 +10,12 @@ pub view IconButton(label: Str, icon: icons.Drawing, ...button) {
 
 // A whole number that takes effect on Enter, or when the focus leaves. The field then shows the
 // number that was accepted, which may not be the one that was typed.
-pub view NumberField(label: Str, amount: Int, on.set: Int) {
+pub view NumberField(label: Str, amount: Int?, on.set: Int) {
   <input
     class="amount"
     type="number"
     aria-label={label}
-    value="{amount}"
+    value={if amount is some(number) { "{number}" } else { "" }}
     on.change={
       if value.to_float() is some(typed) { on.set(typed.round().to_int_clamped(-99_999, 99_999)) }
     }

@@ -24,6 +24,24 @@ test "the near misses are listed nearest first, under their outcomes" {
     == ["Knife edge Finger 2 comes 13 ms later, and Photo tap wins."]
 }
 
+// The taps land 38 pt apart across and 26 down, so 5 more across makes 50.2. With room to spare,
+// the second tap has to stray instead, which takes 11.
+test "a tighter limit on the taps' distance brings a near miss closer" {
+  tab = open_example("Double-tap a photo")
+  searched(tab)
+  tab.click("Show all 12")
+  rightward = css(".near-misses .tone-2 .miss", showing: "Finger 2 lands")
+  expect tab.texts(rightward).filter(it => it.contains("right"))
+    == ["Finger 2 lands 11 pt to the right"]
+  enter(tab, "Farthest apart", "50")
+  searched(tab)
+  expect verdict(tab) == "Photo double tap wins" and tab.texts(css(".now")) == ["430 ms"]
+  expect tab.texts(css(".gauge")).has("Apart 46 of 50 pt")
+  expect tab.texts(css(".near-misses .tone-2 h3")) == ["Photo tap wins instead"]
+  expect tab.texts(rightward).filter(it => it.contains("right"))
+    == ["Finger 2 lands 5 pt to the right"]
+}
+
 test "every listed miss ends as its heading says" {
   tab = open_example("Pinch a photo in a feed")
   searched(tab)
