@@ -45,6 +45,13 @@ pub fn enter(tab: BrowserTab, field: Str, text: Str) {
   tab.press("enter")
 }
 
+pub fn rename(tab: BrowserTab, control: Str, name: Str) {
+  tab.click("Layout")
+  tab.click(css("[role=treeitem]", showing: control))
+  enter(tab, "Name", name)
+  tab.click("Gestures")
+}
+
 // Waits for the background searches.
 pub fn searched(tab: BrowserTab) {
   expect becomes_true(10s, () => tab.count(css("[aria-busy=true]")) == 0)

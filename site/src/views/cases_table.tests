@@ -1,5 +1,5 @@
 import test_tabs { BrowserTab, css, open_tab, wait }
-import ../helpers { enter, import_text, path, rows, searched, verdict }
+import ../helpers { enter, import_text, path, rename, rows, searched, verdict }
 
 with test_tabs
 
@@ -52,6 +52,45 @@ test "a case is marked by which gesture wins, and not by its number" {
     "1. Touch as drawn Inbox Card swipe Card swipe 1",
     "2. Touch as drawn Inbox Card swipe 1 Card swipe 1 Changed",
   ]
+}
+
+const lower = "Finger 1 lands 3 pt lower"
+
+fn with_a_case_that_the_scroll_wins() -> BrowserTab {
+  tab = open_tab("/")
+  searched(tab)
+  tab.click("Save as a test case: {lower}")
+  tab.click("Test cases (1)")
+  tab
+}
+
+// The new one takes the old one's id.
+fn replace_scroll(tab: BrowserTab, control: Str) {
+  tab.click("Edit {control} scroll")
+  tab.click("Delete gesture")
+  tab.click("Add a gesture to {control}")
+  tab.click(css(".kind", showing: "croll"))
+}
+
+test "a rename doesn't mark a case, and doesn't hide a new gesture" {
+  tab = with_a_case_that_the_scroll_wins()
+  rename(tab, "List", "Messages")
+  expect rows(tab) == ["1. {lower} Inbox List scroll Messages scroll"]
+  tab.reload()
+  tab.click("Test cases (1)")
+  expect rows(tab) == ["1. {lower} Inbox List scroll Messages scroll"]
+  replace_scroll(tab, "Messages")
+  expect rows(tab) == ["1. {lower} Inbox List scroll Messages scroll Changed"]
+  rename(tab, "Messages", "List")
+  expect rows(tab) == ["1. {lower} Inbox List scroll List scroll Changed"]
+}
+
+test "a gesture that's added again is another, and one that Undo brings back isn't" {
+  tab = with_a_case_that_the_scroll_wins()
+  replace_scroll(tab, "List")
+  expect rows(tab) == ["1. {lower} Inbox List scroll List scroll Changed"]
+  for _ in 0..2 { tab.click("Undo") }
+  expect rows(tab) == ["1. {lower} Inbox List scroll List scroll"]
 }
 
 test "a case isn't compared with another screen, but still replays" {
