@@ -1,10 +1,11 @@
 // Test cases. Each has its own copy of the scene, so no later edit can change how it replays.
 import json { Json, RawJson }
+import ./layout { with_control }
 import ./nudge { Knob }
 import ./outcome_map { Cell, Survey, Tile }
 import ./preview { Preview }
 import ./replay { Outcome, Trial, outcome }
-import ./scene { Scene }
+import ./scene { Control, Name, Scene }
 import ./search { Direction, Findings, NearMiss, nearest_miss }
 
 // The page shows, replays and exports only these, and each reproduces its stated outcome.
@@ -26,6 +27,14 @@ pub fn Case.agrees_with(self, scene: Scene, winners: Outcome) -> Bool {
 
   // A deleted gesture's id is used again, so the control's name and the kind have to match too.
   winners == @winners and winners.all(id => scene.plain_label(id) == @trial.scene.plain_label(id))
+}
+
+// Renaming a control doesn't mark a case that still has its winners.
+pub proof fn outlasts_a_rename(case: Case, control: Control, name: Name) {
+  require case.trial.scene.controls.has(control)
+  claim if with_control(case.trial.scene, control.renamed(name)) returns scene {
+    case.agrees_with(scene, case.winners)
+  }
 }
 
 // Saving a near miss keeps the outcome that the search gave for it.

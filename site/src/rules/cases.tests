@@ -1,9 +1,9 @@
 import ./examples { Example }
-import ./gesture { Scroll }
+import ./gesture { Id, Scroll }
 import ./helpers { any_trial }
 import ./nudge { broad_knobs }
 import ./search { misses_along }
-import ./wiring { with_rule, without_gestures }
+import ./wiring { with_gesture, with_rule, without_gestures }
 
 const swipe = Case("A swipe", Example.inbox.trial)
 
@@ -66,4 +66,42 @@ test "deleting a gesture marks a case just if that changes who wins" (_run: u16)
 test "another kind of gesture that has taken the winner's id is a change" {
   scene = with_rule(swipe.trial.scene, 4, :scroll(Scroll { axis: :free }))
   expect outcome(scene, swipe.trial.touch) == [4] and not swipe.agrees_with(scene, [4])
+}
+
+type Pick = Int where 0 <= it <= 2
+type Edit = rename(control: Pick, name: Pick) | add_again(gesture: Pick) | undo
+
+// A scene, and for each gesture that has been added, the number of the edit that added it.
+data Version { scene: Scene, births: Map<Id, Int> = Map() }
+
+test "after any edits, a case is marked just if another gesture wins" (edits: List<Edit>) {
+  touch = Example.inbox.trial.touch
+  var history: List<Version> = [Version { scene: Example.inbox.trial.scene }]
+  var saved = List<(Case, Version)>()
+  for number, step in edits.first_items(12) {
+    var version = copy history[history.size - 1]
+    scene = copy version.scene
+    saved.push((Case("Any", Trial { scene, touch }), version))
+    match step {
+      :rename(control, name) => {
+        renamed = scene.controls[control].renamed(["List", "Card", "Messages"][name])
+        history.push(Version { ..version, scene: with_control(scene, renamed) })
+      }
+      :add_again(position) => {
+        gone = scene.gestures[position]
+        rest = without_gestures(scene, [gone.id])
+        version.births[rest.free_id()] = number
+        history.push(Version { ..version, scene: with_gesture(rest, gone.control, gone.rule) })
+      }
+      :undo => history.truncate(max(history.size - 1, 1))
+    }
+
+    now = history[history.size - 1]
+    winners = outcome(now.scene, touch)
+    for (case, then) in saved {
+      is_same =
+        winners == case.winners and winners.all(id => now.births.get(id) == then.births.get(id))
+      expect case.agrees_with(now.scene, winners) == is_same
+    }
+  }
 }

@@ -45,6 +45,8 @@ pub type Name = Text where 1 <= it.size <= max_name_size
 // The frame is measured from the screen's corner, and not from the parent's.
 pub data Control { key id: Id, name: Name, parent: Id? = none, frame: Frame, look: Look = :panel }
 
+pub fn Control.renamed(self, name: Name) -> Control { Control { ..self, name } }
+
 // Of two controls with the same parent, the later is on top.
 pub data Scene { name: Name, controls: List<Control>, gestures: List<Gesture> }
   where is_sound(controls, gestures)

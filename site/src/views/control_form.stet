@@ -29,7 +29,7 @@ pub view ControlForm(control: Control) {
     <NameField
       label="Name"
       name={control.name}
-      on.set={change(Control { ..control, name: value })}
+      on.set={change(control.renamed(value))}
     />
     <label>
       "Look"
