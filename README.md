@@ -52,7 +52,7 @@ These hold for any scene and any touch.
 
 **A double or triple tap never wins with consecutive taps farther apart than its limit.** It has failed by the millisecond in which such a tap lands.
 
-**Every saved near miss reproduces its stated outcome when replayed.** A case has its own copy of the layout and the thresholds, and its winners are those that replaying it gives. One that's made from the list has the winners that it was listed under, and one from the map has its tile's. Saving or deleting a case leaves the others that were read from storage alone, apart from any of the same trial. A case never counts as unchanged if its winners have other ids after an edit.
+**Every saved near miss reproduces its stated outcome when replayed.** A case has its own copy of the layout and the thresholds, and its winners are those that replaying it gives. One that's made from the list has the winners that it was listed under, and one from the map has its tile's. Saving or deleting a case leaves the others that were read from storage alone, apart from any of the same trial. A case never counts as unchanged if its winners have other ids or serial numbers after an edit. Giving a control of its own layout another name doesn't mark a case that keeps its winners.
 
 **The list of near misses is true and complete.** Each miss has other winners than the touch that it came from, and no smaller whole step of its nudge in that direction does. Any nudge within reach that changes the winners has a miss that stands for it, which has the touch that this nudge or a smaller step of it gives. The nearest come first, and no touch is listed twice.
 
@@ -84,6 +84,8 @@ If the stored trial can't be read, or the list of cases as a whole, the page say
 - Ties between gestures that had to wait, against a separate model, and between fingers that land together.
 - That a touch has the same winners wherever it is on the timeline, which the search relies on.
 - That a case comes back unchanged from storage or a file, on generated trials up to the limits, and that a damaged one costs no others.
+- That after a run of renames, deletions, additions and undos, a case is marked just if another gesture wins, against a separate model.
+- That work in the earlier stored form still opens and replays as it did, on one trial and its case.
 - That the lead over the runner-up is the time that the winner has to spare, on generated trials.
 - That no kind of edit to a replayed case replaces your own work without asking.
 - The titles of near misses, the map's axes and percentages, editing, recording, undo, and all that the page draws and says.
@@ -116,7 +118,9 @@ This is a model of its own, in the spirit of iOS's and Android's, and not a copy
 - "Farthest apart" is measured from one tap's landing to the next's. It's 100 pt in the examples and in new gestures, and work that was stored or exported without it has no limit. A finger that lands while the last is still down fails the gesture as a second finger, however far away it is.
 - Running together goes both ways, and doesn't chain. Gestures may be made to wait for one another, and the page then shows the deadlock.
 - Nudges reach 30°, half of the pace or the length, 30 pt for the whole touch, 20 pt for a keyframe, and 120 ms. Keyframes stay on whole points of the screen, and a title says so if the edge stopped one, since that bends the path. A touch that would run off the timeline is slid back onto it. A nudge isn't tried if keyframes would meet, or the touch would last over 4 seconds. With two fingers only the second is delayed, either way, since that's the same as moving the first.
-- A case is compared with your edits only while your screen has the same name as its own. It's marked "Changed" if other gestures win, or a winner's kind or its control's name has changed.
+- A case is compared with your edits only while your screen has the same name as its own. It's marked "Changed" if other gestures win, or a winner's kind has changed, as from a double tap to a triple. Renaming a control doesn't mark it.
+- Each gesture that you add gets a random serial number. So one that's deleted and added again is another gesture, as is a colleague's look-alike, and one that Undo brings back is the same.
+- The page can't tell a rename from a replacement that was made before it kept serial numbers and former names. There a case goes by its winners' ids, kinds and control names: such a rename marks it, and such a replacement under the same name doesn't.
 - There are eight colors, which go by the order of the gestures. A candidate takes a free one if a rival has its own, so in a large scene an edit or a preview can recolor it, all over the page at once. Gestures that aren't both candidates may share a color, and so may candidates when there are over eight.
 - A lead is how much later the winner could have fired and still been first, so there's none over a gesture that waits for it.
 - A recording takes a pointer that's silent for over 50 ms to be at rest. After the last lift, it waits 150 ms more than the scene's longest gap between taps, and at least 400 ms.

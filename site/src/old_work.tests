@@ -1,6 +1,6 @@
 // Work that an earlier version of the page stored or exported, just as it wrote it.
-import test_tabs { css, open_blank_tab, open_tab }
-import ./helpers { enter, import_text, rows, verdict }
+import test_tabs { BrowserTab, css, open_blank_tab, open_tab }
+import ./helpers { enter, import_text, rename, rows, verdict }
 
 with test_tabs
 
@@ -31,13 +31,35 @@ test "an old case of distant taps still replays as a double tap, from storage or
   expect verdict(tab) == "Photo double tap wins" and tab.is_checked("No limit")
 }
 
-test "an old trial has no limit on its taps' distance, until it's given one" {
+fn open_old_work(trial: Str) -> BrowserTab {
   tab = open_blank_tab()
-  tab.store(:local, "trial", far_taps)
+  tab.store(:local, "trial", trial)
+  tab.store(:local, "cases", suite)
   tab.visit("/")
+  tab.click("Test cases (1)")
+  tab
+}
+
+test "an old trial has no limit on its taps' distance, until it's given one" {
+  tab = open_old_work(far_taps)
   expect verdict(tab) == "Photo double tap wins" and tab.texts(css(".now")) == ["280 ms"]
   expect tab.value("Farthest apart") == "" and tab.is_checked("No limit")
   enter(tab, "Farthest apart", "100")
   expect verdict(tab) == "Photo tap wins" and not tab.is_checked("No limit")
   expect tab.texts(css(".gauge.broken")) == ["Apart 495.8 of 100 pt"]
+}
+
+const row = "1. Touch as drawn Gallery Photo double tap"
+
+test "renaming a control in an old trial doesn't mark its cases" {
+  tab = open_old_work(far_taps)
+  rename(tab, "Photo", "Picture")
+  expect rows(tab) == ["{row} Picture double tap"]
+}
+
+test "a name that differs in old work marks a case, until the two match again" {
+  tab = open_old_work(far_taps.replace(`"Photo"`, `"Picture"`))
+  expect rows(tab) == ["{row} Picture double tap Changed"]
+  rename(tab, "Picture", "Photo")
+  expect rows(tab) == ["{row} Photo double tap"]
 }

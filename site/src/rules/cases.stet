@@ -1,11 +1,12 @@
 // Test cases. Each has its own copy of the scene, so no later edit can change how it replays.
 import json { Json, RawJson }
+import ./gesture { Id }
 import ./layout { with_control }
 import ./nudge { Knob }
 import ./outcome_map { Cell, Survey, Tile }
 import ./preview { Preview }
 import ./replay { Outcome, Trial, outcome }
-import ./scene { Control, Name, Scene }
+import ./scene { Control, Name, Scene, ids_differ }
 import ./search { Direction, Findings, NearMiss, nearest_miss }
 
 // The page shows, replays and exports only these, and each reproduces its stated outcome.
@@ -21,12 +22,27 @@ pub fn Case.new(name: Str, take trial: Trial) -> Case {
 
 // Whether the winners on an edited scene are those that the case was saved with.
 pub fn Case.agrees_with(self, scene: Scene, winners: Outcome) -> Bool {
-  // No change of winner goes unmarked, and no case is marked before there's been an edit.
+  // No change of winner goes unmarked, even if a new gesture has taken the old one's id.
   claim if result { winners == @winners }
+  claim if result {
+    every id in winners {
+      scene.gesture(id)?.serial == @trial.scene.gesture(id)?.serial
+    }
+  }
+
+  // No case is marked before there's been an edit.
   claim if identical(scene, @trial.scene) and winners == @winners { result }
 
-  // A deleted gesture's id is used again, so the control's name and the kind have to match too.
-  winners == @winners and winners.all(id => scene.plain_label(id) == @trial.scene.plain_label(id))
+  winners == @winners and winners.all(id => is_same_gesture(@trial.scene, scene, id))
+}
+
+// Two gestures that have no serial may be unrelated, so the control has to match by name too.
+fn is_same_gesture(then: Scene, now: Scene, id: Id) -> Bool {
+  (a, b) = (then.gesture(id), now.gesture(id))
+  (on_a, on_b) = (then.control_of(id), now.control_of(id))
+  a?.serial == b?.serial
+    and a?.rule.name() == b?.rule.name()
+    and (on_a?.first_name() == on_b?.first_name() or on_a?.name == on_b?.name)
 }
 
 // Renaming a control doesn't mark a case that still has its winners.
@@ -34,6 +50,18 @@ pub proof fn outlasts_a_rename(case: Case, control: Control, name: Name) {
   require case.trial.scene.controls.has(control)
   claim if with_control(case.trial.scene, control.renamed(name)) returns scene {
     case.agrees_with(scene, case.winners)
+  }
+
+  ids_differ(case.trial.scene)
+  if with_control(case.trial.scene, control.renamed(name)) returns scene {
+    prove every id: Id {
+      scene.controls.find_where(it => it.id == id)
+        == case.trial.scene.controls.find_where(it => it.id == id)
+    }
+
+    prove every id: Id {
+      scene.control(id)?.first_name() == case.trial.scene.control(id)?.first_name()
+    }
   }
 }
 

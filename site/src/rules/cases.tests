@@ -1,5 +1,5 @@
 import ./examples { Example }
-import ./gesture { Id, Scroll }
+import ./gesture { Id, Scroll, Tap }
 import ./helpers { any_trial }
 import ./nudge { broad_knobs }
 import ./search { misses_along }
@@ -91,7 +91,10 @@ test "after any edits, a case is marked just if another gesture wins" (edits: Li
         gone = scene.gestures[position]
         rest = without_gestures(scene, [gone.id])
         version.births[rest.free_id()] = number
-        history.push(Version { ..version, scene: with_gesture(rest, gone.control, gone.rule) })
+        history.push(Version {
+          ..version,
+          scene: with_gesture(rest, gone.control, gone.rule, number),
+        })
       }
       :undo => history.truncate(max(history.size - 1, 1))
     }
@@ -104,4 +107,15 @@ test "after any edits, a case is marked just if another gesture wins" (edits: Li
       expect case.agrees_with(now.scene, winners) == is_same
     }
   }
+}
+
+test "a tap whose count has changed is a change" {
+  case = Case("Taps", Example.gallery.trial)
+  scene = with_rule(case.trial.scene, 3, :tap(Tap {}))
+  expect outcome(scene, case.trial.touch) == [3] and not case.agrees_with(scene, [3])
+}
+
+test "a control that's given its name back is as it was" {
+  card = swipe.trial.scene.controls[1]
+  expect card.renamed("Row").renamed("Cell").renamed("Card") == card
 }

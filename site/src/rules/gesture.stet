@@ -77,6 +77,9 @@ pub data Gesture {
   waits_for: List<Id> = [],
   // The gestures that may win the same touch. It's enough for one of a pair to name the other.
   runs_with: List<Id> = [],
+  // A deleted gesture's id is used again, so this tells a new one from any that had its id. The
+  // examples' gestures have none, and nor do those in older stored work.
+  serial: Int? = none,
 }
 
 pub fn can_run_together(a: Gesture, b: Gesture) -> Bool {

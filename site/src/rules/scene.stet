@@ -43,9 +43,24 @@ pub const max_name_size = 60
 pub type Name = Text where 1 <= it.size <= max_name_size
 
 // The frame is measured from the screen's corner, and not from the parent's.
-pub data Control { key id: Id, name: Name, parent: Id? = none, frame: Frame, look: Look = :panel }
+pub data Control {
+  key id: Id,
+  name: Name,
+  parent: Id? = none,
+  frame: Frame,
+  look: Look = :panel,
+  // The name that it had before it was first renamed, while it has another.
+  former_name: Name? = none,
+}
 
-pub fn Control.renamed(self, name: Name) -> Control { Control { ..self, name } }
+pub fn Control.first_name(self) -> Name { @former_name else @name }
+
+pub fn Control.renamed(self, name: Name) -> Control {
+  claim result.name == name and result.first_name() == @first_name()
+
+  first = @first_name()
+  Control { ..self, name, former_name: if name == first { none } else { first } }
+}
 
 // Of two controls with the same parent, the later is on top.
 pub data Scene { name: Name, controls: List<Control>, gestures: List<Gesture> }
@@ -87,6 +102,7 @@ fn names_only_others(gesture: Gesture, gestures: [Gesture]) -> Bool {
 
 pub fn Scene.control(self, id: Id) -> read Control? { @controls.first_where(it => it.id == id) }
 pub fn Scene.gesture(self, id: Id) -> read Gesture? { @gestures.first_where(it => it.id == id) }
+pub fn Scene.control_of(self, gesture: Id) -> read Control? { @control((try @gesture(gesture)).control) }
 
 pub fn Scene.free_id(self) -> Id {
   var id = 1
@@ -159,15 +175,10 @@ pub fn Scene.lineage(self, id: Id) -> List<Id> {
 
 // A name such as "Card swipe". Gestures that would share one are numbered.
 pub fn Scene.label(self, id: Id) -> Text {
-  name = @plain_label(id)
+  name = @name_of(@gesture(id) else return "A deleted gesture")
   namesakes = @gestures.filter(other => @name_of(other) == name)
   if namesakes.size <= 1 { return name }
   "{name} {(namesakes.find_where(other => other.id == id) else 0) + 1}"
-}
-
-// The label without its number.
-pub fn Scene.plain_label(self, id: Id) -> Text {
-  @name_of(@gesture(id) else return "A deleted gesture")
 }
 
 fn Scene.name_of(self, gesture: Gesture) -> Text {

@@ -35,8 +35,9 @@ pub fn with_partners(scene: Scene, id: Id, runs_with: List<Id>) -> Scene {
 }
 
 // The new gesture has the id that `scene.free_id()` gives.
-pub fn with_gesture(scene: Scene, control: Id, rule: Rule) -> Scene {
-  Scene { ..scene, gestures: scene.gestures + [Gesture { id: scene.free_id(), control, rule }] }
+pub fn with_gesture(scene: Scene, control: Id, rule: Rule, serial: Int) -> Scene {
+  added = Gesture { id: scene.free_id(), control, rule, serial }
+  Scene { ..scene, gestures: scene.gestures + [added] }
 }
 
 // Whatever waited for these gestures or ran with them forgets them too.

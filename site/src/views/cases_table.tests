@@ -93,6 +93,20 @@ test "a gesture that's added again is another, and one that Undo brings back isn
   expect rows(tab) == ["1. {lower} Inbox List scroll List scroll"]
 }
 
+test "a gesture that's added after an Undo isn't the one that was undone" {
+  tab = open_tab("/")
+  tab.click("Test cases (0)")
+  tab.click("Delete gesture")
+  add_swipe(tab)
+  tab.click("Save my touch")
+  expect rows(tab) == ["1. Touch as drawn Inbox Card swipe Card swipe"]
+  tab.click("Undo")
+  tab.reload()
+  add_swipe(tab)
+  tab.click("Test cases (1)")
+  expect rows(tab) == ["1. Touch as drawn Inbox Card swipe Card swipe Changed"]
+}
+
 test "a case isn't compared with another screen, but still replays" {
   tab = with_two_cases()
   tab.click("Examples")

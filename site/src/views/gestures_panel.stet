@@ -1,4 +1,5 @@
 // Lists each control's gestures, and opens one of them for editing.
+import clock
 import icons { Icon }
 import widgets/menus
 import ../rules/gesture { Gesture, Rule, default_rules }
@@ -19,7 +20,10 @@ pub view GesturesPanel() {
 view ControlGroup(control: Control) {
   fn add(rule: Rule) {
     id = editor.scene.free_id()
-    editor.change_scene(wiring.with_gesture(editor.scene, control.id, rule))
+
+    // A count would be put back by Undo, and would repeat itself in a colleague's browser.
+    serial = clock.random_id(1_000_000_000_000_000)
+    editor.change_scene(wiring.with_gesture(editor.scene, control.id, rule, serial))
     inspector.show_gesture(id)
   }
 
