@@ -1,5 +1,6 @@
 import test_tabs { BrowserTab, css, open_tab }
 import ../helpers { import_text, rows, searched }
+import ../rules/examples { Example }
 
 with test_tabs
 
@@ -64,4 +65,60 @@ test "so does an imported case, and those already stored are unharmed" {
   tab.reload()
   tab.click("Test cases (2)")
   expect rows(tab) == both
+}
+
+const titles: List<Text> = [lower, "Path turned 5° clockwise"]
+
+type Which = Int where 0 <= it <= 1
+type Step = save(Which) | delete | restore | import_file
+data Turn { tab: Which, step: Step, is_full: Bool }
+
+// The names of the cases that a reload would find.
+fn stored_names(tab: BrowserTab) -> List<Text> {
+  read_suite(tab.stored(:local, "cases") else "")?.cases.map(record => record.name) else []
+}
+
+fn show_table(tab: BrowserTab) { tab.click(css("[role=tab]", showing: "Test cases")) }
+
+fn take_turn(tab: BrowserTab, turn: Turn, file: Str) {
+  tab.set_storage_full(turn.is_full)
+  show_table(tab)
+  match turn.step {
+    :save(which) => {
+      tab.click("Near misses")
+      button = "Save as a test case: {titles[which]}"
+      if tab.is_enabled(button) { tab.click(button) }
+      expect turn.is_full or stored_names(tab).has(titles[which])
+    }
+    :delete => if tab.is_visible("Delete case 1") { tab.click("Delete case 1") }
+    :restore => if tab.count("Restore") == 1 { tab.click("Restore") }
+    :import_file => import_text(tab, file)
+  }
+}
+
+fn expect_the_truth(tab: BrowserTab) {
+  kept = stored_names(tab)
+  tab.click("Near misses")
+  for title in titles {
+    expect (tab.texts("Save as a test case: {title}") == ["Saved"]) == kept.has(title)
+  }
+
+  show_table(tab)
+  unmarked = rows(tab).filter(row => not row.contains("Not saved"))
+  expect unmarked.size == kept.size and kept.all(name => unmarked.any(row => row.contains(name)))
+}
+
+test "whatever two tabs do as storage fills and clears, only what's stored looks saved" (
+  turns: [Turn; 6],
+) {
+  set_time_limit(120s)
+  file = file_text([Case("A swipe", Example.inbox.trial)])
+  tabs = [open_tab("/"), open_tab("/")]
+  for tab in tabs { searched(tab) }
+  for turn in turns {
+    before = stored_names(tabs[0])
+    take_turn(tabs[turn.tab], turn, file)
+    expect turn.step is :delete or before.all(name => stored_names(tabs[0]).has(name))
+    for tab in tabs { expect_the_truth(tab) }
+  }
 }
