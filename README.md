@@ -29,7 +29,7 @@ It opens on a card swipe that beats its list's scroll by 10 ms. **Examples** has
 2. **Change the touch.** Drag the keyframes on the phone or the timeline, type them under **Touch**, or record your own with a mouse or real fingers.
 3. **Change the app.** **Gestures** has the thresholds, and says which gestures wait for others or run with them. **Layout** adds, nests and moves controls.
 4. **Look at the near misses.** The list has the smallest nudges that change who wins, and the map tries two nudges at once. Click one to preview it. Editing a preview makes it your own, until you undo. If it isn't a nudge of your own trial, as when you replay a case, the page asks before it replaces your work.
-5. **Save some as test cases.** The table shows each one's winner when it was saved, beside its winner with your edits since. Cases can be exported and imported as JSON.
+5. **Save some as test cases.** The table shows each one's winner when it was saved, beside its winner with your edits since. Cases can be exported and imported as JSON. One that the browser can't store is marked "Not saved", and lasts until you reload. Export it, or make room and press that mark to try again.
 
 Press `?` for the keys.
 
@@ -87,6 +87,7 @@ If the stored trial can't be read, or the list of cases as a whole, the page say
 - That after a run of renames, deletions, additions and undos, a case is marked just if another gesture wins, against a separate model.
 - That work in the earlier stored form still opens and replays as it did, on one trial and its case.
 - That the lead over the runner-up is the time that the winner has to spare, on generated trials.
+- That only what's in storage looks saved, as two tabs save, delete, restore and import while storage fills and clears. test/full_storage.mjs fills a real browser's.
 - That no kind of edit to a replayed case replaces your own work without asking.
 - The titles of near misses, the map's axes and percentages, editing, recording, undo, and all that the page draws and says.
 - That the page stays responsive during a search, in test/limits.mjs.

@@ -68,6 +68,7 @@ function pageOf(evaluate) {
   };
 
   return {
+    evaluate,
     texts,
     until,
     click: (label) => until(10, `the button ${label}`, () => evaluate(press, label)),

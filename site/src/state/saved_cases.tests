@@ -1,3 +1,4 @@
+import random
 import test_tabs { BrowserTab, css, open_tab }
 import ../helpers { import_text, rows, searched }
 import ../rules/examples { Example }
@@ -67,6 +68,43 @@ test "so does an imported case, and those already stored are unharmed" {
   expect rows(tab) == both
 }
 
+test "a case is saved later even if another tab has made the room, and keeps that tab's cases" {
+  (tab, other) = (open_tab("/"), open_tab("/"))
+  searched(tab)
+  other.click("Test cases (0)")
+  tab.set_storage_full(true)
+  tab.click(save_lower)
+  tab.set_storage_full(false)
+  other.click("Save my touch")
+  tab.click(save_lower)
+  expect tab.texts(save_lower) == ["Saved"] and stored_names(tab) == ["Touch as drawn", lower]
+}
+
+test "a save keeps what's been stored unheard, and sets aside what can't be read" {
+  tab = open_tab("/")
+  searched(tab)
+  tab.store(:local, "cases", "[")
+  tab.click(save_lower)
+  expect stored_names(tab) == [lower] and tab.stored(:local, "cases.unread") == "["
+  tab.store(:local, "cases", file_text([Case("A pinch", Example.feed.trial)]), is_heard: false)
+  tab.click("Save as a test case: {titles[1]}")
+  expect stored_names(tab) == ["A pinch", titles[1]] and tab.texts(save_lower) == ["Save"]
+}
+
+test "a case that isn't saved can be deleted and restored, and a stored one stays if it must" {
+  tab = open_tab("/")
+  searched(tab)
+  tab.click(save_lower)
+  tab.click("Test cases (1)")
+  tab.set_storage_full(true)
+  tab.click("Save my touch")
+  tab.click("Delete case 2")
+  tab.click("Delete case 1")
+  expect rows(tab) == [lower_row] and tab.is_visible("The test case couldn't be deleted.")
+  tab.click("Restore")
+  expect rows(tab) == [lower_row, "2. Touch as drawn Inbox Not saved Card swipe Card swipe"]
+}
+
 const titles: List<Text> = [lower, "Path turned 5° clockwise"]
 
 type Which = Int where 0 <= it <= 1
@@ -108,14 +146,25 @@ fn expect_the_truth(tab: BrowserTab) {
   expect unmarked.size == kept.size and kept.all(name => unmarked.any(row => row.contains(name)))
 }
 
-test "whatever two tabs do as storage fills and clears, only what's stored looks saved" (
-  turns: [Turn; 6],
-) {
+// Each step is taken in each tab, with room and without, in an order that the seed gives.
+fn shuffled_turns(seed: u64) -> List<Turn> {
+  var turns = List<Turn>(), generator = random.new(seed)
+  for step in [Step.save(0), :save(1), :delete, :restore, :import_file] {
+    for tab in 0..=1 {
+      for is_full in [false, true] { turns.push(Turn { tab, step, is_full }) }
+    }
+  }
+
+  generator.shuffle(edit turns)
+  turns
+}
+
+test "whatever two tabs do as storage fills and clears, only what's stored looks saved" {
   set_time_limit(120s)
   file = file_text([Case("A swipe", Example.inbox.trial)])
   tabs = [open_tab("/"), open_tab("/")]
   for tab in tabs { searched(tab) }
-  for turn in turns {
+  for turn in shuffled_turns(each(1, 2, 3)) {
     before = stored_names(tabs[0])
     take_turn(tabs[turn.tab], turn, file)
     expect turn.step is :delete or before.all(name => stored_names(tabs[0]).has(name))

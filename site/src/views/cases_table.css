@@ -1,8 +1,8 @@
 .buttons { display: flex; flex-wrap: wrap; gap: 4px; margin-bottom: 8px }
-.buttons > button:first-child { margin-right: auto }
+.buttons > :global(button:first-child) { margin-right: auto }
 .alert { margin-bottom: 8px }
 
-.case { display: grid; white-space: normal }
+.case { display: grid; justify-items: start; white-space: normal }
 .case small { color: var(--muted-foreground) }
 .winner, .with-edits, .actions { display: inline-flex; align-items: center; gap: 6px }
 .winner { white-space: normal; text-align: start }

@@ -13,6 +13,7 @@ import ../state/nearby
 import ../state/playback
 import ../state/saved_cases
 import ./inputs { IconButton }
+import ./save_button { SaveButton }
 import ./tones { outcome_tones }
 
 data Line { number: Int, name: Text, saved: Text, now: Text, is_changed: Bool = false }
@@ -55,14 +56,12 @@ pub view CasesTable() {
 
 view Buttons() {
   <div class="buttons">
-    <button
+    <SaveButton
+      preview={Preview { title: "Touch as drawn", trial: editor.own }}
+      save="Save my touch"
+      saved="Save my touch"
       class="small"
-      disabled={saved_cases.has(editor.own)}
-      on.click={saved_cases.save(Preview { title: "Touch as drawn", trial: editor.own })}
-    >
-      <Icon name={icons.bookmark_plus}/>
-      "Save my touch"
-    </button>
+    />
     <uploads.FileButton
       class="ghost small"
       accept=".json,application/json"
@@ -88,6 +87,13 @@ view CaseCell(line: Line, case: Case, field: Str) {
   match field {
     "name" => <span class="case">
       "{line.number}. {line.name}" <small>{case.trial.scene.name}</small>
+      if saved_cases.standing(case.trial) is :not_saved {
+        <SaveButton
+          preview={Preview { title: case.name, trial: case.trial }}
+          class="small"
+          aria-label="Case {line.number} is not saved. Try again"
+        />
+      }
     </span>
     "saved" => <Winner scene={case.trial.scene} winners={case.winners}/>
     "now" if line.now.is_empty() => <span class="muted">"Another screen"</span>

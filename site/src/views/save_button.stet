@@ -2,12 +2,23 @@ import icons { Icon }
 import ../rules/preview { Preview }
 import ../state/saved_cases
 
-// Saves a touch as a test case, and then says that it has.
-pub view SaveButton(preview: Preview, ...button) {
-  live is_saved = saved_cases.has(preview.trial)
+const retry_tip = "Not saved, so a reload would lose it. Export it, or make room and press to try again."
 
-  <button disabled={@is_saved} on.click={saved_cases.save(preview)} ...>
-    <Icon name={if @is_saved { icons.check } else { icons.bookmark_plus }}/>
-    if @is_saved { "Saved" } else { "Save" }
+// Saves a touch as a test case, and then says whether it could.
+pub view SaveButton(preview: Preview, save: Str = "Save", saved: Str = "Saved", ...button) {
+  live standing = saved_cases.standing(preview.trial)
+
+  <button
+    class.not-saved={@standing is :not_saved}
+    data-tip={if @standing is :not_saved { retry_tip } else { none }}
+    disabled={@standing is :saved}
+    on.click={saved_cases.save(preview)}
+    ...
+  >
+    match @standing {
+      :absent => { <Icon name={icons.bookmark_plus}/> {save} }
+      :not_saved => { <Icon name={icons.rotate_cw}/> "Not saved" }
+      :saved => { <Icon name={icons.check}/> {saved} }
+    }
   </button>
 }

@@ -1,0 +1,1 @@
+.not-saved, .not-saved:hover { color: var(--destructive) }
