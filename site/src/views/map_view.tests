@@ -49,6 +49,14 @@ test "the map's rows and columns go the way that its labels say" {
   expect [-2, 1, 2].map(column => tone_at(tab, column, 0)) == [double, double, single]
 }
 
+test "a tile that nobody wins says so in its caption, without a capital" {
+  tab = open_example("Start from a blank screen")
+  searched(tab)
+  tab.point_at(map, 1.5, 0.5)
+  expect tab.texts(css(".outcome-map .caption")) == ["Path turned 2° clockwise: nobody wins."]
+  expect tab.texts(css(".legend li")) == ["Nobody 100%"] and verdict(tab) == "Nobody wins"
+}
+
 test "a case saved from a tile has the winner that the tile showed" {
   (column, tone, winner) = each((2, "tone-1", "Card swipe"), (3, "tone-2", "List scroll"))
   tab = open_tab("/")

@@ -118,5 +118,5 @@ test "the rating follows the nearest miss" {
   tab = open_tab("/")
   tab.store(:local, "trial", json.encode(Trial { scene, touch }))
   searched(tab)
-  expect tab.texts(css(".narrowness")) == ["{expected}, and Nobody wins."]
+  expect tab.texts(css(".narrowness")) == ["{expected}, and nobody wins."]
 }
