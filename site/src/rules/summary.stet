@@ -13,6 +13,11 @@ pub fn headline(scene: Scene, outcome: Outcome) -> Text {
   "{names(scene, outcome)} {if outcome.size > 1 { "win" } else { "wins" }}"
 }
 
+// The headline for the middle of a sentence, where only a control's name keeps its capital.
+pub fn clause(scene: Scene, outcome: Outcome) -> Text {
+  if outcome.is_empty() { "nobody wins" } else { headline(scene, outcome) }
+}
+
 // Says how far ahead the winner was, or why there's none.
 pub fn margin(scene: Scene, contest: Contest) -> Text {
   win = first_win(contest) else return why_nobody_wins(contest)

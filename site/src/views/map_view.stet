@@ -3,7 +3,7 @@ import icons { Icon }
 import ../rules/nudge { Knob, broad_knobs }
 import ../rules/nudge_names { ends, knob_name }
 import ../rules/outcome_map { Cell, Survey, half_height, half_width, shares }
-import ../rules/summary { headline, names }
+import ../rules/summary { clause, names }
 import ../state/dragging
 import ../state/editor
 import ../state/mapping
@@ -138,7 +138,7 @@ fn cell_under(event: PointerEvent) -> Cell {
 fn caption(survey: Survey, pointed: Cell?) -> Text {
   if survey.tiles.first_where(it => it.cell == pointed) is some(tile)
       and survey.preview_of(tile.cell) is some(preview) {
-    return "{preview.title}: {headline(survey.trial.scene, tile.outcome)}."
+    return "{preview.title}: {clause(survey.trial.scene, tile.outcome)}."
   }
 
   "The dot is your touch. Click a tile to preview it."

@@ -1,6 +1,6 @@
 // Says who wins the touch, and how narrowly.
 import ../rules/search { Findings }
-import ../rules/summary { headline, margin }
+import ../rules/summary { clause, headline, margin }
 import ../rules/preview { Preview }
 import ../state/editor
 import ../state/nearby
@@ -34,7 +34,7 @@ view Narrowness(findings: Findings) {
   <p class="narrowness" aria-busy={nearby.is_searching}>
     <strong class="badge is-{@rating.name}">{@rating.label}</strong>
     if findings.misses.first() is some(miss) {
-      " {findings.preview_of(miss).title}, and {headline(findings.trial.scene, miss.outcome)}."
+      " {findings.preview_of(miss).title}, and {clause(findings.trial.scene, miss.outcome)}."
     } else {
       " No single nudge within reach changes this."
     }
