@@ -123,6 +123,7 @@ This is a model of its own, in the spirit of iOS's and Android's, and not a copy
 - Each gesture that you add gets a random serial number. So one that's deleted and added again is another gesture, as is a colleague's look-alike, and one that Undo brings back is the same.
 - The page can't tell a rename from a replacement that was made before it kept serial numbers and former names. There a case goes by its winners' ids, kinds and control names: such a rename marks it, and such a replacement under the same name doesn't.
 - There are eight colors, which go by the order of the gestures. A candidate takes a free one if a rival has its own, so in a large scene an edit or a preview can recolor it, all over the page at once. Gestures that aren't both candidates may share a color, and so may candidates when there are over eight.
+- When nobody wins, the rating keeps its word and is gray, whichever rating it is.
 - A lead is how much later the winner could have fired and still been first, so there's none over a gesture that waits for it.
 - A recording takes a pointer that's silent for over 50 ms to be at rest. After the last lift, it waits 150 ms more than the scene's longest gap between taps, and at least 400 ms.
 

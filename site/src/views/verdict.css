@@ -15,6 +15,7 @@ p { margin: 2px 0 0 }
 .footer :global(button) { border: 1px solid var(--border); background: var(--card) }
 
 .badge { margin-right: 3px; background: var(--foreground); color: var(--card) }
+.is-neutral { background: var(--tone-0) }
 .is-knife_edge { background: var(--destructive) }
 .is-narrow { background: var(--warning) }
 .is-comfortable, .is-clear { background: var(--success) }

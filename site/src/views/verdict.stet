@@ -30,9 +30,10 @@ pub view Verdict() {
 
 view Narrowness(findings: Findings) {
   live rating = findings.rating()
+  live look: HtmlName = if editor.outcome.is_empty() { "is-neutral" } else { "is-{@rating.name}" }
 
   <p class="narrowness" aria-busy={nearby.is_searching}>
-    <strong class="badge is-{@rating.name}">{@rating.label}</strong>
+    <strong class="badge {@look}">{@rating.label}</strong>
     if findings.misses.first() is some(miss) {
       " {findings.preview_of(miss).title}, and {clause(findings.trial.scene, miss.outcome)}."
     } else {
