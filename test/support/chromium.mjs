@@ -48,7 +48,7 @@ function prepare(trial) {
     .observe({ type: "longtask" });
 }
 
-function pageOf(evaluate) {
+function pageOf(evaluate, picture) {
   const texts = (selector) =>
     evaluate((it) => [...document.querySelectorAll(it)].map((found) => found.textContent.trim()), selector);
 
@@ -69,6 +69,8 @@ function pageOf(evaluate) {
 
   return {
     evaluate,
+    // A PNG of a box in the window, in base 64.
+    picture,
     texts,
     until,
     click: (label) => until(10, `the button ${label}`, () => evaluate(press, label)),
@@ -101,10 +103,13 @@ export async function withPage(site, { trial = null, hasWorkers = true }, steps)
     await send("Page.enable", {}, sessionId);
     await send("Page.addScriptToEvaluateOnNewDocument", { source: call(prepare, trial) }, sessionId);
     await send("Page.navigate", { url: `http://127.0.0.1:${server.address().port}/` }, sessionId);
-    const page = pageOf(async (code, argument) => {
+    const evaluate = async (code, argument) => {
       const options = { expression: call(code, argument), returnByValue: true };
       return (await send("Runtime.evaluate", options, sessionId)).result.value;
-    });
+    };
+    const picture = async (box) =>
+      (await send("Page.captureScreenshot", { clip: { ...box, scale: 1 } }, sessionId)).data;
+    const page = pageOf(evaluate, picture);
     await page.until(30, "the page", async () => (await page.texts(".verdict h2")).length > 0);
     await steps(page);
   }
