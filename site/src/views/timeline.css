@@ -5,12 +5,13 @@
 
 .ruler { align-items: end; padding-block: 0; background: var(--muted) }
 .hint { align-self: center; color: var(--muted-foreground); font-size: 12px }
-.ticks { position: relative; height: 28px }
+.ticks { position: relative; height: 32px }
 
+/* The numbers are along the top, and the knob passes under them. */
 .ticks span {
   position: absolute;
   bottom: 0;
-  padding: 0 0 3px 4px;
+  padding: 0 0 17px 4px;
   border-left: 1px solid var(--input);
   color: var(--muted-foreground);
   font-size: 11px;
@@ -30,22 +31,22 @@ input {
   cursor: ew-resize;
 }
 
-input::-webkit-slider-runnable-track { height: 28px; background: none; box-shadow: none }
+input::-webkit-slider-runnable-track { height: 32px; background: none; box-shadow: none }
 input::-moz-range-track { background: none }
 input::-moz-range-progress { background: none }
 
 input::-webkit-slider-thumb {
   appearance: none;
   width: 14px;
-  height: 22px;
-  margin-top: 6px;
+  height: 14px;
+  margin-top: 18px;
   border: 0;
   border-radius: 3px;
   background: var(--playhead);
   box-shadow: none;
-  clip-path: polygon(0 0, 100% 0, 100% 60%, 50% 100%, 0 60%);
+  clip-path: polygon(0 0, 100% 0, 100% 50%, 50% 100%, 0 50%);
 }
 
-input::-moz-range-thumb { width: 14px; height: 22px; border: 0; border-radius: 3px; background: var(--playhead) }
+input::-moz-range-thumb { width: 14px; height: 14px; border: 0; border-radius: 3px; background: var(--playhead); transform: translateY(9px) }
 
 .no-candidates { margin: 0; padding: 20px; border-top: 1px solid var(--border); color: var(--muted-foreground); text-align: center }
