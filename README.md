@@ -6,20 +6,9 @@ It's written in Stet, whose pages are experimental. It has only been tried in Ch
 
     stet run --watch    # serves it at http://127.0.0.1:8080, with Node 22.15 or later
     stet test           # runs the tests, many of them in Chromium
-    stet test --scripts # also runs the built site at its limits
+    stet test --scripts # also runs the built site, at its limits too
     stet prove          # proves the claims
     stet release        # writes the site to site/dist
-
-## Open questions
-
-The brief doesn't settle these. Each says what the page does today.
-
-- **Should work outlast a crash?** A browser that's killed loses its latest saves, even those marked "Saved". Storage that survives this exists, but what people have stored would have to be moved to it.
-- **Should two winners ever share a color?** There are eight colors, so the first gesture and the ninth look alike, and the map then shows no line between them. Its legend and caption still tell them apart. It could draw borders between outcomes.
-- **Does being beaten count as failing?** It does here, so a gesture that waits may fire once a third has beaten the one that it waits for. Otherwise it would go on waiting for that one's own failure.
-- **Must the taps of a double tap be near each other?** Here they only have to be on the same control, though phones limit the distance. That would be one more threshold.
-- **Should renaming a control mark its cases "Changed"?** It does, since ids are used again and a renamed control can't be told from a new one. Gestures would need ids that are never reused.
-- **Is the search quick enough at the limits?** See "What a large scene costs".
 
 ## Using it
 
@@ -90,9 +79,9 @@ If the stored trial can't be read, or the list of cases as a whole, the page say
 - That only what's in storage looks saved, as two tabs save, delete, restore and import while storage fills and clears. test/full_storage.mjs fills a real browser's.
 - That no kind of edit to a replayed case replaces your own work without asking.
 - The titles of near misses, the map's axes and percentages, editing, recording, undo, and all that the page draws and says.
-- That the page stays responsive during a search, in test/limits.mjs.
+- That the page stays responsive during a search, in test/limits.mjs, and that the playhead's knob hides no number, in test/ruler.mjs.
 
-slow/planted.py plants 32 mistakes, one at a time, and sees that a test or a proof catches each.
+slow/planted.py plants 40 mistakes, one at a time, and sees that a test or a proof catches each.
 
 ## What a large scene costs
 
@@ -108,7 +97,7 @@ They run in a worker, so you can go on working, and an edit starts them again. T
 
 Saved cases are replayed on the page's own thread, whenever they change, and after each edit while their table shows. With 200 cases of the second trial that's a pause of 0.2 seconds, and with 100 of the third it's 1 to 2 seconds.
 
-## Choices where the brief is silent
+## Choices and limits
 
 This is a model of its own, in the spirit of iOS's and Android's, and not a copy of either.
 
@@ -117,6 +106,7 @@ This is a model of its own, in the spirit of iOS's and Android's, and not a copy
 - Fingers are read every millisecond, to a tenth of a point or a degree. A goal is met when it's reached, and a limit is broken when it's passed. In one millisecond, failures come first, and a tie goes to the innermost control and then to the gesture that's listed first.
 - A swipe's angle is judged once, when it has gone far enough. A scroll counts only travel along its axis, and ignores other fingers. A second finger fails a tap, a hold or a swipe.
 - "Farthest apart" is measured from one tap's landing to the next's. It's 100 pt in the examples and in new gestures, and work that was stored or exported without it has no limit. A finger that lands while the last is still down fails the gesture as a second finger, however far away it is.
+- Being beaten counts as failing, so a gesture that waits may fire once a third has beaten the one that it waits for.
 - Running together goes both ways, and doesn't chain. Gestures may be made to wait for one another, and the page then shows the deadlock.
 - Nudges reach 30°, half of the pace or the length, 30 pt for the whole touch, 20 pt for a keyframe, and 120 ms. Keyframes stay on whole points of the screen, and a title says so if the edge stopped one, since that bends the path. A touch that would run off the timeline is slid back onto it. A nudge isn't tried if keyframes would meet, or the touch would last over 4 seconds. With two fingers only the second is delayed, either way, since that's the same as moving the first.
 - A case is compared with your edits only while your screen has the same name as its own. It's marked "Changed" if other gestures win, or a winner's kind has changed, as from a double tap to a triple. Renaming a control doesn't mark it.
@@ -125,6 +115,8 @@ This is a model of its own, in the spirit of iOS's and Android's, and not a copy
 - There are eight colors, which go by the order of the gestures. A candidate takes a free one if a rival has its own, so in a large scene an edit or a preview can recolor it, all over the page at once. Gestures that aren't both candidates may share a color, and so may candidates when there are over eight.
 - When nobody wins, the rating keeps its word and is gray, whichever rating it is.
 - A lead is how much later the winner could have fired and still been first, so there's none over a gesture that waits for it.
+- "Saved" means that a case is in the browser's storage, and outlasts a reload. A browser that's killed may still lose its last few seconds of saves.
+- The search tries every nudge, however long that takes. It can be minutes at the limits, as "What a large scene costs" says.
 - A recording takes a pointer that's silent for over 50 ms to be at rest. After the last lift, it waits 150 ms more than the scene's longest gap between taps, and at least 400 ms.
 
 ## The code

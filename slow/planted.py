@@ -42,6 +42,18 @@ MISTAKES = {
          "<SaveButton preview={preview}", "<SaveButton preview={Preview { ..preview, trial: editor.own }}"),
         ("the map is upside down", "views/map_view.stet", "y={tile.cell.row}", "y={-tile.cell.row}"),
         ("the outline is on another tile", "views/map_view.stet", "x={@clicked.column}", "x={@clicked.row}"),
+        ("a border is drawn on a tile's far side", "views/map_view.stet",
+         "x1={border.neighbor.column}", "x1={border.cell.column}"),
+    ],
+    "views/cases_table.tests": [
+        ("every new gesture has the same serial", "views/gestures_panel.stet",
+         "random_id(1_000_000_000_000_000)", "random_id(1)"),
+        ("the form forgets a control's first name", "views/control_form.stet",
+         "control.renamed(value)", "Control { ..control, name: value }"),
+    ],
+    "state/saved_cases.tests": [
+        ("the page believes the slot that it writes", "state/saved_cases.stet",
+         "@stored.value.verified()", "@writer.value.verified()"),
     ],
     "rules": [
         ("shorter and longer are swapped", "rules/nudge_names.stet", '("shorter", "longer")', '("longer", "shorter")'),
@@ -65,6 +77,14 @@ MISTAKES = {
         ("a hold fires early", "rules/recognizer.stet", ">= hold.wait", ">= hold.wait - 1"),
         ("a double tap gives up as soon as no second tap is coming", "rules/recognizer.stet",
          "if pause >= tap.gap {", "if pause >= tap.gap or index == fingers.size {"),
+        ("a third tap is measured from the first", "rules/recognizer.stet",
+         "is_too_far(tap, fingers[index - 1], finger)", "is_too_far(tap, fingers[0], finger)"),
+        ("taps may not be exactly the limit apart", "rules/recognizer.stet",
+         "finger) > F64(limit)", "finger) >= F64(limit)"),
+        ("a preview recolors one's own candidates", "rules/palette.stet",
+         "mine.size > tone_count or not mine.has(id)", "mine.size > 1 or not mine.has(id)"),
+        ("the map has no borders between its rows", "rules/outcome_map.stet",
+         "@row == cell.row + 1 and", "@row == cell.row + 100 and"),
         ("a gesture that's going to fail isn't beaten", "rules/arena.stet",
          "if fates[i] is :open and is_shut_out(", "if fates[i] is :open and rival.matches() and is_shut_out("),
         ("each winner is named twice", "rules/replay.stet", "ids.sorted()", "(ids + ids).sorted()"),
