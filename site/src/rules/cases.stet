@@ -36,7 +36,8 @@ pub fn Case.agrees_with(self, scene: Scene, winners: Outcome) -> Bool {
   winners == @winners and winners.all(id => is_same_gesture(@trial.scene, scene, id))
 }
 
-// Two gestures that have no serial may be unrelated, so the control has to match by name too.
+// Two gestures that have no serial may be unrelated, so their controls have to match by name too.
+// Older work may have been renamed with no record of it, and then only the present names can match.
 fn is_same_gesture(then: Scene, now: Scene, id: Id) -> Bool {
   (a, b) = (then.gesture(id), now.gesture(id))
   (on_a, on_b) = (then.control_of(id), now.control_of(id))

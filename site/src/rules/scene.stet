@@ -102,7 +102,10 @@ fn names_only_others(gesture: Gesture, gestures: [Gesture]) -> Bool {
 
 pub fn Scene.control(self, id: Id) -> read Control? { @controls.first_where(it => it.id == id) }
 pub fn Scene.gesture(self, id: Id) -> read Gesture? { @gestures.first_where(it => it.id == id) }
-pub fn Scene.control_of(self, gesture: Id) -> read Control? { @control((try @gesture(gesture)).control) }
+
+pub fn Scene.control_of(self, gesture: Id) -> read Control? {
+  @control((try @gesture(gesture)).control)
+}
 
 pub fn Scene.free_id(self) -> Id {
   var id = 1

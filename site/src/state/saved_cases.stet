@@ -39,6 +39,7 @@ pub fn standing(trial: Trial) -> Standing {
 
 fn is_among(trial: Trial, cases: [Case]) -> Bool { cases.any(case => case.trial == trial) }
 
+// `set` replaces whatever is stored, so this starts from the newest, even if no tab has told of it.
 fn change_stored(make_change: fn(edit Suite)) {
   @stored.read_again()
   var suite = copy @stored.value

@@ -26,11 +26,7 @@ pub view ControlForm(control: Control) {
   }
 
   <div class="control-form">
-    <NameField
-      label="Name"
-      name={control.name}
-      on.set={change(control.renamed(value))}
-    />
+    <NameField label="Name" name={control.name} on.set={change(control.renamed(value))}/>
     <label>
       "Look"
       <select value={control.look} on.change={change(Control { ..control, look: value })}>

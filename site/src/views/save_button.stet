@@ -2,7 +2,8 @@ import icons { Icon }
 import ../rules/preview { Preview }
 import ../state/saved_cases
 
-const retry_tip = "Not saved, so a reload would lose it. Export it, or make room and press to try again."
+const retry_tip =
+  "Not saved, so a reload would lose it. Export it, or make room and press to try again."
 
 // Saves a touch as a test case, and then says whether it could.
 pub view SaveButton(preview: Preview, save: Str = "Save", saved: Str = "Saved", ...button) {
