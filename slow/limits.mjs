@@ -22,7 +22,8 @@ await time("largest", largest, async (page) => {
   const [promise] = await page.texts(".narrowness");
   await page.click("Show me");
   await page.until(10, "the preview", async () => (await page.texts(".preview")).length > 0);
-  assert.ok(promise.endsWith(`, and ${await page.texts(".verdict h2")}.`), promise);
+  assert.equal(promise, "Knife edge Finger 1 lands 2 pt lower, and nobody wins.");
+  assert.deepEqual(await page.texts(".verdict h2"), ["Nobody wins"]);
 });
 
 await time("slowest", slowest, async (page) => {
