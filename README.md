@@ -19,6 +19,8 @@ It opens on a card swipe that beats its list's scroll by 10 ms. **Examples** has
 3. **Change the app.** **Gestures** has the thresholds, and says which gestures wait for others or run with them. **Layout** adds, nests and moves controls.
 4. **Look at the near misses.** The list has the smallest nudges that change who wins, and the map tries two nudges at once. Click one to preview it. Editing a preview makes it your own, until you undo. If it isn't a nudge of your own trial, as when you replay a case, the page asks before it replaces your work.
 5. **Save some as test cases.** The table shows each one's winner when it was saved, beside its winner with your edits since. Cases can be exported and imported as JSON. One that the browser can't store is marked "Not saved", and lasts until you reload. Export it, or make room and press that mark to try again.
+6. **Say who should win each case,** in the table: some of your screen's gestures, or nobody. The case then "Passes" if exactly those win with your edits, and otherwise "Fails".
+7. **Apply a fix.** While a case fails, the page lists under the table every change of one threshold, one wait or one "may run together" that makes a failing case pass, and no passing case fail. Each threshold's slider marks the values at which all the cases would pass, so you can leave room to spare.
 
 Press `?` for the keys.
 
@@ -112,6 +114,14 @@ This is a model of its own, in the spirit of iOS's and Android's, and not a copy
 - A case is compared with your edits only while your screen has the same name as its own. It's marked "Changed" if other gestures win, or a winner's kind has changed, as from a double tap to a triple. Renaming a control doesn't mark it.
 - Each gesture that you add gets a random serial number. So one that's deleted and added again is another gesture, as is a colleague's look-alike, and one that Undo brings back is the same.
 - The page can't tell a rename from a replacement that was made before it kept serial numbers and former names. There a case goes by its winners' ids, kinds and control names: such a rename marks it, and such a replacement under the same name doesn't.
+- A case counts if it has a "Should win" and your screen has the same name as its own. One from another screen keeps its "Should win", which can be cleared or set to nobody, but can't be given your screen's gestures.
+- "Should win" knows a gesture as "Changed" does. So one that's deleted, or whose number of taps has changed, is gone. The case then fails, and has no fix, until Undo brings the gesture back or you untick it. Unticking the last gesture clears "Should win".
+- Importing or restoring a case that you already have fills in a missing "Should win", and never replaces yours. Two disagree only if they name different gestures, so a rename doesn't count.
+- A change to "Should win" that the browser can't store is marked "Not saved", as a case is. It counts, and is exported, until you reload or another tab changes that case's "Should win".
+- Fixes leave out directions and the number of taps, and never add a wait that closes a circle of waits. The slider for the number of taps has no marks.
+- A threshold's row gives those of its fixes that have the most passes, and "Apply" takes the nearest, or the lower in a tie. "No limit" counts as 401.
+- Fixes go by the most passes. Then thresholds come first, by the smallest change as a share of the present value, and then waits, and then running together. Other ties go by the order of the gestures.
+- Totals, fixes and marks are about your own screen. The marks are hidden while a preview has another screen's name, or any gesture that's set differently from yours.
 - There are eight colors, which go by the order of the gestures. A candidate takes a free one if a rival has its own, so in a large scene an edit or a preview can recolor it, all over the page at once. Gestures that aren't both candidates may share a color, and so may candidates when there are over eight.
 - When nobody wins, the rating keeps its word and is gray, whichever rating it is.
 - A lead is how much later the winner could have fired and still been first, so there's none over a gesture that waits for it.
