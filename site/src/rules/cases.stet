@@ -1,6 +1,7 @@
 // Test cases. Each has its own copy of the scene, so no later edit can change how it replays.
 import json { Json, RawJson }
 import ./gesture { Id }
+import ./identity { identify }
 import ./layout { with_control }
 import ./nudge { Knob }
 import ./outcome_map { Cell, Survey, Tile }
@@ -8,17 +9,34 @@ import ./preview { Preview }
 import ./replay { Outcome, Trial, outcome }
 import ./scene { Control, Name, Scene, ids_differ }
 import ./search { Direction, Findings, NearMiss, nearest_miss }
+import ./should_win { ShouldWin }
 
 // The page shows, replays and exports only these, and each reproduces its stated outcome.
-pub type Case { pub readonly name: Text, pub readonly trial: Trial, pub readonly winners: Outcome }
+pub type Case {
+  pub readonly name: Text,
+  pub readonly trial: Trial,
+  pub readonly winners: Outcome,
+  pub readonly should_win: ShouldWin? = none,
+}
   claim @winners == outcome(@trial.scene, @trial.touch)
 
 pub fn Case.new(name: Str, take trial: Trial) -> Case {
-  claim result.name == name and identical(result.trial, trial)
+  claim result.name == name and identical(result.trial, trial) and result.should_win is none
 
   winners = outcome(trial.scene, trial.touch)
   Case { name, trial, winners }
 }
+
+// Who should win has no bearing on how the case replays.
+pub fn Case.wanting(self, should_win: ShouldWin?) -> Case {
+  claim result.name == @name and identical(result.trial, @trial) and result.winners == @winners
+  claim result.should_win == should_win
+
+  Case { ..self, should_win }
+}
+
+// Only such a case is compared with a scene.
+pub fn Case.belongs_to(self, scene: Scene) -> Bool { @trial.scene.name == scene.name }
 
 // Whether the winners on an edited scene are those that the case was saved with.
 pub fn Case.agrees_with(self, scene: Scene, winners: Outcome) -> Bool {
@@ -36,14 +54,8 @@ pub fn Case.agrees_with(self, scene: Scene, winners: Outcome) -> Bool {
   winners == @winners and winners.all(id => is_same_gesture(@trial.scene, scene, id))
 }
 
-// Two gestures that have no serial may be unrelated, so their controls have to match by name too.
-// Older work may have been renamed with no record of it, and then only the present names can match.
 fn is_same_gesture(then: Scene, now: Scene, id: Id) -> Bool {
-  (a, b) = (then.gesture(id), now.gesture(id))
-  (on_a, on_b) = (then.control_of(id), now.control_of(id))
-  a?.serial == b?.serial
-    and a?.rule.name() == b?.rule.name()
-    and (on_a?.first_name() == on_b?.first_name() or on_a?.name == on_b?.name)
+  if identify(then, id) is some(gesture) { gesture.is_in(now) } else { identify(now, id) is none }
 }
 
 // Renaming a control doesn't mark a case that still has its winners.
@@ -100,17 +112,20 @@ pub proof fn keeps_mapped_outcome(survey: Survey, tile: Tile) {
 }
 
 // A case as it's written in the browser's storage or in a file, where anyone may have changed it.
-pub data Record { name: Text, winners: Outcome, trial: Trial }
+pub data Record { name: Text, winners: Outcome, trial: Trial, should_win: ShouldWin? = none }
 pub Record is Json
 
-pub fn Case.record(self) -> Record { Record { name: @name, winners: @winners, trial: @trial } }
+pub fn Case.record(self) -> Record {
+  Record { name: @name, winners: @winners, trial: @trial, should_win: @should_win }
+}
 
 // Replays the record, and returns none if it doesn't end as it says.
 pub fn Record.verified(self) -> Case? {
   claim (result is none) == (@winners != outcome(@trial.scene, @trial.touch))
   claim if result is some(case) { case.winners == @winners and identical(case.trial, @trial) }
+  claim if result is some(case) { case.should_win == @should_win }
 
-  case = Case(@name, @trial)
+  case = Case(@name, @trial).wanting(@should_win)
   if case.winners == @winners { case } else { none }
 }
 

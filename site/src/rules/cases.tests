@@ -32,8 +32,11 @@ test "near misses come back from a file with the outcomes that the search gave" 
     == misses.map(miss => (miss.touch, miss.outcome))
 }
 
-test "any case comes back unchanged from a file and from storage" (name: Text) {
-  case = Case(name, any_trial())
+test "any case comes back unchanged from a file and from storage" (
+  name: Text,
+  should_win: ShouldWin?,
+) {
+  case = Case(name, any_trial()).wanting(should_win)
   expect read_suite(file_text([case]))?.verified() == [case]
   expect read_suite(stored_text(Suite { cases: [case.record()] }))?.verified() == [case]
 }
