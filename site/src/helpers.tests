@@ -1,5 +1,6 @@
 import json
 import test_tabs { BrowserTab, becomes_true, css, open_blank_tab, open_tab }
+import ./rules/cases { Case, file_text }
 import ./rules/examples { Example }
 import ./rules/gesture { Gesture, Tap }
 import ./rules/replay { Trial }
@@ -57,8 +58,32 @@ pub fn searched(tab: BrowserTab) {
   expect becomes_true(10s, () => tab.count(css("[aria-busy=true]")) == 0)
 }
 
-// These two need the table of test cases to be showing.
-pub fn rows(tab: BrowserTab) -> List<Text> { tab.texts(css("tbody tr")) }
+// The rest need the table of test cases to be showing. This has each row's first three cells.
+pub fn rows(tab: BrowserTab) -> List<Text> {
+  tab.texts(css("tbody td:nth-child(-n+3)")).chunks(3).list().map(cells => cells.join(" "))
+}
+
+pub fn wanted(tab: BrowserTab) -> List<Text> { tab.texts(css(".wanted")) }
+pub fn total(tab: BrowserTab) -> Text { tab.texts(css(".total")).join("") }
+
+// Picks from a case's "Should win" menu.
+pub fn pick_winners(tab: BrowserTab, number: Int, items: [Str]) {
+  tab.click("Should win case {number}")
+  for item in items { tab.click(css("[role=menu] button", text: item)) }
+  if tab.count(css("[role=menu]")) > 0 { tab.press("escape") }
+}
+
+// Opens the table on these cases, in a browser that has the trial and nothing else.
+pub fn open_cases(trial: Trial, cases: [Case]) -> BrowserTab {
+  tab = open_blank_tab()
+  tab.store(:local, "trial", json.encode(trial))
+  tab.store(:local, "cases", file_text(cases))
+  tab.visit("/")
+  show_cases(tab)
+  tab
+}
+
+pub fn show_cases(tab: BrowserTab) { tab.click(css("[role=tab]", showing: "Test cases")) }
 
 pub fn import_text(tab: BrowserTab, text: Str) {
   tab.add_file("cases.json", "application/json", text.bytes)

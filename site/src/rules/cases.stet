@@ -191,6 +191,20 @@ pub fn Suite.add(edit self, case: Case) -> Bool {
   true
 }
 
+// Gives the record of that case's trial its "Should win".
+pub fn Suite.set_should_win(edit self, case: Case) {
+  claim @cases.size == old @cases.size and every i, record in old @cases {
+    should_win = if record.trial == case.trial { case.should_win } else { record.should_win }
+    identical(@cases[i], Record { ..record, should_win })
+  }
+
+  claim identical(@damaged, old @damaged)
+
+  for edit record in @cases {
+    if record.trial == case.trial { record.should_win = case.should_win }
+  }
+}
+
 pub fn Suite.remove(edit self, trial: Trial) {
   claim identical(@cases, (old @cases).filter(record => record.trial != trial))
   claim identical(@damaged, old @damaged)

@@ -27,6 +27,9 @@ pub live steady: Trial = @preview?.trial else @saved.value
 // What's being worked on, apart from any preview.
 pub live own: Trial = @draft else @saved.value
 
+// One's own screen. A draft of a preview's doesn't count as that, unless the two were the same.
+pub live own_scene = if @steady.scene == @saved.value.scene { @own.scene } else { @saved.value.scene }
+
 // A draft that changed nothing would pass a preview off as one's own.
 tested claim @draft != @steady
 

@@ -5,20 +5,32 @@ import widgets/toasts
 import ../rules/cases { Case, Suite, file_text, read_suite, stored_text }
 import ../rules/preview { Preview }
 import ../rules/replay { Trial }
+import ../rules/should_win { ShouldWin }
 
 // A slot keeps a change that it couldn't store, and stops following other tabs until it has. So the
 // page writes through one slot and reads through another, which only ever has what's in storage.
-live stored = storage.slot("cases", Suite { cases: [] }, from_text: read_suite)
+live stored = storage.slot(
+  "cases",
+  Suite { cases: [] },
+  from_text: read_suite,
+  on.outside_change: forget_overtaken(),
+)
 
 live writer =
   storage.slot("cases", Suite { cases: [] }, from_text: read_suite, to_text: stored_text)
 
 live saved: List<Case> = @stored.value.verified()
 
-// The cases that the browser wouldn't store, which last until the page is reloaded.
-var unsaved: List<Case> = []
+// A case that the browser wouldn't store, or whose "Should win" it wouldn't. `replaces` is the
+// "Should win" that storage had for it at the time.
+data Unsaved { case: Case, replaces: ShouldWin? }
 
-pub live all: List<Case> = @saved + @unsaved.filter(case => not is_among(case.trial, @saved))
+// These last until the page is reloaded.
+var unsaved: List<Unsaved> = []
+live unsaved_cases = @unsaved.map(it => it.case)
+
+pub live all: List<Case> = @saved.map(case => case_of(case.trial, @unsaved_cases) else case)
+  + @unsaved_cases.filter(case => not is_among(case.trial, @saved))
 
 // Entries that can't be read or don't reproduce are left in storage, in case someone wants to mend
 // them.
@@ -28,16 +40,26 @@ pub live is_unreadable = @stored.is_unreadable
 pub type Standing = absent | not_saved | saved
 
 pub fn standing(trial: Trial) -> Standing {
-  if is_among(trial, @saved) {
-    :saved
-  } else if is_among(trial, @unsaved) {
+  if is_among(trial, @unsaved_cases) {
     :not_saved
+  } else if is_among(trial, @saved) {
+    :saved
   } else {
     :absent
   }
 }
 
 fn is_among(trial: Trial, cases: [Case]) -> Bool { cases.any(case => case.trial == trial) }
+
+fn case_of(trial: Trial, cases: [Case]) -> Case? { cases.first_where(case => case.trial == trial) }
+
+// Forgets what has since been stored, and a "Should win" that another tab has since changed.
+fn forget_overtaken() {
+  @unsaved = @unsaved.filter(it => {
+    kept = case_of(it.case.trial, @saved) else return true
+    kept.should_win != it.case.should_win and kept.should_win == it.replaces
+  })
+}
 
 // `set` replaces whatever is stored, so this starts from the newest, even if no tab has told of it.
 fn change_stored(make_change: fn(edit Suite)) {
@@ -51,32 +73,44 @@ fn change_stored(make_change: fn(edit Suite)) {
 
 pub fn save(preview: Preview) { _ = add_all([Case.of(preview)]) }
 
+pub fn set_should_win(case: Case, should_win: ShouldWin?) { _ = store([case.wanting(should_win)]) }
+
 // Returns how many of them weren't stored before.
 fn add_all(cases: [Case]) -> Int {
+  @stored.read_again()
+  store(cases.map(case => case_of(case.trial, @all) else case))
+}
+
+// Stores the cases just as they are, and returns how many were new to storage.
+fn store(cases: [Case]) -> Int {
   var added = 0
   change_stored(suite => {
     for case in cases {
-      if suite.add(case) { added += 1 }
+      if suite.add(case) { added += 1 } else { suite.set_should_win(case) }
     }
   })
 
-  @unsaved = @unsaved.filter(case => standing(case.trial) is :not_saved)
   for case in cases {
-    if standing(case.trial) is :absent { @unsaved.push(case) }
+    attempt = Unsaved { case, replaces: case_of(case.trial, @saved)?.should_win }
+    match @unsaved.find_where(it => it.case.trial == case.trial) {
+      some(position) => @unsaved[position] = attempt
+      none => @unsaved.push(attempt)
+    }
   }
 
+  forget_overtaken()
   added
 }
 
 pub action remove(case: Case) {
   overlap if running
 
-  @unsaved.retain(other => other.trial != case.trial)
   change_stored(suite => suite.remove(case.trial))
-  if standing(case.trial) is :saved {
+  if is_among(case.trial, @saved) {
     return toasts.show("The test case couldn't be deleted.", kind: :error)
   }
 
+  @unsaved.retain(it => it.case.trial != case.trial)
   if await toasts.show_with_button("Test case deleted.", "Restore") { _ = add_all([case]) }
 }
 

@@ -1,6 +1,6 @@
 import random
 import test_tabs { BrowserTab, css, open_tab }
-import ../helpers { import_text, rows, searched }
+import ../helpers { import_text, pick_winners, rows, searched, show_cases, total, wanted }
 import ../rules/examples { Example }
 
 with test_tabs
@@ -116,11 +116,9 @@ fn stored_names(tab: BrowserTab) -> List<Text> {
   read_suite(tab.stored(:local, "cases") else "")?.cases.map(record => record.name) else []
 }
 
-fn show_table(tab: BrowserTab) { tab.click(css("[role=tab]", showing: "Test cases")) }
-
 fn take_turn(tab: BrowserTab, turn: Turn, file: Str) {
   tab.set_storage_full(turn.is_full)
-  show_table(tab)
+  show_cases(tab)
   match turn.step {
     :save(which) => {
       tab.click("Near misses")
@@ -141,7 +139,7 @@ fn expect_the_truth(tab: BrowserTab) {
     expect (tab.texts("Save as a test case: {title}") == ["Saved"]) == kept.has(title)
   }
 
-  show_table(tab)
+  show_cases(tab)
   unmarked = rows(tab).filter(row => not row.contains("Not saved"))
   expect unmarked.size == kept.size and kept.all(name => unmarked.any(row => row.contains(name)))
 }
@@ -169,5 +167,46 @@ test "whatever two tabs do as storage fills and clears, only what's stored looks
     take_turn(tabs[turn.tab], turn, file)
     expect turn.step is :delete or before.all(name => stored_names(tabs[0]).has(name))
     for tab in tabs { expect_the_truth(tab) }
+  }
+}
+
+fn with_a_swipe_that_should_win() -> BrowserTab {
+  tab = open_tab("/")
+  show_cases(tab)
+  tab.click("Save my touch")
+  pick_winners(tab, 1, ["Card swipe"])
+  tab
+}
+
+test "a change to who should win that can't be stored says so, and can be tried again" {
+  (pick, shown) = each(("Nobody", "Nobody Fails"), ("Clear", "Not set"))
+  tab = with_a_swipe_that_should_win()
+  tab.set_storage_full(true)
+  pick_winners(tab, 1, [pick])
+  tab.click("Delete case 1")
+  expect wanted(tab) == [shown] and tab.is_visible("The test case couldn't be deleted.")
+  expect rows(tab) == ["1. Touch as drawn Inbox Not saved Card swipe Card swipe"]
+
+  tab.set_storage_full(false)
+  tab.click("Case 1 is not saved. Try again")
+  expect tab.count(css(".not-saved")) == 0
+  tab.reload()
+  show_cases(tab)
+  expect wanted(tab) == [shown]
+}
+
+test "such a change is forgotten once it's taken back, or another tab has made a later one" {
+  (tab, other) = (with_a_swipe_that_should_win(), open_tab("/"))
+  show_cases(other)
+  tab.set_storage_full(true)
+  pick_winners(tab, 1, ["List scroll", "List scroll"])
+  expect tab.count(css(".not-saved")) == 0
+  pick_winners(tab, 1, ["Nobody"])
+  expect total(tab) == "0 of 1 pass" and total(other) == "1 of 1 pass"
+
+  tab.set_storage_full(false)
+  for (pick, shown) in [("Clear", "Not set"), ("Card swipe", "Card swipe Passes")] {
+    pick_winners(other, 1, [pick])
+    expect wanted(tab) == [shown] and tab.count(css(".not-saved")) == 0
   }
 }

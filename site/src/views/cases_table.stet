@@ -6,6 +6,7 @@ import extra/data_table
 import ../rules/cases { Case }
 import ../rules/replay { Outcome, Trial, outcome }
 import ../rules/scene { Scene }
+import ../rules/should_win { is_met }
 import ../rules/summary { names }
 import ../rules/preview { Preview }
 import ../state/editor
@@ -14,9 +15,20 @@ import ../state/playback
 import ../state/saved_cases
 import ./inputs { IconButton }
 import ./save_button { SaveButton }
+import ./should_win_menu { ShouldWinMenu, wanted_names }
 import ./tones { outcome_tones }
 
-data Line { number: Int, name: Text, saved: Text, now: Text, is_changed: Bool = false }
+// `passes` is none unless the case counts.
+data Line {
+  number: Int,
+  name: Text,
+  saved: Text,
+  wanted: Text,
+  now: Text = "",
+  is_changed: Bool = false,
+  passes: Bool? = none,
+}
+
 Line is fields.Fields
 
 pub view CasesTable() {
@@ -24,12 +36,13 @@ pub view CasesTable() {
     data_table.column("name", "Case"),
     data_table.column("saved", "When saved"),
     data_table.column("now", "With your edits"),
+    data_table.column("wanted", "Should win"),
     data_table.actions_column("Actions", width: 90),
   ]
   live lines = List.filled_by(saved_cases.all.size, i => line_for(i + 1, saved_cases.all[i]))
   live table = data_table.table(@lines, line => "{line.number}", @columns, is_paged: false)
 
-  <Buttons/>
+  <Buttons results={@lines.filter_map(line => line.passes)}/>
   if saved_cases.is_unreadable {
     <p class="alert warning">
       "The test cases stored in this browser can't be read. Saving one will replace them."
@@ -54,7 +67,9 @@ pub view CasesTable() {
   }
 }
 
-view Buttons() {
+view Buttons(results: [Bool]) {
+  live passing = results.count(it => it)
+
   <div class="buttons">
     <SaveButton
       preview={Preview { title: "Touch as drawn", trial: editor.own }}
@@ -62,6 +77,9 @@ view Buttons() {
       saved="Save my touch"
       class="small"
     />
+    <strong class="total" role="status">
+      if not results.is_empty() { "{@passing} of {results.size} pass" }
+    </strong>
     <uploads.FileButton
       class="ghost small"
       accept=".json,application/json"
@@ -82,7 +100,7 @@ view Buttons() {
 }
 
 view CaseCell(line: Line, case: Case, field: Str) {
-  live edited = Trial { ..case.trial, scene: editor.own.scene }
+  live edited = Trial { ..case.trial, scene: editor.own_scene }
 
   match field {
     "name" => <span class="case">
@@ -105,6 +123,10 @@ view CaseCell(line: Line, case: Case, field: Str) {
       <Winner scene={@edited.scene} winners={outcome(@edited.scene, @edited.touch)}/>
       if line.is_changed { <span class="badge warning">"Changed"</span> }
     </button>
+    "wanted" => <span class="wanted">
+      <ShouldWinMenu case={case} aria-label="Should win case {line.number}"/>
+      if line.passes is some(passes) { <Result case={case} passes={passes}/> }
+    </span>
     else => <span class="actions">
       <IconButton
         label="Replay case {line.number}"
@@ -120,20 +142,41 @@ view CaseCell(line: Line, case: Case, field: Str) {
   }
 }
 
+view Result(case: Case, passes: Bool) {
+  if passes {
+    <span class="badge success">"Passes"</span>
+  } else {
+    <span class="badge danger">"Fails"</span>
+  }
+  for i, gesture in case.should_win else [] key i {
+    if not gesture.is_in(editor.own_scene) { <small>"{gesture.label()} is gone."</small> }
+  }
+}
+
 view Winner(scene: Scene, winners: Outcome) {
   <span class="winner {outcome_tones(winners)}">
     <span class="swatch"></span>{names(scene, winners)}
   </span>
 }
 
-// A case is only compared with a screen of the same name.
 fn line_for(number: Int, case: Case) -> Line {
-  scene = editor.own.scene
-  line = Line { number, name: case.name, saved: names(case.trial.scene, case.winners), now: "" }
-  if scene.name != case.trial.scene.name { return line }
+  scene = editor.own_scene
+  line = Line {
+    number,
+    name: case.name,
+    saved: names(case.trial.scene, case.winners),
+    wanted: wanted_names(case),
+  }
+
+  if not case.belongs_to(scene) { return line }
 
   winners = outcome(scene, case.trial.touch)
-  Line { ..line, now: names(scene, winners), is_changed: not case.agrees_with(scene, winners) }
+  Line {
+    ..line,
+    now: names(scene, winners),
+    is_changed: not case.agrees_with(scene, winners),
+    passes: case.should_win.map(it => is_met(it, scene, winners)),
+  }
 }
 
 fn play(preview: Preview) {
