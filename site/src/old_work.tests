@@ -1,6 +1,6 @@
 // Work that an earlier version of the page stored or exported, just as it wrote it.
 import test_tabs { BrowserTab, css, open_blank_tab, open_tab }
-import ./helpers { enter, import_text, rename, rows, verdict }
+import ./helpers { enter, import_text, pick_winners, rename, rows, total, verdict, wanted }
 
 with test_tabs
 
@@ -62,4 +62,21 @@ test "a name that differs in old work marks a case, until the two match again" {
   expect rows(tab) == ["{row} Picture double tap Changed"]
   rename(tab, "Picture", "Photo")
   expect rows(tab) == ["{row} Photo double tap"]
+}
+
+test "an old file's case doesn't count, and a choice for it is exported even if storage is full" {
+  tab = open_tab("/")
+  tab.store(:local, "trial", far_taps)
+  tab.click("Test cases (0)")
+  import_text(tab, suite)
+  expect wanted(tab) == ["Not set"] and total(tab) == ""
+  tab.set_storage_full(true)
+  pick_winners(tab, 1, ["Photo tap"])
+  expect tab.texts(css("tbody .not-saved")) == ["Not saved"] and total(tab) == "0 of 1 pass"
+  tab.click("Export JSON")
+
+  other = open_tab("/", browser: "colleague")
+  other.click("Test cases (0)")
+  import_text(other, tab.downloads()[0].text())
+  expect wanted(other) == ["Photo tap"]
 }

@@ -9,7 +9,7 @@ import ./preview { Preview }
 import ./replay { Outcome, Trial, outcome }
 import ./scene { Control, Name, Scene, ids_differ }
 import ./search { Direction, Findings, NearMiss, nearest_miss }
-import ./should_win { ShouldWin }
+import ./should_win { ShouldWin, name_the_same }
 
 // The page shows, replays and exports only these, and each reproduces its stated outcome.
 pub type Case {
@@ -28,7 +28,7 @@ pub fn Case.new(name: Str, take trial: Trial) -> Case {
 }
 
 // Who should win has no bearing on how the case replays.
-pub fn Case.wanting(self, should_win: ShouldWin?) -> Case {
+pub fn Case.wanting(self, take should_win: ShouldWin?) -> Case {
   claim result.name == @name and identical(result.trial, @trial) and result.winners == @winners
   claim result.should_win == should_win
 
@@ -214,4 +214,40 @@ pub fn Suite.remove(edit self, trial: Trial) {
 
 pub fn file_text(cases: [Case]) -> Text {
   json.pretty(json.encode(Suite { cases: cases.map(case => case.record()) }))
+}
+
+// `cases` has one for each trial that arrived, as it should now be kept. The counts are of those
+// that one already had.
+pub data Merger { cases: List<Case> = [], filled: Int = 0, disagreed: Int = 0 }
+
+// A case that arrives fills in a missing "Should win", and never replaces one's own.
+pub fn merge(own: [Case], arrivals: [Case]) -> Merger {
+  claim every case in result.cases {
+    if case_of(case.trial, own)?.should_win is some(mine) { case.should_win == mine }
+  }
+
+  claim every arrival in arrivals {
+    any case in result.cases {
+      case.trial == arrival.trial and (arrival.should_win is none or case.should_win is not none)
+    }
+  }
+
+  var merger = Merger {}
+  for arrival in arrivals {
+    position = merger.cases.find_where(it => it.trial == arrival.trial) else merger.cases.size
+    if position == merger.cases.size { merger.cases.push(case_of(arrival.trial, own) else arrival) }
+    theirs = arrival.should_win else continue
+    if merger.cases[position].should_win is some(mine) {
+      if not name_the_same(mine, theirs) { merger.disagreed += 1 }
+    } else {
+      merger.cases[position] = merger.cases[position].wanting(theirs)
+      merger.filled += 1
+    }
+  }
+
+  merger
+}
+
+pub fn case_of(trial: Trial, cases: [Case]) -> Case? {
+  cases.first_where(case => case.trial == trial)
 }

@@ -2,6 +2,7 @@ import ./examples { Example }
 import ./gesture { Id, Scroll, Tap }
 import ./helpers { any_trial }
 import ./nudge { broad_knobs }
+import ./sample_cases { won_by }
 import ./search { misses_along }
 import ./wiring { with_gesture, with_rule, without_gestures }
 
@@ -121,4 +122,14 @@ test "a tap whose count has changed is a change" {
 test "a control that's given its name back is as it was" {
   card = swipe.trial.scene.controls[1]
   expect card.renamed("Row").renamed("Cell").renamed("Card") == card
+}
+
+test "an arrival fills in who should win, and otherwise agrees or disagrees" {
+  (nobody, scroll, both) = (won_by(swipe, []), won_by(swipe, [5]), won_by(swipe, [4, 5]))
+  expect merge([], [scroll]) == Merger { cases: [scroll] }
+  expect merge([swipe], [nobody]) == Merger { cases: [nobody], filled: 1 }
+  expect merge([scroll], [swipe]) == Merger { cases: [scroll] }
+  expect merge([both], [won_by(swipe, [5, 4])]) == Merger { cases: [both] }
+  expect merge([nobody], [scroll]) == Merger { cases: [nobody], disagreed: 1 }
+  expect merge([], [swipe, scroll, both]) == Merger { cases: [scroll], filled: 1, disagreed: 1 }
 }

@@ -2,7 +2,7 @@
 import browser
 import storage
 import widgets/toasts
-import ../rules/cases { Case, Suite, file_text, read_suite, stored_text }
+import ../rules/cases { Case, Merger, Suite, case_of, file_text, merge, read_suite, stored_text }
 import ../rules/preview { Preview }
 import ../rules/replay { Trial }
 import ../rules/should_win { ShouldWin }
@@ -51,8 +51,6 @@ pub fn standing(trial: Trial) -> Standing {
 
 fn is_among(trial: Trial, cases: [Case]) -> Bool { cases.any(case => case.trial == trial) }
 
-fn case_of(trial: Trial, cases: [Case]) -> Case? { cases.first_where(case => case.trial == trial) }
-
 // Forgets what has since been stored, and a "Should win" that another tab has since changed.
 fn forget_overtaken() {
   @unsaved = @unsaved.filter(it => {
@@ -75,10 +73,11 @@ pub fn save(preview: Preview) { _ = add_all([Case.of(preview)]) }
 
 pub fn set_should_win(case: Case, should_win: ShouldWin?) { _ = store([case.wanting(should_win)]) }
 
-// Returns how many of them weren't stored before.
-fn add_all(cases: [Case]) -> Int {
+// Also returns how many of them weren't stored before.
+fn add_all(cases: [Case]) -> (Merger, Int) {
   @stored.read_again()
-  store(cases.map(case => case_of(case.trial, @all) else case))
+  merger = merge(@all, cases)
+  (merger, store(merger.cases))
 }
 
 // Stores the cases just as they are, and returns how many were new to storage.
@@ -125,19 +124,20 @@ pub action read_file(file: File) {
   suite = read_suite(text)
     else return toasts.show("That isn't a file of test cases from this page.", kind: :error)
   sound = suite.verified()
-  added = add_all(sound)
-  is_saved = sound.all(case => standing(case.trial) is :saved)
+  (merger, added) = add_all(sound)
   refused = suite.entry_count() - sound.size
+  is_clean =
+    refused == 0 and merger.disagreed == 0 and sound.all(it => standing(it.trial) is :saved)
   toasts.show(
-    import_report(added, is_saved, sound.size - added, refused),
-    kind: if refused > 0 or not is_saved { :warning } else { :info },
+    import_report(sound, merger, added, refused),
+    kind: if is_clean { :info } else { :warning },
   )
 }
 
-fn import_report(added: Int, is_saved: Bool, known: Int, refused: Int) -> Text {
+fn import_report(sound: [Case], merger: Merger, added: Int, refused: Int) -> Text {
   var report = "Imported {added.with_noun("case", "cases")}"
   report.add(
-    if is_saved {
+    if sound.all(case => is_among(case.trial, @saved)) {
       "."
     } else if added == 1 {
       ", but couldn't save it."
@@ -145,7 +145,20 @@ fn import_report(added: Int, is_saved: Bool, known: Int, refused: Int) -> Text {
       ", but couldn't save them."
     }
   )
-  if known > 0 { report.add(" Skipped {known} that you already had.") }
+  if sound.size > added {
+    report.add(" Skipped {sound.size - added} that you already had.")
+  }
+
+  if merger.filled > 0 {
+    is_saved = sound.all(case => standing(case.trial) is :saved)
+    report.add(" Filled in “Should win” for {merger.filled}")
+    report.add(if is_saved { "." } else { ", but couldn't save that." })
+  }
+
+  if merger.disagreed > 0 {
+    report.add(" Kept your “Should win” for {merger.disagreed} that disagreed.")
+  }
+
   if refused > 0 {
     report.add(" Refused {refused} that didn't replay as stated.")
   }

@@ -1,7 +1,10 @@
 import random
 import test_tabs { BrowserTab, css, open_tab }
-import ../helpers { import_text, pick_winners, rows, searched, show_cases, total, wanted }
+import ../helpers {
+  import_text, open_cases, pick_winners, rows, searched, show_cases, total, wanted,
+}
 import ../rules/examples { Example }
+import ../rules/sample_cases { inbox_cases }
 
 with test_tabs
 
@@ -209,4 +212,46 @@ test "such a change is forgotten once it's taken back, or another tab has made a
     pick_winners(other, 1, [pick])
     expect wanted(tab) == [shown] and tab.count(css(".not-saved")) == 0
   }
+}
+
+test "an import brings who should win, and fills that in but never replaces it" {
+  first = open_cases(Example.inbox.trial, inbox_cases(5))
+  first.click("Export JSON")
+  file = first.downloads()[0].text()
+  tab = open_tab("/", browser: "colleague")
+  show_cases(tab)
+  import_text(tab, file)
+  expect total(tab) == "3 of 5 pass" and tab.is_visible("Imported 5 cases.")
+
+  pick_winners(tab, 1, ["Clear"])
+  pick_winners(tab, 2, ["Card swipe", "List scroll"])
+  import_text(tab, file)
+  report = "Imported 0 cases. Skipped 5 that you already had. Filled in “Should win” for 1. "
+    + "Kept your “Should win” for 1 that disagreed."
+  expect tab.is_visible(report)
+  tab.reload()
+  tab.click("Test cases (5)")
+  expect wanted(tab)[..2] == ["Card swipe Fails", "List scroll Passes"]
+}
+
+test "what's filled in is marked if it can't be stored, and what's unsaved isn't replaced" {
+  cases = inbox_cases(2)
+  tab = open_cases(Example.inbox.trial, cases.map(case => case.wanting(none)))
+  tab.set_storage_full(true)
+  pick_winners(tab, 2, ["Nobody"])
+  import_text(tab, file_text(cases))
+  report = "Imported 0 cases. Skipped 2 that you already had. Filled in “Should win” for 1, but "
+    + "couldn't save that. Kept your “Should win” for 1 that disagreed."
+  expect tab.is_visible(report) and tab.count(css("tbody .not-saved")) == 2
+  expect wanted(tab) == ["Card swipe Fails", "Nobody Fails"]
+}
+
+test "restoring a case that's been saved again doesn't replace who should win it" {
+  tab = with_a_swipe_that_should_win()
+  tab.click("Delete case 1")
+  tab.click("Save my touch")
+  is_set_again = each(true, false)
+  if is_set_again { pick_winners(tab, 1, ["Nobody"]) }
+  tab.click("Restore")
+  expect wanted(tab) == [if is_set_again { "Nobody Fails" } else { "Card swipe Passes" }]
 }
