@@ -1,5 +1,5 @@
 // Lists a rule's numbers in one way, so that one form can edit any gesture.
-import ./gesture { Rule }
+import ./gesture { Rule, Tap }
 
 // The ranges are those of the types in gesture.stet.
 pub table Setting | label: Str       | unit: Str | least: Int | most: Int {
@@ -60,4 +60,24 @@ pub fn adjusted(take rule: Rule, setting: Setting, wanted: Int) -> Rule {
   }
 
   rule
+}
+
+// Where values are tried or compared, this stands for "No limit" on how far apart taps land.
+pub const no_limit = 401
+
+pub fn Setting.highest(self) -> Int {
+  if self is :apart { no_limit } else { @most }
+}
+
+// The thresholds that a fix may change, with their present values.
+pub fn tunable(rule: Rule) -> List<(Setting, Int)> {
+  thresholds(rule).filter(it => it.0 is not :count).map(it => (it.0, it.1 else no_limit))
+}
+
+pub fn tuned(rule: Rule, setting: Setting, value: Int) -> Rule {
+  if setting is :apart and value == no_limit and rule is :tap(tap) {
+    return :tap(Tap { ..tap, apart: none })
+  }
+
+  adjusted(rule, setting, value)
 }
