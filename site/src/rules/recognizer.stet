@@ -5,6 +5,7 @@
 import ./definitions { begin_alike, completes, land_within }
 import ./gesture { Hold, Pinch, Rule, Scroll, Swipe, Tap }
 import ./measure
+import ./thresholds { Setting, tuned }
 import ./touch { Finger, last_ms }
 
 part proofs/recognizer
@@ -67,6 +68,38 @@ pub fn recognize(rule: Rule, fingers: [Finger]) -> Verdict {
       return Verdict { at: now, finding }
     }
 
+    now += 1
+  }
+}
+
+// The verdict at each value of one threshold, from the least. A higher value never brings a finding
+// sooner, so each takes up the touch where the last left off.
+pub fn recognize_along(rule: Rule, setting: Setting, fingers: [Finger]) -> List<Verdict> {
+  proved require fingers.is_sorted_by(finger => finger.lands_at()) and setting is not :count
+  claim result.size == setting.highest() - setting.least + 1
+  claim every i, verdict in result {
+    verdict == recognize(tuned(rule, setting, setting.least + i), fingers)
+  }
+
+  var verdict = recognize(tuned(rule, setting, setting.least), fingers), verdicts = List<Verdict>()
+  for value in setting.least..=setting.highest() {
+    if not fingers.is_empty() {
+      verdict = resume(tuned(rule, setting, value), fingers, verdict.at)
+    }
+
+    verdicts.push(verdict)
+  }
+
+  verdicts
+}
+
+fn resume(rule: Rule, fingers: [Finger], from: Int) -> Verdict {
+  proved require is_open_until(rule, fingers, from)
+  claim is_first_finding(rule, fingers, result)
+
+  var now = from
+  loop {
+    if examine(rule, fingers, now) is some(finding) { return Verdict { at: now, finding } }
     now += 1
   }
 }
