@@ -4,7 +4,7 @@ import ./gesture { Swipe, Tap }
 import ./helpers { any_touch, any_trial, between }
 import ./identity { identify }
 import ./replay { Trial }
-import ./sample_cases { inbox_cases, on_inbox, won_by }
+import ./sample_cases { curve, inbox_cases, won_by }
 import ./thresholds { adjusted, thresholds }
 import ./wiring { partners, with_gesture, with_partners, with_rule, with_waits, without_gestures }
 
@@ -43,9 +43,6 @@ test "a fix needn't mend every case, though a mark has to" {
   expect advise(applied(inbox, swipe_cures[0].change), inbox_cases(6)).fixes
     == [Fix { ..hold, passes: 6 }]
 }
-
-const curve =
-  won_by(on_inbox("Curve", [(40, 310, 340), (80, 300, 340), (140, 295, 315), (300, 150, 310)]), [4])
 
 test "a threshold's fixes may be on both sides of it, and a tie goes to the lower" {
   waiting = with_waits(inbox, 5, [4])

@@ -11,7 +11,7 @@ pub fn won_by(case: Case, ids: [Id]) -> Case {
   case.wanting(ids.map(id => identify(case.trial.scene, id) else panic("no such gesture")))
 }
 
-pub fn on_inbox(name: Str, keyframes: [(Int, Int, Int)]) -> Case {
+fn on_inbox(name: Str, keyframes: [(Int, Int, Int)]) -> Case {
   Case(name, Trial { ..Example.inbox.trial, touch: Touch { fingers: [finger(keyframes)] } })
 }
 
@@ -27,3 +27,7 @@ pub fn inbox_cases(count: Int) -> List<Case> {
     won_by(on_inbox("F", [(40, 200, 300), (490, 200, 300)]), [7]),
   ][..count].list()
 }
+
+// It sets out sideways, turns up the list, and then goes sideways again.
+pub const curve =
+  won_by(on_inbox("Curve", [(40, 310, 340), (80, 300, 340), (140, 295, 315), (300, 150, 310)]), [4])

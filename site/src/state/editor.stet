@@ -113,6 +113,9 @@ fn store(trial: Trial) {
 pub fn change_scene(scene: Scene) { change(Trial { ..@trial, scene }) }
 pub fn change_touch(touch: Touch) { change(Trial { ..@trial, touch }) }
 
+// This ends any preview, and keeps one's own touch.
+pub fn change_own_scene(scene: Scene) { store(Trial { ..@saved.value, scene }) }
+
 pub fn undo_step() {
   look_away()
   var restored = copy @saved.value

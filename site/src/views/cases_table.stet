@@ -13,6 +13,7 @@ import ../state/editor
 import ../state/nearby
 import ../state/playback
 import ../state/saved_cases
+import ./fix_list { FixList }
 import ./inputs { IconButton }
 import ./save_button { SaveButton }
 import ./should_win_menu { ShouldWinMenu, wanted_names }
@@ -65,6 +66,7 @@ pub view CasesTable() {
       }
     </data_table.Table>
   }
+  if @lines.any(line => line.passes == false) { <FixList/> }
 }
 
 view Buttons(results: [Bool]) {

@@ -1,0 +1,44 @@
+// Looks for fixes in the background, whenever one's screen or the cases that count have changed.
+import worker
+import ../rules/advice { Advice, Brief, Fix }
+import ../rules/change { applied }
+import ./editor
+import ./saved_cases
+
+live brief = Brief.of(editor.own_scene, saved_cases.all)
+live has_goals = not @brief.goals.is_empty()
+
+// It may be for an earlier brief.
+pub var advice: Advice? = none
+pub live is_searching = @has_goals and @advice?.brief != @brief
+
+// Whether the search has gone on for so long that the last one's fixes shouldn't show.
+pub var is_slow = false
+
+task search {
+  restart on @brief
+
+  asked = copy @brief
+  if not @has_goals {
+    @advice = none
+    return
+  }
+
+  // If the worker's script can't be loaded, it's better to hold up the page than to find nothing.
+  @advice = await worker.run(() => Advice(asked)) else Advice(asked)
+  @is_slow = false
+}
+
+task notice_slow_search {
+  run while @is_searching
+
+  await sleep(1s)
+  @is_slow = true
+}
+
+// A fix that isn't among those for the screen and the cases as they are now is ignored.
+pub fn apply(fix: Fix) {
+  if @advice is some(advice) and advice.brief == @brief and advice.fixes.has(fix) {
+    editor.change_own_scene(applied(advice.brief.scene, fix.change))
+  }
+}

@@ -1,0 +1,45 @@
+// Lists the fixes, while a case that counts is failing.
+import ../rules/advice { Advice, Fix }
+import ../rules/fix_names { describe, in_words }
+import ../state/fixing
+
+pub view FixList() {
+  <section class="fixes" aria-label="Fixes" aria-busy={fixing.is_searching}>
+    <header>
+      <h3>"Fixes"</h3>
+      <span class="note" role="status">
+        if fixing.is_searching { "Looking for fixes…" }
+      </span>
+    </header>
+    if fixing.advice is some(advice) and not fixing.is_slow {
+      <ol>
+        for i, fix in advice.fixes key i { <Row advice={advice} fix={fix}/> }
+      </ol>
+      if advice.fixes.is_empty() and not fixing.is_searching {
+        <p class="note">"No single change helps without breaking a passing case."</p>
+      }
+    }
+  </section>
+}
+
+view Row(advice: Advice, fix: Fix) {
+  live title = describe(fix.change, advice.brief.scene)
+
+  <li>
+    <span class="change">
+      {@title}
+      if fix.change is :threshold(_, setting, _) {
+        <small>"Works at {in_words(fix.values, setting)}"</small>
+      }
+    </span>
+    <span class="promise">"{fix.passes} of {advice.brief.goals.size} would pass"</span>
+    <button
+      class="small"
+      aria-label="Apply: {@title}"
+      disabled={fixing.is_searching}
+      on.click={fixing.apply(fix)}
+    >
+      "Apply"
+    </button>
+  </li>
+}
