@@ -78,6 +78,15 @@ pub fn Advice.new(take brief: Brief) -> Advice {
   Advice { brief, passes, fixes, rooms }
 }
 
+// A threshold's room under `brief`, or none if that needs another search. The room doesn't depend
+// on the threshold's own value, so it holds good while just that slider is dragged.
+pub fn Advice.room(self, brief: Brief, gesture: Id, setting: Setting) -> List<Int>? {
+  slid =
+    applied(@brief.scene, :threshold(gesture, setting, try value_of(brief.scene, gesture, setting)))
+  if slid != brief.scene or brief.goals != @brief.goals { return none }
+  @rooms.first_where(room => room.gesture == gesture and room.setting == setting)?.values
+}
+
 // Says whether one case would pass after a change. No change brings back a gesture that's gone.
 type Judge { should_win: ShouldWin, rerun: Rerun, is_possible: Bool, passes: Bool }
 

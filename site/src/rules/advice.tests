@@ -97,6 +97,14 @@ test "a case whose gesture is gone has no fix, and doesn't keep others from thei
   expect advice.fixes.map(fix => (fix.change, fix.passes)) == [(:threshold(7, :wait, 450), 1)]
 }
 
+test "a room outlasts a change to its own threshold, and no other change" {
+  advice = advise(inbox, inbox_cases(5))
+  slid = Brief.of(applied(inbox, :threshold(4, :distance, 90)), inbox_cases(5))
+  expect advice.room(slid, 4, :distance) == span(9, 23)
+  expect advice.room(slid, 4, :angle) is none and advice.room(slid, 5, :distance) is none
+  expect advice.room(Brief.of(inbox, inbox_cases(4)), 4, :distance) is none
+}
+
 // A slow model, from the ticket's words. It makes each edit as the form does, and replays each
 // case.
 fn results(scene: Scene, goals: [Goal]) -> List<Bool> {

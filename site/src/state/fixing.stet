@@ -2,6 +2,8 @@
 import worker
 import ../rules/advice { Advice, Brief, Fix }
 import ../rules/change { applied }
+import ../rules/gesture { Id }
+import ../rules/thresholds { Setting }
 import ./editor
 import ./saved_cases
 
@@ -35,6 +37,14 @@ task notice_slow_search {
   await sleep(1s)
   @is_slow = true
 }
+
+// The marks are about one's own settings, and the form may have a preview's.
+pub live shows_marks = @has_goals
+  and editor.scene.name == @brief.scene.name
+  and editor.scene.gestures == @brief.scene.gestures
+
+// The values at which every case passes, or none while that isn't known.
+pub fn room(gesture: Id, setting: Setting) -> List<Int>? { (try @advice).room(@brief, gesture, setting) }
 
 // A fix that isn't among those for the screen and the cases as they are now is ignored.
 pub fn apply(fix: Fix) {

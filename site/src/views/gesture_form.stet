@@ -1,10 +1,12 @@
 // One gesture's thresholds, and how it gets along with the others.
 import widgets/combobox
 import ../rules/gesture { Axis, Gesture, Heading, Id, Rule, Scroll, Swipe, Tap, usual_tap }
-import ../rules/thresholds { Setting, adjusted, thresholds }
+import ../rules/thresholds { Setting, adjusted, no_limit, thresholds }
 import ../rules/wiring
 import ../state/editor
+import ../state/fixing
 import ./inputs { NumberField }
+import ./room { RoomToSpare }
 
 pub view GestureForm(gesture: Gesture) {
   fn sketch(rule: Rule) {
@@ -20,13 +22,14 @@ pub view GestureForm(gesture: Gesture) {
     <Direction rule={gesture.rule} on.pick={change(value)}/>
     for (setting, amount) in thresholds(gesture.rule) key setting {
       <Threshold
+        gesture={gesture.id}
         setting={setting}
         amount={amount}
         on.slide={sketch(adjusted(gesture.rule, setting, value))}
         on.set={change(adjusted(gesture.rule, setting, value))}
       />
       if setting is :apart and gesture.rule is :tap(tap) {
-        <NoLimit tap={tap} on.pick={change(value)}/>
+        <NoLimit gesture={gesture.id} tap={tap} on.pick={change(value)}/>
       }
     }
     <GesturePicker
@@ -68,7 +71,7 @@ view Direction(rule: Rule, on.pick: Rule) {
   }
 }
 
-view Threshold(setting: Setting, amount: Int?, on.slide: Int, on.set: Int) {
+view Threshold(gesture: Id, setting: Setting, amount: Int?, on.slide: Int, on.set: Int) {
   live position: Int = amount else setting.most
 
   <div class="threshold">
@@ -84,11 +87,14 @@ view Threshold(setting: Setting, amount: Int?, on.slide: Int, on.set: Int) {
       on.input={on.slide(value)}
       on.change={on.set(value)}
     />
+    if fixing.shows_marks and setting is not :count { <RoomToSpare gesture={gesture} setting={setting}/> }
   </div>
 }
 
-view NoLimit(tap: Tap, on.pick: Rule) {
-  <label class="no-limit">
+view NoLimit(gesture: Id, tap: Tap, on.pick: Rule) {
+  live is_marked = fixing.shows_marks and fixing.room(gesture, :apart)?.has(no_limit) == true
+
+  <label class="no-limit" class.passes={@is_marked}>
     <input
       type="checkbox"
       checked={tap.apart is none}
