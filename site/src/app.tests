@@ -1,5 +1,8 @@
 import test_tabs { css, open_tab }
-import ./helpers { enter, searched, verdict }
+import ./helpers { enter, open_cases, searched, verdict }
+import ./rules/cases { Case }
+import ./rules/examples { Example }
+import ./rules/sample_cases { won_by }
 
 with test_tabs
 
@@ -64,6 +67,18 @@ test "the page fits every width of window" {
       tab.click(panel)
       expect not tab.overflows_horizontally(css("html, .sheet"))
     }
+  }
+}
+
+test "so do the cases, who should win them, the fixes and the marks" {
+  taps = Case("Taps", Example.gallery.trial)
+  pinch = Case("Pinch", Example.feed.trial)
+  tab = open_cases(taps.trial, [won_by(taps, [4]), won_by(pinch, [3, 4, 5])])
+  searched(tab)
+  expect tab.count(css(".fixes li")) == 5 and tab.count(css(".mark")) == 4
+  for width in [360, 800, 940, 1100, 1400] {
+    tab.resize(width, 800)
+    expect not tab.overflows_horizontally(css("html, .sheet, .data-table, td, .fixes li, .room"))
   }
 }
 

@@ -55,16 +55,18 @@ pub view CasesTable() {
   }
   if @lines.is_empty() {
     <p class="note">
-      "No test cases yet. Save a near miss, and then change a threshold to see whether its winner changes."
+      "No test cases yet. Save a near miss and say who should win it, to find the settings that make it so."
     </p>
   } else {
-    <data_table.Table table={@table} label="Test cases">
-      view cell(line, field) {
-        if saved_cases.all.get(line.number - 1) is some(case) {
-          <CaseCell line={line} case={case} field={field}/>
+    <div class="cases">
+      <data_table.Table table={@table} label="Test cases" class="in-pane">
+        view cell(line, field) {
+          if saved_cases.all.get(line.number - 1) is some(case) {
+            <CaseCell line={line} case={case} field={field}/>
+          }
         }
-      }
-    </data_table.Table>
+      </data_table.Table>
+    </div>
   }
   if @lines.any(line => line.passes == false) { <FixList/> }
 }
