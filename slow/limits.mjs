@@ -1,10 +1,10 @@
 #!/usr/bin/env node
-// Times the search and the map at the page's limits, for README.md. It takes several minutes.
+// Times the search, the map and the fixes at the page's limits, for README.md. It takes several minutes.
 //
 //     stet build && slow/limits.mjs
 import assert from "node:assert/strict";
 import { withPage } from "../test/support/chromium.mjs";
-import { largest, slowest } from "../test/support/trials.mjs";
+import { casesOf, largest, slowest } from "../test/support/trials.mjs";
 
 async function time(name, trial, check) {
   await withPage("site/tmp/site", { trial }, async (page) => {
@@ -30,3 +30,15 @@ await time("slowest", slowest, async (page) => {
   assert.deepEqual(await page.texts(".narrowness"), ["Clear No single nudge within reach changes this."]);
   assert.deepEqual(await page.texts(".legend li"), ["Nobody 100%"]);
 });
+
+// These run beside the search for near misses, as they would after an edit.
+for (const [name, trial, winners, wanted] of [["largest", largest, [139], 134], ["slowest", slowest, [], 140]]) {
+  await withPage("site/tmp/site", { trial, cases: casesOf(trial, 20, winners, wanted) }, async (page) => {
+    const start = Date.now();
+    await page.click("Test cases (20)");
+    await page.advised(1200);
+    const seconds = ((Date.now() - start) / 1000).toFixed(1);
+    console.log(`20 cases of the ${name}: ${seconds} s, and the longest freeze was ${await page.longestFreeze()} ms`);
+    assert.deepEqual(await page.texts(".total"), ["0 of 20 pass"]);
+  });
+}

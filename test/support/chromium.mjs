@@ -41,8 +41,9 @@ function connect(chromium) {
 }
 
 // This runs in the page, before its own script.
-function prepare(trial) {
+function prepare({ trial, cases }) {
   if (trial) localStorage.setItem("trial", JSON.stringify(trial));
+  if (cases) localStorage.setItem("cases", JSON.stringify({ cases }));
   window.freezes = [];
   new PerformanceObserver((list) => freezes.push(...list.getEntries().map((it) => it.duration)))
     .observe({ type: "longtask" });
@@ -77,13 +78,16 @@ function pageOf(evaluate, picture) {
     searched: (seconds) =>
       until(seconds, "the search and the map", () =>
         evaluate(() => !!document.querySelector(".tile") && !document.querySelector("[aria-busy=true]"))),
+    // This needs the table of cases to be showing, and one of them to fail.
+    advised: (seconds) =>
+      until(seconds, "the fixes", async () => (await texts(".fixes[aria-busy=false]")).length > 0),
     // In milliseconds, since the last call. It's 0 if none was over 50.
     longestFreeze: () => evaluate(() => Math.round(Math.max(0, ...freezes.splice(0)))),
   };
 }
 
 // Opens the page on `trial`, or on its first example, and passes it to `steps`.
-export async function withPage(site, { trial = null, hasWorkers = true }, steps) {
+export async function withPage(site, { trial = null, cases = null, hasWorkers = true }, steps) {
   const server = await serve(site, hasWorkers);
   const profile = mkdtempSync(join(tmpdir(), "gestures-"));
   const flags = ["--headless", "--remote-debugging-pipe", "--window-size=1400,1000", `--user-data-dir=${profile}`];
@@ -101,7 +105,7 @@ export async function withPage(site, { trial = null, hasWorkers = true }, steps)
     const { sessionId } = await send("Target.attachToTarget", { targetId, flatten: true });
     const call = (code, argument) => `(${code})(${JSON.stringify(argument)})`;
     await send("Page.enable", {}, sessionId);
-    await send("Page.addScriptToEvaluateOnNewDocument", { source: call(prepare, trial) }, sessionId);
+    await send("Page.addScriptToEvaluateOnNewDocument", { source: call(prepare, { trial, cases }) }, sessionId);
     await send("Page.navigate", { url: `http://127.0.0.1:${server.address().port}/` }, sessionId);
     const evaluate = async (code, argument) => {
       const options = { expression: call(code, argument), returnByValue: true };

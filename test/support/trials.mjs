@@ -27,3 +27,15 @@ export const largest = atTheLimits((i) => ({ type: ["tap", "hold", "swipe", "scr
 
 // Every gesture watches the whole touch, and no nudge changes the outcome, so none is skipped.
 export const slowest = atTheLimits((i) => ({ type: "pinch", distance: 120 - i }));
+
+// Copies of a trial, each in a slightly different place, which `winners` win and `wanted` should.
+export function casesOf({ scene, touch }, count, winners, wanted) {
+  const gesture = scene.gestures.find((it) => it.id === wanted);
+  const { name } = scene.controls.find((it) => it.id === gesture.control);
+  const should_win = [{ id: wanted, kind: gesture.rule.type, control: name, first_name: name }];
+  return range(count).map((i) => {
+    const moved = (k) => ({ ...k, x: k.x + (i % 50), y: k.y + Math.floor(i / 50) });
+    const fingers = touch.fingers.map((it) => ({ keyframes: it.keyframes.map(moved) }));
+    return { name: `Case ${i + 1}`, winners, should_win, trial: { scene, touch: { fingers } } };
+  });
+}
