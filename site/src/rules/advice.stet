@@ -1,31 +1,12 @@
 // Tries every single change against the cases that count, to find the fixes and the room that each
 // threshold has.
-import ./cases { Case }
-import ./change { Change, applied, rewirings }
-import ./gesture { Gesture, Id }
-import ./replay { Outcome, outcome }
-import ./rerun { Rerun }
+import ./change { Change, applied, is_rewiring, rewirings }
+import ./gesture { Id }
+import ./jury { Brief, Goal, Jury, Score, are_scores, breaks_none, is_score, pass_count, passes }
 import ./scene { Scene }
-import ./should_win { ShouldWin, has_just, is_met }
 import ./thresholds { Setting, tunable }
-import ./touch { Touch }
 
-// All that matters here of a case that counts.
-pub data Goal { touch: Touch, should_win: ShouldWin }
-
-// A screen, and what's asked of it.
-pub data Brief { scene: Scene, goals: List<Goal> }
-
-pub fn Brief.of(scene: Scene, cases: [Case]) -> Brief {
-  own = cases.filter(case => case.belongs_to(scene))
-  Brief {
-    scene,
-    goals: own.filter_map(case => Goal {
-      touch: case.trial.touch,
-      should_win: try case.should_win,
-    }),
-  }
-}
+part proofs/advice
 
 // `values` has all of a threshold's fixes that give this many passes. It's empty for other changes.
 pub data Fix { change: Change, passes: Int, values: List<Int> = [] }
@@ -34,102 +15,120 @@ pub data Fix { change: Change, passes: Int, values: List<Int> = [] }
 pub data Room { gesture: Id, setting: Setting, values: List<Int> }
 
 // It stays with its brief, which may since have changed.
-pub type Advice {
-  pub readonly brief: Brief,
-  pub readonly passes: Int,
-  pub readonly fixes: List<Fix>,
-  pub readonly rooms: List<Room>,
-}
+pub type Advice { pub readonly brief: Brief, pub readonly fixes: List<Fix>, rooms: List<Room> }
+  claim every fix in @fixes {
+    keeps_its_promise(@brief, fix) and has_the_best_values(@brief, fix)
+  }
+  claim every fix in @fixes {
+    fix.change is :threshold(_, _, _) or is_rewiring(@brief.scene, fix.change)
+  }
+  claim misses_no_threshold(@brief, @fixes) and misses_no_rewiring(@brief, @fixes)
+  claim every i in 1..@fixes.size { @fixes[i - 1].passes >= @fixes[i].passes }
+  claim every room in @rooms { is_exact(@brief, room) }
 
 pub fn Advice.new(take brief: Brief) -> Advice {
-  judges = brief.goals.map(goal => Judge(brief.scene, goal))
-  passes = judges.count(judge => judge.passes)
+  claim identical(result.brief, brief)
+
+  jury = Jury(brief)
   var fixes = List<Fix>(), rooms = List<Room>()
-  for gesture in brief.scene.gestures {
-    for (setting, present) in tunable(gesture.rule) {
-      scores = scores_along(judges, gesture, setting)
-      rooms.push(Room {
-        gesture: gesture.id,
-        setting,
-        values: scoring(scores, setting, judges.size),
-      })
-
-      most = scores.filter_map(score => score).max() else continue
-      if most <= passes { continue }
-
-      values = scoring(scores, setting, most)
-      fixes.push(Fix {
-        change: :threshold(gesture.id, setting, nearest(values, present)),
-        passes: most,
-        values,
-      })
+  for done, gesture in brief.scene.gestures {
+    invariant every it in brief.scene.gestures[..done] {
+      every pair in tunable(it.rule) { has_a_row_if_it_helps(brief, fixes, it.id, pair.0) }
     }
-  }
 
-  if passes < judges.size {
-    for change in rewirings(brief.scene) {
-      if score_after(judges, change) is some(score) and score > passes {
-        fixes.push(Fix { change, passes: score })
+    for tried, (setting, present) in tunable(gesture.rule) {
+      invariant every it in brief.scene.gestures[..done] {
+        every pair in tunable(it.rule) { has_a_row_if_it_helps(brief, fixes, it.id, pair.0) }
       }
+
+      invariant every pair in tunable(gesture.rule)[..tried] {
+        has_a_row_if_it_helps(brief, fixes, gesture.id, pair.0)
+      }
+
+      scores = jury.scores_along(gesture, setting)
+      rooms.push(room_from(brief, scores, gesture.id, setting))
+      if best_of(jury, scores, gesture.id, setting, present) is some(fix) { fixes.push(fix) }
     }
   }
 
+  fixes.append(rewiring_fixes(jury))
   fixes.sort_by(fix => (-fix.passes, extent(brief.scene, fix.change)))
-  Advice { brief, passes, fixes, rooms }
+  Advice { brief, fixes, rooms }
 }
 
 // A threshold's room under `brief`, or none if that needs another search. The room doesn't depend
 // on the threshold's own value, so it holds good while just that slider is dragged.
 pub fn Advice.room(self, brief: Brief, gesture: Id, setting: Setting) -> List<Int>? {
-  slid =
-    applied(@brief.scene, :threshold(gesture, setting, try value_of(brief.scene, gesture, setting)))
+  claim if result is some(values) and identical(brief, @brief) {
+    is_exact(brief, Room { gesture, setting, values })
+  }
+
+  present = try value_of(brief.scene, gesture, setting)
+  slid = applied(@brief.scene, :threshold(gesture, setting, present))
   if slid != brief.scene or brief.goals != @brief.goals { return none }
   @rooms.first_where(room => room.gesture == gesture and room.setting == setting)?.values
 }
 
-// Says whether one case would pass after a change. No change brings back a gesture that's gone.
-type Judge { should_win: ShouldWin, rerun: Rerun, is_possible: Bool, passes: Bool }
+fn room_from(brief: Brief, scores: [Score], gesture: Id, setting: Setting) -> Room {
+  proved require are_scores(scores, brief.goals, brief.scene, gesture, setting)
+  claim is_exact(brief, result)
 
-fn Judge.new(scene: Scene, goal: Goal) -> Judge {
-  Judge {
-    should_win: goal.should_win,
-    rerun: Rerun(scene, goal.touch),
-    is_possible: goal.should_win.all(it => it.is_in(scene)),
-    passes: is_met(goal.should_win, scene, outcome(scene, goal.touch)),
-  }
+  proof scores_tell(brief, scores, gesture, setting)
+  Room { gesture, setting, values: scoring(scores, setting, brief.goals.size) }
 }
 
-// How many cases pass after a change, or none if it makes a passing one fail.
-type Score = Int?
-
-fn Judge.added_to(self, score: Score, winners: Outcome) -> Score {
-  if @is_possible and has_just(@should_win, winners) { return (try score) + 1 }
-  if @passes { none } else { score }
-}
-
-fn score_after(judges: [Judge], change: Change) -> Score {
-  var score: Score = 0
-  for judge in judges {
-    score = try judge.added_to(score, judge.rerun.outcome_after(change))
+// Returns none if no value of the threshold is a fix.
+fn best_of(jury: Jury, scores: [Score], gesture: Id, setting: Setting, present: Int) -> Fix? {
+  proved require are_scores(scores, jury.brief.goals, jury.brief.scene, gesture, setting)
+  claim if result is some(fix) {
+    keeps_its_promise(jury.brief, fix)
+      and has_the_best_values(jury.brief, fix)
+      and is_row_of(fix, gesture, setting)
+  } else {
+    never_helps(jury.brief, gesture, setting)
   }
 
-  score
+  proof scores_tell(jury.brief, scores, gesture, setting)
+  most = scores.map(score => score else 0).max() else 0
+  if most <= jury.present_passes() { return none }
+  values = scoring(scores, setting, most)
+  Fix { change: :threshold(gesture, setting, nearest(values, present)), passes: most, values }
 }
 
-// The score at each value of a threshold, from the least.
-fn scores_along(judges: [Judge], gesture: Gesture, setting: Setting) -> List<Score> {
-  var scores: List<Score> = List.filled(setting.highest() - setting.least + 1, some(0))
-  for judge in judges {
-    for i, winners in judge.rerun.outcomes_along(gesture, setting) {
-      scores[i] = judge.added_to(scores[i], winners)
+fn rewiring_fixes(jury: Jury) -> List<Fix> {
+  claim every fix in result {
+    keeps_its_promise(jury.brief, fix) and is_rewiring(jury.brief.scene, fix.change)
+  }
+
+  claim misses_no_rewiring(jury.brief, result)
+
+  var fixes = List<Fix>()
+  before = jury.present_passes()
+  if before == jury.brief.goals.size { return fixes }
+  changes = rewirings(jury.brief.scene)
+  for done, change in changes {
+    invariant every it in changes[..done] { is_listed_if_it_helps(jury.brief, fixes, it) }
+
+    score = jury.score_after(change)
+    prove if applied(jury.brief.scene, change) returns changed {
+      is_fixed(jury.brief, changed) == (score is some(count) and count > before)
+    } by {
+      if applied(jury.brief.scene, change) returns changed {
+        score_tells(jury.brief, changed, score)
+      }
     }
+
+    if score is some(count) and count > before { fixes.push(Fix { change, passes: count }) }
   }
 
-  scores
+  fixes
 }
 
 // The values that have this score, from the least.
 fn scoring(scores: [Score], setting: Setting, wanted: Int) -> List<Int> {
+  claim every value in result { setting.least <= value < setting.least + scores.size }
+  claim every i, score in scores { result.has(setting.least + i) == (score == wanted) }
+
   var values = List<Int>()
   for i, score in scores {
     if score == wanted { values.push(setting.least + i) }
@@ -138,8 +137,13 @@ fn scoring(scores: [Score], setting: Setting, wanted: Int) -> List<Int> {
   values
 }
 
-// A tie goes to the lower.
 fn nearest(values: [Int], present: Int) -> Int {
+  claim values.has(result)
+  claim every value in values {
+    (value - present).abs() > (result - present).abs()
+      or ((value - present).abs() == (result - present).abs() and value >= result)
+  }
+
   values.min_by(value => ((value - present).abs(), value)) else panic("a score has a value")
 }
 
@@ -153,4 +157,87 @@ fn extent(scene: Scene, change: Change) -> Int {
 
 fn value_of(scene: Scene, gesture: Id, setting: Setting) -> Int? {
   tunable((try scene.gesture(gesture)).rule).first_where(it => it.0 == setting).map(it => it.1)
+}
+
+// The rest is the claims' own account of a fix, which goes by whole replays of the changed scene.
+
+// It makes a failing case pass, and no passing case fail.
+spec fn is_fixed(brief: Brief, changed: Scene) -> Bool {
+  breaks_none(brief.goals, brief.scene, changed)
+    and any goal in brief.goals { passes(goal, changed) and not passes(goal, brief.scene) }
+}
+
+spec fn keeps_its_promise(brief: Brief, fix: Fix) -> Bool {
+  opaque
+
+  if applied(brief.scene, fix.change) returns changed {
+    is_fixed(brief, changed) and pass_count(brief.goals, changed) == fix.passes
+  }
+}
+
+// A threshold's row has just those of its fixes that give the most passes, and takes one of them.
+spec fn has_the_best_values(brief: Brief, fix: Fix) -> Bool {
+  opaque
+
+  :threshold(gesture, setting, chosen) = fix.change else return true
+  fix.values.has(chosen)
+    and fix.values.all(value => setting.least <= value <= setting.highest())
+    and every value in setting.least..=setting.highest() {
+      if applied(brief.scene, :threshold(gesture, setting, value)) returns changed {
+        count = pass_count(brief.goals, changed)
+        fix.values.has(value) == (is_fixed(brief, changed) and count == fix.passes)
+          and if is_fixed(brief, changed) { count <= fix.passes }
+      }
+    }
+}
+
+spec fn misses_no_threshold(brief: Brief, fixes: [Fix]) -> Bool {
+  every gesture in brief.scene.gestures {
+    every pair in tunable(gesture.rule) { has_a_row_if_it_helps(brief, fixes, gesture.id, pair.0) }
+  }
+}
+
+spec fn has_a_row_if_it_helps(brief: Brief, fixes: [Fix], gesture: Id, setting: Setting) -> Bool {
+  never_helps(brief, gesture, setting) or any fix in fixes { is_row_of(fix, gesture, setting) }
+}
+
+spec fn is_row_of(fix: Fix, gesture: Id, setting: Setting) -> Bool {
+  fix.change is :threshold(its_gesture, its_setting, _)
+    and its_gesture == gesture
+    and its_setting == setting
+}
+
+spec fn never_helps(brief: Brief, gesture: Id, setting: Setting) -> Bool {
+  opaque
+
+  every value in setting.least..=setting.highest() {
+    is_no_fix(brief, :threshold(gesture, setting, value))
+  }
+}
+
+spec fn is_no_fix(brief: Brief, change: Change) -> Bool {
+  if applied(brief.scene, change) returns changed { not is_fixed(brief, changed) }
+}
+
+spec fn misses_no_rewiring(brief: Brief, fixes: [Fix]) -> Bool {
+  every change: Change {
+    if is_rewiring(brief.scene, change) { is_listed_if_it_helps(brief, fixes, change) }
+  }
+}
+
+spec fn is_listed_if_it_helps(brief: Brief, fixes: [Fix], change: Change) -> Bool {
+  is_no_fix(brief, change) or any fix in fixes { fix.change == change }
+}
+
+// It has a value exactly when every case passes at it.
+spec fn is_exact(brief: Brief, room: Room) -> Bool {
+  opaque
+
+  setting = room.setting
+  room.values.all(value => setting.least <= value <= setting.highest())
+    and every value in setting.least..=setting.highest() {
+      if applied(brief.scene, :threshold(room.gesture, setting, value)) returns changed {
+        room.values.has(value) == every goal in brief.goals { passes(goal, changed) }
+      }
+    }
 }

@@ -1,9 +1,10 @@
 import sim
+import ./cases { Case }
 import ./examples { Example }
 import ./gesture { Swipe, Tap }
 import ./helpers { any_touch, any_trial, between }
 import ./identity { identify }
-import ./replay { Trial }
+import ./replay { outcome }
 import ./sample_cases { curve, inbox_cases, won_by }
 import ./thresholds { adjusted, thresholds }
 import ./wiring { partners, with_gesture, with_partners, with_rule, with_waits, without_gestures }
@@ -24,14 +25,14 @@ const swipe_cures: List<Fix> = [
 
 test "a swipe that scrolls the list has three cures, and then room to spare" {
   advice = advise(inbox, inbox_cases(5))
-  expect advice.passes == 3 and advice.fixes == swipe_cures
+  expect advice.fixes == swipe_cures
   expect marks(advice) == [
     Room { gesture: 4, setting: :distance, values: span(9, 23) },
     Room { gesture: 5, setting: :distance, values: span(11, 20) },
   ]
 
   cured = advise(applied(inbox, swipe_cures[0].change), inbox_cases(5))
-  expect cured.passes == 5 and cured.fixes == []
+  expect cured.fixes == []
   expect marks(cured).first_items(4).map(room => room.values)
     == [span(9, 23), span(26, 89), span(66, 1000), span(10, 20)]
 }
@@ -39,7 +40,7 @@ test "a swipe that scrolls the list has three cures, and then room to spare" {
 test "a fix needn't mend every case, though a mark has to" {
   hold = Fix { change: :threshold(7, :wait, 450), passes: 4, values: span(101, 450) }
   advice = advise(inbox, inbox_cases(6))
-  expect advice.passes == 3 and advice.fixes == swipe_cures + [hold] and marks(advice) == []
+  expect advice.fixes == swipe_cures + [hold] and marks(advice) == []
   expect advise(applied(inbox, swipe_cures[0].change), inbox_cases(6)).fixes
     == [Fix { ..hold, passes: 6 }]
 }
@@ -93,7 +94,7 @@ test "a case whose gesture is gone has no fix, and doesn't keep others from thei
   replaced = with_gesture(without_gestures(inbox, [4]), 2, :swipe(Swipe {}), 77)
   (swipe, hold) = (inbox_cases(6)[2], inbox_cases(6)[5])
   advice = advise(replaced, [swipe, hold])
-  expect advice.passes == 0 and marks(advice) == []
+  expect marks(advice) == []
   expect advice.fixes.map(fix => (fix.change, fix.passes)) == [(:threshold(7, :wait, 450), 1)]
 }
 
@@ -132,8 +133,8 @@ fn flipped(ids: [Id], id: Id) -> List<Id> {
 
 fn model_rewirings(scene: Scene) -> List<(Change, Scene)> {
   var waits = List<(Change, Scene)>(), pairs = List<(Change, Scene)>()
-  for i, a in scene.gestures {
-    for j, b in scene.gestures {
+  for a in scene.gestures {
+    for b in scene.gestures {
       is_waiting = a.waits_for.has(b.id)
       if is_waiting or not waits_through(scene, b.id, a.id, scene.gestures.size) {
         waits.push(
@@ -142,7 +143,7 @@ fn model_rewirings(scene: Scene) -> List<(Change, Scene)> {
       }
 
       ids = flipped(partners(scene, a), b.id)
-      if i < j {
+      if a.id < b.id {
         pairs.push((:together(a.id, b.id, ids.has(b.id)), with_partners(scene, a.id, ids)))
       }
     }

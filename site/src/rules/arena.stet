@@ -183,6 +183,7 @@ fn is_ready(candidates: [Candidate], fates: [Fate], i: Int, now: Int) -> Bool {
 // Within one millisecond, the failures come first, and then the claims in order of priority.
 pub fn settle(take candidates: List<Candidate>) -> Contest {
   claim identical(result.candidates, candidates)
+  claim identical(result.fates, final_fates(candidates))
   claim terminates
   claim never panics
 
@@ -191,6 +192,8 @@ pub fn settle(take candidates: List<Candidate>) -> Contest {
     // Each step keeps the rules, so they hold when there's no step left to take.
     invariant is_fair_until(candidates, fates, now) and is_prompt_until(candidates, fates, now)
     invariant nobody_ends_its_own_wait(candidates, fates, firing_order)
+    invariant identical(fates_from(candidates, fates, now), final_fates(candidates))
+    invariant firing_order.size + undecided(fates) <= candidates.size
     decreases (verdicts_to_come(candidates, now), undecided(fates))
 
     record_failures(candidates, edit fates, now)
@@ -212,6 +215,7 @@ fn record_failures(candidates: [Candidate], edit fates: List<Fate>, now: Int) {
   claim is_fair_until(candidates, fates, now) and is_prompt_until(candidates, fates, now)
   claim every i in 0..fates.size { not is_failing(candidates[i], fates[i], now) }
   claim undecided(fates) <= undecided(old fates)
+  claim identical(fates, after_failures(candidates, old fates, now))
   claim every i, fate in fates {
     fate == (old fates)[i] or ((old fates)[i] is :open and fate is :failed(_))
   }
@@ -253,6 +257,7 @@ fn award(candidates: [Candidate], edit fates: List<Fate>, winner: Int, now: Int)
   claim is_fair_until(candidates, fates, now) and is_prompt_until(candidates, fates, now)
   claim undecided(fates) < undecided(old fates)
   claim fates[winner] == :won(now)
+  claim identical(fates, after_award(candidates, old fates, winner, now))
   claim every i, fate in fates {
     i == winner
       or fate == (old fates)[i]

@@ -38,6 +38,7 @@ pub fn recognize(rule: Rule, fingers: [Finger]) -> Verdict {
   }
 
   claim if not fingers.is_empty() { is_first_finding(rule, fingers, result) }
+  claim if fingers.is_empty() { result == Verdict { at: 0, finding: :failed(:not_touched) } }
   claim terminates
   claim never panics
 
@@ -82,8 +83,22 @@ pub fn recognize_along(rule: Rule, setting: Setting, fingers: [Finger]) -> List<
   }
 
   var verdict = recognize(tuned(rule, setting, setting.least), fingers), verdicts = List<Verdict>()
-  for value in setting.least..=setting.highest() {
+  for value in setting.least..setting.highest() + 1 {
+    spec stricter = max(value - 1, setting.least)
+
+    invariant verdict == recognize(tuned(rule, setting, stricter), fingers)
+    invariant verdicts.size == value - setting.least
+    invariant every i, it in verdicts {
+      it == recognize(tuned(rule, setting, setting.least + i), fingers)
+    }
+
     if not fingers.is_empty() {
+      prove every now in fingers[0].lands_at()..verdict.at {
+        examine(tuned(rule, setting, value), fingers, now) is none
+      } by {
+        is_no_sooner(rule, setting, stricter, value, fingers, now)
+      }
+
       verdict = resume(tuned(rule, setting, value), fingers, verdict.at)
     }
 
@@ -94,11 +109,16 @@ pub fn recognize_along(rule: Rule, setting: Setting, fingers: [Finger]) -> List<
 }
 
 fn resume(rule: Rule, fingers: [Finger], from: Int) -> Verdict {
+  proved require fingers.is_sorted_by(finger => finger.lands_at())
   proved require is_open_until(rule, fingers, from)
-  claim is_first_finding(rule, fingers, result)
+  claim result == recognize(rule, fingers)
+  claim terminates
 
   var now = from
   loop {
+    invariant is_open_until(rule, fingers, now)
+    decreases latest_verdict - now
+
     if examine(rule, fingers, now) is some(finding) { return Verdict { at: now, finding } }
     now += 1
   }

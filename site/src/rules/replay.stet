@@ -1,10 +1,10 @@
 // Plays a touch on a scene.
 import json { Json }
-import ./arena { Candidate, Contest, settle }
+import ./arena { Candidate, Contest, are_alike, rules_are_ignored, settle }
 import ./gesture { Gesture, Id, Rule }
 import ./recognizer { Verdict, recognize }
-import ./scene { Scene }
-import ./touch { Finger, Touch }
+import ./scene { Scene, ids_differ }
+import ./touch { Finger, Point, Touch }
 
 part proofs/replay
 
@@ -30,7 +30,8 @@ pub fn replay(scene: Scene, touch: Touch) -> Contest {
   }
 
   claim result.candidates.is_sorted_by(candidate => -depth(scene, touch, candidate.gesture))
-  claim keeps_listed_order(scene, result.candidates.map(candidate => candidate.gesture))
+  claim keeps_listed_order(scene, touch, result.candidates.map(candidate => candidate.gesture))
+  claim identical(result, settle(result.candidates))
   claim terminates
   claim never panics
 
@@ -113,11 +114,11 @@ spec fn depth(scene: Scene, touch: Touch, gesture: Gesture) -> Int {
   scene.controls_under(first.keyframes[0].place()).find(gesture.control) else -1
 }
 
-// Of two gestures on one control, the one that's listed first has priority.
-spec fn keeps_listed_order(scene: Scene, ranked: [Gesture]) -> Bool {
+// Of two gestures at one depth, as on one control, the one that's listed first has priority.
+spec fn keeps_listed_order(scene: Scene, touch: Touch, ranked: [Gesture]) -> Bool {
   every later in 0..ranked.size {
     every earlier in 0..later {
-      if ranked[earlier].control == ranked[later].control {
+      if depth(scene, touch, ranked[earlier]) == depth(scene, touch, ranked[later]) {
         appears_before(scene.gestures, ranked[earlier], ranked[later])
       }
     }
@@ -135,9 +136,12 @@ pub fn winners(contest: Contest) -> Outcome {
 
   claim result.is_sorted_by(id => id)
   claim result.size == contest.fates.count(fate => fate is :won(_))
+  claim identical(result, won_ids(contest, contest.fates.size).sorted())
 
   var ids = List<Id>()
   for i, candidate in contest.candidates {
+    invariant identical(ids, won_ids(contest, i))
+
     if contest.fates[i] is :won(_) { ids.push(candidate.gesture.id) }
   }
 

@@ -28,7 +28,11 @@ pub live steady: Trial = @preview?.trial else @saved.value
 pub live own: Trial = @draft else @saved.value
 
 // One's own screen. A draft of a preview's doesn't count as that, unless the two were the same.
-pub live own_scene = if @steady.scene == @saved.value.scene { @own.scene } else { @saved.value.scene }
+pub live own_scene = if @steady.scene == @saved.value.scene {
+  @own.scene
+} else {
+  @saved.value.scene
+}
 
 // A draft that changed nothing would pass a preview off as one's own.
 tested claim @draft != @steady

@@ -1,8 +1,9 @@
 // Looks for fixes in the background, whenever one's screen or the cases that count have changed.
 import worker
-import ../rules/advice { Advice, Brief, Fix }
+import ../rules/advice { Advice, Fix }
 import ../rules/change { applied }
 import ../rules/gesture { Id }
+import ../rules/jury { Brief }
 import ../rules/thresholds { Setting }
 import ./editor
 import ./saved_cases
@@ -44,7 +45,9 @@ pub live shows_marks = @has_goals
   and editor.scene.gestures == @brief.scene.gestures
 
 // The values at which every case passes, or none while that isn't known.
-pub fn room(gesture: Id, setting: Setting) -> List<Int>? { (try @advice).room(@brief, gesture, setting) }
+pub fn room(gesture: Id, setting: Setting) -> List<Int>? {
+  (try @advice).room(@brief, gesture, setting)
+}
 
 // A fix that isn't among those for the screen and the cases as they are now is ignored.
 pub fn apply(fix: Fix) {

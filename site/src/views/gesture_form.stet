@@ -87,7 +87,9 @@ view Threshold(gesture: Id, setting: Setting, amount: Int?, on.slide: Int, on.se
       on.input={on.slide(value)}
       on.change={on.set(value)}
     />
-    if fixing.shows_marks and setting is not :count { <RoomToSpare gesture={gesture} setting={setting}/> }
+    if fixing.shows_marks and setting is not :count {
+      <RoomToSpare gesture={gesture} setting={setting}/>
+    }
   </div>
 }
 

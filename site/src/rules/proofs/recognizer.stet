@@ -90,3 +90,21 @@ proof fn sees_no_future(rule: Rule, fingers: [Finger], other: [Finger], now: Int
   require fingers[0].lands_at() <= now <= until <= latest_verdict
   claim examine(rule, fingers, now) == examine(rule, other, now) by { cases rule }
 }
+
+// Raising a threshold never brings a finding where there was none.
+proof fn is_no_sooner(
+  rule: Rule,
+  setting: Setting,
+  low: Int,
+  high: Int,
+  fingers: [Finger],
+  now: Int,
+) {
+  require setting is not :count and setting.least <= low <= high <= setting.highest()
+  require fingers.size > 0 and fingers[0].lands_at() <= now <= latest_verdict
+  require examine(tuned(rule, setting, low), fingers, now) is none
+  claim examine(tuned(rule, setting, high), fingers, now) is none by {
+    cases rule
+    cases setting
+  }
+}
