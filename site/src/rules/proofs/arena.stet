@@ -51,6 +51,8 @@ proof fn time_may_pass(candidates: [Candidate], fates: [Fate], now: Int, next: I
 
 // `settle` as a recursion, so that two runs of it can be compared step by step.
 spec fn final_fates(candidates: [Candidate]) -> [Fate] {
+  opaque
+
   fates_from(candidates, List.filled(candidates.size, Fate.open), 0)
 }
 
