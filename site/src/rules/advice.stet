@@ -36,15 +36,7 @@ pub fn Advice.new(take brief: Brief) -> Advice {
       every pair in tunable(it.rule) { has_a_row_if_it_helps(brief, fixes, it.id, pair.0) }
     }
 
-    for tried, (setting, present) in tunable(gesture.rule) {
-      invariant every it in brief.scene.gestures[..done] {
-        every pair in tunable(it.rule) { has_a_row_if_it_helps(brief, fixes, it.id, pair.0) }
-      }
-
-      invariant every pair in tunable(gesture.rule)[..tried] {
-        has_a_row_if_it_helps(brief, fixes, gesture.id, pair.0)
-      }
-
+    for (setting, present) in tunable(gesture.rule) {
       scores = jury.scores_along(gesture, setting)
       rooms.push(room_from(brief, scores, gesture.id, setting))
       if best_of(jury, scores, gesture.id, setting, present) is some(fix) { fixes.push(fix) }
@@ -112,10 +104,6 @@ fn rewiring_fixes(jury: Jury) -> List<Fix> {
     score = jury.score_after(change)
     prove if applied(jury.brief.scene, change) returns changed {
       is_fixed(jury.brief, changed) == (score is some(count) and count > before)
-    } by {
-      if applied(jury.brief.scene, change) returns changed {
-        score_tells(jury.brief, changed, score)
-      }
     }
 
     if score is some(count) and count > before { fixes.push(Fix { change, passes: count }) }

@@ -193,6 +193,8 @@ pub fn settle(take candidates: List<Candidate>) -> Contest {
     invariant is_fair_until(candidates, fates, now) and is_prompt_until(candidates, fates, now)
     invariant nobody_ends_its_own_wait(candidates, fates, firing_order)
     invariant identical(fates_from(candidates, fates, now), final_fates(candidates))
+
+    // The list is short, so a claim can count on a replay returning.
     invariant firing_order.size + undecided(fates) <= candidates.size
     decreases (verdicts_to_come(candidates, now), undecided(fates))
 

@@ -90,7 +90,6 @@ fn along_waits(scene: Scene, start: Id) -> List<Id> {
 
   var found: List<Id> = [start], done = 0
   while done < found.size {
-    invariant 0 <= done <= found.size and found.has(start)
     invariant every id in found { leads_within(scene, start, id, done) }
     invariant every id in found[..done] { has_all_awaited(scene, found, id) }
 

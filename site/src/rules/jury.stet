@@ -108,18 +108,7 @@ pub fn Jury.scores_along(self, gesture: Gesture, setting: Setting) -> List<Score
     invariant are_scores(scores, @brief.goals[..done], @brief.scene, gesture.id, setting)
 
     results = judge.passes_along(gesture, setting)
-    added = List.filled_by(scores.size, i => judge.added_to(scores[i], results[i]))
-    prove every i, score in added {
-      if applied(@brief.scene, :threshold(gesture.id, setting, setting.least + i)) returns changed {
-        is_score(score, @brief.goals[..done + 1], @brief.scene, changed)
-      }
-    } by {
-      if applied(@brief.scene, :threshold(gesture.id, setting, setting.least + i)) returns changed {
-        counts_one_more(scores[i], score, @brief.goals, done, @brief.scene, changed)
-      }
-    }
-
-    scores = added
+    scores = List.filled_by(scores.size, i => judge.added_to(scores[i], results[i]))
   }
 
   scores

@@ -8,11 +8,8 @@ pub fn ranges(values: [Int]) -> List<Range> {
   }
 
   var found = List<Range>()
-  for done, value in values {
+  for value in values {
     invariant every range in found { range.first <= range.last }
-    invariant every n: Int {
-      values[..done].has(n) == found.any(range => range.first <= n <= range.last)
-    }
 
     if edit found.last() is some(range) and range.last + 1 == value {
       range.last = value

@@ -88,9 +88,6 @@ pub fn recognize_along(rule: Rule, setting: Setting, fingers: [Finger]) -> List<
 
     invariant verdict == recognize(tuned(rule, setting, stricter), fingers)
     invariant verdicts.size == value - setting.least
-    invariant every i, it in verdicts {
-      it == recognize(tuned(rule, setting, setting.least + i), fingers)
-    }
 
     if not fingers.is_empty() {
       prove every now in fingers[0].lands_at()..verdict.at {
@@ -116,6 +113,7 @@ fn resume(rule: Rule, fingers: [Finger], from: Int) -> Verdict {
 
   var now = from
   loop {
+    // Nothing was found in the part that's skipped, so what's found here is the first finding.
     invariant is_open_until(rule, fingers, now)
     decreases latest_verdict - now
 

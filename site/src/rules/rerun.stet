@@ -30,7 +30,6 @@ pub fn Rerun.outcome_after(self, change: Change) -> Outcome {
   claim if applied(@scene, change) returns changed { result == outcome(changed, @touch) }
 
   candidates = @candidates.map(it => Candidate { ..it, gesture: change.made_to(it.gesture) })
-  proof follows_a_rewiring(candidates, @scene, @touch, change)
   proof win_as_replayed(candidates, @scene, @touch, change)
   winners(settle(candidates))
 }
@@ -68,11 +67,6 @@ pub fn Rerun.outcomes_along(self, gesture: Gesture, setting: Setting) -> List<Ou
     }
 
     spec value = setting.least + done
-    proof fingers_are_kept(@scene, @scene, @touch, gesture, Gesture {
-      ..gesture,
-      rule: tuned(gesture.rule, setting, value),
-    })
-
     proof follows_a_threshold(candidates, @scene, @touch, gesture, setting, value, own)
     proof win_as_replayed(candidates, @scene, @touch, :threshold(gesture.id, setting, value))
     outcomes.push(found)

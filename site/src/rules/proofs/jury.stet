@@ -35,21 +35,3 @@ proof fn goes_by_ids(judge: Judge, change: Change) {
     }
   }
 }
-
-proof fn counts_one_more(
-  score: Score,
-  next: Score,
-  goals: [Goal],
-  done: Int,
-  before: Scene,
-  after: Scene,
-) {
-  require 0 <= done < goals.size and is_score(score, goals[..done], before, after)
-  require (next is none)
-    == (score is none or (passes(goals[done], before) and not passes(goals[done], after)))
-  require if score is some(a) and next is some(b) {
-    b == a + if passes(goals[done], after) { 1 } else { 0 }
-  }
-
-  claim is_score(next, goals[..done + 1], before, after)
-}

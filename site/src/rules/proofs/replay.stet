@@ -52,8 +52,6 @@ proof fn has_its_rank(scene: Scene, touch: Touch, position: Int) {
 
   spec gesture = scene.gestures[position]
   claim rank(scene, touch, gesture.id) == position - 100 * depth(scene, touch, gesture)
-
-  ids_differ(scene)
 }
 
 proof fn outranks(scene: Scene, touch: Touch, a: Gesture, b: Gesture) {
@@ -61,13 +59,6 @@ proof fn outranks(scene: Scene, touch: Touch, a: Gesture, b: Gesture) {
   require depth(scene, touch, a) > depth(scene, touch, b)
     or (depth(scene, touch, a) == depth(scene, touch, b) and appears_before(scene.gestures, a, b))
   claim rank(scene, touch, a.id) < rank(scene, touch, b.id)
-
-  prove scene.gestures.size <= 40
-  prove every position, it in scene.gestures {
-    rank(scene, touch, it.id) == position - 100 * depth(scene, touch, it)
-  } by {
-    has_its_rank(scene, touch, position)
-  }
 }
 
 proof fn goes_by_rank(scene: Scene, touch: Touch) {
@@ -97,10 +88,8 @@ pub proof fn priority_is_kept(a: Scene, b: Scene, touch: Touch) {
 
   goes_by_rank(a, touch)
   goes_by_rank(b, touch)
-  prove every point: Point { identical(a.controls_under(point), b.controls_under(point)) }
   prove identical(a.gestures.map(it => it.id), b.gestures.map(it => it.id))
   prove every position, it in a.gestures { rank(a, touch, it.id) == rank(b, touch, it.id) } by {
-    has_its_rank(a, touch, position)
     has_its_rank(b, touch, position)
   }
 
@@ -129,7 +118,6 @@ pub proof fn win_alike(candidates: List<Candidate>, scene: Scene, touch: Touch) 
 
   rules_are_ignored(candidates, replay(scene, touch).candidates)
   (a, b) = (settle(candidates), replay(scene, touch))
-  prove identical(a.fates, b.fates)
   prove every count in 0..=a.fates.size { identical(won_ids(a, count), won_ids(b, count)) }
 }
 

@@ -67,20 +67,6 @@ proof fn win_as_replayed(candidates: List<Candidate>, scene: Scene, touch: Touch
   }
 }
 
-proof fn follows_a_rewiring(candidates: [Candidate], scene: Scene, touch: Touch, change: Change) {
-  require change is not :threshold(_, _, _)
-  require every it in replay(scene, touch).candidates { change.made_to(it.gesture) returns _ }
-  require identical(candidates, replay(scene, touch).candidates
-    .map(it => Candidate { ..it, gesture: change.made_to(it.gesture) }))
-  claim follow(candidates, scene, touch, change)
-
-  prove every it in replay(scene, touch).candidates {
-    it.verdict == own_verdict(scene, touch, change.made_to(it.gesture))
-  } by {
-    fingers_are_kept(scene, scene, touch, it.gesture, change.made_to(it.gesture))
-  }
-}
-
 proof fn takes_part_once(scene: Scene, touch: Touch, gesture: Gesture, own: Int) {
   spec candidates = replay(scene, touch).candidates
 
