@@ -60,7 +60,15 @@ await withPage(site, { trial: largest, cases: casesOf(largest, 200, [139], 134) 
   await page.until(10, "the old fixes to go", async () => (await page.texts(".fixes li")).length === 0);
   assert.deepEqual(await page.texts(".total"), ["0 of 199 pass"]);
 
+  // Undoing an edit in the middle of a search brings back the fixes that still hold.
   await page.advised(120);
+  const listed = await page.texts(".fixes li");
+  await page.click("Delete gesture");
+  await page.until(10, "the old fixes to go", async () => (await page.texts(".fixes li")).length === 0);
+  await page.click("Undo");
+  await page.advised(120);
+  assert.deepEqual(await page.texts(".fixes li"), listed);
+
   await page.click("Apply: Box 34 scroll’s “Starts after” to 9 pt");
   await shows(page, ".total", "199 of 199 pass");
 });

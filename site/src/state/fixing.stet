@@ -21,14 +21,16 @@ pub var is_slow = false
 task search {
   restart on @brief
 
-  asked = copy @brief
-  if not @has_goals {
-    @advice = none
-    return
+  if not @has_goals { @advice = none }
+
+  // An edit that's undone before its search ends leaves the last advice true.
+  if @is_searching {
+    asked = copy @brief
+
+    // If the worker's script can't be loaded, it's better to hold up the page than to find nothing.
+    @advice = await worker.run(() => Advice(asked)) else Advice(asked)
   }
 
-  // If the worker's script can't be loaded, it's better to hold up the page than to find nothing.
-  @advice = await worker.run(() => Advice(asked)) else Advice(asked)
   @is_slow = false
 }
 
