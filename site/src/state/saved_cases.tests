@@ -255,3 +255,14 @@ test "restoring a case that's been saved again doesn't replace who should win it
   tab.click("Restore")
   expect wanted(tab) == [if is_set_again { "Nobody Fails" } else { "Card swipe Passes" }]
 }
+
+test "trying a case again doesn't wipe who should win it, if that's been stored unheard" {
+  tab = open_tab("/")
+  show_cases(tab)
+  tab.set_storage_full(true)
+  tab.click("Save my touch")
+  tab.set_storage_full(false)
+  tab.store(:local, "cases", file_text(inbox_cases(3)[2..]), is_heard: false)
+  tab.click("Case 1 is not saved. Try again")
+  expect wanted(tab) == ["Card swipe Passes"] and tab.count(css(".not-saved")) == 0
+}
