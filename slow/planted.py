@@ -1,7 +1,7 @@
 #!/usr/bin/env python3
 """Plants mistakes one at a time in a scratch clone, and sees that each is caught.
 
-Run it from the project's top. It takes about five minutes, or give it words to choose mistakes
+Run it from the project's top. It takes about half an hour, or give it words to choose mistakes
 by name. It clones the last commit, so commit first.
 """
 import pathlib
@@ -55,13 +55,30 @@ MISTAKES = {
         ("the page believes the slot that it writes", "state/saved_cases.stet",
          "@stored.value.verified()", "@writer.value.verified()"),
     ],
+    "views/should_win_menu.tests": [
+        ("a preview's screen is taken for one's own", "state/editor.stet",
+         "if @steady.scene == @saved.value.scene {", "if @steady.scene.name != \"\" {"),
+    ],
+    "views/fix_list.tests": [
+        ("a fix takes the preview's touch", "state/editor.stet", "Trial { ..@saved.value, scene }", "Trial { ..@trial, scene }"),
+    ],
+    "views/room.tests": [
+        ("marks show on a preview's settings", "state/fixing.stet",
+         "editor.scene.gestures == @brief.scene.gestures", "editor.scene.gestures.size == @brief.scene.gestures.size"),
+    ],
     "rules": [
+        ("fixes go by the size of the change, and not its share", "rules/advice.stet", "* 1_000_000 / present", "* 1_000_000"),
+        ("a fix takes the value nearest the least", "rules/advice.stet", "nearest(values, present))", "nearest(values, present - 400))"),
         ("shorter and longer are swapped", "rules/nudge_names.stet", '("shorter", "longer")', '("longer", "shorter")'),
         ("a reading is rounded down", "rules/measure.stet", "(reading * 10.0).round()", "(reading * 10.0).floor()"),
         ("a nudge of the last finger is refused", "rules/nudge.stet",
          "if not is_path(keyframes) {", "if not is_path(keyframes) or (position == 2 and nudge.amount > 0) {"),
     ],
     "prove": [
+        ("a fix may break a passing case", "rules/jury.stet", "if @passes_now { none }", "if @passes_now and score == 7 { none }"),
+        ("a rerun misses a verdict that's only later", "rules/rerun.stet",
+         "if verdict != candidates[own].verdict {", "if verdict.finding != candidates[own].verdict.finding {"),
+        ("a wait may close a circle of three", "rules/change.stet", "while done < found.size {", "while done < 1 {"),
         ("partners shut each other out", "rules/arena.stet",
          "rival.waits_for(winner) or not can", "rival.gesture.waits_for.size > 1 or rival.waits_for(winner) or not can"),
         ("a gesture waits for its partners", "rules/arena.stet",
