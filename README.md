@@ -43,7 +43,15 @@ These hold for any scene and any touch.
 
 **A double or triple tap never wins with consecutive taps farther apart than its limit.** It has failed by the millisecond in which such a tap lands.
 
-**Every saved near miss reproduces its stated outcome when replayed.** A case has its own copy of the layout and the thresholds, and its winners are those that replaying it gives. One that's made from the list has the winners that it was listed under, and one from the map has its tile's. Saving or deleting a case leaves the others that were read from storage alone, apart from any of the same trial. A case never counts as unchanged if its winners have other ids or serial numbers after an edit. Renaming one control in a case's layout doesn't mark it, so long as the same gestures win. That a new gesture gets a new serial number is only tested.
+**Every saved near miss reproduces its stated outcome when replayed.** A case has its own copy of the layout and the thresholds, and its winners are those that replaying it gives, whoever should win it. One that's made from the list has the winners that it was listed under, and one from the map has its tile's. Saving or deleting a case leaves the others that were read from storage alone, apart from any of the same trial. A case never counts as unchanged if its winners have other ids or serial numbers after an edit. Renaming one control in a case's layout doesn't mark it, so long as the same gestures win. That a new gesture gets a new serial number is only tested.
+
+**A fix gives exactly the passes that it promises, makes a failing case pass, and makes no passing case fail.** The search takes shortcuts, but this and the next two are said of whole replays on the changed screen. The cases are just those that have a "Should win" and that screen's name.
+
+**No fix is missed.** Each wait or "may run together" whose adding or removing is a fix is listed, except a wait that closes a circle, which never is. Each threshold that has a fix has a row, with exactly those of its fixes that give the most passes, and "Apply" takes one of them. The most passes come first. The rest of the order, that "Apply" takes the nearest value, and that a threshold has only one row are only tested.
+
+**A value is marked exactly when all the cases that count pass at it,** once the search has caught up with your edits. That every slider gets its marks, and that one keeps them while it's dragged, are only tested.
+
+**An import never replaces your "Should win",** and fills in one that's missing. That's proved of the merge, and storing it is only tested.
 
 **The list of near misses is true and complete.** Each miss has other winners than the touch that it came from, and no smaller whole step of its nudge in that direction does. Any nudge within reach that changes the winners has a miss that stands for it, which has the touch that this nudge or a smaller step of it gives. The nearest come first, and no touch is listed twice.
 
@@ -59,6 +67,7 @@ These hold for any scene and any touch.
 
 - They take the readings as given: where a finger is between keyframes, and the distances and angles. The code and the claims share those.
 - They take what a nudge does as given too, and how far it reaches, and which nudges are refused for breaking the touch. So "no nudge" means none that the page can make.
+- The claims about fixes and marks share three things with the code: which thresholds and values a gesture has, what a change does to the screen, and whether a case passes, given its winners. They say nothing of a search for fixes that panics or never ends.
 - They say whether a gesture fails, and that it isn't too soon, but not for what reason, nor that it's prompt, except for a distant tap. A late failure would hold up a gesture that waits for it.
 - They end at the values that the page is given. No claim says what it draws, or that a button acts on the right one.
 
@@ -79,11 +88,14 @@ If the stored trial can't be read, or the list of cases as a whole, the page say
 - That work in the earlier stored form still opens and replays as it did, on one trial and its case.
 - That the lead over the runner-up is the time that the winner has to spare, on generated trials.
 - That only what's in storage looks saved, as two tabs save, delete, restore and import while storage fills and clears. test/full_storage.mjs fills a real browser's.
+- The fixes, their order and the marks, against a slow model that makes each edit as the form does, on generated scenes of up to five gestures. The shortcuts are also compared with replays on generated trials up to the limits.
+- That "Should win" follows a gesture through a rename, and not a replacement, and that it's stored, restored, exported and marked "Not saved", in two tabs too.
+- That totals, fixes and marks ignore a preview, and that "Apply" is one step for Undo. test/fixes.mjs sees that 20 cases take under two seconds, and that an out-of-date fix can't be applied.
 - That no kind of edit to a replayed case replaces your own work without asking.
 - The titles of near misses, the map's axes and percentages, editing, recording, undo, and all that the page draws and says.
 - That the page stays responsive during a search, in test/limits.mjs, and that the playhead's knob hides no number, in test/ruler.mjs.
 
-slow/planted.py plants 40 mistakes, one at a time, and sees that a test or a proof catches each.
+slow/planted.py plants 48 mistakes, one at a time, and sees that a test or a proof catches each.
 
 ## What a large scene costs
 
@@ -97,7 +109,17 @@ The search and the map replay up to 13,000 touches, a millisecond at a time, aft
 
 They run in a worker, so you can go on working, and an edit starts them again. The longest pause on those two was 0.2 seconds. If a search takes over a second, the old list, rating and map give way to "Looking for near misses…". If the browser can't load the worker, the page does the work itself, and is frozen until it's done.
 
-Saved cases are replayed on the page's own thread, whenever they change, and after each edit while their table shows. With 200 cases of the second trial that's a pause of 0.2 seconds, and with 100 of the third it's 1 to 2 seconds.
+The search for fixes and marks has a worker too, and starts again when your screen or a case that counts changes. Meanwhile the page says that it's looking. The old fixes are dimmed and can't be applied, and go after a second.
+
+| 20 cases of | The fixes and the marks |
+|-|-|
+| The first example, with 4-second touches | 0.2 seconds |
+| The second trial above | 1 second |
+| The third | 2 seconds |
+| 40 holds that all match, each waiting for the one before | about 90 seconds |
+| The same, each waiting for all those before | over 8 minutes |
+
+Saved cases are replayed on the page's own thread, whenever they change, and after each edit while their table shows. With 200 cases of the second trial that's a pause of 0.2 seconds after an edit and 0.5 when a case changes, and with 100 of the third it's 1 to 2 seconds.
 
 ## Choices and limits
 
@@ -120,8 +142,8 @@ This is a model of its own, in the spirit of iOS's and Android's, and not a copy
 - A change to "Should win" that the browser can't store is marked "Not saved", as a case is. It counts, and is exported, until you reload or another tab changes that case's "Should win".
 - Fixes leave out directions and the number of taps, and never add a wait that closes a circle of waits. The slider for the number of taps has no marks.
 - A threshold's row gives those of its fixes that have the most passes, and "Apply" takes the nearest, or the lower in a tie. "No limit" counts as 401.
-- Fixes go by the most passes. Then thresholds come first, by the smallest change as a share of the present value, and then waits, and then running together. Other ties go by the order of the gestures.
-- Totals, fixes and marks are about your own screen. The marks are hidden while a preview has another screen's name, or any gesture that's set differently from yours.
+- Fixes go by the most passes. Then thresholds come first, by the smallest change as a share of the present value, and then waits, and then running together. Other ties keep a fixed order.
+- The table, its total, the fixes and the marks are about your own screen, even while you drag a slider of a preview that has another. The marks are hidden while a preview has another screen's name, or any gesture that's set differently from yours.
 - There are eight colors, which go by the order of the gestures. A candidate takes a free one if a rival has its own, so in a large scene an edit or a preview can recolor it, all over the page at once. Gestures that aren't both candidates may share a color, and so may candidates when there are over eight.
 - When nobody wins, the rating keeps its word and is gray, whichever rating it is.
 - A lead is how much later the winner could have fired and still been first, so there's none over a gesture that waits for it.
@@ -131,7 +153,7 @@ This is a model of its own, in the spirit of iOS's and Android's, and not a copy
 
 ## The code
 
-- site/src/rules/ has no vars or views. A touch goes through `recognizer`, `arena` and `replay`, and `nudge`, `search` and `cases` build on those. The claims are there. `promises` states the rules about winners of a whole scene, `definitions` says what each gesture is, and proofs/ has the longer proofs.
+- site/src/rules/ has no vars or views. A touch goes through `recognizer`, `arena` and `replay`, and `nudge`, `search` and `cases` build on those. For fixes, `change` lists what to try, `rerun` finds who then wins, `jury` scores that, and `advice` picks the rows and the marks. The claims are there. `promises` states the rules about winners of a whole scene, `definitions` says what each gesture is, and proofs/ has the longer proofs.
 - site/src/state/ has the page's vars, and site/src/views/ draws them. Each file's tests and styles are beside it.
 
 The page uses Stet's look, tabs, menus, dialogs, toasts, tooltips, shortcuts, MultiSelect, file button, undo history, tree view and data table. It leaves these parts:
@@ -139,4 +161,7 @@ The page uses Stet's look, tabs, menus, dialogs, toasts, tooltips, shortcuts, Mu
 - extra/data_table, for a finger's keyframes. They're a short form whose order is fixed by time, with nothing to sort or filter.
 - extra/panes, since the columns have natural widths and have to stack in a narrow window.
 - extra/zoomable and extra/gestures, since they turn pointers into pans and zooms, and the phone needs the raw drags. The close-up does the magnifying.
+- MultiSelect, for "Should win". A menu with ticks fits a narrow cell, and can tell "Nobody" from not set.
+- extra/data_table, for the fixes. They're a list whose order is its meaning, with nothing to sort or filter.
+- widgets/range_slider, for the marks. They can be several ranges, and aren't dragged.
 - extra/sortable, since the tree's own dragging orders the controls.

@@ -2,7 +2,7 @@
 import ./gesture { Id }
 import ./scene { Name, Scene }
 
-// This is stored, and so `kind` keeps the wording that `Rule.name` had at the time.
+// This is stored with a case, so the words of `Rule.name`, which `kind` has, mustn't change.
 pub data Identity { id: Id, serial: Int? = none, kind: Text, control: Name, first_name: Name }
 
 pub fn identify(scene: Scene, id: Id) -> Identity? {
