@@ -70,7 +70,7 @@ test "a case saved from a tile has the winner that the tile showed" {
   tab.reload()
   tab.click("Test cases (1)")
   title = "Path turned {column * 2}° clockwise; touch takes 20% more time"
-  expect tab.texts(css("tbody tr")) == ["1. {title} Inbox {winner} {winner}"]
+  expect tab.texts(css("tbody tr")) == ["1. {title} Inbox {winner} {winner} Not set"]
   tab.click("Replay case 1")
   expect verdict(tab) == "{winner} wins"
 }
