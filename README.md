@@ -107,7 +107,7 @@ The search and the map replay up to 13,000 touches, a millisecond at a time, aft
 | 40 nested controls, 40 gestures with their usual thresholds, and 3 fingers of 12 keyframes over 3.5 seconds | 6 seconds |
 | The same, but with 40 different pinches that all watch to the end | 3 minutes |
 
-They run in a worker, so you can go on working, and an edit starts them again. The longest pause on those two was 0.2 seconds. If a search takes over a second, the old list, rating and map give way to "Looking for near misses…". If the browser can't load the worker, the page does the work itself, and is frozen until it's done.
+They run in a worker, so you can go on working, and an edit starts them again. The longest pause on those two was 0.2 to 0.6 seconds. If a search takes over a second, the old list, rating and map give way to "Looking for near misses…". If the browser can't load the worker, the page does the work itself, and is frozen until it's done.
 
 The search for fixes and marks has a worker too, and starts again when your screen or a case that counts changes. Meanwhile the page says that it's looking. The old fixes are dimmed and can't be applied, and go after a second.
 

@@ -1,7 +1,7 @@
 #!/usr/bin/env python3
 """Plants mistakes one at a time in a scratch clone, and sees that each is caught.
 
-Run it from the project's top. It takes about half an hour, or give it words to choose mistakes
+Run it from the project's top. It takes about a quarter of an hour, or give it words to choose mistakes
 by name. It clones the last commit, so commit first.
 """
 import pathlib
