@@ -21,6 +21,7 @@ It opens on a card swipe that beats its list's scroll by 10 ms. **Examples** has
 5. **Save some as test cases.** The table shows each one's winner when it was saved, beside its winner with your edits since. Cases can be exported and imported as JSON. One that the browser can't store is marked "Not saved", and lasts until you reload. Export it, or make room and press that mark to try again.
 6. **Say who should win each case,** in the table: some of your screen's gestures, or nobody. The case then "Passes" if exactly those win with your edits, and otherwise "Fails".
 7. **Apply a fix.** While a case fails, the page lists under the table every change of one threshold, one wait or one "may run together" that makes a failing case pass, and no passing case fail. Each threshold's slider marks the values at which all the cases would pass, so you can leave room to spare.
+8. **Accept a case's new winner.** "Accept" on a "Changed" case makes its winner with your edits the one under "When saved", so that the mark shows what your next edit does. "Accept all" does that for every "Changed" case that doesn't fail. Neither is a step for Undo, but the message has "Restore".
 
 Press `?` for the keys.
 
@@ -134,6 +135,10 @@ This is a model of its own, in the spirit of iOS's and Android's, and not a copy
 - Running together goes both ways, and doesn't chain. Gestures may be made to wait for one another, and the page then shows the deadlock.
 - Nudges reach 30°, half of the pace or the length, 30 pt for the whole touch, 20 pt for a keyframe, and 120 ms. Keyframes stay on whole points of the screen, and a title says so if the edge stopped one, since that bends the path. A touch that would run off the timeline is slid back onto it. A nudge isn't tried if keyframes would meet, or the touch would last over 4 seconds. With two fingers only the second is delayed, either way, since that's the same as moving the first.
 - A case is compared with your edits only while your screen has the same name as its own. It's marked "Changed" if other gestures win, or a winner's kind has changed, as from a double tap to a triple. Renaming a control doesn't mark it.
+- Accepting gives a case a copy of your own screen, never a preview's, so it then replays with the accepted winner. It keeps its name, its touch, its place and its "Should win". Another screen's case can't be accepted.
+- A case is known by the screen and touch that it was first saved with. So two cases of one touch stay two when they're accepted, and importing a case from before or after an accept doesn't add it again, or change your winner. A touch shows as "Saved" on that first screen, and on the one that its case now has.
+- If the browser can't store an accept or its "Restore", no case changes, and the page says so. Accepting a case that's "Not saved" stores it, along with any such cases above it, so that it keeps its place.
+- "Restore" after an accept puts back the screens and winners that those cases had just before it, even if they've been accepted again. It keeps a later "Should win", and doesn't bring back a deleted case. If "Accept all" accepts none, there's no "Restore".
 - Each gesture that you add gets a random serial number. So one that's deleted and added again is another gesture, as is a colleague's look-alike, and one that Undo brings back is the same.
 - The page can't tell a rename from a replacement that was made before it kept serial numbers and former names. There a case goes by its winners' ids, kinds and control names: such a rename marks it, and such a replacement under the same name doesn't.
 - A case counts if it has a "Should win" and your screen has the same name as its own. One from another screen keeps its "Should win", which can be cleared or set to nobody, but can't be given your screen's gestures.
