@@ -17,11 +17,14 @@ pub type Case {
   pub readonly trial: Trial,
   pub readonly winners: Outcome,
   pub readonly should_win: ShouldWin? = none,
+  // The scene that it was first saved with, while it has another.
+  pub readonly former_scene: Scene? = none,
 }
   claim @winners == outcome(@trial.scene, @trial.touch)
 
 pub fn Case.new(name: Str, take trial: Trial) -> Case {
   claim result.name == name and identical(result.trial, trial) and result.should_win is none
+  claim result.former_scene is none
 
   winners = outcome(trial.scene, trial.touch)
   Case { name, trial, winners }
@@ -30,9 +33,29 @@ pub fn Case.new(name: Str, take trial: Trial) -> Case {
 // Who should win has no bearing on how the case replays.
 pub fn Case.wanting(self, take should_win: ShouldWin?) -> Case {
   claim result.name == @name and identical(result.trial, @trial) and result.winners == @winners
-  claim result.should_win == should_win
+  claim result.should_win == should_win and identical(result.former_scene, @former_scene)
 
   Case { ..self, should_win }
+}
+
+// A case is known by this. Its present trial won't do, since two cases can come to have the same.
+pub fn Case.first_trial(self) -> Trial {
+  Trial { ..@trial, scene: @former_scene else @trial.scene }
+}
+
+// The same case on another scene, with the winners that its touch has there.
+pub fn Case.moved_to(self, scene: Scene) -> Case {
+  claim identical(result.trial, Trial { scene, touch: @trial.touch })
+  claim result.name == @name and result.should_win == @should_win
+  claim result.first_trial() == @first_trial()
+
+  first = @first_trial().scene
+  Case {
+    ..self,
+    trial: Trial { ..@trial, scene },
+    winners: outcome(scene, @trial.touch),
+    former_scene: if scene == first { none } else { first },
+  }
 }
 
 // Only such a case is compared with a scene.
@@ -112,11 +135,31 @@ pub proof fn keeps_mapped_outcome(survey: Survey, tile: Tile) {
 }
 
 // A case as it's written in the browser's storage or in a file, where anyone may have changed it.
-pub data Record { name: Text, winners: Outcome, trial: Trial, should_win: ShouldWin? = none }
+pub data Record {
+  name: Text,
+  winners: Outcome,
+  trial: Trial,
+  should_win: ShouldWin? = none,
+  former_scene: Scene? = none,
+}
+
 pub Record is Json
 
 pub fn Case.record(self) -> Record {
-  Record { name: @name, winners: @winners, trial: @trial, should_win: @should_win }
+  Record {
+    name: @name,
+    winners: @winners,
+    trial: @trial,
+    should_win: @should_win,
+    former_scene: @former_scene,
+  }
+}
+
+fn Record.first_trial(self) -> Trial { Trial { ..@trial, scene: @former_scene else @trial.scene } }
+
+// Whether this is that case's record, whatever each says of who should win.
+fn Record.is_of(self, case: Case) -> Bool {
+  @trial == case.trial and @winners == case.winners and @first_trial() == case.first_trial()
 }
 
 // Replays the record, and returns none if it doesn't end as it says.
@@ -124,8 +167,9 @@ pub fn Record.verified(self) -> Case? {
   claim (result is none) == (@winners != outcome(@trial.scene, @trial.touch))
   claim if result is some(case) { case.winners == @winners and identical(case.trial, @trial) }
   claim if result is some(case) { case.should_win == @should_win }
+  claim if result is some(case) { case.first_trial() == @first_trial() }
 
-  case = Case(@name, @trial).wanting(@should_win)
+  case = Case { ..Case(@name, @trial), should_win: @should_win, former_scene: @former_scene }
   if case.winners == @winners { case } else { none }
 }
 
@@ -178,64 +222,74 @@ spec fn Suite.states(self, trial: Trial, winners: Outcome) -> Bool {
   any record in @cases { record.trial == trial and record.winners == winners }
 }
 
-// Returns false if the suite already has that case. It takes the place of a record of the same
-// trial that states another outcome.
+// Returns false if the suite already has that case. It takes the place of a record with the same
+// first trial that states something else.
 pub fn Suite.add(edit self, case: Case) -> Bool {
   claim @states(case.trial, case.winners)
-  claim every record in old @cases { record.trial == case.trial or @cases.has(record) }
+  claim every record in old @cases {
+    record.first_trial() == case.first_trial() or @cases.has(record)
+  }
+
   claim identical(@damaged, old @damaged)
 
-  if @cases.any(it => it.trial == case.trial and it.winners == case.winners) { return false }
-  @remove(case.trial)
+  if @cases.any(it => it.is_of(case)) { return false }
+  @remove(case.first_trial())
   @cases.push(case.record())
   true
 }
 
-// Gives the record of that case's trial its "Should win".
+// Gives that case's record its "Should win".
 pub fn Suite.set_should_win(edit self, case: Case) {
   claim @cases.size == old @cases.size and every i, record in old @cases {
-    should_win = if record.trial == case.trial { case.should_win } else { record.should_win }
+    should_win = if record.first_trial() == case.first_trial() {
+      case.should_win
+    } else {
+      record.should_win
+    }
+
     identical(@cases[i], Record { ..record, should_win })
   }
 
   claim identical(@damaged, old @damaged)
 
   for edit record in @cases {
-    if record.trial == case.trial { record.should_win = case.should_win }
+    if record.first_trial() == case.first_trial() { record.should_win = case.should_win }
   }
 }
 
-pub fn Suite.remove(edit self, trial: Trial) {
-  claim identical(@cases, (old @cases).filter(record => record.trial != trial))
+pub fn Suite.remove(edit self, first_trial: Trial) {
+  claim identical(@cases, (old @cases).filter(record => record.first_trial() != first_trial))
   claim identical(@damaged, old @damaged)
 
-  @cases.retain(record => record.trial != trial)
+  @cases.retain(record => record.first_trial() != first_trial)
 }
 
 pub fn file_text(cases: [Case]) -> Text {
   json.pretty(json.encode(Suite { cases: cases.map(case => case.record()) }))
 }
 
-// `cases` has one for each trial that arrived, as it should now be kept. The counts are of those
+// `cases` has one for each case that arrived, as it should now be kept. The counts are of those
 // that one already had.
 pub data Merger { cases: List<Case> = [], filled: Int = 0, disagreed: Int = 0 }
 
 // A case that arrives fills in a missing "Should win", and never replaces one's own.
 pub fn merge(own: [Case], arrivals: [Case]) -> Merger {
   claim every case in result.cases {
-    if case_of(case.trial, own)?.should_win is some(mine) { case.should_win == mine }
+    if case_of(case.first_trial(), own)?.should_win is some(mine) { case.should_win == mine }
   }
 
   claim every arrival in arrivals {
     any case in result.cases {
-      case.trial == arrival.trial and (arrival.should_win is none or case.should_win is not none)
+      case.first_trial() == arrival.first_trial()
+        and (arrival.should_win is none or case.should_win is not none)
     }
   }
 
   var merger = Merger {}
   for arrival in arrivals {
-    position = merger.cases.find_where(it => it.trial == arrival.trial) else merger.cases.size
-    if position == merger.cases.size { merger.cases.push(case_of(arrival.trial, own) else arrival) }
+    first_trial = arrival.first_trial()
+    position = merger.cases.find_where(it => it.first_trial() == first_trial) else merger.cases.size
+    if position == merger.cases.size { merger.cases.push(case_of(first_trial, own) else arrival) }
     theirs = arrival.should_win else continue
     if merger.cases[position].should_win is some(mine) {
       if not name_the_same(mine, theirs) { merger.disagreed += 1 }
@@ -248,6 +302,6 @@ pub fn merge(own: [Case], arrivals: [Case]) -> Merger {
   merger
 }
 
-pub fn case_of(trial: Trial, cases: [Case]) -> Case? {
-  cases.first_where(case => case.trial == trial)
+pub fn case_of(first_trial: Trial, cases: [Case]) -> Case? {
+  cases.first_where(case => case.first_trial() == first_trial)
 }

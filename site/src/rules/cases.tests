@@ -2,7 +2,7 @@ import ./examples { Example }
 import ./gesture { Id, Scroll, Tap }
 import ./helpers { any_trial }
 import ./nudge { broad_knobs }
-import ./sample_cases { won_by }
+import ./sample_cases { eager_inbox, inbox_cases, won_by }
 import ./search { misses_along }
 import ./wiring { with_gesture, with_rule, without_gestures }
 
@@ -132,4 +132,34 @@ test "an arrival fills in who should win, and otherwise agrees or disagrees" {
   expect merge([both], [won_by(swipe, [5, 4])]) == Merger { cases: [both] }
   expect merge([nobody], [scroll]) == Merger { cases: [nobody], disagreed: 1 }
   expect merge([], [swipe, scroll, both]) == Merger { cases: [scroll], filled: 1, disagreed: 1 }
+}
+
+const near_miss = inbox_cases(1)[0]
+const moved = near_miss.moved_to(eager_inbox)
+
+test "a case that's moved to another scene has the winners there, until it's moved back" {
+  expect (near_miss.winners, moved.winners) == ([5], [4])
+  expect moved.moved_to(near_miss.trial.scene) == near_miss
+}
+
+test "any case that's been moved comes back unchanged from a file and from storage" (_run: u16) {
+  case = Case("Any", any_trial()).moved_to(any_trial().scene)
+  expect read_suite(file_text([case]))?.verified() == [case]
+  expect read_suite(stored_text(Suite { cases: [case.record()] }))?.verified() == [case]
+}
+
+test "two cases that have come to have the same trial stay apart" {
+  twin = Case("Twin", moved.trial)
+  var suite = Suite { cases: [] }
+  expect suite.add(moved) and suite.add(twin)
+  suite.set_should_win(won_by(twin, [5]))
+  expect suite.verified() == [moved, won_by(twin, [5])]
+  suite.remove(twin.first_trial())
+  expect suite.verified() == [moved]
+  expect merge([], [moved, twin]) == Merger { cases: [moved, twin] }
+}
+
+test "a case that arrives from before or after a move is the one that's already there" {
+  expect merge([moved], [near_miss]) == Merger { cases: [moved] }
+  expect merge([near_miss.wanting(none)], [moved]) == Merger { cases: [near_miss], filled: 1 }
 }

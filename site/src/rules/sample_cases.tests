@@ -1,10 +1,11 @@
 // Cases that say who should win, for other tests to use.
 import ./cases { Case }
 import ./examples { Example }
-import ./gesture { Id }
+import ./gesture { Id, Swipe }
 import ./identity { identify }
 import ./replay { Trial }
 import ./touch { Touch, finger }
+import ./wiring { with_rule }
 
 // A case that the gestures with these ids should win.
 pub fn won_by(case: Case, ids: [Id]) -> Case {
@@ -27,6 +28,9 @@ pub fn inbox_cases(count: Int) -> List<Case> {
     won_by(on_inbox("F", [(40, 200, 300), (490, 200, 300)]), [7]),
   ][..count].list()
 }
+
+// The inbox with a swipe that starts a point sooner, and so wins A, B and C.
+pub const eager_inbox = with_rule(Example.inbox.trial.scene, 4, :swipe(Swipe { distance: 23 }))
 
 // It sets out sideways, turns up the list, and then goes sideways again.
 pub const curve =

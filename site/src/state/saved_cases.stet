@@ -29,8 +29,9 @@ data Unsaved { case: Case, replaces: ShouldWin? }
 var unsaved: List<Unsaved> = []
 live unsaved_cases = @unsaved.map(it => it.case)
 
-pub live all: List<Case> = @saved.map(case => case_of(case.trial, @unsaved_cases) else case)
-  + @unsaved_cases.filter(case => not is_among(case.trial, @saved))
+pub live all: List<Case> = @saved.map(case => {
+  case.wanting((case_of(case.first_trial(), @unsaved_cases) else case).should_win)
+}) + @unsaved_cases.filter(case => not is_among(case, @saved))
 
 // Entries that can't be read or don't reproduce are left in storage, in case someone wants to mend
 // them.
@@ -40,21 +41,21 @@ pub live is_unreadable = @stored.is_unreadable
 pub type Standing = absent | not_saved | saved
 
 pub fn standing(trial: Trial) -> Standing {
-  if is_among(trial, @unsaved_cases) {
-    :not_saved
-  } else if is_among(trial, @saved) {
-    :saved
-  } else {
-    :absent
-  }
+  case = case_for(trial) else return :absent
+  if is_among(case, @unsaved_cases) { :not_saved } else { :saved }
 }
 
-fn is_among(trial: Trial, cases: [Case]) -> Bool { cases.any(case => case.trial == trial) }
+// The case that was first saved with this trial, or else one that has it now.
+fn case_for(trial: Trial) -> Case? {
+  case_of(trial, @all) else @all.first_where(case => case.trial == trial)
+}
+
+fn is_among(case: Case, cases: [Case]) -> Bool { case_of(case.first_trial(), cases) is not none }
 
 // Forgets what has since been stored, and a "Should win" that another tab has since changed.
 fn forget_overtaken() {
   @unsaved = @unsaved.filter(it => {
-    kept = case_of(it.case.trial, @saved) else return true
+    kept = case_of(it.case.first_trial(), @saved) else return true
     kept.should_win != it.case.should_win and kept.should_win == it.replaces
   })
 }
@@ -69,9 +70,16 @@ fn change_stored(make_change: fn(edit Suite)) {
   @stored.read_again()
 }
 
-pub fn save(preview: Preview) { _ = add_all([Case.of(preview)]) }
+pub fn save(preview: Preview) {
+  @stored.read_again()
+  _ = store([case_for(preview.trial) else Case.of(preview)])
+}
 
-pub fn set_should_win(case: Case, should_win: ShouldWin?) { _ = store([case.wanting(should_win)]) }
+// Another tab may have given the case another scene since it was drawn, and that has to stay.
+pub fn set_should_win(case: Case, should_win: ShouldWin?) {
+  @stored.read_again()
+  _ = store([(case_of(case.first_trial(), @all) else case).wanting(should_win)])
+}
 
 // Also returns how many of them weren't stored before.
 fn add_all(cases: [Case]) -> (Merger, Int) {
@@ -90,8 +98,8 @@ fn store(cases: [Case]) -> Int {
   })
 
   for case in cases {
-    attempt = Unsaved { case, replaces: case_of(case.trial, @saved)?.should_win }
-    match @unsaved.find_where(it => it.case.trial == case.trial) {
+    attempt = Unsaved { case, replaces: case_of(case.first_trial(), @saved)?.should_win }
+    match @unsaved.find_where(it => it.case.first_trial() == case.first_trial()) {
       some(position) => @unsaved[position] = attempt
       none => @unsaved.push(attempt)
     }
@@ -104,12 +112,12 @@ fn store(cases: [Case]) -> Int {
 pub action remove(case: Case) {
   overlap if running
 
-  change_stored(suite => suite.remove(case.trial))
-  if is_among(case.trial, @saved) {
+  change_stored(suite => suite.remove(case.first_trial()))
+  if is_among(case, @saved) {
     return toasts.show("The test case couldn't be deleted.", kind: :error)
   }
 
-  @unsaved.retain(it => it.case.trial != case.trial)
+  @unsaved.retain(it => it.case.first_trial() != case.first_trial())
   if await toasts.show_with_button("Test case deleted.", "Restore") { _ = add_all([case]) }
 }
 
@@ -127,7 +135,7 @@ pub action read_file(file: File) {
   (merger, added) = add_all(sound)
   refused = suite.entry_count() - sound.size
   is_clean =
-    refused == 0 and merger.disagreed == 0 and sound.all(it => standing(it.trial) is :saved)
+    refused == 0 and merger.disagreed == 0 and sound.all(it => standing(it.first_trial()) is :saved)
   toasts.show(
     import_report(sound, merger, added, refused),
     kind: if is_clean { :info } else { :warning },
@@ -137,7 +145,7 @@ pub action read_file(file: File) {
 fn import_report(sound: [Case], merger: Merger, added: Int, refused: Int) -> Text {
   var report = "Imported {added.with_noun("case", "cases")}"
   report.add(
-    if sound.all(case => is_among(case.trial, @saved)) {
+    if sound.all(case => is_among(case, @saved)) {
       "."
     } else if added == 1 {
       ", but couldn't save it."
@@ -150,7 +158,7 @@ fn import_report(sound: [Case], merger: Merger, added: Int, refused: Int) -> Tex
   }
 
   if merger.filled > 0 {
-    is_saved = sound.all(case => standing(case.trial) is :saved)
+    is_saved = sound.all(case => standing(case.first_trial()) is :saved)
     report.add(" Filled in “Should win” for {merger.filled}")
     report.add(if is_saved { "." } else { ", but couldn't save that." })
   }

@@ -109,9 +109,9 @@ view CaseCell(line: Line, case: Case, field: Str) {
   match field {
     "name" => <span class="case">
       "{line.number}. {line.name}" <small>{case.trial.scene.name}</small>
-      if saved_cases.standing(case.trial) is :not_saved {
+      if saved_cases.standing(case.first_trial()) is :not_saved {
         <SaveButton
-          preview={Preview { title: case.name, trial: case.trial }}
+          preview={Preview { title: case.name, trial: case.first_trial() }}
           class="small"
           aria-label="Case {line.number} is not saved. Try again"
         />
