@@ -257,6 +257,27 @@ pub fn Suite.set_should_win(edit self, case: Case) {
   }
 }
 
+// Gives that case's record its winners, and the scene that they win on.
+pub fn Suite.set_winners(edit self, case: Case) {
+  claim @cases.size == old @cases.size and every i, record in old @cases {
+    if record.first_trial() == case.first_trial() {
+      @cases[i].is_of(case)
+        and @cases[i].name == record.name
+        and @cases[i].should_win == record.should_win
+    } else {
+      identical(@cases[i], record)
+    }
+  }
+
+  claim identical(@damaged, old @damaged)
+
+  for edit record in @cases {
+    if record.first_trial() == case.first_trial() {
+      record = Record { ..case.record(), name: record.name, should_win: record.should_win }
+    }
+  }
+}
+
 pub fn Suite.remove(edit self, first_trial: Trial) {
   claim identical(@cases, (old @cases).filter(record => record.first_trial() != first_trial))
   claim identical(@damaged, old @damaged)
