@@ -59,7 +59,7 @@ test "renaming a control in an old trial doesn't mark its cases" {
 
 test "a name that differs in old work marks a case, until the two match again" {
   tab = open_old_work(far_taps.replace(`"Photo"`, `"Picture"`))
-  expect rows(tab) == ["{row} Picture double tap Changed"]
+  expect rows(tab) == ["{row} Picture double tap Changed Accept"]
   rename(tab, "Picture", "Photo")
   expect rows(tab) == ["{row} Photo double tap"]
 }

@@ -77,14 +77,12 @@ pub fn save(preview: Preview) {
 
 // Another tab may have given the case another scene since it was drawn, and that has to stay.
 pub fn set_should_win(case: Case, should_win: ShouldWin?) {
-  @stored.read_again()
-  _ = store([(case_of(case.first_trial(), @all) else case).wanting(should_win)])
+  _ = store([(case_of(case.first_trial(), newest()) else case).wanting(should_win)])
 }
 
 // Also returns how many of them weren't stored before.
 fn add_all(cases: [Case]) -> (Merger, Int) {
-  @stored.read_again()
-  merger = merge(@all, cases)
+  merger = merge(newest(), cases)
   (merger, store(merger.cases))
 }
 
@@ -119,6 +117,29 @@ pub action remove(case: Case) {
 
   @unsaved.retain(it => it.case.first_trial() != case.first_trial())
   if await toasts.show_with_button("Test case deleted.", "Restore") { _ = add_all([case]) }
+}
+
+// What the cases are now, even if no tab has told of it.
+pub fn newest() -> List<Case> {
+  @stored.read_again()
+  @all
+}
+
+// Gives each of these cases that's still here its winners and their scene. If that can't be stored,
+// none of them changes, and this returns false.
+pub fn store_winners(cases: [Case]) -> Bool {
+  present = newest()
+  last = present.find_last_where(case => is_among(case, cases)) else return true
+
+  // The stored cases are listed first, so one that's stored alone would overtake these.
+  unstored = present[..last + 1].filter(case => not is_among(case, @saved))
+  change_stored(suite => {
+    for case in unstored { _ = suite.add(case) }
+    for case in cases { suite.set_winners(case) }
+  })
+
+  forget_overtaken()
+  cases.all(case => not is_among(case, present) or case_of(case.first_trial(), @saved)?.trial == case.trial)
 }
 
 pub fn download() {

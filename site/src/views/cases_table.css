@@ -6,7 +6,7 @@
 .case small, .wanted small { color: var(--muted-foreground) }
 .winner, .with-edits, .actions { display: inline-flex; align-items: center; gap: 6px }
 .winner { white-space: normal; text-align: start }
-.with-edits { flex-wrap: wrap; justify-content: start; gap: 2px 6px }
+.edited, .change { display: flex; flex-wrap: wrap; align-items: center; gap: 2px 6px }
 .with-edits:hover .winner { text-decoration: underline }
 .actions { gap: 0 }
 .wanted { display: flex; flex-wrap: wrap; align-items: center; gap: 2px 6px }

@@ -9,6 +9,7 @@ import ../rules/scene { Scene }
 import ../rules/should_win { is_met }
 import ../rules/summary { names }
 import ../rules/preview { Preview }
+import ../state/accepting
 import ../state/editor
 import ../state/nearby
 import ../state/playback
@@ -119,14 +120,28 @@ view CaseCell(line: Line, case: Case, field: Str) {
     </span>
     "saved" => <Winner scene={case.trial.scene} winners={case.winners}/>
     "now" if line.now.is_empty() => <span class="muted">"Another screen"</span>
-    "now" => <button
-      class="plain with-edits"
-      aria-label="Replay case {line.number} with your edits"
-      on.click={play(Preview { title: "{case.name}, with your edits", trial: @edited })}
-    >
-      <Winner scene={@edited.scene} winners={outcome(@edited.scene, @edited.touch)}/>
-      if line.is_changed { <span class="badge warning">"Changed"</span> }
-    </button>
+    // This takes the focus when "Accept" goes.
+    "now" => <span class="edited" tabindex="-1">
+      <button
+        class="plain with-edits"
+        aria-label="Replay case {line.number} with your edits"
+        on.click={play(Preview { title: "{case.name}, with your edits", trial: @edited })}
+      >
+        <Winner scene={@edited.scene} winners={outcome(@edited.scene, @edited.touch)}/>
+      </button>
+      if line.is_changed {
+        <span class="change">
+          <span class="badge warning">"Changed"</span>
+          <button
+            class="small"
+            aria-label="Accept case {line.number}"
+            on.click={accepting.accept(case)}
+          >
+            "Accept"
+          </button>
+        </span>
+      }
+    </span>
     "wanted" => <span class="wanted">
       <ShouldWinMenu case={case} aria-label="Should win case {line.number}"/>
       if line.passes is some(passes) { <Result case={case} passes={passes}/> }

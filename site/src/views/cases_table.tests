@@ -25,7 +25,7 @@ test "a case replays as it was saved, however the thresholds have changed" {
   tab.reload()
   tab.click("Test cases (2)")
   expect rows(tab)
-    == ["1. Path turned 5° clockwise Inbox List scroll Card swipe Changed", both_rows[1]]
+    == ["1. Path turned 5° clockwise Inbox List scroll Card swipe Changed Accept", both_rows[1]]
 
   tab.click("Replay case 1")
   expect verdict(tab) == "List scroll wins" and tab.value("Starts after") == "24"
@@ -50,7 +50,7 @@ test "a case is marked by which gesture wins, and not by its number" {
   tab.click("Delete gesture")
   expect [before, rows(tab)[1]] == [
     "1. Touch as drawn Inbox Card swipe Card swipe 1",
-    "2. Touch as drawn Inbox Card swipe 1 Card swipe 1 Changed",
+    "2. Touch as drawn Inbox Card swipe 1 Card swipe 1 Changed Accept",
   ]
 }
 
@@ -80,15 +80,15 @@ test "a rename doesn't mark a case, and doesn't hide a new gesture" {
   tab.click("Test cases (1)")
   expect rows(tab) == ["1. {lower} Inbox List scroll Messages scroll"]
   replace_scroll(tab, "Messages")
-  expect rows(tab) == ["1. {lower} Inbox List scroll Messages scroll Changed"]
+  expect rows(tab) == ["1. {lower} Inbox List scroll Messages scroll Changed Accept"]
   rename(tab, "Messages", "List")
-  expect rows(tab) == ["1. {lower} Inbox List scroll List scroll Changed"]
+  expect rows(tab) == ["1. {lower} Inbox List scroll List scroll Changed Accept"]
 }
 
 test "a gesture that's added again is another, and one that Undo brings back isn't" {
   tab = with_a_case_that_the_scroll_wins()
   replace_scroll(tab, "List")
-  expect rows(tab) == ["1. {lower} Inbox List scroll List scroll Changed"]
+  expect rows(tab) == ["1. {lower} Inbox List scroll List scroll Changed Accept"]
   for _ in 0..2 { tab.click("Undo") }
   expect rows(tab) == ["1. {lower} Inbox List scroll List scroll"]
 }
@@ -104,7 +104,7 @@ test "a gesture that's added after an Undo isn't the one that was undone" {
   tab.reload()
   add_swipe(tab)
   tab.click("Test cases (1)")
-  expect rows(tab) == ["1. Touch as drawn Inbox Card swipe Card swipe Changed"]
+  expect rows(tab) == ["1. Touch as drawn Inbox Card swipe Card swipe Changed Accept"]
 }
 
 test "a case isn't compared with another screen, but still replays" {

@@ -49,8 +49,10 @@ test "applying a fix ends a preview, keeps my touch, and is one step for Undo" {
   expect tab.count(css(".preview")) == 0 and path(tab) == own and tab.value("Time limit") == "399"
   expect total(tab) == "5 of 5 pass" and tab.count(css(".fixes")) == 0
   expect wanted(tab)[..2] == ["Card swipe Passes", "Card swipe Passes"]
-  expect rows(tab)[..2]
-    == ["1. A Inbox List scroll Card swipe Changed", "2. B Inbox List scroll Card swipe Changed"]
+  expect rows(tab)[..2] == [
+    "1. A Inbox List scroll Card swipe Changed Accept",
+    "2. B Inbox List scroll Card swipe Changed Accept",
+  ]
   for number in 1..=2 {
     tab.click("Replay case {number}")
     expect verdict(tab) == "List scroll wins" and total(tab) == "5 of 5 pass"

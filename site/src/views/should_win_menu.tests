@@ -77,7 +77,7 @@ test "a gesture that's added after a case was saved can take the place of one th
   pick_winners(tab, 1, ["Card swipe", "Card swipe (gone)"])
   rename(tab, "Card", "Row")
   expect wanted(tab) == ["Row swipe Passes"]
-  expect rows(tab) == ["1. Touch as drawn Inbox Card swipe Row swipe Changed"]
+  expect rows(tab) == ["1. Touch as drawn Inbox Card swipe Row swipe Changed Accept"]
 }
 
 test "another screen's case doesn't count, even while it's replayed, and isn't offered my gestures" {

@@ -1,0 +1,165 @@
+import test_tabs { BrowserTab, css, open_tab }
+import ../helpers {
+  enter, import_text, open_cases, path, pick_winners, rename, rows, searched, show_cases, verdict,
+  wanted,
+}
+import ../rules/cases { file_text }
+import ../rules/examples { Example }
+import ../rules/replay { Trial }
+import ../rules/sample_cases { eager_inbox, inbox_cases }
+
+with test_tabs
+
+const inbox = Example.inbox.trial
+
+const titles: List<Text> = [
+  "Finger 1 lands 3 pt lower",
+  "Path turned 5° clockwise",
+  "Touch as drawn",
+]
+
+const a = "1. {titles[0]} Inbox"
+const b = "2. {titles[1]} Inbox"
+const c = "3. {titles[2]} Inbox"
+
+const changed = "List scroll Card swipe Changed Accept"
+const swipes = "Card swipe Card swipe"
+const refusal = "That couldn't be saved, so nothing was accepted."
+
+// Saves the first few of A, B and C.
+fn with_saved(count: Int) -> BrowserTab {
+  tab = open_tab("/")
+  searched(tab)
+  for title in titles[..min(count, 2)] { tab.click("Save as a test case: {title}") }
+  show_cases(tab)
+  if count > 2 { tab.click("Save my touch") }
+  tab
+}
+
+fn make_the_edit(tab: BrowserTab) { enter(tab, "Starts after", "23") }
+
+fn with_changed(count: Int) -> BrowserTab {
+  tab = with_saved(count)
+  make_the_edit(tab)
+  tab
+}
+
+fn reload(tab: BrowserTab) {
+  tab.reload()
+  show_cases(tab)
+}
+
+test "an accepted case is compared with its new winner, and Undo passes over the accept" {
+  tab = with_saved(3)
+  expect not tab.has_text(css(".explorer"), "Accept")
+  make_the_edit(tab)
+  expect rows(tab) == ["{a} {changed}", "{b} {changed}", "{c} {swipes}"]
+  own = tab.stored(:local, "trial")
+  tab.click("Accept case 1")
+  expect rows(tab) == ["{a} {swipes}", "{b} {changed}", "{c} {swipes}"]
+  expect tab.stored(:local, "trial") == own and tab.is_focused(css("[aria-rowindex='2'] .edited"))
+
+  tab.click("Undo")
+  expect tab.value("Starts after") == "24" and tab.is_disabled("Undo")
+  expect rows(tab)
+    == ["{a} Card swipe List scroll Changed Accept", "{b} List scroll List scroll", "{c} {swipes}"]
+}
+
+test "it replays with that winner, after a reload and from a file" {
+  tab = with_changed(1)
+  tab.click("Accept case 1")
+  reload(tab)
+  tab.click("Export JSON")
+  other = open_tab("/", browser: "colleague")
+  show_cases(other)
+  import_text(other, tab.downloads()[0].text())
+  expect rows(tab) == ["{a} {swipes}"]
+    and rows(other) == ["{a} Card swipe List scroll Changed Accept"]
+  for it in [tab, other] {
+    it.click("Replay case 1")
+    expect verdict(it) == "Card swipe wins" and path(it).starts_with("310,343 ")
+  }
+}
+
+test "the winner may be nobody, before or after" {
+  tab = open_cases(inbox, [inbox_cases(6)[5].wanting(none)])
+  tab.click("Edit Card hold")
+  for (wait, winner) in [("450", "Card hold"), ("500", "Nobody")] {
+    enter(tab, "Hold for", wait)
+    tab.click("Accept case 1")
+    expect rows(tab) == ["1. F Inbox {winner} {winner}"]
+  }
+}
+
+test "a gesture that has replaced the winner can be accepted, and then renamed" {
+  tab = open_cases(inbox, inbox_cases(3)[2..])
+  tab.click("Delete gesture")
+  tab.click("Add a gesture to Card")
+  tab.click(css(".kind", showing: "wipe"))
+  tab.click("Accept case 1")
+  rename(tab, "Card", "Row")
+  expect rows(tab) == ["1. C Inbox Card swipe Row swipe"]
+  expect wanted(tab) == ["Card swipe Fails Card swipe is gone."]
+}
+
+test "accepting goes by my own screen, and leaves a preview open" {
+  tab = with_changed(2)
+  tab.click("Replay case 2")
+  tab.click("Accept case 1")
+  expect rows(tab) == ["{a} {swipes}", "{b} {changed}"]
+  expect verdict(tab) == "List scroll wins"
+    and tab.texts(css(".preview")) == ["Preview {titles[1]}"]
+  tab.click("Back to mine")
+  expect tab.value("Starts after") == "23"
+}
+
+test "an accept that can't be stored changes nothing, then or at the next save" {
+  tab = with_changed(1)
+  tab.set_storage_full(true)
+  tab.click("Accept case 1")
+  expect tab.is_visible(refusal) and tab.count("Restore") == 0 and rows(tab) == ["{a} {changed}"]
+  tab.set_storage_full(false)
+  if each(true, false) { pick_winners(tab, 1, ["Nobody"]) }
+  reload(tab)
+  expect rows(tab) == ["{a} {changed}"]
+}
+
+test "it can be tried again, and a Restore that can't be stored says so too" {
+  tab = with_changed(1)
+  for is_full in [true, false] {
+    tab.set_storage_full(is_full)
+    tab.click("Accept case 1")
+  }
+
+  tab.set_storage_full(true)
+  tab.click("Restore")
+  expect tab.is_visible("That couldn't be saved, so nothing was restored.")
+  expect rows(tab) == ["{a} {swipes}"]
+}
+
+test "a case that isn't saved is accepted once it can be stored, and keeps its place" {
+  tab = open_cases(Trial { ..inbox, scene: eager_inbox }, [])
+  tab.set_storage_full(true)
+  import_text(tab, file_text(inbox_cases(3)))
+  before = rows(tab)
+  tab.click("Accept case 2")
+  expect rows(tab) == before and tab.is_visible(refusal)
+  tab.set_storage_full(false)
+  tab.click("Accept case 2")
+  expect rows(tab)
+    == ["1. A Inbox {changed}", "2. B Inbox {swipes}", "3. C Inbox Not saved {swipes}"]
+}
+
+test "Restore puts back only the winners, and only of a case that's still there" {
+  tab = with_changed(2)
+  tab.click("Accept case 1")
+  if each(true, false) {
+    pick_winners(tab, 1, ["Card swipe"])
+    tab.click("Restore")
+    expect rows(tab) == ["{a} {changed}", "{b} {changed}"] and wanted(tab)[0] == "Card swipe Passes"
+  } else {
+    tab.store(:local, "cases", file_text([]), is_heard: false)
+    tab.click("Restore")
+    expect rows(tab) == [] and not tab.has_text(css("body"), "couldn't")
+  }
+}
