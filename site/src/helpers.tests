@@ -1,5 +1,5 @@
 import json
-import test_tabs { BrowserTab, becomes_true, css, open_blank_tab, open_tab }
+import test_tabs { BrowserTab, becomes_true, css, open_blank_tab, open_tab, role }
 import ./rules/cases { Case, file_text }
 import ./rules/examples { Example }
 import ./rules/gesture { Gesture, Tap }
@@ -44,6 +44,12 @@ pub fn drag_on_phone(tab: BrowserTab, from: (F64, F64), to: (F64, F64)) {
 pub fn enter(tab: BrowserTab, field: Str, text: Str) {
   tab.type(field, text)
   tab.press("enter")
+}
+
+pub fn pick(tab: BrowserTab, field: Str, gesture: Str) {
+  tab.type(field, gesture)
+  tab.click(role(:option, gesture))
+  tab.press("escape")
 }
 
 pub fn rename(tab: BrowserTab, control: Str, name: Str) {

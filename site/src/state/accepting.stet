@@ -1,7 +1,8 @@
 // Accepts the winners that cases have on one's own screen, and offers to take that back.
 import widgets/toasts
-import ../rules/acceptance { accepted }
+import ../rules/acceptance { accept_unless_failing, accepted }
 import ../rules/cases { Case, case_of }
+import ../rules/summary { names }
 import ./editor
 import ./saved_cases
 
@@ -10,7 +11,26 @@ pub action accept(case: Case) {
 
   before = case_of(case.first_trial(), saved_cases.newest()) else return
   after = accepted(before, editor.own_scene) else return
-  await store([before], [after], "New winner accepted.")
+  report = "Accepted {names(after.trial.scene, after.winners)} for “{after.name}”."
+  await store([before], [after], report)
+}
+
+pub action accept_all() {
+  overlap if running
+
+  cases = saved_cases.newest()
+  acceptance = accept_unless_failing(cases, editor.own_scene)
+  left = if acceptance.left == 0 {
+    "none"
+  } else {
+    acceptance.left.with_noun("that fails", "that fail")
+  }
+
+  report = "Accepted {acceptance.cases.size.with_noun("case", "cases")}, and left {left}."
+  if acceptance.cases.is_empty() { return toasts.show(report) }
+
+  before = acceptance.cases.filter_map(case => case_of(case.first_trial(), cases))
+  await store(before, acceptance.cases, report)
 }
 
 fn store(before: List<Case>, after: List<Case>, report: Text) {

@@ -1,7 +1,7 @@
 import test_tabs { BrowserTab, css, open_tab }
 import ../helpers {
-  enter, import_text, open_cases, path, pick_winners, rename, rows, searched, show_cases, verdict,
-  wanted,
+  enter, import_text, open_cases, path, pick, pick_winners, rename, rows, searched, show_cases,
+  total, verdict, wanted,
 }
 import ../rules/cases { file_text }
 import ../rules/examples { Example }
@@ -162,4 +162,70 @@ test "Restore puts back only the winners, and only of a case that's still there"
     tab.click("Restore")
     expect rows(tab) == [] and not tab.has_text(css("body"), "couldn't")
   }
+}
+
+fn advice(tab: BrowserTab) -> List<Text> {
+  searched(tab)
+  [total(tab)].list() + tab.texts(css(".fixes li"))
+}
+
+test "Accept all leaves a case that fails, which can be accepted by itself and still fails" {
+  tab = with_saved(3)
+  pick_winners(tab, 1, ["Card swipe"])
+  pick_winners(tab, 2, ["List scroll"])
+  make_the_edit(tab)
+  before = advice(tab)
+  expect before.size == 2 and before[0] == "1 of 2 pass"
+  expect before[1].starts_with("Card swipe’s “Time limit” to 64 ms")
+  tab.click("Accept all")
+  expect tab.is_visible("Accepted 1 case, and left 1 that fails.")
+  tab.click("Accept all")
+  expect tab.is_visible("Accepted 0 cases, and left 1 that fails.") and tab.count("Restore") == 1
+  expect rows(tab) == ["{a} {swipes}", "{b} {changed}", "{c} {swipes}"]
+
+  tab.click("Accept case 2")
+  expect rows(tab) == ["{a} {swipes}", "{b} {swipes}", "{c} {swipes}"]
+  expect wanted(tab) == ["Card swipe Passes", "List scroll Fails", "Not set"]
+  expect advice(tab) == before and not tab.is_visible("Accept all")
+}
+
+test "Restore takes back all that Accept all did, and nothing is accepted if it can't be stored" {
+  tab = with_changed(2)
+  before = tab.stored(:local, "cases")
+  tab.set_storage_full(true)
+  tab.click("Accept all")
+  expect tab.is_visible(refusal) and rows(tab) == ["{a} {changed}", "{b} {changed}"]
+  tab.set_storage_full(false)
+  tab.click("Accept all")
+  expect tab.is_visible("Accepted 2 cases, and left none.")
+  expect rows(tab) == ["{a} {swipes}", "{b} {swipes}"]
+  tab.click("Restore")
+  expect rows(tab) == ["{a} {changed}", "{b} {changed}"] and tab.stored(:local, "cases") == before
+}
+
+test "it accepts several winners together, and leaves another screen's case alone" {
+  tab = with_changed(1)
+  for label in ["Examples", "Pinch a photo in a feed", "Replace", "Save my touch"] {
+    tab.click(label)
+  }
+
+  pick(tab, "May run together with", "Feed scroll")
+  tab.click("Accept all")
+  both = "Photo pinch and Feed scroll"
+  expect tab.is_visible("Accepted 1 case, and left none.")
+  expect rows(tab) == ["{a} List scroll Another screen", "2. Touch as drawn Feed {both} {both}"]
+}
+
+// Presses "Restore" in one of several messages, counting from the oldest.
+fn restore(tab: BrowserTab, number: Int) {
+  tab.click(css(".toast:nth-last-child({number}) button", text: "Restore"))
+}
+
+test "Restore leaves alone what another accept did to other cases" {
+  tab = with_changed(2)
+  tab.click("Accept case 1")
+  expect tab.is_visible("Accepted Card swipe for “{titles[0]}”.")
+  tab.click("Accept all")
+  restore(tab, 2)
+  expect rows(tab) == ["{a} {swipes}", "{b} {changed}"]
 }

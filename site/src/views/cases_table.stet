@@ -44,7 +44,7 @@ pub view CasesTable() {
   live lines = List.filled_by(saved_cases.all.size, i => line_for(i + 1, saved_cases.all[i]))
   live table = data_table.table(@lines, line => "{line.number}", @columns, is_paged: false)
 
-  <Buttons results={@lines.filter_map(line => line.passes)}/>
+  <Buttons results={@lines.filter_map(line => line.passes)} has_changed={@lines.any(line => line.is_changed)}/>
   if saved_cases.is_unreadable {
     <p class="alert warning">
       "The test cases stored in this browser can't be read. Saving one will replace them."
@@ -72,10 +72,11 @@ pub view CasesTable() {
   if @lines.any(line => line.passes == false) { <FixList/> }
 }
 
-view Buttons(results: [Bool]) {
+view Buttons(results: [Bool], has_changed: Bool) {
   live passing = results.count(it => it)
 
-  <div class="buttons">
+  // This takes the focus when "Accept all" goes.
+  <div class="buttons" tabindex="-1">
     <SaveButton
       preview={Preview { title: "Touch as drawn", trial: editor.own }}
       save="Save my touch"
@@ -85,6 +86,7 @@ view Buttons(results: [Bool]) {
     <strong class="total" role="status">
       if not results.is_empty() { "{@passing} of {results.size} pass" }
     </strong>
+    if has_changed { <button class="small" on.click={accepting.accept_all()}>"Accept all"</button> }
     <uploads.FileButton
       class="ghost small"
       accept=".json,application/json"

@@ -1,15 +1,9 @@
 import test_tabs { BrowserTab, css, open_tab, role }
-import ../helpers { enter, open_example, verdict }
+import ../helpers { pick, enter, open_example, verdict }
 
 with test_tabs
 
 fn open_gesture(tab: BrowserTab, label: Str) { tab.click(css(".fold > button", text: label)) }
-
-fn pick(tab: BrowserTab, field: Str, gesture: Str) {
-  tab.type(field, gesture)
-  tab.click(role(:option, gesture))
-  tab.press("escape")
-}
 
 test "a slider moves the line between two gestures" {
   tab = open_tab("/")
