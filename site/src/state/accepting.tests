@@ -6,7 +6,7 @@ import ../helpers {
 import ../rules/cases { file_text }
 import ../rules/examples { Example }
 import ../rules/replay { Trial }
-import ../rules/sample_cases { eager_inbox, inbox_cases }
+import ../rules/sample_cases { eager_inbox, inbox_cases, won_by }
 
 with test_tabs
 
@@ -228,4 +228,95 @@ test "Restore leaves alone what another accept did to other cases" {
   tab.click("Accept all")
   restore(tab, 2)
   expect rows(tab) == ["{a} {swipes}", "{b} {changed}"]
+}
+
+test "each Restore puts back the winner from just before its own accept" {
+  tab = with_changed(1)
+  tab.click("Accept case 1")
+  tab.click("Delete gesture")
+  tab.click("Edit List scroll")
+  tab.click("Delete gesture")
+  tab.click("Accept case 1")
+  expect rows(tab) == ["{a} Nobody Nobody"]
+  (number, winner) = each((1, "List scroll"), (2, "Card swipe"))
+  restore(tab, number)
+  expect rows(tab) == ["{a} {winner} Nobody Changed Accept"]
+}
+
+// The same touch is saved before and after an edit, so accepting the first makes them alike.
+test "two cases of one touch stay two, through a file, a change of mind and a deletion" {
+  tab = open_cases(inbox, [])
+  tab.click("Save my touch")
+  enter(tab, "Starts after", "40")
+  tab.click("Save my touch")
+  tab.click("Accept case 1")
+  tab.click("Dismiss")
+  pick_winners(tab, 1, ["Card swipe"])
+  tab.click("Export JSON")
+  other = open_tab("/", browser: "colleague")
+  show_cases(other)
+  import_text(other, tab.downloads()[0].text())
+  expect wanted(other) == ["Card swipe Passes", "Not set"]
+
+  tab.click("Delete case 2")
+  expect wanted(tab) == ["Card swipe Fails"]
+  tab.click("Restore")
+  reload(tab)
+  expect wanted(tab) == ["Card swipe Fails", "Not set"]
+  expect rows(tab) == [1, 2].map(it => "{it}. Touch as drawn Inbox List scroll List scroll")
+}
+
+test "an accepted case isn't added again by a save, an older file or a restore" {
+  tab = open_cases(inbox, [])
+  tab.click("Save my touch")
+  tab.click("Export JSON")
+  enter(tab, "Starts after", "40")
+  expect tab.is_enabled("Save my touch")
+  tab.click("Accept case 1")
+  tab.click("Dismiss")
+  expect tab.is_disabled("Save my touch")
+  tab.click("Delete case 1")
+  tab.click("Restore")
+  import_text(tab, tab.downloads()[0].text())
+  expect tab.is_visible("Imported 0 cases. Skipped 1 that you already had.")
+  expect rows(tab) == ["1. Touch as drawn Inbox List scroll List scroll"]
+  tab.click("Undo")
+  expect tab.is_disabled("Save my touch")
+}
+
+test "an accept and another tab's choice of who should win both stand, in either order" {
+  (plain, wanting) = (inbox_cases(1)[0].wanting(none), inbox_cases(1)[0])
+  tab = open_cases(Trial { ..inbox, scene: eager_inbox }, [plain])
+  if each(true, false) {
+    tab.store(:local, "cases", file_text([wanting]), is_heard: false)
+    tab.click("Accept case 1")
+  } else {
+    tab.store(:local, "cases", file_text([plain.moved_to(eager_inbox)]), is_heard: false)
+    pick_winners(tab, 1, ["Card swipe"])
+  }
+
+  reload(tab)
+  expect rows(tab) == ["1. A Inbox {swipes}"] and wanted(tab) == ["Card swipe Passes"]
+}
+
+test "Accept all goes by what another tab has just done, and brings back nothing that it deleted" {
+  cases = inbox_cases(2)
+  tab = open_cases(Trial { ..inbox, scene: eager_inbox }, cases)
+  tab.store(:local, "cases", file_text([won_by(cases[1], [5])]), is_heard: false)
+  tab.click("Accept all")
+  expect rows(tab) == ["1. B Inbox {changed}"] and wanted(tab) == ["List scroll Fails"]
+}
+
+test "a choice of who should win that isn't saved outlasts an accept, in either tab" {
+  (tab, other) = (with_changed(1), open_tab("/"))
+  show_cases(other)
+  tab.set_storage_full(true)
+  pick_winners(tab, 1, ["Nobody"])
+  tab.set_storage_full(false)
+  [tab, other][each(0, 1)].click("Accept case 1")
+  expect rows(tab) == ["{a} Not saved {swipes}"] and wanted(tab) == ["Nobody Fails"]
+  tab.click("Case 1 is not saved. Try again")
+  for it in [tab, other] {
+    expect rows(it) == ["{a} {swipes}"] and wanted(it) == ["Nobody Fails"]
+  }
 }
