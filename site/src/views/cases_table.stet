@@ -44,7 +44,10 @@ pub view CasesTable() {
   live lines = List.filled_by(saved_cases.all.size, i => line_for(i + 1, saved_cases.all[i]))
   live table = data_table.table(@lines, line => "{line.number}", @columns, is_paged: false)
 
-  <Buttons results={@lines.filter_map(line => line.passes)} has_changed={@lines.any(line => line.is_changed)}/>
+  <Buttons
+    results={@lines.filter_map(line => line.passes)}
+    has_changed={@lines.any(line => line.is_changed)}
+  />
   if saved_cases.is_unreadable {
     <p class="alert warning">
       "The test cases stored in this browser can't be read. Saving one will replace them."
@@ -86,23 +89,27 @@ view Buttons(results: [Bool], has_changed: Bool) {
     <strong class="total" role="status">
       if not results.is_empty() { "{@passing} of {results.size} pass" }
     </strong>
-    if has_changed { <button class="small" on.click={accepting.accept_all()}>"Accept all"</button> }
-    <uploads.FileButton
-      class="ghost small"
-      accept=".json,application/json"
-      on.files={for file in value { saved_cases.read_file(file) }}
-    >
-      <Icon name={icons.upload}/>
-      "Import"
-    </uploads.FileButton>
-    <button
-      class="ghost small"
-      disabled={saved_cases.all.is_empty()}
-      on.click={saved_cases.download()}
-    >
-      <Icon name={icons.download}/>
-      "Export JSON"
-    </button>
+    if has_changed {
+      <button class="small" on.click={accepting.accept_all()}>"Accept all"</button>
+    }
+    <span class="files">
+      <uploads.FileButton
+        class="ghost small"
+        accept=".json,application/json"
+        on.files={for file in value { saved_cases.read_file(file) }}
+      >
+        <Icon name={icons.upload}/>
+        "Import"
+      </uploads.FileButton>
+      <button
+        class="ghost small"
+        disabled={saved_cases.all.is_empty()}
+        on.click={saved_cases.download()}
+      >
+        <Icon name={icons.download}/>
+        "Export JSON"
+      </button>
+    </span>
   </div>
 }
 
@@ -121,7 +128,7 @@ view CaseCell(line: Line, case: Case, field: Str) {
       }
     </span>
     "saved" => <Winner scene={case.trial.scene} winners={case.winners}/>
-    "now" if line.now.is_empty() => <span class="muted">"Another screen"</span>
+    "now" if line.now.is_empty() => <span class="winner muted">"Another screen"</span>
     // This takes the focus when "Accept" goes.
     "now" => <span class="edited" tabindex="-1">
       <button

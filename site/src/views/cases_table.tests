@@ -1,5 +1,7 @@
 import test_tabs { BrowserTab, css, open_tab, wait }
-import ../helpers { enter, import_text, path, rename, rows, searched, verdict }
+import ../helpers { enter, import_text, open_cases, path, rename, rows, searched, verdict }
+import ../rules/examples { Example }
+import ../rules/sample_cases { eager_inbox, inbox_cases }
 
 with test_tabs
 
@@ -173,4 +175,24 @@ test "a case that breaks a limit doesn't take the others with it" {
 
   import_text(tab, damaged)
   expect tab.is_visible("Imported 1 case. Refused 1 that didn't replay as stated.")
+}
+
+test "the marks and their buttons line up, at any width" {
+  tab = open_cases(Trial { ..Example.inbox.trial, scene: eager_inbox }, inbox_cases(6))
+  for width in [1440, 1100, 940, 800, 360] {
+    tab.resize(width, 2400)
+    tab.hover("Delete case 6")
+    names = tab.bounding_boxes(css(".should-win"))
+    results = tab.bounding_boxes(css(".wanted .badge"))
+    marks = tab.bounding_boxes(css(".change .badge"))
+    buttons = tab.bounding_boxes(css(".change button"))
+    expect (results.size, marks.size, buttons.size) == (6, 2, 2)
+    for column in [results, marks, buttons] { expect column.all(box => box.x == column[0].x) }
+    for row, result in results { expect result.y >= names[row].y + names[row].height }
+    for row, mark in marks {
+      expect mark.y == results[row].y and (width < 1440 or buttons[row].y == mark.y)
+    }
+
+    expect not tab.overflows_horizontally(css("html, .sheet, .data-table, td, .edited"))
+  }
 }
