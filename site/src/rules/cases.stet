@@ -40,6 +40,8 @@ pub fn Case.wanting(self, take should_win: ShouldWin?) -> Case {
 
 // A case is known by this. Its present trial won't do, since two cases can come to have the same.
 pub fn Case.first_trial(self) -> Trial {
+  claim result.touch == @trial.touch and if @former_scene is none { result == @trial }
+
   Trial { ..@trial, scene: @former_scene else @trial.scene }
 }
 

@@ -113,6 +113,20 @@ test "accepting goes by my own screen, and leaves a preview open" {
   expect tab.value("Starts after") == "23"
 }
 
+test "so do Accept all and Restore, which leave my screen, my touch and Undo as they were" {
+  tab = with_changed(2)
+  own = tab.stored(:local, "trial")
+  tab.click("Replay case 2")
+  for (button, row) in [("Accept all", swipes), ("Restore", changed)] {
+    tab.click(button)
+    expect rows(tab) == ["{a} {row}", "{b} {row}"] and tab.stored(:local, "trial") == own
+    expect verdict(tab) == "List scroll wins" and tab.count(css(".preview")) == 1
+  }
+
+  tab.click("Undo")
+  expect tab.value("Starts after") == "24" and tab.is_disabled("Undo")
+}
+
 test "an accept that can't be stored changes nothing, then or at the next save" {
   tab = with_changed(1)
   tab.set_storage_full(true)
