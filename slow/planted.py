@@ -55,6 +55,16 @@ MISTAKES = {
         ("the page believes the slot that it writes", "state/saved_cases.stet",
          "@stored.value.verified()", "@writer.value.verified()"),
     ],
+    "state/accepting.tests": [
+        ("accepting takes a preview's screen", "state/accepting.stet",
+         "accepted(before, editor.own_scene)", "accepted(before, editor.scene)"),
+        ("accepting all takes a preview's screen", "state/accepting.stet",
+         "(cases, editor.own_scene)", "(cases, editor.scene)"),
+        ("accepting lets an unsaved case overtake others", "state/saved_cases.stet",
+         "present[..last + 1]", "present[last..last + 1]"),
+        ("a choice undoes another tab's accepting", "state/saved_cases.stet",
+         "case_of(case.first_trial(), newest())", "case_of(case.first_trial(), @all)"),
+    ],
     "views/should_win_menu.tests": [
         ("a preview's screen is taken for one's own", "state/editor.stet",
          "if @steady.scene == @saved.value.scene {", "if @steady.scene.name != \"\" {"),
@@ -75,6 +85,10 @@ MISTAKES = {
          "if not is_path(keyframes) {", "if not is_path(keyframes) or (position == 2 and nudge.amount > 0) {"),
     ],
     "prove": [
+        ("accepting takes another screen's case", "rules/acceptance.stet",
+         "if not case.belongs_to(scene) {", "if not case.belongs_to(scene) and case.name != \"x\" {"),
+        ("accepting twice makes it another case", "rules/cases.stet",
+         "first = @first_trial().scene", "first = @trial.scene"),
         ("a fix may break a passing case", "rules/jury.stet", "if @passes_now { none }", "if @passes_now and score == 7 { none }"),
         ("a rerun misses a verdict that's only later", "rules/rerun.stet",
          "if verdict != candidates[own].verdict {", "if verdict.finding != candidates[own].verdict.finding {"),
