@@ -44,7 +44,9 @@ These hold for any scene and any touch.
 
 **A double or triple tap never wins with consecutive taps farther apart than its limit.** It has failed by the millisecond in which such a tap lands.
 
-**Every saved near miss reproduces its stated outcome when replayed.** A case has its own copy of the layout and the thresholds, and its winners are those that replaying it gives, whoever should win it. One that's made from the list has the winners that it was listed under, and one from the map has its tile's. Saving or deleting a case leaves the others that were read from storage alone, apart from any of the same trial. A case never counts as unchanged if its winners have other ids or serial numbers after an edit. Renaming one control in a case's layout doesn't mark it, so long as the same gestures win. That a new gesture gets a new serial number is only tested.
+**Every saved near miss reproduces its stated outcome when replayed.** A case has its own copy of the layout and the thresholds, and its winners are those that replaying it gives, whoever should win it. One that's made from the list has the winners that it was listed under, and one from the map has its tile's, until you accept others. Saving or deleting a case leaves the others that were read from storage alone, apart from any that was first saved with the same trial. A case never counts as unchanged if its winners have other ids or serial numbers after an edit. Renaming one control in a case's layout doesn't mark it, so long as the same gestures win. That a new gesture gets a new serial number is only tested.
+
+**A case that you've just accepted isn't "Changed",** and replays with the winners that its touch has on your screen. It keeps its name, its touch and its "Should win", and passes or fails as it did, on that screen or any other. Only a "Changed" case is accepted, and every one can be. "Accept all" takes just those that don't fail, and counts the rest. In the list that's stored, new winners change no case's place, name or "Should win", and no other case. That the page goes by your own screen, and leaves that and your touch alone, is only tested.
 
 **A fix gives exactly the passes that it promises, makes a failing case pass, and makes no passing case fail.** The search takes shortcuts, but this and the next two are said of whole replays on the changed screen. The cases are just those that have a "Should win" and that screen's name.
 
@@ -69,6 +71,7 @@ These hold for any scene and any touch.
 - They take the readings as given: where a finger is between keyframes, and the distances and angles. The code and the claims share those.
 - They take what a nudge does as given too, and how far it reaches, and which nudges are refused for breaking the touch. So "no nudge" means none that the page can make.
 - The claims about fixes and marks share three things with the code: which thresholds and values a gesture has, what a change does to the screen, and whether a case passes, given its winners. They say nothing of a search for fixes that panics or never ends.
+- The claims about accepting share with the code what makes two gestures the same, and whether a case passes, given its winners.
 - They say whether a gesture fails, and that it isn't too soon, but not for what reason, nor that it's prompt, except for a distant tap. A late failure would hold up a gesture that waits for it.
 - They end at the values that the page is given. No claim says what it draws, or that a button acts on the right one.
 
@@ -92,11 +95,13 @@ If the stored trial can't be read, or the list of cases as a whole, the page say
 - The fixes, their order and the marks, against a slow model that makes each edit as the form does, on generated scenes of up to five gestures. The shortcuts are also compared with replays on generated trials up to the limits.
 - That "Should win" follows a gesture through a rename, and not a replacement, and that it's stored, restored, exported and marked "Not saved", in two tabs too.
 - That totals, fixes and marks ignore a preview, and that "Apply" is one step for Undo. test/fixes.mjs sees that 20 cases take under two seconds, and that an out-of-date fix can't be applied.
+- That an accept is stored whole or not at all, isn't a step for Undo and leaves a preview open, and what "Restore" puts back. That goes for two tabs, and for two cases of one touch. test/accepting.mjs accepts 200 cases at the limits.
+- That the table's marks and buttons line up, at five widths from 360 to 1440.
 - That no kind of edit to a replayed case replaces your own work without asking.
 - The titles of near misses, the map's axes and percentages, editing, recording, undo, and all that the page draws and says.
 - That the page stays responsive during a search, in test/limits.mjs, and that the playhead's knob hides no number, in test/ruler.mjs.
 
-slow/planted.py plants 48 mistakes, one at a time, and sees that a test or a proof catches each.
+slow/planted.py plants 54 mistakes, one at a time, and sees that a test or a proof catches each.
 
 ## What a large scene costs
 
@@ -120,7 +125,7 @@ The search for fixes and marks has a worker too, and starts again when your scre
 | 40 holds that all match, each waiting for the one before | about 90 seconds |
 | The same, each waiting for all those before | over 8 minutes |
 
-Saved cases are replayed on the page's own thread, whenever they change, and after each edit while their table shows. With 200 cases of the second trial that's a pause of 0.2 seconds after an edit and 0.5 when a case changes, and with 100 of the third it's 1 to 2 seconds.
+Saved cases are replayed on the page's own thread, whenever they change, and after each edit while their table shows. With 200 cases of the second trial that's a pause of 0.2 seconds after an edit and 0.5 when a case changes, and with 100 of the third it's 1 to 2 seconds. Accepting all 200 takes 0.7 seconds. An accepted case keeps its first screen too, so those 200 then fill 3.7 MB of the browser's 5.
 
 ## Choices and limits
 
@@ -158,7 +163,7 @@ This is a model of its own, in the spirit of iOS's and Android's, and not a copy
 
 ## The code
 
-- site/src/rules/ has no vars or views. A touch goes through `recognizer`, `arena` and `replay`, and `nudge`, `search` and `cases` build on those. For fixes, `change` lists what to try, `rerun` finds who then wins, `jury` scores that, and `advice` picks the rows and the marks. The claims are there. `promises` states the rules about winners of a whole scene, `definitions` says what each gesture is, and proofs/ has the longer proofs.
+- site/src/rules/ has no vars or views. A touch goes through `recognizer`, `arena` and `replay`, and `nudge`, `search`, `cases` and `acceptance` build on those. For fixes, `change` lists what to try, `rerun` finds who then wins, `jury` scores that, and `advice` picks the rows and the marks. The claims are there. `promises` states the rules about winners of a whole scene, `definitions` says what each gesture is, and proofs/ has the longer proofs.
 - site/src/state/ has the page's vars, and site/src/views/ draws them. Each file's tests and styles are beside it.
 
 The page uses Stet's look, tabs, menus, dialogs, toasts, tooltips, shortcuts, MultiSelect, file button, undo history, tree view and data table. It leaves these parts:
