@@ -139,7 +139,9 @@ pub fn store_winners(cases: [Case]) -> Bool {
   })
 
   forget_overtaken()
-  cases.all(case => not is_among(case, present) or case_of(case.first_trial(), @saved)?.trial == case.trial)
+  cases.all(
+    case => not is_among(case, present) or case_of(case.first_trial(), @saved)?.trial == case.trial
+  )
 }
 
 pub fn download() {
