@@ -29,7 +29,7 @@ Press `?` for the keys.
 
 ### What's proved
 
-These hold for any scene and any touch.
+These hold for any scene and any touch. A *scene* is a screen's controls and gestures, and a *trial* is a scene with a touch.
 
 **A touch has at most one winner, unless those gestures are allowed to run together.** That's so of every pair of winners, whatever the rest of the scene allows.
 
@@ -37,43 +37,59 @@ These hold for any scene and any touch.
 
 **The page doesn't keep those two by letting nobody win.**
 
-- Every gesture in the scene is judged by its own rule, on the fingers that land on its control. A finger lands on the topmost control under it, and then on the topmost inside that one, all the way in.
+- A finger lands on the topmost control under it, and then on the topmost inside that one, all the way in. A control doesn't include its right or bottom edge, so a finger on those edges of the screen lands on nothing.
+- If the first finger lands on a gesture's control, the gesture is judged by its own rule, on all the fingers that land there. Otherwise it fails at once.
 - A tap, hold, swipe, scroll or pinch matches exactly when those fingers complete it, as site/src/rules/definitions.stet says. None wins before that.
 - Once it has matched and all that it waits for are out, it fires in that millisecond, unless it has been beaten. Among those that wait for nobody, a tie goes to the innermost control and then to the one that's listed first.
-- One is only put out by its own failure, or by a winner that it waits for or may not run with. It's out by the time that such a winner fires. One is only left undecided if it has matched and waits for another that's undecided.
+- A gesture is out only if it fails or is beaten. It's beaten as soon as another fires that it waits for or may not run with.
+- A gesture is left undecided only if it has matched, and waits for another that's undecided.
 
 **A double or triple tap never wins with consecutive taps farther apart than its limit.** It has failed by the millisecond in which such a tap lands.
 
-**Every saved near miss reproduces its stated outcome when replayed.** A case has its own copy of the layout and the thresholds, and its winners are those that replaying it gives, whoever should win it. One that's made from the list has the winners that it was listed under, and one from the map has its tile's, until you accept others. Saving or deleting a case leaves the others that were read from storage alone, apart from any that was first saved with the same trial. A case never counts as unchanged if its winners have other ids or serial numbers after an edit. Renaming one control in a case's layout doesn't mark it, so long as the same gestures win. That a new gesture gets a new serial number is only tested.
+**Every saved near miss reproduces its stated outcome when replayed.** A case has its own copy of the layout and the thresholds. Until you accept new winners, it has those that the list or the map showed for it.
 
-**A case that you've just accepted isn't "Changed",** and replays with the winners that its touch has on your screen. It keeps its name, its touch and its "Should win", and passes or fails as it did, on that screen or any other. Only a "Changed" case is accepted, and every one can be. "Accept all" takes just those that don't fail, and counts the rest. In the list that's stored, new winners change no case's place, name or "Should win", and no other case. That the page goes by your own screen, and leaves that and your touch alone, is only tested.
+**Saving or deleting a case leaves the other stored cases alone.** Cases that were first saved with the same trial count as one.
 
-**A fix gives exactly the passes that it promises, makes a failing case pass, and makes no passing case fail.** The search takes shortcuts, but this and the next two are said of whole replays on the changed screen. The cases are just those that have a "Should win" and that screen's name.
+**A case is marked "Changed" if other gestures win after your edits,** while your screen has the same name as its own. Renaming one control doesn't mark it, so long as the same gestures win. That it's marked when a winner is deleted and added again, or its number of taps changes, is only tested.
 
-**No fix is missed.** Each wait or "may run together" whose adding or removing is a fix is listed, except a wait that closes a circle, which never is. Each threshold that has a fix has a row, with exactly those of its fixes that give the most passes, and "Apply" takes one of them. The most passes come first. The rest of the order, that "Apply" takes the nearest value, and that a threshold has only one row are only tested.
+**A case that you've just accepted isn't "Changed",** and replays with the winners that its touch has on your screen.
 
-**A value is marked exactly when all the cases that count pass at it,** once the search has caught up with your edits. That every slider gets its marks, and that one keeps them while it's dragged, are only tested.
+- It keeps its name, its touch, its place and its "Should win", and passes or fails as it did. No other stored case changes.
+- A case can be accepted exactly when it's "Changed". "Accept all" takes just those that don't fail, and counts the rest.
+- That the page goes by your own screen, and leaves that and your touch alone, is only tested.
 
-**An import never replaces your "Should win",** and fills in one that's missing. That's proved of the merge, and storing it is only tested.
+**A fix gives exactly the passes that it promises, makes a failing case pass, and makes no passing case fail.** Here and in the next two rules, a case counts if it has a "Should win" and your screen's name.
 
-**The list of near misses is true and complete.** Each miss has other winners than the touch that it came from, and no smaller whole step of its nudge in that direction does. Any nudge within reach that changes the winners has a miss that stands for it, which has the touch that this nudge or a smaller step of it gives. The nearest come first, and no touch is listed twice.
+**No fix is missed.** The search leaves out only directions, the number of taps, and waits that would close a circle.
 
-**The rating is right.** It's "Knife edge" exactly when some nudge of at most 15% of its reach changes the winners, and else "Narrow" when one of at most half does. The list is empty, and the rating "Clear", exactly when no nudge within reach does.
+- Each wait or "may run together" is listed if adding or removing it is a fix.
+- Each threshold that has a fix has a row. The row gives exactly those of its fixes that have the most passes, and "Apply" takes one of them.
+- Fixes with the most passes come first.
+- The rest of the order, that "Apply" takes the nearest value, and that a threshold has only one row are only tested.
+
+**A slider marks a value exactly when all the cases that count pass at it,** once the search has caught up with your edits. That every slider gets its marks, and that they stay right while it's dragged, are only tested.
+
+**An import never replaces your "Should win",** and fills in one that's missing. That it fills in the one from the file, and stores it, is only tested.
+
+**The list of near misses is true and complete.** Each miss has other winners than your touch, and no smaller whole step in that direction does. If a single nudge within reach changes the winners, the list has the touch that this nudge, or a smaller step of it, gives. The nearest come first, and no touch is listed twice.
+
+**The rating is right.** It's "Knife edge" exactly when a single nudge of at most 15% of its reach changes the winners, and else "Narrow" when one of at most half does. The list is empty, and the rating "Clear", exactly when no single nudge within reach does.
 
 **The map is true.** Each cell whose nudges leave a valid touch has a tile, with that touch's winners. There's a line between two tiles that share a side exactly where their winners differ.
 
 **While a touch has at most eight candidates, no two of them share a color.** During a preview, that's so of both the previewed touch and your own.
 
-**A replay, the search and the map always end, without a panic,** given enough memory. The proofs about a case that's made from the list or the map assume that wording its title does too.
+**A replay, the search for near misses and working out the map's tiles always end, without a panic,** given enough memory. That isn't proved of the search for fixes, choosing the map's axes, or wording a near miss's title.
 
 ### Where the proofs stop
 
 - They take the readings as given: where a finger is between keyframes, and the distances and angles. The code and the claims share those.
 - They take what a nudge does as given too, and how far it reaches, and which nudges are refused for breaking the touch. So "no nudge" means none that the page can make.
-- The claims about fixes and marks share three things with the code: which thresholds and values a gesture has, what a change does to the screen, and whether a case passes, given its winners. They say nothing of a search for fixes that panics or never ends.
-- The claims about accepting share with the code what makes two gestures the same, and whether a case passes, given its winners.
+- They take as given what makes two gestures or two cases the same, and whether a case passes, given its winners.
+- They take as given which thresholds and values a gesture has, and what a fix does to the screen.
+- They start from a touch's keyframes. A recording is cut down to 12 for each finger, and nothing proves that this keeps its winner.
 - They say whether a gesture fails, and that it isn't too soon, but not for what reason, nor that it's prompt, except for a distant tap. A late failure would hold up a gesture that waits for it.
-- They end at the values that the page is given. No claim says what it draws, or that a button acts on the right one.
+- They end at the values that the page is given. No claim says what it draws, what reaches the browser's storage, or that a button acts on the right value.
 
 ### What's checked as it runs
 
