@@ -85,3 +85,75 @@ near misses and a false rating.**
   table.
 - **Is there a limit on the number of cases?** With 2,000 of the inbox's, an import froze the page
   for 15 seconds, and "Accept all" for 17. With 500, each took about a second.
+
+## 2027-01-09, second review, at 2693853
+
+I drove the released site in Chromium, and looked where the first review didn't: the layout's tree
+and handles, fields that are typed in and left without Enter, keys inside menus and dialogs, odd
+names, blocked storage, the browser's Back button, scrolling through 300 cases, dragging during a
+slow search, and dark mode. The code is the same, so the five bugs above are still open.
+
+About 8,500 random clicks, drags and keys gave no panic, and the paths, frames and thresholds on
+show matched the stored ones. On 600 generated trials I stepped the playhead through every event.
+The lanes agreed with the headline, and no gesture claimed a touch while a rival, or one that it
+waits for, was still in. The four bugs are all small, and none loses work for good.
+
+### Bugs, worst first
+
+**1. After you type a threshold, "Save" or "Apply" acts on another row than the one you pressed.**
+
+- Input: in the inbox, type 23 in "Starts after", without Enter. Click "Save" beside "Finger 1 lands
+  3 pt lower". The mouse button has to be down for as long as in a usual click: 60, 90 and 120 ms
+  all did it, and an instant click didn't.
+- Right answer: that near miss is saved, or nothing is.
+- What it did: it saved "Path turned 6° clockwise", which wasn't in the list when the button went
+  down.
+- "Apply" is the same. In a fresh inbox, save "Finger 1 lands 3 pt lower", and say that Card swipe
+  should win. Type 50 in "Time limit", without Enter, and click "Apply" beside "Card swipe’s “Starts
+  after” to 23 pt". It set "Starts after" to 18, with no message.
+
+**2. Reordering a control in the tree moves it on the phone, and can change the winner.**
+
+- Input: in the inbox, under Layout, add a Button inside List, with Top 100. Set List's Height to
+  320 and Card's Top to 350, so that the card is partly scrolled out of the list. List scroll wins.
+  In the tree, drag Card to just below Button, so that it's still inside List.
+- Right answer: only the order changes, and List scroll still wins. The card has the same parent,
+  the two don't overlap, and the page lets a control stick out of its parent.
+- What it did: Card's Top became 248, Reply went with it, and Card swipe wins. Nothing says that the
+  card was moved. Making the same swap by dragging Button above Card moves nothing.
+
+**3. A number that you type in a replayed case, and leave with Escape, goes into your own screen.**
+
+- Input: in the inbox, save "Finger 1 lands 3 pt lower", set "Starts after" to 23, and replay the
+  case. Type 10 in "Widest angle", press Escape, and click on an empty part of the page.
+- Right answer: your own angle is still 35°. The help says that Escape cancels a preview, and
+  README.md says that no edit to a replayed case replaces your work without asking. With Enter in
+  place of Escape, it does ask.
+- What it did: the preview closed, but the field kept the 10. The click stored it as your own angle,
+  unasked, and your touch went from Card swipe to List scroll. It happens in a field where the case
+  and your own work have the same value, even if the case is another screen's.
+
+**4. An open "Add to screen" menu can try to add a 41st control, and panics.**
+
+- Input: with 39 controls, add one and undo it. Open "Add to screen", press Ctrl+Shift+Z to redo,
+  and pick "Card" in the menu, which is still open.
+- Right answer: the menu closes, or the page says that there's no room.
+- What it did: "Something went wrong.", and the console has "where clause is false". The 40 controls
+  are still there.
+
+### For the owner to decide
+
+- **Should "Add a keyframe" be able to change the winner?** In the inbox, set "Starts after" to 27,
+  and Card swipe wins by 2 ms. Under Touch, add a keyframe at the playhead, and List scroll wins.
+  The new keyframe is on the nearest whole point, which bends the path, and the playhead rests on
+  the very moment that decides the touch.
+- **Should the page say "No single change helps" when a direction would?** Save the inbox's own
+  touch, say that Card swipe should win, and set its "Direction" to "right". The page says "No
+  single change helps without breaking a passing case", though setting that back passes the case.
+  README.md says that fixes leave out directions, but the page doesn't.
+- **Should renaming the screen take its cases with it?** Rename "Inbox" to "Inbox v2", and every
+  case says "Another screen". The total and the "Fails" marks go, with no message, and nothing moves
+  a case to the new name. README.md gives this rule.
+- **Should "Back to mine" drop a number that's half typed?** Press "Show me", type 25 in "Starts
+  after" without Enter, and click "Back to mine". That counts as editing the preview, so the near
+  miss replaces your own touch until you undo.
