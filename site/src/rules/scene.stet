@@ -2,7 +2,7 @@
 // for.
 import json { Json }
 import ./gesture { Gesture, Id }
-import ./touch { Point, X, Y, screen_height, screen_width }
+import ./touch { Keyframe, Point, X, Y, screen_height, screen_width }
 
 pub const least_side = 16
 pub const max_controls = 40
@@ -150,6 +150,17 @@ pub fn Scene.controls_under(self, point: Point) -> List<Id> {
   }
 
   path
+}
+
+// The screen has no dead strip. Wherever a keyframe can be put, its finger doesn't stop at the
+// parent of a control that runs from there to the screen's right and bottom.
+pub proof fn no_finger_slips_off_the_screen(scene: Scene, control: Control, keyframe: Keyframe) {
+  spec frame = control.frame
+
+  require scene.controls.has(control) and frame.x <= keyframe.x and frame.y <= keyframe.y
+  require frame.x + frame.width == screen_width and frame.y + frame.height == screen_height
+
+  claim scene.controls_under(keyframe.place()).last() != control.parent
 }
 
 // Whether a control is a child of this parent, and has the point in its frame.

@@ -1,5 +1,7 @@
 import json
+import sim
 import ./gesture { Swipe, Tap }
+import ./helpers { between }
 
 fn control(id: Id, parent: Id?, x: Int, y: Int, side: Int) -> Control {
   Control { id, name: "Box {id}", parent, frame: Frame { x, y, width: side, height: side } }
@@ -16,7 +18,7 @@ const boxes = Scene {
   ],
 }
 
-fn under(x: F64, y: F64) -> List<Id> { boxes.controls_under(Point { x, y }) }
+fn under(x: F64, y: F64, scene: Scene = boxes) -> List<Id> { scene.controls_under(Point { x, y }) }
 
 test "a finger touches a control and all that it's inside" {
   expect under(50.0, 50.0) == [1]
@@ -57,4 +59,25 @@ test "a scene that doesn't hang together can't be read" {
     (`"waits_for":[12]`, `"waits_for":[99]`),
   )
   expect text.contains(good) and json.try_decode<Scene>(text.replace(good, bad)) is none
+}
+
+// Controls often reach the right or the bottom of the screen, and often stop a point short.
+fn any_tile(id: Id) -> Control {
+  (x, y) = (between(0, 300), between(0, 600))
+  (right, bottom) = (360 - between(0, 2), 640 - between(0, 2))
+  parent: Id? = if Sim.below(2) == 0 or id == 0 { none } else { Sim.below(id) }
+  Control { id, name: "Tile", parent, frame: Frame { x, y, width: right - x, height: bottom - y } }
+}
+
+test "all along the screen's edge, a finger lands as it would a point further in" (_run: u16) {
+  var controls = List<Control>()
+  for id in 0..between(1, 6) { controls.push(any_tile(id)) }
+  scene = Scene { ..boxes, controls, gestures: [] }
+  for x in 0..=360 {
+    expect under(F64(x), 640.0, scene) == under(F64(x), 639.0, scene)
+  }
+
+  for y in 0..=640 {
+    expect under(360.0, F64(y), scene) == under(359.0, F64(y), scene)
+  }
 }
