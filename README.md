@@ -37,7 +37,7 @@ These hold for any scene and any touch. A *scene* is a screen's controls and ges
 
 **The page doesn't keep those two by letting nobody win.**
 
-- A finger lands on the topmost control under it, and then on the topmost inside that one, all the way in. A control doesn't include its right or bottom edge, so a finger on those edges of the screen lands on nothing.
+- A finger lands on the topmost control under it, and then on the topmost inside that one, all the way in. A control includes its right or bottom edge only where that's the screen's, so a control that reaches the screen's edge gets a finger anywhere along it. Some older cases are replayed without that, as "Choices and limits" says.
 - If the first finger lands on a gesture's control, the gesture is judged by its own rule, on all the fingers that land there. Otherwise it fails at once.
 - A tap, hold, swipe, scroll or pinch matches exactly when those fingers complete it, as site/src/rules/definitions.stet says. None wins before that.
 - Once it has matched and all that it waits for are out, it fires in that millisecond, unless it has been beaten. Among those that wait for nobody, a tie goes to the innermost control and then to the one that's listed first.
@@ -47,6 +47,8 @@ These hold for any scene and any touch. A *scene* is a screen's controls and ges
 **A double or triple tap never wins with consecutive taps farther apart than its limit.** It has failed by the millisecond in which such a tap lands.
 
 **Every saved near miss reproduces its stated outcome when replayed.** A case has its own copy of the layout and the thresholds. Until you accept new winners, it has those that the list or the map showed for it.
+
+**A case that was saved before controls included the screen's edges still replays as stated,** once it has been read.
 
 **Saving or deleting a case leaves the other stored cases alone.** Cases that were first saved with the same trial count as one.
 
@@ -105,7 +107,7 @@ If the stored trial can't be read, or the list of cases as a whole, the page say
 - That a touch has the same winners wherever it is on the timeline, which the search relies on.
 - That a case comes back unchanged from storage or a file, on generated trials up to the limits, and that a damaged one costs no others.
 - That after a run of renames, deletions, additions and undos, a case is marked just if another gesture wins, against a separate model.
-- That work in the earlier stored form still opens and replays as it did, on one trial and its case.
+- That work in the earlier stored form still opens and replays as it did, on two trials and their cases.
 - That the lead over the runner-up is the time that the winner has to spare, on generated trials.
 - That only what's in storage looks saved, as two tabs save, delete, restore and import while storage fills and clears. test/full_storage.mjs fills a real browser's.
 - The fixes, their order and the marks, against a slow model that makes each edit as the form does, on generated scenes of up to five gestures. The shortcuts are also compared with replays on generated trials up to the limits.
@@ -155,6 +157,7 @@ This is a model of its own, in the spirit of iOS's and Android's, and not a copy
 - Being beaten counts as failing, so a gesture that waits may fire once a third has beaten the one that it waits for.
 - Running together goes both ways, and doesn't chain. Gestures may be made to wait for one another, and the page then shows the deadlock.
 - Nudges reach 30°, half of the pace or the length, 30 pt for the whole touch, 20 pt for a keyframe, and 120 ms. Keyframes stay on whole points of the screen, and a title says so if the edge stopped one, since that bends the path. A touch that would run off the timeline is slid back onto it. A nudge isn't tried if keyframes would meet, or the touch would last over 4 seconds. With two fingers only the second is delayed, either way, since that's the same as moving the first.
+- A finger on the screen's right or bottom edge used to land on nothing. A case from then still replays that way if one of its fingers would now land elsewhere, so it may be "Changed" before any edit, and can be accepted. Your own work always has the edges, even if it's older or is made from such a case.
 - A case is compared with your edits only while your screen has the same name as its own. It's marked "Changed" if other gestures win, or a winner's kind has changed, as from a double tap to a triple. Renaming a control doesn't mark it.
 - Accepting gives a case a copy of your own screen, never a preview's, so it then replays with the accepted winner. It keeps its name, its touch, its place and its "Should win". Another screen's case can't be accepted.
 - A case is known by the screen and touch that it was first saved with. So two cases of one touch stay two when they're accepted, and importing a case from before or after an accept doesn't add it again, or change your winner. A touch shows as "Saved" on that first screen, and on the one that its case now has.

@@ -1,6 +1,8 @@
 // Work that an earlier version of the page stored or exported, just as it wrote it.
 import test_tabs { BrowserTab, css, open_blank_tab, open_tab }
-import ./helpers { enter, import_text, pick_winners, rename, rows, total, verdict, wanted }
+import ./helpers {
+  enter, import_text, pick_winners, rename, rows, show_cases, total, verdict, wanted,
+}
 
 with test_tabs
 
@@ -79,4 +81,88 @@ test "an old file's case doesn't count, and a choice for it is exported even if 
   other.click("Test cases (0)")
   import_text(other, tab.downloads()[0].text())
   expect wanted(other) == ["Photo tap"]
+}
+
+// A scroll up the inbox's right edge, from when a finger there landed on nothing.
+const edge_scroll = `{"scene":{"name":"Inbox","controls":[`
+  + `{"id":1,"name":"List","frame":{"x":0,"y":72,"width":360,"height":568},"look":"list"},`
+  + `{"id":2,"name":"Card","parent":1,"frame":{"x":12,"y":240,"width":336,"height":144},`
+  + `"look":"card"},`
+  + `{"id":3,"name":"Reply","parent":2,"frame":{"x":28,"y":332,"width":84,"height":36},`
+  + `"look":"button"}],"gestures":[`
+  + `{"id":4,"control":2,"rule":{"type":"swipe","heading":"sideways","distance":24,"angle":35,`
+  + `"longest":400},"waits_for":[],"runs_with":[]},`
+  + `{"id":5,"control":1,"rule":{"type":"scroll","axis":"vertical","distance":10},`
+  + `"waits_for":[],"runs_with":[]},`
+  + `{"id":6,"control":2,"rule":{"type":"tap","count":1,"slop":10,"longest":300,"gap":250,`
+  + `"apart":100},"waits_for":[],"runs_with":[]},`
+  + `{"id":7,"control":2,"rule":{"type":"hold","wait":500,"slop":10},`
+  + `"waits_for":[],"runs_with":[]},`
+  + `{"id":8,"control":3,"rule":{"type":"tap","count":1,"slop":10,"longest":300,"gap":250,`
+  + `"apart":100},"waits_for":[],"runs_with":[]}]},"touch":{"fingers":[`
+  + `{"keyframes":[{"at":40,"x":360,"y":500},{"at":320,"x":360,"y":400}]}]}}`
+
+const edge_suite =
+  `{"cases":[{"name":"Whole touch 3 pt to the right","winners":[],"trial":` + edge_scroll + "}]}"
+
+const edge_case = "1. Whole touch 3 pt to the right Inbox"
+const edge_row = "{edge_case} Nobody List scroll Changed Accept"
+
+fn open_stored(key: Str, text: Str) -> BrowserTab {
+  tab = open_blank_tab()
+  tab.store(:local, key, text)
+  tab.visit("/")
+  show_cases(tab)
+  tab
+}
+
+test "an old case that nobody won at the edge still replays so, and can be exported again" {
+  tab = open_stored("cases", edge_suite)
+  expect rows(tab) == [edge_row] and tab.count(css(".alert")) == 0
+  tab.click("Replay case 1")
+  expect verdict(tab) == "Nobody wins"
+  tab.click("Replay case 1 with your edits")
+  expect verdict(tab) == "List scroll wins"
+  tab.click("Export JSON")
+
+  other = open_tab("/", browser: "colleague")
+  show_cases(other)
+  import_text(other, edge_suite)
+  expect other.is_visible("Imported 1 case.")
+  import_text(other, tab.downloads()[0].text())
+  expect other.is_visible("Imported 0 cases. Skipped 1 that you already had.")
+  other.reload()
+  show_cases(other)
+  other.click("Replay case 1")
+  expect rows(other) == [edge_row] and verdict(other) == "Nobody wins"
+}
+
+test "it can be accepted and restored, and stays the same case" {
+  tab = open_stored("cases", edge_suite)
+  tab.click("Accept case 1")
+  import_text(tab, edge_suite)
+  expect rows(tab) == ["{edge_case} List scroll List scroll"]
+  tab.click("Restore")
+  expect rows(tab) == [edge_row]
+}
+
+test "work that's made from it has the edge, and can be saved beside it" {
+  tab = open_stored("cases", edge_suite)
+  tab.click("Replay case 1")
+  if each(true, false) { tab.click("Edit this") } else { enter(tab, "Starts after", "23") }
+  expect verdict(tab) == "List scroll wins"
+  tab.click("Save my touch")
+  expect rows(tab) == [edge_row, "2. Touch as drawn Inbox List scroll List scroll"]
+}
+
+test "an old trial has the edge too, and is still known as saved if that changes nothing" {
+  expect verdict(open_stored("trial", edge_scroll)) == "List scroll wins"
+  expect open_old_work(far_taps).is_disabled("Save my touch")
+}
+
+test "a new case at the edge outlasts a save by a tab that has the earlier page" {
+  tab = open_stored("cases", edge_suite.replace(`"winners":[]`, `"winners":[5]`))
+  expect rows(tab) == ["{edge_case} List scroll List scroll"]
+  tab.store(:local, "cases", edge_suite.replace(`"winners":[]`, `"winners":[6]`))
+  expect tab.is_visible("Left out: 1 stored case that didn't replay as stated.")
 }

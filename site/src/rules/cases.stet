@@ -6,10 +6,11 @@ import ./layout { with_control }
 import ./nudge { Knob }
 import ./outcome_map { Cell, Survey, Tile }
 import ./preview { Preview }
-import ./replay { Outcome, Trial, outcome }
+import ./replay { Outcome, Trial, lands_alike, outcome, wins_alike_if_it_lands_alike }
 import ./scene { Control, Name, Scene, ids_differ }
 import ./search { Direction, Findings, NearMiss, nearest_miss }
 import ./should_win { ShouldWin, name_the_same }
+import ./touch { Touch }
 
 // The page shows, replays and exports only these, and each reproduces its stated outcome.
 pub type Case {
@@ -175,6 +176,35 @@ pub fn Record.verified(self) -> Case? {
   if case.winners == @winners { case } else { none }
 }
 
+// A record from before controls included the screen's edges is given those, unless one of its
+// fingers would then land elsewhere.
+fn Record.updated(self) -> Record {
+  claim result.winners == @winners and identical(result.trial.touch, @trial.touch)
+  claim if @winners == outcome(@trial.scene, @trial.touch) {
+    result.winners == outcome(result.trial.scene, result.trial.touch)
+  }
+
+  touch = @trial.touch
+  var scene = updated_scene(@trial.scene, touch)
+
+  // A tab that still has the earlier page stores a new case again as if it were an old one.
+  if not scene.includes_edges and @winners != outcome(scene, touch) { scene = scene.with_edges() }
+  Record {
+    ..self,
+    trial: Trial { scene, touch },
+    former_scene: @former_scene.map(it => updated_scene(it, touch)),
+  }
+}
+
+fn updated_scene(scene: Scene, touch: Touch) -> Scene {
+  claim outcome(result, touch) == outcome(scene, touch)
+
+  updated = scene.with_edges()
+  if not lands_alike(scene, updated, touch) { return scene }
+  proof wins_alike_if_it_lands_alike(scene, updated, touch)
+  updated
+}
+
 // `damaged` has the entries that aren't records at all. They're stored again as they were found.
 pub data Suite { cases: List<Record>, damaged: List<RawJson> = [] }
 
@@ -188,6 +218,11 @@ Entries is Json
 
 // Returns none if there's no list of cases.
 pub fn read_suite(text: Str) -> Suite? {
+  suite = try decode_suite(text)
+  Suite { ..suite, cases: suite.cases.map(record => record.updated()) }
+}
+
+fn decode_suite(text: Str) -> Suite? {
   if json.try_decode<Suite>(text) is some(whole) { return whole }
 
   // Each is read by itself, so that a damaged one doesn't take the others with it.

@@ -35,6 +35,7 @@ const inbox_trial = Trial {
       Gesture { id: 7, control: 2, rule: :hold(Hold {}) },
       Gesture { id: 8, control: 3, rule: :tap(usual_tap) },
     ],
+    includes_edges: true,
   },
   touch: Touch {
     fingers: [finger([(40, 310, 340), (150, 274, 326), (230, 200, 304), (320, 100, 300)])],
@@ -53,6 +54,7 @@ const gallery_trial = Trial {
       Gesture { id: 4, control: 2, rule: :tap(usual_tap), waits_for: [3] },
       Gesture { id: 5, control: 1, rule: :scroll(Scroll { axis: :sideways, distance: 16 }) },
     ],
+    includes_edges: true,
   },
   touch: Touch {
     fingers: [
@@ -74,6 +76,7 @@ const feed_trial = Trial {
       Gesture { id: 4, control: 1, rule: :scroll(Scroll {}) },
       Gesture { id: 5, control: 2, rule: :tap(Tap { ..usual_tap, count: 2 }) },
     ],
+    includes_edges: true,
   },
   touch: Touch {
     fingers: [
@@ -95,6 +98,7 @@ const playlist_trial = Trial {
       Gesture { id: 4, control: 1, rule: :scroll(Scroll {}) },
       Gesture { id: 5, control: 2, rule: :tap(usual_tap) },
     ],
+    includes_edges: true,
   },
   touch: Touch {
     fingers: [finger([(40, 220, 268), (500, 221, 270), (680, 226, 296), (860, 236, 430)])],
@@ -114,6 +118,7 @@ const map_trial = Trial {
       Gesture { id: 5, control: 1, rule: :hold(Hold {}) },
       Gesture { id: 6, control: 2, rule: :swipe(Swipe { heading: :up }) },
     ],
+    includes_edges: true,
   },
   touch: Touch {
     fingers: [finger([(40, 150, 360), (400, 176, 220)]), finger([(70, 215, 392), (400, 262, 270)])],
@@ -121,6 +126,6 @@ const map_trial = Trial {
 }
 
 const blank_trial = Trial {
-  scene: Scene { name: "My app", controls: [], gestures: [] },
+  scene: Scene { name: "My app", controls: [], gestures: [], includes_edges: true },
   touch: Touch { fingers: [finger([(40, 180, 320), (140, 180, 320)])] },
 }

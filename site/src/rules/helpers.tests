@@ -80,7 +80,7 @@ fn any_scene() -> Scene {
     })
   }
 
-  Scene { name: "Generated", controls, gestures }
+  Scene { name: "Generated", controls, gestures, includes_edges: true }
 }
 
 // It lands near `earliest`, and may be a brief tap or last until the timeline ends.

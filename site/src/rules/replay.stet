@@ -12,6 +12,8 @@ part proofs/replay
 pub data Trial { scene: Scene, touch: Touch }
 pub Trial is Json
 
+pub fn Trial.with_edges(self) -> Trial { Trial { ..self, scene: @scene.with_edges() } }
+
 pub fn Trial.with_finger(self, position: Int, finger: Finger) -> Trial {
   var fingers = @touch.fingers
   fingers[position] = finger
@@ -82,6 +84,14 @@ pub fn landings(scene: Scene, touch: Touch) -> List<Landing> {
 
   touch.in_landing_order()
     .map(finger => Landing { finger, controls: scene.controls_under(finger.landing()) })
+}
+
+// Whether each finger lands on the same controls in both scenes.
+pub fn lands_alike(a: Scene, b: Scene, touch: Touch) -> Bool {
+  claim terminates
+  claim never panics
+
+  touch.fingers.all(it => a.controls_under(it.landing()) == b.controls_under(it.landing()))
 }
 
 // The fingers that land on a control, in order. There are none if the touch's first finger misses

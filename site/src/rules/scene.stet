@@ -24,9 +24,14 @@ pub fn Frame.fitted(x: Int, y: Int, width: Int, height: Int) -> Frame {
   }
 }
 
-// A frame has its top and left edges, and leaves the other two to its neighbors.
-pub fn Frame.contains(self, point: Point) -> Bool {
-  F64(@x) <= point.x < F64(@x + @width) and F64(@y) <= point.y < F64(@y + @height)
+// A frame has its top and left edges, and leaves the other two to its neighbors. It has none at the
+// screen's edge, so there it can keep them.
+fn Frame.contains(self, point: Point, includes_edges: Bool) -> Bool {
+  (right, bottom) = (@x + @width, @y + @height)
+  F64(@x) <= point.x
+    and F64(@y) <= point.y
+    and (point.x < F64(right) or (includes_edges and right == screen_width))
+    and (point.y < F64(bottom) or (includes_edges and bottom == screen_height))
 }
 
 // How a control is drawn. It has no effect on who wins.
@@ -63,10 +68,19 @@ pub fn Control.renamed(self, name: Name) -> Control {
 }
 
 // Of two controls with the same parent, the later is on top.
-pub data Scene { name: Name, controls: List<Control>, gestures: List<Gesture> }
-  where is_sound(controls, gestures)
+pub data Scene {
+  name: Name,
+  controls: List<Control>,
+  gestures: List<Gesture>,
+  // Whether a control gets a finger on the screen's right or bottom edge. A stored scene that
+  // doesn't say is from before they did, and stays so only in a case whose winners may depend on
+  // it.
+  includes_edges: Bool = false,
+} where is_sound(controls, gestures)
 
 pub Scene is Json
+
+pub fn Scene.with_edges(take self) -> Scene { Scene { ..self, includes_edges: true } }
 
 pub proof fn ids_differ(scene: Scene) {
   claim scene.controls.all_distinct(control => control.id)
@@ -125,10 +139,10 @@ pub fn Scene.gestures_on(self, control: Id) -> List<Gesture> {
 // control hides the siblings under it, and can't be touched where it sticks out of its parent.
 pub fn Scene.controls_under(self, point: Point) -> List<Id> {
   claim every depth in 0..result.size {
-    is_on_top(@controls, point, result[..depth].last(), result[depth])
+    is_on_top(self, point, result[..depth].last(), result[depth])
   }
 
-  claim every control in @controls { not is_hit(control, point, result.last()) }
+  claim every control in @controls { not is_hit(self, control, point, result.last()) }
   claim terminates
   claim never panics
 
@@ -136,7 +150,7 @@ pub fn Scene.controls_under(self, point: Point) -> List<Id> {
   var path = List<Id>()
   loop {
     invariant every depth in 0..path.size {
-      is_on_top(@controls, point, path[..depth].last(), path[depth])
+      is_on_top(self, point, path[..depth].last(), path[depth])
     }
 
     // No control is met twice, so the path can't outgrow the scene.
@@ -144,7 +158,9 @@ pub fn Scene.controls_under(self, point: Point) -> List<Id> {
     decreases @controls.size - path.size
 
     parent: Id? = path.last()
-    hit = @controls.last_where(it => it.parent == parent and it.frame.contains(point)) else break
+    hit = @controls.last_where(
+      it => it.parent == parent and it.frame.contains(point, @includes_edges)
+    ) else break
     path.push(hit.id)
     proof pigeonhole(path, id => id, @controls.map(control => control.id))
   }
@@ -157,26 +173,37 @@ pub fn Scene.controls_under(self, point: Point) -> List<Id> {
 pub proof fn no_finger_slips_off_the_screen(scene: Scene, control: Control, keyframe: Keyframe) {
   spec frame = control.frame
 
-  require scene.controls.has(control) and frame.x <= keyframe.x and frame.y <= keyframe.y
+  require scene.includes_edges and scene.controls.has(control)
+  require frame.x <= keyframe.x and frame.y <= keyframe.y
   require frame.x + frame.width == screen_width and frame.y + frame.height == screen_height
 
   claim scene.controls_under(keyframe.place()).last() != control.parent
 }
 
 // Whether a control is a child of this parent, and has the point in its frame.
-spec fn is_hit(control: Control, point: Point, parent: Id?) -> Bool {
+spec fn is_hit(scene: Scene, control: Control, point: Point, parent: Id?) -> Bool {
   Frame { x, y, width, height } = control.frame
   control.parent == parent
-    and F64(x) <= point.x < F64(x + width)
-    and F64(y) <= point.y < F64(y + height)
+    and is_within(scene, point.x, x, x + width, screen_width)
+    and is_within(scene, point.y, y, y + height, screen_height)
+}
+
+// Along one axis, on which the screen ends at `edge`.
+spec fn is_within(scene: Scene, place: F64, from: Int, to: Int, edge: Int) -> Bool {
+  if scene.includes_edges and to == edge {
+    F64(from) <= place
+  } else {
+    F64(from) <= place < F64(to)
+  }
 }
 
 // Whether `id` is the last of this parent's children that are hit.
-spec fn is_on_top(controls: [Control], point: Point, parent: Id?, id: Id) -> Bool {
+spec fn is_on_top(scene: Scene, point: Point, parent: Id?, id: Id) -> Bool {
+  controls = scene.controls
   any i in 0..controls.size {
     controls[i].id == id
-      and is_hit(controls[i], point, parent)
-      and every above in i + 1..controls.size { not is_hit(controls[above], point, parent) }
+      and is_hit(scene, controls[i], point, parent)
+      and every above in i + 1..controls.size { not is_hit(scene, controls[above], point, parent) }
   }
 }
 

@@ -16,6 +16,7 @@ const boxes = Scene {
     Gesture { id: 12, control: 2, rule: :swipe(Swipe {}) },
     Gesture { id: 13, control: 1, rule: :tap(Tap { count: 2 }) },
   ],
+  includes_edges: true,
 }
 
 fn under(x: F64, y: F64, scene: Scene = boxes) -> List<Id> { scene.controls_under(Point { x, y }) }

@@ -25,7 +25,7 @@ fn scene_of(plans: [Plan]) -> Scene {
     runs_with: others(plans[id].runs_with, id),
   })
 
-  Scene { name: "Generated", controls: [outer, inner], gestures }
+  Scene { name: "Generated", controls: [outer, inner], gestures, includes_edges: true }
 }
 
 fn others(slot: Slot?, own: Int) -> List<Id> {

@@ -1,4 +1,5 @@
 // The trial that's being worked on, its history, and all that follows from it.
+import json
 import storage
 import extra/undo
 import widgets/dialog
@@ -10,7 +11,13 @@ import ../rules/scene { Scene }
 import ../rules/story { stories }
 import ../rules/touch { Touch }
 
-live saved = storage.slot("trial", Example.inbox.trial, on.outside_change: forget_history())
+live saved = storage.slot(
+  "trial",
+  Example.inbox.trial,
+  from_text: read_trial,
+  on.outside_change: forget_history(),
+)
+
 pub live is_unreadable = @saved.is_unreadable
 var history = undo.History<Trial>.new(max_steps: 200)
 
@@ -37,6 +44,9 @@ pub live own_scene = if @steady.scene == @saved.value.scene {
 // A draft that changed nothing would pass a preview off as one's own.
 tested claim @draft != @steady
 
+// Only an old case does without the screen's edges, and not the work that's made from one.
+tested claim @own.scene.includes_edges
+
 pub live trial: Trial = @draft else @steady
 pub live scene = @trial.scene
 pub live touch = @trial.touch
@@ -48,8 +58,12 @@ pub live palette = Palette(@own, @trial)
 pub live can_undo = @history.can_undo()
 pub live can_redo = @history.can_redo()
 
+fn read_trial(text: Str) -> Trial? { json.try_decode<Trial>(text)?.with_edges() }
+
+fn is_an_edit(trial: Trial) -> Bool { trial.with_edges() != @steady.with_edges() }
+
 pub fn sketch(trial: Trial) {
-  @draft = if trial == @steady { none } else { trial }
+  @draft = if is_an_edit(trial) { trial.with_edges() } else { none }
 }
 
 pub fn sketch_scene(scene: Scene) { sketch(Trial { ..@trial, scene }) }
@@ -71,7 +85,7 @@ pub fn commit() {
 
 pub fn change(trial: Trial) {
   abandon()
-  if trial != @steady { adopt(trial) }
+  if is_an_edit(trial) { adopt(trial) }
 }
 
 // Makes what's shown, or an edit of it, one's own. Unless that's one's own trial or a nudge of it,
@@ -109,9 +123,10 @@ fn confirm_replacing() -> Bool {
 
 fn store(trial: Trial) {
   look_away()
-  if trial == @saved.value { return }
+  updated = trial.with_edges()
+  if updated == @saved.value { return }
   @history.record(@saved.value)
-  @saved.set(trial)
+  @saved.set(updated)
 }
 
 pub fn change_scene(scene: Scene) { change(Trial { ..@trial, scene }) }

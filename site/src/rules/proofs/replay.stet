@@ -26,13 +26,12 @@ pub proof fn sees_its_own_fingers(scene: Scene, touch: Touch, landed: [Landing],
   filters_agree(scene, landed, gesture)
 }
 
-// Whether two scenes have the same gestures on the same controls, however those are set.
-pub spec fn is_laid_out_alike(a: Scene, b: Scene) -> Bool {
-  identical(a.controls, b.controls)
-    and a.gestures.size == b.gestures.size
-    and every i, it in a.gestures {
-      it.id == b.gestures[i].id and it.control == b.gestures[i].control
-    }
+// Whether a touch meets the same gestures on the same controls in two scenes, however those are
+// set.
+pub spec fn is_laid_out_alike(a: Scene, b: Scene, touch: Touch) -> Bool {
+  lands_alike(a, b, touch) and a.gestures.size == b.gestures.size and every i, it in a.gestures {
+    it.id == b.gestures[i].id and it.control == b.gestures[i].control
+  }
 }
 
 pub spec fn ids_by_priority(scene: Scene, touch: Touch) -> [Id] {
@@ -83,7 +82,7 @@ proof fn goes_by_rank(scene: Scene, touch: Touch) {
 
 // How gestures are set doesn't change their priority.
 pub proof fn priority_is_kept(a: Scene, b: Scene, touch: Touch) {
-  require is_laid_out_alike(a, b)
+  require is_laid_out_alike(a, b, touch)
   claim identical(ids_by_priority(a, touch), ids_by_priority(b, touch))
 
   goes_by_rank(a, touch)
@@ -122,9 +121,29 @@ pub proof fn win_alike(candidates: List<Candidate>, scene: Scene, touch: Touch) 
 }
 
 pub proof fn fingers_are_kept(a: Scene, b: Scene, touch: Touch, before: Gesture, after: Gesture) {
-  require identical(a.controls, b.controls) and before.control == after.control
+  require lands_alike(a, b, touch) and before.control == after.control
   claim identical(own_fingers(a, touch, before), own_fingers(b, touch, after))
 
-  prove every point: Point { identical(a.controls_under(point), b.controls_under(point)) }
-  prove every finger: Finger { is_under(a, finger, before) == is_under(b, finger, after) }
+  prove every finger in touch.in_landing_order() {
+    is_under(a, finger, before) == is_under(b, finger, after)
+  }
+}
+
+pub proof fn wins_alike_if_it_lands_alike(a: Scene, b: Scene, touch: Touch) {
+  require lands_alike(a, b, touch) and identical(a.gestures, b.gestures)
+  claim outcome(a, touch) == outcome(b, touch)
+
+  priority_is_kept(a, b, touch)
+  ids_differ(a)
+  (these, those) = (replay(a, touch).candidates, replay(b, touch).candidates)
+  prove every i, it in these { identical(it.gesture, those[i].gesture) } by {
+    prove it.gesture.id == those[i].gesture.id
+    prove a.gestures.has(it.gesture) and a.gestures.has(those[i].gesture)
+  }
+
+  prove every i, it in these { it.verdict == those[i].verdict } by {
+    fingers_are_kept(a, b, touch, it.gesture, it.gesture)
+  }
+
+  win_alike(these, b, touch)
 }
