@@ -95,7 +95,7 @@ test "nothing about a near miss acts for another that takes its place" {
     (css(".near-misses li:nth-child(2) .miss"), sooner),
     (css(".near-misses li:nth-child(2) .ghost"), later),
     ("Show me", sooner),
-    (css(".tile[x='3'][y='0']"), later),
+    (css(".tile[x='-1'][y='0']"), later),
     (css(".tile[x='3'][y='0']"), map),
     ("Show me", map),
   )

@@ -46,7 +46,7 @@ pub view CasesTable() {
 
   <Buttons
     results={@lines.filter_map(line => line.passes)}
-    has_changed={@lines.any(line => line.is_changed)}
+    changed={@lines.filter(line => line.is_changed)}
   />
   if saved_cases.is_unreadable {
     <p class="alert warning">
@@ -66,7 +66,7 @@ pub view CasesTable() {
       <data_table.Table table={@table} label="Test cases" class="in-pane">
         view cell(line, field) {
           if saved_cases.all.get(line.number - 1) is some(case) {
-            <CaseCell line={line} case={case} field={field}/>
+            <CaseCell key={case.first_trial()} line={line} case={case} field={field}/>
           }
         }
       </data_table.Table>
@@ -75,7 +75,7 @@ pub view CasesTable() {
   if @lines.any(line => line.passes == false) { <FixList/> }
 }
 
-view Buttons(results: [Bool], has_changed: Bool) {
+view Buttons(results: [Bool], changed: [Line]) {
   live passing = results.count(it => it)
 
   // This takes the focus when "Accept all" goes.
@@ -89,8 +89,8 @@ view Buttons(results: [Bool], has_changed: Bool) {
     <strong class="total" role="status">
       if not results.is_empty() { "{@passing} of {results.size} pass" }
     </strong>
-    if has_changed {
-      <button class="small" on.click={accepting.accept_all()}>"Accept all"</button>
+    if not changed.is_empty() {
+      <button key={changed.list()} class="small" on.click={accepting.accept_all()}>"Accept all"</button>
     }
     <span class="files">
       <uploads.FileButton
@@ -142,6 +142,7 @@ view CaseCell(line: Line, case: Case, field: Str) {
         <span class="change">
           <span class="badge warning">"Changed"</span>
           <button
+            key={line.now}
             class="small"
             aria-label="Accept case {line.number}"
             on.click={accepting.accept(case)}

@@ -13,7 +13,9 @@ pub view FixList() {
     </header>
     if fixing.advice is some(advice) and not fixing.is_slow {
       <ol>
-        for i, fix in advice.fixes key i { <Row advice={advice} fix={fix}/> }
+        for fix in advice.fixes key (fix, describe(fix.change, advice.brief.scene)) {
+          <Row advice={advice} fix={fix}/>
+        }
       </ol>
       if advice.fixes.is_empty() and not fixing.is_searching {
         <p class="note">"No single change helps without breaking a passing case."</p>

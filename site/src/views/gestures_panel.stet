@@ -11,7 +11,10 @@ import ./gesture_form { GestureForm }
 import ./tones { tone }
 
 pub view GesturesPanel() {
-  for control in editor.scene.controls { <ControlGroup control={control}/> }
+  // Another screen, or something that's added later, can have the same ids.
+  for control in editor.scene.controls key (editor.scene.name, control.id, control.name) {
+    <ControlGroup control={control}/>
+  }
   if editor.scene.controls.is_empty() {
     <p class="note">"A gesture needs a control to be on. Add one under Layout."</p>
   }
@@ -41,7 +44,7 @@ view ControlGroup(control: Control) {
         }
       </menus.Menu>
     </header>
-    for gesture in editor.scene.gestures_on(control.id) { <Fold gesture={gesture}/> }
+    for gesture in editor.scene.gestures_on(control.id) key (gesture.id, gesture.serial) { <Fold gesture={gesture}/> }
   </div>
 }
 

@@ -25,7 +25,7 @@ pub view LayoutPanel() {
       if inspector.control is some(control) { <AddMenu words="Add inside" parent={control.id}/> }
     </div>
     if inspector.control is some(control) {
-      <ControlForm key={control.id} control={control}/>
+      <ControlForm key={(control.id, control.first_name())} control={control}/>
     } else if editor.scene.controls.is_empty() {
       <p class="note">"Add a list or a card to begin, and then give it some gestures."</p>
     } else {

@@ -43,7 +43,7 @@ view KnobPicker(label: Str, arrow: icons.Drawing, survey: Survey, knob: Knob, on
 
   <label>
     <Icon name={arrow}/>
-    <select aria-label={label} value={@knobs.find(knob) else 0} on.change={on.pick(@knobs[value])}>
+    <select key={@knobs} aria-label={label} value={@knobs.find(knob) else 0} on.change={on.pick(@knobs[value])}>
       for i, choice in @knobs key i { <option value={i}>{knob_name(choice)}</option> }
     </select>
   </label>
@@ -52,6 +52,7 @@ view KnobPicker(label: Str, arrow: icons.Drawing, survey: Survey, knob: Knob, on
 view Grid(survey: Survey) {
   var pointed: Cell? = none
   var clicked = middle
+  var pressed: Survey? = none
   live scene = survey.trial.scene
   live borders = survey.borders()
   live is_previewed = editor.preview is not none and survey.preview_of(@clicked) == editor.preview
@@ -60,6 +61,11 @@ view Grid(survey: Survey) {
   fn pick(cell: Cell) {
     @clicked = cell
     if survey.preview_of(cell) is some(preview) { nearby.show(preview) } else { editor.look_away() }
+  }
+
+  // Another map may have been drawn since the button went down.
+  fn click(cell: Cell) {
+    if caption(@pressed.take() else survey, cell) == caption(survey, cell) { pick(cell) }
   }
 
   fn step(event: KeyEvent) {
@@ -78,7 +84,8 @@ view Grid(survey: Survey) {
       on.keydown={step(event)}
       on.pointermove={@pointed = cell_under(event)}
       on.pointerleave={@pointed = none}
-      on.click={pick(cell_under(event))}
+      on.pointerdown={@pressed = survey}
+      on.click={click(cell_under(event))}
     >
       for tile in survey.tiles key tile.cell {
         <rect

@@ -30,19 +30,20 @@ pub view NearMisses() {
 view Group(findings: Findings, outcome: Outcome, misses: [NearMiss]) {
   var shows_all = false
   live scene = findings.trial.scene
+  live heading = "{headline(@scene, outcome)} instead"
 
   <div class="group {outcome_tones(outcome)}">
     <header>
-      <h3><span class="swatch"></span>"{headline(@scene, outcome)} instead"</h3>
+      <h3><span class="swatch"></span>{@heading}</h3>
       if misses.size > rows_at_first {
         <button class="ghost small" on.click={@shows_all = not @shows_all}>
           if @shows_all { "Show fewer" } else { "Show all {misses.size}" }
         </button>
       }
     </header>
-    <ul>
-      for i, miss in misses.first_items(if @shows_all { misses.size } else { rows_at_first })
-          key i {
+    <ul key={(@scene.name, @heading)}>
+      for miss in misses.first_items(if @shows_all { misses.size } else { rows_at_first })
+          key (miss.nudge, findings.preview_of(miss).title) {
         <Row findings={findings} miss={miss}/>
       }
     </ul>

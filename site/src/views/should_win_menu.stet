@@ -18,6 +18,7 @@ pub view ShouldWinMenu(case: Case, ...button) {
     }
     for i, gesture in choices(case) key i {
       <menus.CheckboxItem
+        key={gesture}
         checked={@wanted.any(it => it.matches(gesture))}
         on.click={saved_cases.set_should_win(case, toggled(case.should_win, gesture))}
       >

@@ -1,11 +1,20 @@
 // The panel in which the gestures, the touch and the layout are edited.
+import widgets/menus
 import widgets/tabs
+import ../state/editor
 import ../state/inspector { Tab }
 import ./gestures_panel { GesturesPanel }
 import ./layout_panel { LayoutPanel }
 import ./touch_panel { TouchPanel }
 
 pub view SidePanel() {
+  // Undo, or another tab, may take away what an open menu would add to, or the room for it.
+  task close_outdated_menu {
+    restart on editor.scene
+
+    menus.close_menu()
+  }
+
   <section class="side-panel sheet" aria-label="Settings">
     <tabs.Tabs
       id="settings"

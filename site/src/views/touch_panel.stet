@@ -8,7 +8,8 @@ import ../state/playback
 import ./inputs { IconButton, NumberField }
 
 pub view TouchPanel() {
-  for position, finger in editor.touch.fingers key position {
+  // A finger or a keyframe is known only by its place, which is another's once one comes or goes.
+  for position, finger in editor.touch.fingers key (position, editor.touch.fingers.size) {
     <FingerForm position={position} finger={finger}/>
   }
   <button
@@ -44,7 +45,7 @@ view FingerForm(position: Int, finger: Finger) {
     <div class="numbers" aria-hidden="true">
       <span></span><span>"ms"</span><span>"x"</span><span>"y"</span>
     </div>
-    for index, keyframe in finger.keyframes key index {
+    for index, keyframe in finger.keyframes key (index, finger.keyframes.size) {
       <KeyframeFields
         spot={Spot { finger: position, keyframe: index }}
         finger={finger}

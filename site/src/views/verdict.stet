@@ -18,7 +18,7 @@ pub view Verdict() {
     <p class="margin">{margin(editor.scene, editor.contest)}</p>
     <div class="footer">
       if editor.preview is some(preview) {
-        <Previewing preview={preview}/>
+        <Previewing key={preview} preview={preview}/>
       } else if nearby.findings is some(findings) {
         <Narrowness findings={findings}/>
       } else {
@@ -31,17 +31,16 @@ pub view Verdict() {
 view Narrowness(findings: Findings) {
   live rating = findings.rating()
   live look: HtmlName = if editor.outcome.is_empty() { "is-neutral" } else { "is-{@rating.name}" }
+  live nearest = findings.misses.first().map(miss => {
+    "{findings.preview_of(miss).title}, and {clause(findings.trial.scene, miss.outcome)}."
+  })
 
   <p class="narrowness" aria-busy={nearby.is_searching}>
     <strong class="badge {@look}">{@rating.label}</strong>
-    if findings.misses.first() is some(miss) {
-      " {findings.preview_of(miss).title}, and {clause(findings.trial.scene, miss.outcome)}."
-    } else {
-      " No single nudge within reach changes this."
-    }
+    " {@nearest else "No single nudge within reach changes this."}"
   </p>
   if findings.misses.first() is some(miss) {
-    <button class="small" on.click={nearby.show(findings.preview_of(miss))}>"Show me"</button>
+    <button key={@nearest} class="small" on.click={nearby.show(findings.preview_of(miss))}>"Show me"</button>
   }
 }
 
