@@ -187,3 +187,32 @@ test "a row that stays as it was still takes a slow click" {
   click_slowly(tab, "Apply: Card swipe’s “Starts after” to 23 pt")
   expect (tab.value("Time limit"), tab.value("Starts after")) == ("398", "23")
 }
+
+test "a menu opens at the click that ends some typing" {
+  tab = open_panel("Layout", inbox)
+  tab.type("Screen's name", "Mail")
+  click_slowly(tab, "Add to screen")
+  expect tab.is_visible(css("[role=menu]")) and tab.value("Screen's name") == "Mail"
+}
+
+// A browser gives a tap to whatever is under the finger as it lifts.
+test "a finger's tap counts only for the button that it landed on" {
+  set_time_limit(120s)
+  eager = Upset.own_trial(Trial { ..inbox, scene: eager_inbox })
+  (panel, target, upset) = each(
+    ("Near misses", css(".near-misses li:nth-child(2) .ghost"), eager),
+    ("Near misses", css(".near-misses li:nth-child(2) .miss"), eager),
+    ("Near misses", "Show me", eager),
+    ("Gestures", "Delete case 1", Upset.first_case_deleted),
+    ("Gestures", "Replay case 1 with your edits", Upset.first_case_deleted),
+  )
+  tab = open_panel(panel, inbox)
+  searched(tab)
+  tab.finger_down(target, 10.0, 10.0)
+  disturb(tab, upset)
+  before = state(tab)
+  tab.finger_up()
+  expect state(tab) == before
+  tab.tap(target)
+  expect state(tab) != before
+}
