@@ -115,6 +115,7 @@ If the stored trial can't be read, or the list of cases as a whole, the page say
 - That totals, fixes and marks ignore a preview, and that "Apply" is one step for Undo. test/fixes.mjs sees that 20 cases take under two seconds, and that an out-of-date fix can't be applied.
 - That an accept is stored whole or not at all, isn't a step for Undo and leaves a preview open, and what "Restore" puts back. That goes for two tabs, and for two cases of one touch. test/accepting.mjs accepts 200 cases at the limits.
 - That the table's marks and buttons line up, at five widths from 360 to 1440.
+- That a button or a menu acts on what it was pressed for, or on nothing, by mouse, key and finger. The tests change each kind of row while its button is down.
 - That no kind of edit to a replayed case replaces your own work without asking.
 - The titles of near misses, the map's axes and percentages, editing, recording, undo, and all that the page draws and says.
 - That the page stays responsive during a search, in test/limits.mjs, and that the playhead's knob hides no number, in test/ruler.mjs.
@@ -174,6 +175,7 @@ This is a model of its own, in the spirit of iOS's and Android's, and not a copy
 - Fixes go by the most passes. Then thresholds come first, by the smallest change as a share of the present value, and then waits, and then running together. Other ties keep a fixed order.
 - The table, its total, the fixes and the marks are about your own screen, even while you drag a slider of a preview that has another. The marks are hidden while a preview has another screen's name, or any gesture that's set differently from yours.
 - There are eight colors, which go by the order of the gestures. A candidate takes a free one if a rival has its own, so in a large scene an edit or a preview can recolor it, all over the page at once. Gestures that aren't both candidates may share a color, and so may candidates when there are over eight.
+- If a row changes or goes while its button is down, as when the press enters a number that you'd typed, the click does nothing. The number still takes effect. An open menu closes if the screen changes, or its case leaves that row.
 - When nobody wins, the rating keeps its word and is gray, whichever rating it is.
 - A lead is how much later the winner could have fired and still been first, so there's none over a gesture that waits for it.
 - "Saved" means that a case is in the browser's storage, and outlasts a reload. A browser that's killed may still lose its last few seconds of saves.

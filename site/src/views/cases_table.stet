@@ -15,7 +15,7 @@ import ../state/nearby
 import ../state/playback
 import ../state/saved_cases
 import ./fix_list { FixList }
-import ./inputs { IconButton }
+import ./inputs { IconButton, ItemButton }
 import ./save_button { SaveButton }
 import ./should_win_menu { ShouldWinMenu, wanted_names }
 import ./tones { outcome_tones }
@@ -90,7 +90,9 @@ view Buttons(results: [Bool], changed: [Line]) {
       if not results.is_empty() { "{@passing} of {results.size} pass" }
     </strong>
     if not changed.is_empty() {
-      <button key={changed.list()} class="small" on.click={accepting.accept_all()}>"Accept all"</button>
+      <ItemButton key={changed.list()} class="small" on.click={accepting.accept_all()}>
+        "Accept all"
+      </ItemButton>
     }
     <span class="files">
       <uploads.FileButton
@@ -131,24 +133,24 @@ view CaseCell(line: Line, case: Case, field: Str) {
     "now" if line.now.is_empty() => <span class="winner muted">"Another screen"</span>
     // This takes the focus when "Accept" goes.
     "now" => <span class="edited" tabindex="-1">
-      <button
+      <ItemButton
         class="plain with-edits"
         aria-label="Replay case {line.number} with your edits"
         on.click={play(Preview { title: "{case.name}, with your edits", trial: @edited })}
       >
         <Winner scene={@edited.scene} winners={outcome(@edited.scene, @edited.touch)}/>
-      </button>
+      </ItemButton>
       if line.is_changed {
         <span class="change">
           <span class="badge warning">"Changed"</span>
-          <button
+          <ItemButton
             key={line.now}
             class="small"
             aria-label="Accept case {line.number}"
             on.click={accepting.accept(case)}
           >
             "Accept"
-          </button>
+          </ItemButton>
         </span>
       }
     </span>

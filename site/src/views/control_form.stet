@@ -3,7 +3,7 @@ import ../rules/layout
 import ../rules/scene { Control, Look }
 import ../state/editor
 import ../state/inspector
-import ./inputs { NameField, NumberField }
+import ./inputs { ItemButton, NameField, NumberField }
 
 pub view ControlForm(control: Control) {
   live frame = control.frame
@@ -41,7 +41,7 @@ pub view ControlForm(control: Control) {
       <p class="alert warning">"The part outside its parent can't be seen or touched."</p>
     }
     <button class="ghost small" on.click={inspector.show(:gestures)}>"Edit gestures"</button>
-    <button class="ghost small delete" on.click={delete()}>"Delete control"</button>
+    <ItemButton class="ghost small delete" on.click={delete()}>"Delete control"</ItemButton>
   </div>
 }
 

@@ -2,6 +2,7 @@
 import ../rules/advice { Advice, Fix }
 import ../rules/fix_names { describe, in_words }
 import ../state/fixing
+import ./inputs { ItemButton }
 
 pub view FixList() {
   <section class="fixes" aria-label="Fixes" aria-busy={fixing.is_searching}>
@@ -35,13 +36,13 @@ view Row(advice: Advice, fix: Fix) {
       }
     </span>
     <span class="promise">"{fix.passes} of {advice.brief.goals.size} would pass"</span>
-    <button
+    <ItemButton
       class="small"
       aria-label="Apply: {@title}"
       disabled={fixing.is_searching}
       on.click={fixing.apply(fix)}
     >
       "Apply"
-    </button>
+    </ItemButton>
   </li>
 }

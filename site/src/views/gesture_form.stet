@@ -5,7 +5,7 @@ import ../rules/thresholds { Setting, adjusted, no_limit, thresholds }
 import ../rules/wiring
 import ../state/editor
 import ../state/fixing
-import ./inputs { NumberField }
+import ./inputs { ItemButton, NumberField }
 import ./room { RoomToSpare }
 
 pub view GestureForm(gesture: Gesture) {
@@ -44,12 +44,12 @@ pub view GestureForm(gesture: Gesture) {
       chosen={wiring.partners(editor.scene, gesture)}
       on.pick={editor.change_scene(wiring.with_partners(editor.scene, gesture.id, value))}
     />
-    <button
+    <ItemButton
       class="ghost small"
       on.click={editor.change_scene(wiring.without_gestures(editor.scene, [gesture.id]))}
     >
       "Delete gesture"
-    </button>
+    </ItemButton>
   </div>
 }
 

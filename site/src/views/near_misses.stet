@@ -4,6 +4,7 @@ import ../rules/search { Findings, NearMiss }
 import ../rules/summary { headline }
 import ../state/editor
 import ../state/nearby
+import ./inputs { ItemButton }
 import ./save_button { SaveButton }
 import ./tones { outcome_tones }
 
@@ -55,13 +56,13 @@ view Row(findings: Findings, miss: NearMiss) {
   live is_shown = editor.preview == @preview
 
   <li class.shown={@is_shown}>
-    <button
+    <ItemButton
       class="plain miss"
       aria-pressed={@is_shown}
       on.click={if @is_shown { editor.look_away() } else { nearby.show(@preview) }}
     >
       {@preview.title}
-    </button>
+    </ItemButton>
     <SaveButton
       preview={@preview}
       class="ghost small"

@@ -1,6 +1,7 @@
 import icons { Icon }
 import ../rules/preview { Preview }
 import ../state/saved_cases
+import ./inputs { ItemButton }
 
 const retry_tip =
   "Not saved, so a reload would lose it. Export it, or make room and press to try again."
@@ -9,7 +10,7 @@ const retry_tip =
 pub view SaveButton(preview: Preview, save: Str = "Save", saved: Str = "Saved", ...button) {
   live standing = saved_cases.standing(preview.trial)
 
-  <button
+  <ItemButton
     class.not-saved={@standing is :not_saved}
     data-tip={if @standing is :not_saved { retry_tip } else { none }}
     disabled={@standing is :saved}
@@ -21,5 +22,5 @@ pub view SaveButton(preview: Preview, save: Str = "Save", saved: Str = "Saved", 
       :not_saved => { <Icon name={icons.rotate_cw}/> "Not saved" }
       :saved => { <Icon name={icons.check}/> {saved} }
     }
-  </button>
+  </ItemButton>
 }

@@ -4,6 +4,7 @@ import ../rules/summary { clause, headline, margin }
 import ../rules/preview { Preview }
 import ../state/editor
 import ../state/nearby
+import ./inputs { ItemButton }
 import ./save_button { SaveButton }
 import ./tones { outcome_tones }
 
@@ -40,7 +41,7 @@ view Narrowness(findings: Findings) {
     " {@nearest else "No single nudge within reach changes this."}"
   </p>
   if findings.misses.first() is some(miss) {
-    <button key={@nearest} class="small" on.click={nearby.show(findings.preview_of(miss))}>"Show me"</button>
+    <ItemButton key={@nearest} class="small" on.click={nearby.show(findings.preview_of(miss))}>"Show me"</ItemButton>
   }
 }
 
