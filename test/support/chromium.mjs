@@ -49,7 +49,7 @@ function prepare({ trial, cases }) {
     .observe({ type: "longtask" });
 }
 
-function pageOf(evaluate, picture) {
+function pageOf(evaluate, picture, pressKey) {
   const texts = (selector) =>
     evaluate((it) => [...document.querySelectorAll(it)].map((found) => found.textContent.trim()), selector);
 
@@ -72,6 +72,8 @@ function pageOf(evaluate, picture) {
     evaluate,
     // A PNG of a box in the window, in base 64.
     picture,
+    // Takes a key's name and its code, such as "ArrowRight" and 39.
+    pressKey,
     texts,
     until,
     click: (label) => until(10, `the button ${label}`, () => evaluate(press, label)),
@@ -113,7 +115,12 @@ export async function withPage(site, { trial = null, cases = null, hasWorkers = 
     };
     const picture = async (box) =>
       (await send("Page.captureScreenshot", { clip: { ...box, scale: 1 } }, sessionId)).data;
-    const page = pageOf(evaluate, picture);
+    const pressKey = async (key, windowsVirtualKeyCode) => {
+      for (const type of ["rawKeyDown", "keyUp"]) {
+        await send("Input.dispatchKeyEvent", { type, key, windowsVirtualKeyCode }, sessionId);
+      }
+    };
+    const page = pageOf(evaluate, picture, pressKey);
     await page.until(30, "the page", async () => (await page.texts(".verdict h2")).length > 0);
     await steps(page);
   }
