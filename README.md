@@ -17,7 +17,7 @@ It opens on a card swipe that beats its list's scroll by 10 ms. **Examples** has
 1. **Scrub or play the timeline.** Each candidate gesture has a lane, with its state, the reason, and its readings against its thresholds.
 2. **Change the touch.** Drag the keyframes on the phone or the timeline, type them under **Touch**, or record your own with a mouse or real fingers.
 3. **Change the app.** **Gestures** has the thresholds, and says which gestures wait for others or run with them. **Layout** adds, nests and moves controls.
-4. **Look at the near misses.** The list has the smallest nudges that change who wins, and the map tries two nudges at once. Click one to preview it. Editing a preview makes it your own, until you undo. If it isn't a nudge of your own trial, as when you replay a case, the page asks before it replaces your work.
+4. **Look at the near misses.** The list has the smallest nudges that change who wins, and the map tries two nudges at once. Click one to preview it. Editing a preview makes it your own. If it isn't a nudge of your own trial, as when you replay a case, the page asks before it replaces your work. **Bring back**, at the top, has what you've replaced until you leave the page.
 5. **Save some as test cases.** The table shows each one's winner when it was saved, beside its winner with your edits since. Cases can be exported and imported as JSON. One that the browser can't store is marked "Not saved", and lasts until you reload. Export it, or make room and press that mark to try again.
 6. **Say who should win each case,** in the table: some of your screen's gestures, or nobody. The case then "Passes" if exactly those win with your edits, and otherwise "Fails".
 7. **Apply a fix.** While a case fails, the page lists under the table every change of one threshold, one wait or one "may run together" that makes a failing case pass, and no passing case fail. Each threshold's slider marks the values at which all the cases would pass, so you can leave room to spare.
@@ -117,6 +117,7 @@ If the stored trial can't be read, or the list of cases as a whole, the page say
 - That the table's marks and buttons line up, at five widths from 360 to 1440.
 - That a button or a menu acts on what it was pressed for, or on nothing, by mouse, key and finger. The tests change each kind of row while its button is down.
 - That no kind of edit to a replayed case replaces your own work without asking.
+- That a tab can bring back all that it has replaced, as two tabs edit, undo and replace. test/replacing.mjs does so after 300 edits.
 - The titles of near misses, the map's axes and percentages, editing, recording, undo, and all that the page draws and says.
 - That the page stays responsive during a search, in test/limits.mjs, and that the playhead's knob hides no number, in test/ruler.mjs.
 
@@ -176,6 +177,7 @@ This is a model of its own, in the spirit of iOS's and Android's, and not a copy
 - The table, its total, the fixes and the marks are about your own screen, even while you drag a slider of a preview that has another. The marks are hidden while a preview has another screen's name, or any gesture that's set differently from yours.
 - There are eight colors, which go by the order of the gestures. A candidate takes a free one if a rival has its own, so in a large scene an edit or a preview can recolor it, all over the page at once. Gestures that aren't both candidates may share a color, and so may candidates when there are over eight.
 - If a row changes or goes while its button is down, as when the press enters a number that you'd typed, the click does nothing. The number still takes effect. An open menu closes if the screen changes, or its case leaves that row.
+- Undo has the last 200 steps, and forgets them when another tab edits. "Bring back" forgets nothing until that tab is reloaded or left. It lists the work that an example or a preview has replaced there, oldest first, unless that was an unedited example. Picking one is a step for Undo, and adds the work that it replaces to the list, even if that was another tab's.
 - When nobody wins, the rating keeps its word and is gray, whichever rating it is.
 - A lead is how much later the winner could have fired and still been first, so there's none over a gesture that waits for it.
 - "Saved" means that a case is in the browser's storage, and outlasts a reload. A browser that's killed may still lose its last few seconds of saves.

@@ -16,7 +16,8 @@ await withPage(process.env.SITE, {}, async (page) => {
   await slide("Hold for", "ArrowRight", 39, 300);
   assert.equal(await amount("Hold for"), "800");
 
-  for (let i = 0; i < 301; i++) await page.click("Undo");
+  for (const label of ["Bring back", "1. Inbox"]) await page.click(label);
+  await page.until(10, "the inbox", () => amount("Starts after"));
   assert.deepEqual(await page.texts(".verdict h2"), ["Card swipe wins"]);
   assert.equal(await amount("Starts after"), "23");
 });

@@ -10,22 +10,57 @@ import ./rules/sample_cases { inbox_cases }
 
 with test_tabs
 
+const promise = "The “Bring back” menu, at the top, will have them until you leave the page. Your test cases stay."
+
 fn replace_edited_inbox(tab: BrowserTab) {
   enter(tab, "Starts after", "23")
-  for button in ["Examples", "Hold a song to reorder it", "Replace"] { tab.click(button) }
+  for button in ["Examples", "Hold a song to reorder it"] { tab.click(button) }
+  expect tab.is_visible(promise)
+  tab.click("Replace")
 }
 
-// Does as the dialog says.
-fn bring_back(tab: BrowserTab) {
-  while tab.is_enabled("Undo") and not tab.is_visible("Edit Card swipe") { tab.click("Undo") }
+fn bring_back(tab: BrowserTab, item: Str) {
+  tab.click("Bring back")
+  tab.click(item)
 }
 
-test "it outlasts another tab's edit" {
+test "it outlasts another tab's edit, which can then be brought back too" {
   (first, second) = (open_tab("/"), open_tab("/"))
   replace_edited_inbox(first)
   enter(second, "Hold for", "600")
-  bring_back(first)
+  bring_back(first, "1. Inbox")
   expect verdict(first) == "Card swipe wins" and first.value("Starts after") == "23"
+  enter(first, "Starts after", "22")
+  second.close()
+  bring_back(first, "2. Playlist")
+  expect first.value("Hold for") == "600"
+  first.click("Undo")
+  expect first.value("Starts after") == "22"
+}
+
+test "so can an edit that the tab hadn't heard of" {
+  tab = open_tab("/")
+  replace_edited_inbox(tab)
+  unheard = json.encode(Example.playlist.trial).replace(`"wait":500`, `"wait":600`)
+  tab.store(:local, "trial", unheard, is_heard: false)
+  for item in ["1. Inbox", "2. Playlist"] { bring_back(tab, item) }
+  expect tab.value("Hold for") == "600"
+}
+
+test "each is listed once, an example isn't, and the menu fits a phone" {
+  tab = open_tab("/")
+  for button in ["Examples", "Double-tap a photo", "Undo"] { tab.click(button) }
+  expect not tab.is_visible("Bring back")
+  replace_edited_inbox(tab)
+  bring_back(tab, "1. Inbox")
+  replace_edited_inbox(tab)
+  for width in [360, 900] {
+    tab.resize(width, 800)
+    expect not tab.overflows_horizontally(css("html, .toolbar, h1"))
+  }
+
+  tab.click("Bring back")
+  expect tab.texts(css("[role=menuitem]")) == ["1. Inbox"]
 }
 
 type Step = tune | undo | open_example | adopt_case | adopt_near_miss
@@ -55,8 +90,12 @@ fn take_step(tab: BrowserTab, step: Step, turn: Int) -> Bool {
 // Each trial that the tab can get back, by doing as the dialog says.
 fn within_reach(tab: BrowserTab) -> List<Trial> {
   var trials: List<Trial> = [own_work(tab)]
-  while tab.is_enabled("Undo") {
-    tab.click("Undo")
+  if not tab.is_visible("Bring back") { return trials }
+  tab.click("Bring back")
+  items = tab.texts(css("[role=menuitem]"))
+  tab.press("escape")
+  for item in items {
+    bring_back(tab, item)
     trials.push(own_work(tab))
   }
 

@@ -21,6 +21,10 @@ live saved = storage.slot(
 pub live is_unreadable = @saved.is_unreadable
 var history = undo.History<Trial>.new(max_steps: 200)
 
+// The work that this tab has put something else in the place of, oldest first. The history forgets
+// old steps, and all of them when another tab edits, but nothing is ever taken out of this.
+pub var replaced: List<Trial> = []
+
 // An edit that's still under way, such as a drag. It shows at once, and becomes one step of the
 // history when it's committed.
 var draft: Trial? = none
@@ -91,10 +95,12 @@ pub fn change(trial: Trial) {
 // Makes what's shown, or an edit of it, one's own. Unless that's one's own trial or a nudge of it,
 // this asks first.
 pub fn adopt(trial: Trial) {
-  if @preview is some(shown) and shown.trial != @saved.value and shown.origin != @saved.value {
-    ask_to_adopt(trial)
-  } else {
+  if @steady == @saved.value {
     store(trial)
+  } else if @preview?.origin == @saved.value {
+    switch_to(trial)
+  } else {
+    ask_to_adopt(trial)
   }
 }
 
@@ -106,16 +112,28 @@ action ask_to_adopt(trial: Trial) {
 
 // Puts an unrelated trial in place of one's own. Returns false if the person would keep theirs.
 pub fn replace_own(trial: Trial) -> Bool {
-  is_edited = not Example.all.any(it => it.trial == @saved.value)
-  if is_edited and not await confirm_replacing() { return false }
-  store(trial)
+  if is_edited() and not await confirm_replacing() { return false }
+  switch_to(trial)
   true
+}
+
+fn is_edited() -> Bool { not Example.all.any(it => it.trial == @saved.value) }
+
+// Makes a trial one's own, and keeps the work that was there, even if no tab has told of it.
+pub fn switch_to(trial: Trial) {
+  @saved.read_again()
+  if trial != @saved.value and is_edited() and not @replaced.has(@saved.value) {
+    @replaced.push(@saved.value)
+  }
+
+  store(trial)
 }
 
 fn confirm_replacing() -> Bool {
   await dialog.confirm(
     "Replace your layout and touch?",
-    detail: "Undo brings them back until you leave the page. Your test cases stay.",
+    detail: "The “Bring back” menu, at the top, will have them until you leave the page. "
+      + "Your test cases stay.",
     accept: "Replace",
     decline: "Keep mine",
   )

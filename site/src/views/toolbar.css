@@ -12,7 +12,8 @@ h1 :global(svg) { flex: none; color: var(--primary-text) }
 .tagline { flex: 1; margin: 0 8px; color: var(--muted-foreground) }
 
 @media (width < 860px) {
-  .toolbar { gap: 0; padding-inline: 12px }
+  .toolbar { flex-wrap: wrap; justify-content: end; gap: 4px 0; padding-inline: 12px }
   h1 { flex: 1; font-size: 14px; line-height: 1.15 }
   .tagline { display: none }
+  .bring-back { margin-inline-end: 6px }
 }

@@ -2,6 +2,7 @@
 import icons { Icon }
 import widgets/menus
 import ../rules/examples { Example }
+import ../rules/replay { Trial }
 import ../state/commands
 import ../state/editor
 import ../state/inspector
@@ -30,6 +31,14 @@ pub view Toolbar() {
       icon={icons.circle_question_mark}
       on.click={commands.run(:help)}
     />
+    if not editor.replaced.is_empty() {
+      <menus.Menu class="bring-back">
+        view label() { <Icon name={icons.history}/> "Bring back" }
+        for i, trial in editor.replaced key i {
+          <menus.MenuItem on.click={bring_back(trial)}>"{i + 1}. {trial.scene.name}"</menus.MenuItem>
+        }
+      </menus.Menu>
+    }
     <menus.Menu>
       view label() { "Examples" <Icon name={icons.chevron_down}/> }
       for example in Example.all {
@@ -43,8 +52,17 @@ action open_example(example: Example) {
   skip if running
 
   if not await editor.replace_own(example.trial) { return }
+  start_afresh()
+  if example is :blank { inspector.show(:layout) }
+}
+
+fn bring_back(trial: Trial) {
+  editor.switch_to(trial)
+  start_afresh()
+}
+
+fn start_afresh() {
   recorder.stop()
   playback.reset()
   inspector.pick_control(none)
-  if example is :blank { inspector.show(:layout) }
 }

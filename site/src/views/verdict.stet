@@ -50,7 +50,7 @@ view Previewing(preview: Preview) {
   <SaveButton preview={preview} class="small" aria-label="Save as a test case"/>
   <button
     class="small"
-    data-tip="Takes the place of your own, until you undo"
+    data-tip="Takes the place of your own, which you can get back"
     on.click={editor.adopt(preview.trial)}
   >
     "Edit this"
