@@ -1,4 +1,4 @@
-import test_tabs { css, open_tab, wait }
+import test_tabs { BrowserTab, css, open_tab, wait }
 import ../helpers { drag_on_phone, enter, open_example, path, screen, verdict }
 
 with test_tabs
@@ -105,4 +105,41 @@ test "a recording that's cancelled or interrupted changes nothing" {
 
   wait(1s)
   expect tab.is_visible(record) and tab.is_disabled("Undo") and verdict(tab) == "Card swipe wins"
+}
+
+// It goes 30 pt left on the card, and then down to y = 500 and back in each 400 ms.
+fn record_swipe_and_trips(tab: BrowserTab, trips: Int) {
+  var places: List<(F64, F64)> = [(185.0, 300.0), (170.0, 300.0)]
+  for _ in 0..trips {
+    for y in [350, 400, 450, 500, 450, 400, 350, 300] { places.push((170.0, F64(y))) }
+  }
+
+  tab.set_frame_rate(4)
+  tab.click(record)
+  tab.point_at(screen, 200.0, 300.0)
+  tab.pointer_down()
+  for (x, y) in places {
+    wait(50ms)
+    tab.point_at(screen, x, y)
+  }
+
+  tab.pointer_up()
+  wait(500ms)
+}
+
+fn warnings(tab: BrowserTab) -> List<Text> { tab.texts(css(".alert")) }
+
+const lost_swipe = "The recording couldn't keep all of your touch. "
+  + "As you performed it, Card swipe wins. As it was kept, List scroll wins."
+
+test "a recording that has lost its winner says so, and names both" {
+  tab = open_tab("/")
+  record_swipe_and_trips(tab, 6)
+  expect verdict(tab) == "List scroll wins" and warnings(tab) == [lost_swipe]
+}
+
+test "one that has kept its winner has no warning" {
+  tab = open_tab("/")
+  record_swipe_and_trips(tab, 1)
+  expect verdict(tab) == "Card swipe wins" and warnings(tab) == [] and tab.is_enabled("Undo")
 }
