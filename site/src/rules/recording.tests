@@ -1,3 +1,6 @@
+import ./examples { Example }
+import ./helpers { between }
+import ./replay { Outcome, outcome }
 import ./touch { finger }
 
 fn sample(time: Int, x: Int, y: Int) -> Sample {
@@ -52,4 +55,28 @@ test "a finger stays where it was last seen, until just before it's seen again" 
       expect recorded.place_at(40 + time).distance_to(stroke[i].place) <= 1.5
     }
   }
+}
+
+// The winners that the page gives for what was performed.
+fn reported_winners(scene: Scene, strokes: [List<Sample>]) -> Outcome? {
+  outcome(scene, try touch_from(strokes))
+}
+
+test "however long a touch takes and whatever follows, its winner is reported" (_run: u16) {
+  // Each of these settles the inbox: a swipe, a scroll or a hold on the card, or a late scroll.
+  (y, rest, across, down, winner) = [
+    (300, between(0, 200), -30, 0, 4),
+    (300, between(0, 200), 0, 30, 5),
+    (300, between(600, 6000), 30, 0, 7),
+    (500, between(0, 6000), 0, -30, 5),
+  ][between(0, 3)]
+
+  var stroke: List<Sample> = [sample(0, 200, y)], time = rest + 40
+  stroke.extend([sample(rest, 200, y), sample(time, 200 + across, y + down)])
+  for _ in 0..between(0, 40) {
+    time += between(1, 200)
+    stroke.push(sample(time, between(0, 360), between(0, 640)))
+  }
+
+  expect reported_winners(Example.inbox.trial.scene, [stroke]) == [winner]
 }

@@ -129,17 +129,45 @@ fn record_swipe_and_trips(tab: BrowserTab, trips: Int) {
 
 fn warnings(tab: BrowserTab) -> List<Text> { tab.texts(css(".alert")) }
 
-const lost_swipe = "The recording couldn't keep all of your touch. "
-  + "As you performed it, Card swipe wins. As it was kept, List scroll wins."
+fn warning(performed: Str, kept: Str) -> Text {
+  "The recording couldn't keep all of your touch. "
+    + "As you performed it, {performed} wins. As it was kept, {kept} wins."
+}
 
 test "a recording that has lost its winner says so, and names both" {
   tab = open_tab("/")
   record_swipe_and_trips(tab, 6)
-  expect verdict(tab) == "List scroll wins" and warnings(tab) == [lost_swipe]
+  expect verdict(tab) == "List scroll wins"
+    and warnings(tab) == [warning("Card swipe", "List scroll")]
 }
 
 test "one that has kept its winner has no warning" {
   tab = open_tab("/")
   record_swipe_and_trips(tab, 1)
   expect verdict(tab) == "Card swipe wins" and warnings(tab) == [] and tab.is_enabled("Undo")
+}
+
+test "so does one that's won after the end of the timeline, or by a fourth finger" {
+  tab = open_example("Pinch a photo in a feed")
+  tab.set_frame_rate(4)
+  tab.click(record)
+  tab.finger_down(screen, 150.0, 300.0)
+  (winner, moving) = each(("Feed scroll", 1), ("Photo pinch", 4))
+  if moving == 1 {
+    wait(5s)
+    tab.finger_move(screen, 150.0, 400.0)
+  } else {
+    for finger in 2..=3 {
+      tab.finger_down(screen, 100.0 * F64(finger), 100.0, finger: finger)
+    }
+
+    tab.finger_down(screen, 200.0, 300.0, finger: 4)
+    wait(40ms)
+    tab.finger_move(screen, 300.0, 300.0, finger: 4)
+  }
+
+  wait(40ms)
+  for finger in 1..=moving { tab.finger_up(finger: finger) }
+  wait(500ms)
+  expect verdict(tab) == "Nobody wins" and warnings(tab) == [warning(winner, "nobody")]
 }
