@@ -44,7 +44,9 @@ view ControlGroup(control: Control) {
         }
       </menus.Menu>
     </header>
-    for gesture in editor.scene.gestures_on(control.id) key (gesture.id, gesture.serial) { <Fold gesture={gesture}/> }
+    for gesture in editor.scene.gestures_on(control.id) key (gesture.id, gesture.serial) {
+      <Fold gesture={gesture}/>
+    }
   </div>
 }
 

@@ -3,8 +3,8 @@ import icons { Icon }
 import ../rules/scene { Name, max_name_size }
 
 // A button for one of several things, in a place that another's may take at any moment. Give it, or
-// its row, a key that says which. That ends a press by the mouse or a key. A tap goes to whatever is
-// under the finger as it lifts, so this also checks that the finger landed here.
+// its row, a key that says which. That ends a press by the mouse or a key. A tap goes to whatever
+// is under the finger as it lifts, so this also checks that the finger landed here.
 pub view ItemButton(on.click, children: view(), ...button) {
   var is_pressed = false
 

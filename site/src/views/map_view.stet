@@ -43,7 +43,12 @@ view KnobPicker(label: Str, arrow: icons.Drawing, survey: Survey, knob: Knob, on
 
   <label>
     <Icon name={arrow}/>
-    <select key={@knobs} aria-label={label} value={@knobs.find(knob) else 0} on.change={on.pick(@knobs[value])}>
+    <select
+      key={@knobs}
+      aria-label={label}
+      value={@knobs.find(knob) else 0}
+      on.change={on.pick(@knobs[value])}
+    >
       for i, choice in @knobs key i { <option value={i}>{knob_name(choice)}</option> }
     </select>
   </label>

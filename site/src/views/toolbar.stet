@@ -35,7 +35,9 @@ pub view Toolbar() {
       <menus.Menu class="bring-back">
         view label() { <Icon name={icons.history}/> "Bring back" }
         for i, trial in editor.replaced key i {
-          <menus.MenuItem on.click={bring_back(trial)}>"{i + 1}. {trial.scene.name}"</menus.MenuItem>
+          <menus.MenuItem on.click={bring_back(trial)}>
+            "{i + 1}. {trial.scene.name}"
+          </menus.MenuItem>
         }
       </menus.Menu>
     }

@@ -41,7 +41,9 @@ view Narrowness(findings: Findings) {
     " {@nearest else "No single nudge within reach changes this."}"
   </p>
   if findings.misses.first() is some(miss) {
-    <ItemButton key={@nearest} class="small" on.click={nearby.show(findings.preview_of(miss))}>"Show me"</ItemButton>
+    <ItemButton key={@nearest} class="small" on.click={nearby.show(findings.preview_of(miss))}>
+      "Show me"
+    </ItemButton>
   }
 }
 
