@@ -163,3 +163,17 @@ test "a case that arrives from before or after a move is the one that's already 
   expect merge([moved], [near_miss]) == Merger { cases: [moved] }
   expect merge([near_miss.wanting(none)], [moved]) == Merger { cases: [near_miss], filled: 1 }
 }
+
+test "a case whose touch doesn't fit the timeline can't be read" {
+  tap = `{"keyframes":[{"at":0,"x":9,"y":9},{"at":4000,"x":9,"y":9}]}`
+  path = List.filled_by(13, at => "\{\"at\":{at},\"x\":9,\"y\":9}")
+  (fits, too_much) = each(
+    ([tap, tap, tap].join(","), [tap, tap, tap, tap].join(",")),
+    ("{tap}", tap.replace("4000", "4001")),
+    ("\{\"keyframes\":[{path[..12].join(",")}]}", "\{\"keyframes\":[{path.join(",")}]}"),
+  )
+  text = json.encode(Suite { cases: [swipe.record()] })
+  own = json.encode(swipe.trial.touch)
+  expect read_suite(text.replace(own, "\{\"fingers\":[{fits}]}"))?.damaged.size == 0
+  expect read_suite(text.replace(own, "\{\"fingers\":[{too_much}]}"))?.damaged.size == 1
+}

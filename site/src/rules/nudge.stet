@@ -34,9 +34,22 @@ pub fn Nudge.share_of_reach(self) -> Int {
 // The knobs that move whole fingers. Delaying an only finger would change nothing, and delaying
 // the first of two is the same as hurrying the second.
 pub fn broad_knobs(touch: Touch) -> List<Knob> {
+  claim are_knobs_before(result, touch, 0, 0)
+
   var knobs: List<Knob> = [:turn, :pace, :stretch, :shift_x, :shift_y]
   first = if touch.fingers.size <= 2 { 1 } else { 0 }
-  for finger in first..touch.fingers.size { knobs.push(:delay(finger)) }
+  for finger in first..touch.fingers.size {
+    invariant every knob: Knob {
+      knobs.has(knob) == match knob {
+        :delay(earlier) => first <= earlier < finger
+        :keyframe_time(_) | :keyframe_x(_) | :keyframe_y(_) => false
+        else => true
+      }
+    }
+
+    knobs.push(:delay(finger))
+  }
+
   knobs
 }
 
@@ -82,6 +95,7 @@ spec fn are_knobs_before(knobs: [Knob], touch: Touch, finger: Int, keyframe: Int
 // Returns none if keyframes would meet or change places, or the touch would be longer than the
 // timeline. One that would run off either end is slid back as a whole, which can't change who wins.
 pub fn nudged(touch: Touch, nudge: Nudge) -> Touch? {
+  claim if touch.fits_the_timeline() and result is some(moved) { moved.fits_the_timeline() }
   claim terminates
   claim never panics
 

@@ -34,6 +34,10 @@ fn candidates(trial: Trial) -> List<Id> {
   claim result == contenders(trial)
 
   under = trial.scene.controls_under(trial.touch.in_landing_order()[0].landing())
+  prove every gesture in trial.scene.gestures {
+    under.has(gesture.control) == not own_fingers(trial.scene, trial.touch, gesture).is_empty()
+  }
+
   trial.scene.gestures.filter(gesture => under.has(gesture.control)).map(gesture => gesture.id)
 }
 

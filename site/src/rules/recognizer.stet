@@ -6,7 +6,7 @@ import ./definitions { begin_alike, completes, land_within }
 import ./gesture { Hold, Pinch, Rule, Scroll, Swipe, Tap }
 import ./measure
 import ./thresholds { Setting, tuned }
-import ./touch { Finger, last_ms }
+import ./touch { Finger, max_ms }
 
 part proofs/recognizer
 
@@ -27,7 +27,7 @@ pub data Verdict { at: Int, finding: Finding }
 
 // Every rule has a finding once the last finger has lifted and the longest gap between taps has
 // passed.
-const latest_verdict = last_ms + 1000
+const latest_verdict = max_ms + 1000
 
 // Looks at the touch once a millisecond.
 pub fn recognize(rule: Rule, fingers: [Finger]) -> Verdict {

@@ -8,8 +8,8 @@ import ./touch { Finger, Point, Touch }
 
 part proofs/replay
 
-// All that's needed to replay a touch.
-pub data Trial { scene: Scene, touch: Touch }
+// All that's needed to replay a touch, and to edit it.
+pub data Trial { scene: Scene, touch: Touch } where touch.fits_the_timeline()
 pub Trial is Json
 
 pub fn Trial.with_edges(self) -> Trial { Trial { ..self, scene: @scene.with_edges() } }
@@ -105,6 +105,8 @@ pub fn fingers_on(landed: [Landing], control: Id) -> List<Finger> {
 
 // The claims' own account of what a gesture sees. Keep it apart from `fingers_on`.
 pub spec fn own_fingers(scene: Scene, touch: Touch, gesture: Gesture) -> [Finger] {
+  claim result.is_sorted_by(finger => finger.lands_at())
+
   fingers = touch.in_landing_order()
   if not is_under(scene, fingers[0], gesture) { return [] }
   fingers.filter(finger => is_under(scene, finger, gesture))

@@ -4,11 +4,16 @@ import json { Json }
 
 pub const screen_width = 360
 pub const screen_height = 640
+
+// What the timeline has room for. A touch that someone performs may have more of each.
 pub const last_ms = 4000
 pub const max_fingers = 3
 pub const max_keyframes = 12
 
-pub type Ms = Int where 0 <= it <= last_ms
+// This is over eleven days, and is only here to keep sums of times from overflowing.
+pub const max_ms = 1_000_000_000
+
+pub type Ms = Int where 0 <= it <= max_ms
 pub type X = Int where 0 <= it <= screen_width
 pub type Y = Int where 0 <= it <= screen_height
 
@@ -47,8 +52,7 @@ pub fn Keyframe.place(self) -> Point { Point { x: F64(@x), y: F64(@y) } }
 pub data Finger { keyframes: List<Keyframe> } where is_path(keyframes)
 
 pub fn is_path(keyframes: [Keyframe]) -> Bool {
-  2 <= keyframes.size <= max_keyframes
-    and every i in 1..keyframes.size { keyframes[i - 1].at < keyframes[i].at }
+  keyframes.size >= 2 and every i in 1..keyframes.size { keyframes[i - 1].at < keyframes[i].at }
 }
 
 pub fn Finger.lands_at(self) -> Ms { @keyframes[0].at }
@@ -58,8 +62,14 @@ pub fn Finger.is_down(self, now: Int) -> Bool { @lands_at() <= now < @lifts_at()
 
 // Before the finger lands and after it lifts, this is the nearer end of its path.
 pub fn Finger.place_at(self, now: Int) -> Point {
-  next = @keyframes.find_where(keyframe => keyframe.at > now)
-    else return @keyframes[@keyframes.size - 1].place()
+  // A scan is quicker for a few keyframes, but a performed touch can have thousands.
+  next = if @keyframes.size <= max_keyframes {
+    @keyframes.find_where(keyframe => keyframe.at > now) else @keyframes.size
+  } else {
+    @keyframes.partition_point(keyframe => keyframe.at <= now)
+  }
+
+  if next == @keyframes.size { return @keyframes[next - 1].place() }
   if next == 0 { return @landing() }
 
   from = @keyframes[next - 1]
@@ -122,8 +132,14 @@ pub fn Finger.without_keyframe(self, index: Int) -> Finger? {
   Finger { keyframes }
 }
 
-pub data Touch { fingers: List<Finger> } where 1 <= fingers.size <= max_fingers
+pub data Touch { fingers: List<Finger> } where fingers.size >= 1
 pub Touch is Json
+
+pub fn Touch.fits_the_timeline(self) -> Bool {
+  @fingers.size <= max_fingers and @fingers.all(finger => {
+    finger.keyframes.size <= max_keyframes and finger.keyframes.all(it => it.at <= last_ms)
+  })
+}
 
 // The fingers in the order that they land. A tie goes to the one that's listed first.
 pub fn Touch.in_landing_order(self) -> List<Finger> {

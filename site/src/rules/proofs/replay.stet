@@ -127,6 +127,8 @@ pub proof fn fingers_are_kept(a: Scene, b: Scene, touch: Touch, before: Gesture,
   prove every finger in touch.in_landing_order() {
     is_under(a, finger, before) == is_under(b, finger, after)
   }
+
+  filter_same(touch.in_landing_order(), it => is_under(a, it, before), it => is_under(b, it, after))
 }
 
 pub proof fn wins_alike_if_it_lands_alike(a: Scene, b: Scene, touch: Touch) {
