@@ -79,6 +79,8 @@ These hold for any scene and any touch. A *scene* is a screen's controls and ges
 
 **The map is true.** Each cell whose nudges leave a valid touch has a tile, with that touch's winners. There's a line between two tiles that share a side exactly where their winners differ.
 
+**A recording has the winners of the touch that you performed, or those are given for a warning,** and never both. That's checked on every recording, by replaying all that was performed.
+
 **While a touch has at most eight candidates, no two of them share a color.** During a preview, that's so of both the previewed touch and your own.
 
 **A replay, the search for near misses and working out the map's tiles always end, without a panic,** given enough memory. That isn't proved of the search for fixes, choosing the map's axes, or wording a near miss's title.
@@ -89,7 +91,7 @@ These hold for any scene and any touch. A *scene* is a screen's controls and ges
 - They take what a nudge does as given too, and how far it reaches, and which nudges are refused for breaking the touch. So "no nudge" means none that the page can make.
 - They take as given what makes two gestures or two cases the same, and whether a case passes, given its winners.
 - They take as given which thresholds and values a gesture has, and what a fix does to the screen.
-- They start from a touch's keyframes. A recording is cut down to 12 for each finger, and nothing proves that this keeps its winner.
+- They start from a touch's keyframes. Turning a pointer's events into those, and showing the warning about a recording, are only tested.
 - They say whether a gesture fails, and that it isn't too soon, but not for what reason, nor that it's prompt, except for a distant tap. A late failure would hold up a gesture that waits for it.
 - They end at the values that the page is given. No claim says what it draws, what reaches the browser's storage, or that a button acts on the right value.
 
@@ -182,7 +184,8 @@ This is a model of its own, in the spirit of iOS's and Android's, and not a copy
 - A lead is how much later the winner could have fired and still been first, so there's none over a gesture that waits for it.
 - "Saved" means that a case is in the browser's storage, and outlasts a reload. A browser that's killed may still lose its last few seconds of saves.
 - The search tries every nudge, however long that takes. It can be minutes at the limits, as "What a large scene costs" says.
-- A recording takes a pointer that's silent for over 50 ms to be at rest. After the last lift, it waits 150 ms more than the scene's longest gap between taps, and at least 400 ms.
+- A recording keeps 12 keyframes for each finger, 3 fingers and 4 seconds, which can't hold every touch. If what's kept has other winners than what you performed, the page says so and names both. It compares them under your present settings, whenever that touch is shown unedited, until you reload. A saved case has only what was kept.
+- What you performed is read to whole points and milliseconds, and a pointer that leaves the phone stays at its edge. A recording takes a pointer that's silent for over 50 ms to be at rest. After the last lift, it waits 150 ms more than the scene's longest gap between taps, and at least 400 ms.
 
 ## The code
 

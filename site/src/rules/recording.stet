@@ -1,7 +1,8 @@
 // Turns a touch that someone has performed into a few keyframes for each finger.
 import ./gesture { Tap }
+import ./replay { Outcome, outcome }
 import ./scene { Scene }
-import ./touch { Finger, Keyframe, Point, Touch, last_ms, max_keyframes }
+import ./touch { Finger, Keyframe, Point, Touch, last_ms, max_fingers, max_keyframes, max_ms }
 
 // A recording starts a little way along the timeline, as the examples do.
 const lead_in = 40
@@ -28,22 +29,36 @@ pub fn patience(scene: Scene) -> Duration {
 // `time` is in milliseconds, on any clock.
 pub data Sample { time: F64, place: Point }
 
+// `performed` has every sample of every finger, and `kept` has what the timeline has room for.
+pub data Recording { performed: Touch, kept: Touch }
+
 // Each stroke is one finger's samples, from its landing on. Returns none if there are no strokes.
-// Whatever goes on past the end of the timeline is cut off.
-pub fn touch_from(strokes: [List<Sample>]) -> Touch? {
+pub fn Recording.of(strokes: [List<Sample>]) -> Recording? {
   start = (try (try strokes.first()).first()).time
-  fingers = strokes.filter_map(stroke => simplified(keyframes_of(stroke, start)))
-  Touch { fingers }
+  whole = strokes.map(stroke => Finger { keyframes: keyframes_of(stroke, start, max_ms) })
+  kept = strokes.first_items(max_fingers)
+    .filter_map(stroke => simplified(keyframes_of(stroke, start, last_ms)))
+  Recording { performed: Touch { fingers: whole }, kept: Touch { fingers: kept } }
 }
 
-// There's at most one for each millisecond, and two or more unless there are none.
-fn keyframes_of(samples: [Sample], start: F64) -> List<Keyframe> {
+// The winners of what was performed, unless what was kept has the same.
+pub fn Recording.lost_winners(self, scene: Scene) -> Outcome? {
+  claim (result else outcome(scene, @kept)) == outcome(scene, @performed)
+  claim result != outcome(scene, @kept)
+
+  winners = outcome(scene, @performed)
+  if winners == outcome(scene, @kept) { none } else { winners }
+}
+
+// There's at most one for each millisecond, and two or more unless there are none. Whatever goes on
+// past `end` is cut off.
+fn keyframes_of(samples: [Sample], start: F64, end: Int) -> List<Keyframe> {
   var keyframes = List<Keyframe>()
   for sample in samples {
-    at = lead_in + (sample.time - start).round().to_int_clamped(0, last_ms)
-    if at >= last_ms {
+    at = lead_in + (sample.time - start).round().to_int_clamped(0, end)
+    if at >= end {
       // A finger that's still down lifts at the very end, from where it was last seen.
-      if keyframes.last() is some(latest) { keyframes.push(Keyframe { ..latest, at: last_ms }) }
+      if keyframes.last() is some(latest) { keyframes.push(Keyframe { ..latest, at: end }) }
       break
     }
 

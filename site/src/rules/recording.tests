@@ -1,11 +1,12 @@
 import ./examples { Example }
 import ./helpers { between }
-import ./replay { Outcome, outcome }
 import ./touch { finger }
 
 fn sample(time: Int, x: Int, y: Int) -> Sample {
   Sample { time: F64(time), place: Point { x: F64(x), y: F64(y) } }
 }
+
+fn touch_from(strokes: [List<Sample>]) -> Touch? { Recording.of(strokes)?.kept }
 
 test "a pause and a corner become keyframes, and the rest is dropped" {
   stroke = List.filled_by(31, i => {
@@ -59,7 +60,8 @@ test "a finger stays where it was last seen, until just before it's seen again" 
 
 // The winners that the page gives for what was performed.
 fn reported_winners(scene: Scene, strokes: [List<Sample>]) -> Outcome? {
-  outcome(scene, try touch_from(strokes))
+  recording = try Recording.of(strokes)
+  recording.lost_winners(scene) else outcome(scene, recording.kept)
 }
 
 test "however long a touch takes and whatever follows, its winner is reported" (_run: u16) {

@@ -1,6 +1,6 @@
 // Records a touch that someone performs on the phone, with a mouse or with real fingers.
-import ../rules/recording { Sample, patience, touch_from }
-import ../rules/touch { Point, max_fingers, screen_width }
+import ../rules/recording { Recording, Sample, patience }
+import ../rules/touch { Point, screen_width }
 import ./editor
 import ./playback
 
@@ -8,6 +8,13 @@ pub data Stroke { pointer: Int, samples: List<Sample>, is_down: Bool = true }
 
 pub var is_on = false
 pub var strokes: List<Stroke> = []
+
+// They're all kept, since Undo can go back to any of them.
+var recordings: List<Recording> = []
+live shown = @recordings.last_where(it => it.kept == editor.touch)
+
+// Who wins what was performed, if the touch that's shown is a recording and has other winners.
+pub live lost_winners = @shown?.lost_winners(editor.scene)
 
 pub fn toggle() {
   if @is_on { return stop() }
@@ -31,7 +38,7 @@ fn stroke_of(event: PointerEvent) -> Int? {
 }
 
 pub fn land(event: PointerEvent) {
-  if event.button != 0 or @strokes.size == max_fingers { return }
+  if event.button != 0 { return }
   @strokes.push(Stroke { pointer: event.id, samples: [sample_of(event)] })
 }
 
@@ -49,8 +56,9 @@ task finish {
   restart on @strokes.size
 
   await sleep(patience(editor.scene))
-  if touch_from(@strokes.map(stroke => stroke.samples)) is some(touch) {
-    editor.change_touch(touch)
+  if Recording.of(@strokes.map(stroke => stroke.samples)) is some(recording) {
+    @recordings.push(recording)
+    editor.change_touch(recording.kept)
   }
 
   playback.reset()

@@ -171,3 +171,14 @@ test "so does one that's won after the end of the timeline, or by a fourth finge
   wait(500ms)
   expect verdict(tab) == "Nobody wins" and warnings(tab) == [warning(winner, "nobody")]
 }
+
+test "the warning stays with that touch, and follows the thresholds" {
+  tab = open_tab("/")
+  record_swipe_and_trips(tab, 6)
+  tab.click("Undo")
+  expect warnings(tab) == []
+  tab.click("Redo")
+  expect warnings(tab) == [warning("Card swipe", "List scroll")]
+  enter(tab, "Starts after", "60")
+  expect verdict(tab) == "List scroll wins" and warnings(tab) == []
+}

@@ -7,6 +7,7 @@
 
 h2 { margin: 0; color: var(--tone); font-size: 22px; overflow-wrap: anywhere }
 p { margin: 2px 0 0 }
+.alert { margin-block: 8px }
 .previewing { border-color: var(--tone); border-style: dashed }
 
 .footer { display: flex; flex-wrap: wrap; align-items: center; gap: 4px 6px; min-height: 28px; margin-top: 4px }

@@ -4,6 +4,7 @@ import ../rules/summary { clause, headline, margin }
 import ../rules/preview { Preview }
 import ../state/editor
 import ../state/nearby
+import ../state/recorder
 import ./inputs { ItemButton }
 import ./save_button { SaveButton }
 import ./tones { outcome_tones }
@@ -17,6 +18,13 @@ pub view Verdict() {
   >
     <h2 aria-live="polite">{headline(editor.scene, editor.outcome)}</h2>
     <p class="margin">{margin(editor.scene, editor.contest)}</p>
+    if recorder.lost_winners is some(performed) {
+      <p class="alert warning" role="alert">
+        "The recording couldn't keep all of your touch. "
+        "As you performed it, {clause(editor.scene, performed)}. "
+        "As it was kept, {clause(editor.scene, editor.outcome)}."
+      </p>
+    }
     <div class="footer">
       if editor.preview is some(preview) {
         <Previewing key={preview} preview={preview}/>
