@@ -1,5 +1,5 @@
 import test_tabs { BrowserTab, css, open_tab, wait }
-import ../helpers { drag_on_phone, enter, searched }
+import ../helpers { drag_on_phone, enter, searched, verdict }
 
 with test_tabs
 
@@ -109,4 +109,32 @@ test "a key that moves nothing leaves a preview a preview" {
   tab.click("Show me")
   tab.press_in("Time of keyframe 2 of finger 1", "down")
   expect tab.is_visible("Back to mine") and tab.is_disabled("Undo")
+}
+
+fn typing_in_a_replayed_near_miss() -> BrowserTab {
+  tab = open_tab("/")
+  searched(tab)
+  tab.click("Save as a test case: Finger 1 lands 3 pt lower")
+  enter(tab, "Starts after", "23")
+  tab.click("Test cases (1)")
+  tab.click("Replay case 1")
+  tab.type("Widest angle", "10")
+  tab
+}
+
+test "a number that's typed in a replayed case goes with it, on Escape" {
+  tab = typing_in_a_replayed_near_miss()
+  tab.press("escape")
+  tab.click(css(".tagline"))
+  for _ in 0..2 {
+    expect (tab.value("Widest angle"), tab.value("Starts after")) == ("35", "23")
+    expect verdict(tab) == "Card swipe wins"
+    tab.reload()
+  }
+}
+
+test "on Enter, the page asks" {
+  tab = typing_in_a_replayed_near_miss()
+  tab.press("enter")
+  expect tab.is_visible("Replace your layout and touch?")
 }
