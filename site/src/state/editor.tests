@@ -1,5 +1,5 @@
 import test_tabs { BrowserTab, css, open_tab, wait }
-import ../helpers { drag_on_phone, enter, searched, verdict }
+import ../helpers { drag_on_phone, enter, screen, searched, verdict }
 
 with test_tabs
 
@@ -137,4 +137,73 @@ test "on Enter, the page asks" {
   tab = typing_in_a_replayed_near_miss()
   tab.press("enter")
   expect tab.is_visible("Replace your layout and touch?")
+}
+
+// The edits that can be left half made.
+type Begun =
+  | threshold
+  | keyframe_field
+  | control_field
+  | name
+  | slider
+  | drag
+  | held_button
+  | recording
+
+fn begin(tab: BrowserTab, begun: Begun) {
+  match begun {
+    :threshold => tab.type("Widest angle", "10")
+    :keyframe_field => {
+      tab.click("Touch")
+      tab.type("X of keyframe 1 of finger 1", "10")
+    }
+    :control_field => {
+      tab.click("Layout")
+      tab.click(css("[role=treeitem]", showing: "Card"))
+      tab.type("Top", "100")
+    }
+    :name => {
+      tab.click("Layout")
+      tab.type("Screen's name", "Mail")
+    }
+    :slider => {
+      tab.point_at("Widest angle, slider", 20.0, 10.0)
+      tab.pointer_down()
+    }
+    :drag => {
+      tab.point_at(screen, 200.0, 304.0)
+      tab.pointer_down()
+      tab.point_at(screen, 210.0, 304.0)
+    }
+    :held_button => {
+      tab.hover("Delete gesture")
+      tab.pointer_down()
+    }
+    :recording => {
+      tab.click("Record your own touch")
+      drag_on_phone(tab, (200.0, 300.0), (200.0, 300.0))
+    }
+  }
+}
+
+fn finish(tab: BrowserTab, begun: Begun) {
+  if begun is :slider { tab.point_at("Widest angle, slider", 40.0, 10.0) }
+  if begun is :drag { tab.point_at(screen, 220.0, 304.0) }
+  if begun is :slider | :drag | :held_button { tab.pointer_up() } else { tab.click(css("h1")) }
+  wait(500ms)
+}
+
+test "whatever edit is begun in a replayed case, none of it outlasts the case" {
+  set_time_limit(120s)
+  begun = Begun.all[each(0..Begun.all.size)]
+  tab = replaying_an_old_case()
+  tab.click("Pause")
+  mine = tab.stored(:local, "trial")
+  begin(tab, begun)
+
+  // Escape cancels a drag or a recording first.
+  if begun is :drag { tab.press("escape") }
+  if begun is :recording { tab.click("Back to mine") } else { tab.press("escape") }
+  finish(tab, begun)
+  expect tab.stored(:local, "trial") == mine and not tab.is_visible("Back to mine")
 }
