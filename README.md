@@ -118,7 +118,7 @@ If the stored trial can't be read, or the list of cases as a whole, the page say
 - That an accept is stored whole or not at all, isn't a step for Undo and leaves a preview open, and what "Restore" puts back. That goes for two tabs, and for two cases of one touch. test/accepting.mjs accepts 200 cases at the limits.
 - That the table's marks and buttons line up, at five widths from 360 to 1440.
 - That a button or a menu acts on what it was pressed for, or on nothing, by mouse, key and finger. The tests change each kind of row while its button is down.
-- That no kind of edit to a replayed case replaces your own work without asking.
+- That no kind of edit to a replayed case replaces your own work without asking, even one that's half made when you leave the case.
 - That a tab can bring back all that it has replaced, as two tabs edit, undo and replace. test/replacing.mjs does so after 300 edits.
 - The titles of near misses, the map's axes and percentages, editing, recording, undo, and all that the page draws and says.
 - That the page stays responsive during a search, in test/limits.mjs, and that the playhead's knob hides no number, in test/ruler.mjs.
@@ -180,6 +180,7 @@ This is a model of its own, in the spirit of iOS's and Android's, and not a copy
 - There are eight colors, which go by the order of the gestures. A candidate takes a free one if a rival has its own, so in a large scene an edit or a preview can recolor it, all over the page at once. Gestures that aren't both candidates may share a color, and so may candidates when there are over eight.
 - If a row changes or goes while its button is down, as when the press enters a number that you'd typed, the click does nothing. The number still takes effect. An open menu closes if the screen changes, or its case leaves that row.
 - Undo has the last 200 steps, and forgets them when another tab edits. "Bring back" forgets nothing until that tab is reloaded or left. It lists the work that an example or a preview has replaced there, oldest first, unless that was an unedited example. Picking one is a step for Undo, and adds the work that it replaces to the list, even if that was another tab's.
+- Leaving a preview by Escape or Undo drops whatever was half made in it, such as a number that's typed and not entered. A click elsewhere enters that number first.
 - When nobody wins, the rating keeps its word and is gray, whichever rating it is.
 - A lead is how much later the winner could have fired and still been first, so there's none over a gesture that waits for it.
 - "Saved" means that a case is in the browser's storage, and outlasts a reload. A browser that's killed may still lose its last few seconds of saves.

@@ -32,6 +32,9 @@ var draft: Trial? = none
 // Another trial that's shown in place of one's own. Editing it makes it one's own.
 pub var preview: Preview? = none
 
+// How many previews have been left without becoming one's own.
+pub var previews_left = 0
+
 // What's shown, apart from the edit that's under way.
 pub live steady: Trial = @preview?.trial else @saved.value
 
@@ -79,6 +82,11 @@ pub fn look_at(preview: Preview) {
 }
 
 pub fn look_away() {
+  if @preview is not none { @previews_left += 1 }
+  end_preview()
+}
+
+fn end_preview() {
   abandon()
   @preview = none
 }
@@ -140,7 +148,7 @@ fn confirm_replacing() -> Bool {
 }
 
 fn store(trial: Trial) {
-  look_away()
+  end_preview()
   updated = trial.with_edges()
   if updated == @saved.value { return }
   @history.record(@saved.value)

@@ -207,3 +207,11 @@ test "whatever edit is begun in a replayed case, none of it outlasts the case" {
   finish(tab, begun)
   expect tab.stored(:local, "trial") == mine and not tab.is_visible("Back to mine")
 }
+
+test "a field keeps the focus when its edit makes a preview one's own" {
+  tab = open_tab("/")
+  searched(tab)
+  tab.click("Show me")
+  enter(tab, "Widest angle", "40")
+  expect tab.is_focused("Widest angle") and not tab.is_visible("Back to mine")
+}

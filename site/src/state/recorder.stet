@@ -1,4 +1,5 @@
 // Records a touch that someone performs on the phone, with a mouse or with real fingers.
+import ../rules/preview { Preview }
 import ../rules/recording { Recording, Sample, patience }
 import ../rules/touch { Point, screen_width }
 import ./editor
@@ -8,6 +9,9 @@ pub data Stroke { pointer: Int, samples: List<Sample>, is_down: Bool = true }
 
 pub var is_on = false
 pub var strokes: List<Stroke> = []
+
+// The preview that the strokes were begun in. They don't outlast it.
+var begun_in: Preview? = none
 
 // They're all kept, since Undo can go back to any of them.
 var recordings: List<Recording> = []
@@ -39,6 +43,7 @@ fn stroke_of(event: PointerEvent) -> Int? {
 
 pub fn land(event: PointerEvent) {
   if event.button != 0 { return }
+  if @strokes.is_empty() { @begun_in = editor.preview }
   @strokes.push(Stroke { pointer: event.id, samples: [sample_of(event)] })
 }
 
@@ -56,7 +61,8 @@ task finish {
   restart on @strokes.size
 
   await sleep(patience(editor.scene))
-  if Recording.of(@strokes.map(stroke => stroke.samples)) is some(recording) {
+  is_outdated = @begun_in is not none and @begun_in != editor.preview
+  if not is_outdated and Recording.of(@strokes.map(stroke => stroke.samples)) is some(recording) {
     @recordings.push(recording)
     editor.change_touch(recording.kept)
   }

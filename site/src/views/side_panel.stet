@@ -26,11 +26,17 @@ pub view SidePanel() {
       view label(tab) { {tab.label} }
     </tabs.Tabs>
     <tabs.Panel id="settings">
-      match inspector.tab {
-        :gestures => <GesturesPanel/>
-        :touch => <TouchPanel/>
-        :layout => <LayoutPanel/>
-      }
+      // A half-typed number or a held slider goes with its preview, or it would edit one's own
+      // work.
+      <Forms key={editor.previews_left}/>
     </tabs.Panel>
   </section>
+}
+
+view Forms() {
+  match inspector.tab {
+    :gestures => <GesturesPanel/>
+    :touch => <TouchPanel/>
+    :layout => <LayoutPanel/>
+  }
 }
