@@ -149,6 +149,8 @@ The search for fixes and marks has a worker too, and starts again when your scre
 
 Saved cases are replayed on the page's own thread, whenever they change, and after each edit while their table shows. With 200 cases of the second trial that's a pause of 0.2 seconds after an edit and 0.5 when a case changes, and with 100 of the third it's 1 to 2 seconds. Accepting all 200 takes 0.7 seconds. An accepted case keeps its first screen too, so those 200 then fill 3.7 MB of the browser's 5.
 
+A recording is replayed in full on the page's own thread too, after each edit to the screen. A minute of two fingers on the third trial's screen takes about half a second.
+
 ## Choices and limits
 
 This is a model of its own, in the spirit of iOS's and Android's, and not a copy of either.

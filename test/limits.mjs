@@ -37,3 +37,28 @@ await withPage(site, { hasWorkers: false }, async (page) => {
   await page.searched(30);
   assert.deepEqual(await page.texts(".narrowness"), [knifeEdge]);
 });
+
+// All 40 pinches watch a minute of circling, until the fingers part at its very end.
+await withPage(site, { trial: slowest }, async (page) => {
+  await page.click("Record your own touch");
+  await page.until(10, "the pad", () => page.evaluate(() => !!document.querySelector(".pad")));
+  await page.evaluate(() => {
+    const pad = document.querySelector(".pad");
+    const box = pad.getBoundingClientRect();
+    function send(type, timeStamp, spread) {
+      for (const [pointerId, x] of [[1, 120], [2, 120 + spread]]) {
+        const clientX = box.x + (box.width * (x + 20 * Math.cos(timeStamp / 200))) / 360;
+        const clientY = box.y + (box.height * (300 + 20 * Math.sin(timeStamp / 200))) / 640;
+        const event = new PointerEvent(type, { bubbles: true, pointerId, clientX, clientY });
+        pad.dispatchEvent(Object.defineProperty(event, "timeStamp", { value: timeStamp }));
+      }
+    }
+
+    send("pointerdown", 0, 40);
+    for (let time = 16; time < 60_000; time += 16) send("pointermove", time, 40);
+    send("pointerup", 60_000, 200);
+  });
+  await page.until(20, "the warning", async () => (await page.texts(".verdict .alert")).length > 0);
+  const [warning] = await page.texts(".verdict .alert");
+  assert.match(warning, /As you performed it, Box 40 pinch wins\. As it was kept, nobody wins\.$/);
+});
