@@ -15,7 +15,7 @@ It's written in Stet, whose pages are experimental. It has only been tried in Ch
 It opens on a card swipe that beats its list's scroll by 10 ms. **Examples** has four more conflicts and a blank screen.
 
 1. **Scrub or play the timeline.** Each candidate gesture has a lane, with its state, the reason, and its readings against its thresholds.
-2. **Change the touch.** Drag the keyframes on the phone or the timeline, type them under **Touch**, or record your own with a mouse or real fingers.
+2. **Change the touch.** Drag the keyframes on the phone or the timeline, type them under **Touch**, or record your own with a mouse or real fingers. The page warns you if a recording has lost its winner.
 3. **Change the app.** **Gestures** has the thresholds, and says which gestures wait for others or run with them. **Layout** adds, nests and moves controls.
 4. **Look at the near misses.** The list has the smallest nudges that change who wins, and the map tries two nudges at once. Click one to preview it. Editing a preview makes it your own. If it isn't a nudge of your own trial, as when you replay a case, the page asks before it replaces your work. **Bring back**, at the top, has what you've replaced until you leave the page.
 5. **Save some as test cases.** The table shows each one's winner when it was saved, beside its winner with your edits since. Cases can be exported and imported as JSON. One that the browser can't store is marked "Not saved", and lasts until you reload. Export it, or make room and press that mark to try again.
@@ -48,7 +48,7 @@ These hold for any scene and any touch. A *scene* is a screen's controls and ges
 
 **Every saved near miss reproduces its stated outcome when replayed.** A case has its own copy of the layout and the thresholds. Until you accept new winners, it has those that the list or the map showed for it.
 
-**A case that was saved before controls included the screen's edges still replays as stated,** once it has been read.
+**A case that was saved before controls included the screen's edges still replays as stated.** Bringing it up to date never changes its winners. Reading its stored text is only tested.
 
 **Saving or deleting a case leaves the other stored cases alone.** Cases that were first saved with the same trial count as one.
 
@@ -79,7 +79,7 @@ These hold for any scene and any touch. A *scene* is a screen's controls and ges
 
 **The map is true.** Each cell whose nudges leave a valid touch has a tile, with that touch's winners. There's a line between two tiles that share a side exactly where their winners differ.
 
-**A recording has the winners of the touch that you performed, or those are given for a warning,** and never both. That's checked on every recording, by replaying all that was performed.
+**A recording has a warning exactly when its winners aren't those of the touch that you performed,** and the warning has those. The rule is checked on every recording, by replaying both.
 
 **While a touch has at most eight candidates, no two of them share a color.** During a preview, that's so of both the previewed touch and your own.
 
@@ -123,7 +123,7 @@ If the stored trial can't be read, or the list of cases as a whole, the page say
 - The titles of near misses, the map's axes and percentages, editing, recording, undo, and all that the page draws and says.
 - That the page stays responsive during a search, in test/limits.mjs, and that the playhead's knob hides no number, in test/ruler.mjs.
 
-slow/planted.py plants 54 mistakes, one at a time, and sees that a test or a proof catches each.
+slow/planted.py plants 59 mistakes, one at a time, and sees that a test or a proof catches each.
 
 ## What a large scene costs
 

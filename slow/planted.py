@@ -30,7 +30,8 @@ MISTAKES = {
     ],
     "views/near_misses.tests": [
         ("Show me shows the farthest miss", "views/verdict.stet",
-         "if findings.misses.first() is some(miss) {\n    <button", "if findings.misses.last() is some(miss) {\n    <button"),
+         "if findings.misses.first() is some(miss) {\n    <ItemButton",
+         "if findings.misses.last() is some(miss) {\n    <ItemButton"),
         ("higher and lower are swapped", "rules/nudge_names.stet", '("higher", "lower")', '("lower", "higher")'),
         ("left and right are swapped", "rules/nudge_names.stet",
          '("to the left", "to the right")', '("to the right", "to the left")'),
@@ -76,7 +77,18 @@ MISTAKES = {
         ("marks show on a preview's settings", "state/fixing.stet",
          "editor.scene.gestures == @brief.scene.gestures", "editor.scene.gestures.size == @brief.scene.gestures.size"),
     ],
+    "presses.tests": [
+        ("a case's row is known by its number", "views/cases_table.stet", "key={case.first_trial()}", "key={line.number}"),
+        ("a tap counts wherever it landed", "views/inputs.stet", "or not event.touch", "or not event.pen"),
+    ],
+    "replacing.tests": [
+        ("an unheard edit isn't kept", "state/editor.stet", "  @saved.read_again()\n", ""),
+    ],
+    "old_work.tests": [
+        ("an old trial does without the edges", "state/editor.stet", "(text)?.with_edges()", "(text)"),
+    ],
     "rules": [
+        ("what was performed is cut off too", "rules/recording.stet", "start, max_ms)", "start, min(max_ms, last_ms))"),
         ("fixes go by the size of the change, and not its share", "rules/advice.stet", "* 1_000_000 / present", "* 1_000_000"),
         ("a fix takes the value nearest the least", "rules/advice.stet", "nearest(values, present))", "nearest(values, present - 400))"),
         ("shorter and longer are swapped", "rules/nudge_names.stet", '("shorter", "longer")', '("longer", "shorter")'),
