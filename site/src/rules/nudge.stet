@@ -68,8 +68,6 @@ pub fn all_knobs(touch: Touch) -> List<Knob> {
 
   var knobs = broad_knobs(touch)
   for position, finger in touch.fingers {
-    invariant are_knobs_before(knobs, touch, position, 0)
-
     for keyframe in 0..finger.keyframes.size {
       invariant are_knobs_before(knobs, touch, position, keyframe)
 

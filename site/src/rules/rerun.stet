@@ -5,12 +5,12 @@ import ./change { Change, applied }
 import ./gesture { Gesture }
 import ./recognizer { recognize_along }
 import ./replay {
-  Outcome, fingers_are_kept, fingers_on, landings, lands_alike, outcome, own_verdict,
-  priority_is_kept, replay, sees_its_own_fingers, win_alike, winners,
+  Outcome, fingers_are_kept, fingers_on, landings, outcome, own_verdict, priority_is_kept, replay,
+  sees_its_own_fingers, win_alike, winners,
 }
 import ./scene { Scene, ids_differ }
 import ./thresholds { Setting, tuned }
-import ./touch { Point, Touch }
+import ./touch { Touch }
 
 part proofs/rerun
 

@@ -124,10 +124,6 @@ pub proof fn fingers_are_kept(a: Scene, b: Scene, touch: Touch, before: Gesture,
   require lands_alike(a, b, touch) and before.control == after.control
   claim identical(own_fingers(a, touch, before), own_fingers(b, touch, after))
 
-  prove every finger in touch.in_landing_order() {
-    is_under(a, finger, before) == is_under(b, finger, after)
-  }
-
   filter_same(touch.in_landing_order(), it => is_under(a, it, before), it => is_under(b, it, after))
 }
 
@@ -140,12 +136,12 @@ pub proof fn wins_alike_if_it_lands_alike(a: Scene, b: Scene, touch: Touch) {
   (these, those) = (replay(a, touch).candidates, replay(b, touch).candidates)
   prove every i, it in these { identical(it.gesture, those[i].gesture) } by {
     prove it.gesture.id == those[i].gesture.id
-    prove a.gestures.has(it.gesture) and a.gestures.has(those[i].gesture)
   }
 
   prove every i, it in these { it.verdict == those[i].verdict } by {
     fingers_are_kept(a, b, touch, it.gesture, it.gesture)
   }
 
+  // The same candidates, in the same order, settle in the same way.
   win_alike(these, b, touch)
 }

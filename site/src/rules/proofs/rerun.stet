@@ -10,15 +10,6 @@ spec fn is_made(scene: Scene, change: Change, changed: Scene) -> Bool {
     }
 }
 
-proof fn moves_no_finger(scene: Scene, touch: Touch, change: Change, changed: Scene) {
-  require is_made(scene, change, changed)
-  claim lands_alike(scene, changed, touch)
-
-  prove every point: Point {
-    identical(scene.controls_under(point), changed.controls_under(point))
-  }
-}
-
 spec fn differs_in_a_verdict(before: [Candidate], after: [Candidate], own: Int) -> Bool {
   0 <= own < before.size == after.size and every i, it in before {
     identical(after[i].gesture, it.gesture) and (i == own or after[i].verdict == it.verdict)
@@ -36,7 +27,6 @@ proof fn lines_up(scene: Scene, touch: Touch, change: Change, changed: Scene, i:
     identical(after[i].gesture, change.made_to(before[i].gesture))
   }
 
-  moves_no_finger(scene, touch, change, changed)
   priority_is_kept(scene, changed, touch)
   ids_differ(changed)
   if 0 <= i < before.size {
@@ -70,7 +60,6 @@ proof fn win_as_replayed(candidates: List<Candidate>, scene: Scene, touch: Touch
       lines_up(scene, touch, change, changed, i)
     }
 
-    moves_no_finger(scene, touch, change, changed)
     prove every it in after { it.verdict == own_verdict(scene, touch, it.gesture) } by {
       fingers_are_kept(scene, changed, touch, it.gesture, it.gesture)
     }
