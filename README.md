@@ -79,7 +79,7 @@ These hold for any scene and any touch. A *scene* is a screen's controls and ges
 
 **The map is true.** Each cell whose nudges leave a valid touch has a tile, with that touch's winners. There's a line between two tiles that share a side exactly where their winners differ.
 
-**A recording has a warning exactly when its winners aren't those of the touch that you performed,** and the warning has those. The rule is checked on every recording, by replaying both.
+**A recording has a warning exactly when its winners aren't those of the touch that you performed,** and the warning has those. The rule is checked on every recording, by replaying both, until you reload.
 
 **While a touch has at most eight candidates, no two of them share a color.** During a preview, that's so of both the previewed touch and your own.
 
