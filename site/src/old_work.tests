@@ -1,7 +1,7 @@
 // Work that an earlier version of the page stored or exported, just as it wrote it.
 import test_tabs { BrowserTab, css, open_blank_tab, open_tab }
 import ./helpers {
-  enter, import_text, pick_winners, rename, rows, show_cases, total, verdict, wanted,
+  enter, import_text, pick_winners, rename, rows, searched, show_cases, total, verdict, wanted,
 }
 
 with test_tabs
@@ -144,6 +144,17 @@ test "it can be accepted and restored, and stays the same case" {
   expect rows(tab) == ["{edge_case} List scroll List scroll"]
   tab.click("Restore")
   expect rows(tab) == [edge_row]
+}
+
+test "an old case at the edge fails if nobody should win it, and Accept all leaves it" {
+  tab = open_stored("cases", edge_suite)
+  pick_winners(tab, 1, ["Nobody"])
+  searched(tab)
+  expect rows(tab) == [edge_row] and wanted(tab) == ["Nobody Fails"]
+  expect tab.texts(css(".fixes .change"))
+    == ["List scroll’s “Starts after” to 101 pt Works at 101 to 120 pt"]
+  tab.click("Accept all")
+  expect tab.is_visible("Accepted 0 cases, and left 1 that fails.")
 }
 
 test "work that's made from it has the edge, and can be saved beside it" {

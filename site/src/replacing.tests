@@ -63,6 +63,41 @@ test "each is listed once, an example isn't, and the menu fits a phone" {
   expect tab.texts(css("[role=menuitem]")) == ["1. Inbox"]
 }
 
+fn listed_work(tab: BrowserTab) -> List<Text> {
+  if not tab.is_visible("Bring back") { return [] }
+  tab.click("Bring back")
+  items = tab.texts(css("[role=menuitem]"))
+  tab.press("escape")
+  items
+}
+
+test "bringing work back is a step for Undo, and the menu lasts until a reload" {
+  tab = open_tab("/")
+  replace_edited_inbox(tab)
+  bring_back(tab, "1. Inbox")
+  enter(tab, "Starts after", "20")
+  for button in ["Examples", "Hold a song to reorder it", "Replace"] { tab.click(button) }
+  expect listed_work(tab) == ["1. Inbox", "2. Inbox"]
+  bring_back(tab, "1. Inbox")
+  expect tab.value("Starts after") == "23"
+  tab.click("Undo")
+  expect own_work(tab) == Example.playlist.trial
+  tab.click("Redo")
+  expect tab.value("Starts after") == "23" and listed_work(tab) == ["1. Inbox", "2. Inbox"]
+  tab.reload()
+  expect tab.value("Starts after") == "23" and listed_work(tab) == []
+}
+
+test "a near miss replaces one's own touch unasked, and that's kept unless it's an example" {
+  tab = open_tab("/")
+  for (winner, listed) in [("List scroll", ""), ("Card swipe", "1. Inbox")] {
+    searched(tab)
+    for button in ["Show me", "Edit this"] { tab.click(button) }
+    expect not tab.is_visible("Replace") and not tab.is_visible("Back to mine")
+    expect verdict(tab) == "{winner} wins" and listed_work(tab).join(", ") == listed
+  }
+}
+
 type Step = tune | undo | open_example | adopt_case | adopt_near_miss
 
 fn own_work(tab: BrowserTab) -> Trial {
@@ -90,11 +125,7 @@ fn take_step(tab: BrowserTab, step: Step, turn: Int) -> Bool {
 // Each trial that the tab can get back, by doing as the dialog says.
 fn within_reach(tab: BrowserTab) -> List<Trial> {
   var trials: List<Trial> = [own_work(tab)]
-  if not tab.is_visible("Bring back") { return trials }
-  tab.click("Bring back")
-  items = tab.texts(css("[role=menuitem]"))
-  tab.press("escape")
-  for item in items {
+  for item in listed_work(tab) {
     bring_back(tab, item)
     trials.push(own_work(tab))
   }

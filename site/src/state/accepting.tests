@@ -334,3 +334,49 @@ test "a choice of who should win that isn't saved outlasts an accept, in either 
     expect rows(it) == ["{a} {swipes}"] and wanted(it) == ["Nobody Fails"]
   }
 }
+
+test "the example in README.md goes from a failing case to a fix that's accepted" {
+  tab = with_saved(1)
+  pick_winners(tab, 1, ["Card swipe"])
+  searched(tab)
+  expect wanted(tab) == ["Card swipe Fails"] and total(tab) == "0 of 1 pass"
+  expect tab.count(css(".fixes li")) == 3
+  tab.click("Apply: Card swipe’s “Starts after” to 23 pt")
+  expect rows(tab) == ["{a} {changed}"] and wanted(tab) == ["Card swipe Passes"]
+  tab.click("Accept case 1")
+  reload(tab)
+  searched(tab)
+  expect rows(tab) == ["{a} {swipes}"] and wanted(tab) == ["Card swipe Passes"]
+  expect verdict(tab) == "Card swipe wins" and tab.texts(css(".narrowness .badge")) == ["Narrow"]
+  expect tab.texts(css(".margin"))
+    == ["It claims the touch at 106 ms, 13 ms before List scroll would have."]
+}
+
+test "in a sorted table, Accept and Delete go by the case and not by its row" {
+  tab = open_tab("/")
+  searched(tab)
+  for title in [titles[1], titles[0]] { tab.click("Save as a test case: {title}") }
+  show_cases(tab)
+  tab.click("Save my touch")
+  make_the_edit(tab)
+  tab.click(css("th button", showing: "Case"))
+  expect rows(tab)[0] == "2. {titles[0]} Inbox {changed}"
+  tab.click("Accept case 2")
+  tab.click("Delete case 1")
+  expect rows(tab) == ["{a} {swipes}", "2. Touch as drawn Inbox {swipes}"]
+}
+
+test "an accepted case that's deleted comes back last, with its new winner and who should win" {
+  tab = with_changed(2)
+  pick_winners(tab, 1, ["Card swipe"])
+  tab.click("Accept case 1")
+  tab.click("Delete case 1")
+  restore(tab, 2)
+  (first, second) = ("1. {titles[1]} Inbox", "2. {titles[0]} Inbox")
+  expect rows(tab) == ["{first} {changed}", "{second} {swipes}"]
+  expect wanted(tab) == ["Not set", "Card swipe Passes"]
+  tab.click("Undo")
+  expect rows(tab)
+    == ["{first} List scroll List scroll", "{second} Card swipe List scroll Changed Accept"]
+  expect wanted(tab) == ["Not set", "Card swipe Fails"]
+}

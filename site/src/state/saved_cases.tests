@@ -1,10 +1,11 @@
+import json
 import random
 import test_tabs { BrowserTab, css, open_tab }
 import ../helpers {
   import_text, open_cases, pick_winners, rows, searched, show_cases, total, wanted,
 }
 import ../rules/examples { Example }
-import ../rules/sample_cases { inbox_cases }
+import ../rules/sample_cases { inbox_cases, won_by }
 
 with test_tabs
 
@@ -265,4 +266,16 @@ test "trying a case again doesn't wipe who should win it, if that's been stored 
   tab.store(:local, "cases", file_text(inbox_cases(3)[2..]), is_heard: false)
   tab.click("Case 1 is not saved. Try again")
   expect wanted(tab) == ["Card swipe Passes"] and tab.count(css(".not-saved")) == 0
+}
+
+test "a file that has one case three times gives it once, and the message counts every entry" {
+  case = Case(lower, inbox_cases(1)[0].trial)
+  entries = [case, won_by(case, [4]), won_by(case, [])].map(it => json.encode(it.record()))
+  tab = open_tab("/")
+  show_cases(tab)
+  import_text(tab, "\{\"cases\":[{entries.join(",")},7]}")
+  expect rows(tab) == [lower_row] and wanted(tab) == ["Card swipe Fails"]
+  report = "Imported 1 case. Skipped 2 that you already had. Filled in “Should win” for 1. "
+    + "Kept your “Should win” for 1 that disagreed. Refused 1 that didn't replay as stated."
+  expect tab.is_visible(report)
 }

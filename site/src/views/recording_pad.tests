@@ -1,5 +1,5 @@
 import test_tabs { BrowserTab, css, open_tab, wait }
-import ../helpers { drag_on_phone, enter, open_example, path, screen, verdict }
+import ../helpers { drag_on_phone, enter, open_example, path, rows, screen, show_cases, verdict }
 
 with test_tabs
 
@@ -180,5 +180,19 @@ test "the warning stays with that touch, and follows the thresholds" {
   tab.click("Redo")
   expect warnings(tab) == [warning("Card swipe", "List scroll")]
   enter(tab, "Starts after", "60")
+  expect verdict(tab) == "List scroll wins" and warnings(tab) == []
+}
+
+test "the warning comes back with its touch, but isn't saved with it and ends at a reload" {
+  tab = open_tab("/")
+  record_swipe_and_trips(tab, 6)
+  show_cases(tab)
+  tab.click("Save my touch")
+  expect rows(tab) == ["1. Touch as drawn Inbox List scroll List scroll"]
+  for button in ["Examples", "Hold a song to reorder it", "Replace"] { tab.click(button) }
+  expect warnings(tab) == []
+  for button in ["Bring back", "1. Inbox"] { tab.click(button) }
+  expect warnings(tab) == [warning("Card swipe", "List scroll")]
+  tab.reload()
   expect verdict(tab) == "List scroll wins" and warnings(tab) == []
 }
