@@ -64,7 +64,7 @@ MISTAKES = {
         ("accepting lets an unsaved case overtake others", "state/saved_cases.stet",
          "present[..last + 1]", "present[last..last + 1]"),
         ("a choice undoes another tab's accepting", "state/saved_cases.stet",
-         "case_of(case.first_trial(), newest())", "case_of(case.first_trial(), @all)"),
+         "case_with_id(newest(), case.id())", "case_with_id(@all, case.id())"),
     ],
     "views/should_win_menu.tests": [
         ("a preview's screen is taken for one's own", "state/editor.stet",
@@ -78,7 +78,7 @@ MISTAKES = {
          "editor.scene.gestures == @brief.scene.gestures", "editor.scene.gestures.size == @brief.scene.gestures.size"),
     ],
     "presses.tests": [
-        ("a case's row is known by its number", "views/cases_table.stet", "key={case.first_trial()}", "key={line.number}"),
+        ("a case's row is known by its number", "views/cases_table.stet", "key={case.id()}", "key={line.number}"),
         ("a tap counts wherever it landed", "views/inputs.stet", "or not event.touch", "or not event.pen"),
     ],
     "replacing.tests": [
@@ -100,7 +100,7 @@ MISTAKES = {
         ("accepting takes another screen's case", "rules/acceptance.stet",
          "if not case.belongs_to(scene) {", "if not case.belongs_to(scene) and case.name != \"x\" {"),
         ("accepting twice makes it another case", "rules/cases.stet",
-         "first = @first_trial().scene", "first = @trial.scene"),
+         "first = @id().first_trial.scene", "first = @trial.scene"),
         ("a fix may break a passing case", "rules/jury.stet", "if @passes_now { none }", "if @passes_now and score == 7 { none }"),
         ("a rerun misses a verdict that's only later", "rules/rerun.stet",
          "if verdict != candidates[own].verdict {", "if verdict.finding != candidates[own].verdict.finding {"),

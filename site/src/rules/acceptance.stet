@@ -26,7 +26,7 @@ pub fn accepted(case: Case, scene: Scene) -> Case? {
   claim if result is some(after) {
     after.name == case.name
       and after.trial.touch == case.trial.touch
-      and after.first_trial() == case.first_trial()
+      and after.id() == case.id()
       and after.should_win == case.should_win
   }
 

@@ -39,20 +39,40 @@ pub fn Case.wanting(self, take should_win: ShouldWin?) -> Case {
   Case { ..self, should_win }
 }
 
-// A case is known by this. Its present trial won't do, since two cases can come to have the same.
-pub fn Case.first_trial(self) -> Trial {
-  claim result.touch == @trial.touch and if @former_scene is none { result == @trial }
+// Two cases are the same case if they have the same id, which is the trial that they were first
+// saved with. The present trial won't do, since accepting can give two cases the same one.
+pub data CaseId { first_trial: Trial }
 
-  Trial { ..@trial, scene: @former_scene else @trial.scene }
+pub fn CaseId.of(trial: Trial, former_scene: Scene?) -> CaseId {
+  CaseId { first_trial: Trial { ..trial, scene: former_scene else trial.scene } }
+}
+
+pub fn Case.id(self) -> CaseId {
+  claim result.first_trial.touch == @trial.touch
+  claim if @former_scene is none { result.first_trial == @trial }
+
+  CaseId.of(@trial, @former_scene)
+}
+
+pub fn case_with_id(cases: [Case], id: CaseId) -> Case? {
+  cases.first_where(case => case.id() == id)
+}
+
+pub fn has_id(cases: [Case], id: CaseId) -> Bool { cases.any(case => case.id() == id) }
+
+// The case that was first saved with this trial, or else one that has it now.
+pub fn case_with_trial(cases: [Case], trial: Trial) -> Case? {
+  case_with_id(cases, CaseId { first_trial: trial })
+    else cases.first_where(case => case.trial == trial)
 }
 
 // The same case on another scene, with the winners that its touch has there.
 pub fn Case.moved_to(self, scene: Scene) -> Case {
   claim identical(result.trial, Trial { scene, touch: @trial.touch })
   claim result.name == @name and result.should_win == @should_win
-  claim result.first_trial() == @first_trial()
+  claim result.id() == @id()
 
-  first = @first_trial().scene
+  first = @id().first_trial.scene
   Case {
     ..self,
     trial: Trial { ..@trial, scene },
@@ -158,11 +178,12 @@ pub fn Case.record(self) -> Record {
   }
 }
 
-fn Record.first_trial(self) -> Trial { Trial { ..@trial, scene: @former_scene else @trial.scene } }
+fn Record.id(self) -> CaseId { CaseId.of(@trial, @former_scene) }
 
-// Whether this is that case's record, whatever each says of who should win.
-fn Record.is_of(self, case: Case) -> Bool {
-  @trial == case.trial and @winners == case.winners and @first_trial() == case.first_trial()
+// Whether it's the same case, and has that case's present trial and winners too. The name and
+// "Should win" may differ.
+fn Record.is_up_to_date_with(self, case: Case) -> Bool {
+  @trial == case.trial and @winners == case.winners and @id() == case.id()
 }
 
 // Replays the record, and returns none if it doesn't end as it says.
@@ -170,7 +191,7 @@ pub fn Record.verified(self) -> Case? {
   claim (result is none) == (@winners != outcome(@trial.scene, @trial.touch))
   claim if result is some(case) { case.winners == @winners and identical(case.trial, @trial) }
   claim if result is some(case) { case.should_win == @should_win }
-  claim if result is some(case) { case.first_trial() == @first_trial() }
+  claim if result is some(case) { case.id() == @id() }
 
   case = Case { ..Case(@name, @trial), should_win: @should_win, former_scene: @former_scene }
   if case.winners == @winners { case } else { none }
@@ -259,18 +280,16 @@ spec fn Suite.states(self, trial: Trial, winners: Outcome) -> Bool {
   any record in @cases { record.trial == trial and record.winners == winners }
 }
 
-// Returns false if the suite already has that case. It takes the place of a record with the same
-// first trial that states something else.
+// Returns false if the suite already has that case. It takes the place of a record with the same id
+// that states something else.
 pub fn Suite.add(edit self, case: Case) -> Bool {
   claim @states(case.trial, case.winners)
-  claim every record in old @cases {
-    record.first_trial() == case.first_trial() or @cases.has(record)
-  }
+  claim every record in old @cases { record.id() == case.id() or @cases.has(record) }
 
   claim identical(@damaged, old @damaged)
 
-  if @cases.any(it => it.is_of(case)) { return false }
-  @remove(case.first_trial())
+  if @cases.any(it => it.is_up_to_date_with(case)) { return false }
+  @remove(case.id())
   @cases.push(case.record())
   true
 }
@@ -278,11 +297,7 @@ pub fn Suite.add(edit self, case: Case) -> Bool {
 // Gives that case's record its "Should win".
 pub fn Suite.set_should_win(edit self, case: Case) {
   claim @cases.size == old @cases.size and every i, record in old @cases {
-    should_win = if record.first_trial() == case.first_trial() {
-      case.should_win
-    } else {
-      record.should_win
-    }
+    should_win = if record.id() == case.id() { case.should_win } else { record.should_win }
 
     identical(@cases[i], Record { ..record, should_win })
   }
@@ -290,15 +305,15 @@ pub fn Suite.set_should_win(edit self, case: Case) {
   claim identical(@damaged, old @damaged)
 
   for edit record in @cases {
-    if record.first_trial() == case.first_trial() { record.should_win = case.should_win }
+    if record.id() == case.id() { record.should_win = case.should_win }
   }
 }
 
 // Gives that case's record its winners, and the scene that they win on.
 pub fn Suite.set_winners(edit self, case: Case) {
   claim @cases.size == old @cases.size and every i, record in old @cases {
-    if record.first_trial() == case.first_trial() {
-      @cases[i].is_of(case)
+    if record.id() == case.id() {
+      @cases[i].is_up_to_date_with(case)
         and @cases[i].name == record.name
         and @cases[i].should_win == record.should_win
     } else {
@@ -309,17 +324,17 @@ pub fn Suite.set_winners(edit self, case: Case) {
   claim identical(@damaged, old @damaged)
 
   for edit record in @cases {
-    if record.first_trial() == case.first_trial() {
+    if record.id() == case.id() {
       record = Record { ..case.record(), name: record.name, should_win: record.should_win }
     }
   }
 }
 
-pub fn Suite.remove(edit self, first_trial: Trial) {
-  claim identical(@cases, (old @cases).filter(record => record.first_trial() != first_trial))
+pub fn Suite.remove(edit self, id: CaseId) {
+  claim identical(@cases, (old @cases).filter(record => record.id() != id))
   claim identical(@damaged, old @damaged)
 
-  @cases.retain(record => record.first_trial() != first_trial)
+  @cases.retain(record => record.id() != id)
 }
 
 pub fn file_text(cases: [Case]) -> Text {
@@ -333,21 +348,20 @@ pub data Merger { cases: List<Case> = [], filled: Int = 0, disagreed: Int = 0 }
 // A case that arrives fills in a missing "Should win", and never replaces one's own.
 pub fn merge(own: [Case], arrivals: [Case]) -> Merger {
   claim every case in result.cases {
-    if case_of(case.first_trial(), own)?.should_win is some(mine) { case.should_win == mine }
+    if case_with_id(own, case.id())?.should_win is some(mine) { case.should_win == mine }
   }
 
   claim every arrival in arrivals {
     any case in result.cases {
-      case.first_trial() == arrival.first_trial()
-        and (arrival.should_win is none or case.should_win is not none)
+      case.id() == arrival.id() and (arrival.should_win is none or case.should_win is not none)
     }
   }
 
   var merger = Merger {}
   for arrival in arrivals {
-    first_trial = arrival.first_trial()
-    position = merger.cases.find_where(it => it.first_trial() == first_trial) else merger.cases.size
-    if position == merger.cases.size { merger.cases.push(case_of(first_trial, own) else arrival) }
+    id = arrival.id()
+    position = merger.cases.find_where(it => it.id() == id) else merger.cases.size
+    if position == merger.cases.size { merger.cases.push(case_with_id(own, id) else arrival) }
     theirs = arrival.should_win else continue
     if merger.cases[position].should_win is some(mine) {
       if not name_the_same(mine, theirs) { merger.disagreed += 1 }
@@ -358,8 +372,4 @@ pub fn merge(own: [Case], arrivals: [Case]) -> Merger {
   }
 
   merger
-}
-
-pub fn case_of(first_trial: Trial, cases: [Case]) -> Case? {
-  cases.first_where(case => case.first_trial() == first_trial)
 }

@@ -13,7 +13,7 @@ test "a case is saved once" {
   expect suite.add(swipe)
   expect not suite.add(Case("The same under another name", swipe.trial))
   expect suite.add(Case("A pinch", Example.feed.trial))
-  suite.remove(swipe.trial)
+  suite.remove(swipe.id())
   expect suite.verified().map(case => case.name) == ["A pinch"]
 }
 
@@ -154,7 +154,7 @@ test "two cases that have come to have the same trial stay apart" {
   expect suite.add(moved) and suite.add(twin)
   suite.set_should_win(won_by(twin, [5]))
   expect suite.verified() == [moved, won_by(twin, [5])]
-  suite.remove(twin.first_trial())
+  suite.remove(twin.id())
   expect suite.verified() == [moved]
   expect merge([], [moved, twin]) == Merger { cases: [moved, twin] }
 }

@@ -1,7 +1,7 @@
 // Accepts the winners that cases have on one's own screen, and offers to take that back.
 import widgets/toasts
 import ../rules/acceptance { accept_unless_failing, accepted }
-import ../rules/cases { Case, case_of }
+import ../rules/cases { Case, case_with_id }
 import ../rules/summary { names }
 import ./editor
 import ./saved_cases
@@ -9,7 +9,7 @@ import ./saved_cases
 pub action accept(case: Case) {
   overlap if running
 
-  before = case_of(case.first_trial(), saved_cases.newest()) else return
+  before = case_with_id(saved_cases.newest(), case.id()) else return
   after = accepted(before, editor.own_scene) else return
   report = "Accepted {names(after.trial.scene, after.winners)} for “{after.name}”."
   await store([before], [after], report)
@@ -29,7 +29,7 @@ pub action accept_all() {
   report = "Accepted {acceptance.cases.size.with_noun("case", "cases")}, and left {left}."
   if acceptance.cases.is_empty() { return toasts.show(report) }
 
-  before = acceptance.cases.filter_map(case => case_of(case.first_trial(), cases))
+  before = acceptance.cases.filter_map(case => case_with_id(cases, case.id()))
   await store(before, acceptance.cases, report)
 }
 

@@ -2,7 +2,10 @@
 import browser
 import storage
 import widgets/toasts
-import ../rules/cases { Case, Merger, Suite, case_of, file_text, merge, read_suite, stored_text }
+import ../rules/cases {
+  Case, Merger, Suite, case_with_id, case_with_trial, file_text, has_id, merge, read_suite,
+  stored_text,
+}
 import ../rules/preview { Preview }
 import ../rules/replay { Trial }
 import ../rules/should_win { ShouldWin }
@@ -30,8 +33,8 @@ var unsaved: List<Unsaved> = []
 live unsaved_cases = @unsaved.map(it => it.case)
 
 pub live all: List<Case> = @saved.map(case => {
-  case.wanting((case_of(case.first_trial(), @unsaved_cases) else case).should_win)
-}) + @unsaved_cases.filter(case => not is_among(case, @saved))
+  case.wanting((case_with_id(@unsaved_cases, case.id()) else case).should_win)
+}) + @unsaved_cases.filter(case => not has_id(@saved, case.id()))
 
 // Entries that can't be read or don't reproduce are left in storage, in case someone wants to mend
 // them.
@@ -41,21 +44,14 @@ pub live is_unreadable = @stored.is_unreadable
 pub type Standing = absent | not_saved | saved
 
 pub fn standing(trial: Trial) -> Standing {
-  case = case_for(trial) else return :absent
-  if is_among(case, @unsaved_cases) { :not_saved } else { :saved }
+  case = case_with_trial(@all, trial) else return :absent
+  if has_id(@unsaved_cases, case.id()) { :not_saved } else { :saved }
 }
-
-// The case that was first saved with this trial, or else one that has it now.
-fn case_for(trial: Trial) -> Case? {
-  case_of(trial, @all) else @all.first_where(case => case.trial == trial)
-}
-
-fn is_among(case: Case, cases: [Case]) -> Bool { case_of(case.first_trial(), cases) is not none }
 
 // Forgets what has since been stored, and a "Should win" that another tab has since changed.
 fn forget_overtaken() {
   @unsaved = @unsaved.filter(it => {
-    kept = case_of(it.case.first_trial(), @saved) else return true
+    kept = case_with_id(@saved, it.case.id()) else return true
     kept.should_win != it.case.should_win and kept.should_win == it.replaces
   })
 }
@@ -72,12 +68,12 @@ fn change_stored(make_change: fn(edit Suite)) {
 
 pub fn save(preview: Preview) {
   @stored.read_again()
-  _ = store([case_for(preview.trial) else Case.of(preview)])
+  _ = store([case_with_trial(@all, preview.trial) else Case.of(preview)])
 }
 
 // Another tab may have given the case another scene since it was drawn, and that has to stay.
 pub fn set_should_win(case: Case, should_win: ShouldWin?) {
-  _ = store([(case_of(case.first_trial(), newest()) else case).wanting(should_win)])
+  _ = store([(case_with_id(newest(), case.id()) else case).wanting(should_win)])
 }
 
 // Also returns how many of them weren't stored before.
@@ -96,8 +92,8 @@ fn store(cases: [Case]) -> Int {
   })
 
   for case in cases {
-    attempt = Unsaved { case, replaces: case_of(case.first_trial(), @saved)?.should_win }
-    match @unsaved.find_where(it => it.case.first_trial() == case.first_trial()) {
+    attempt = Unsaved { case, replaces: case_with_id(@saved, case.id())?.should_win }
+    match @unsaved.find_where(it => it.case.id() == case.id()) {
       some(position) => @unsaved[position] = attempt
       none => @unsaved.push(attempt)
     }
@@ -110,12 +106,12 @@ fn store(cases: [Case]) -> Int {
 pub action remove(case: Case) {
   overlap if running
 
-  change_stored(suite => suite.remove(case.first_trial()))
-  if is_among(case, @saved) {
+  change_stored(suite => suite.remove(case.id()))
+  if has_id(@saved, case.id()) {
     return toasts.show("The test case couldn't be deleted.", kind: :error)
   }
 
-  @unsaved.retain(it => it.case.first_trial() != case.first_trial())
+  @unsaved.retain(it => it.case.id() != case.id())
   if await toasts.show_with_button("Test case deleted.", "Restore") { _ = add_all([case]) }
 }
 
@@ -129,10 +125,10 @@ pub fn newest() -> List<Case> {
 // none of them changes, and this returns false.
 pub fn store_winners(cases: [Case]) -> Bool {
   present = newest()
-  last = present.find_last_where(case => is_among(case, cases)) else return true
+  last = present.find_last_where(case => has_id(cases, case.id())) else return true
 
   // The stored cases are listed first, so one that's stored alone would overtake these.
-  unstored = present[..last + 1].filter(case => not is_among(case, @saved))
+  unstored = present[..last + 1].filter(case => not has_id(@saved, case.id()))
   change_stored(suite => {
     for case in unstored { _ = suite.add(case) }
     for case in cases { suite.set_winners(case) }
@@ -140,7 +136,7 @@ pub fn store_winners(cases: [Case]) -> Bool {
 
   forget_overtaken()
   cases.all(
-    case => not is_among(case, present) or case_of(case.first_trial(), @saved)?.trial == case.trial
+    case => not has_id(present, case.id()) or case_with_id(@saved, case.id())?.trial == case.trial
   )
 }
 
@@ -157,8 +153,9 @@ pub action read_file(file: File) {
   sound = suite.verified()
   (merger, added) = add_all(sound)
   refused = suite.entry_count() - sound.size
-  is_clean =
-    refused == 0 and merger.disagreed == 0 and sound.all(it => standing(it.first_trial()) is :saved)
+  is_clean = refused == 0
+    and merger.disagreed == 0
+    and sound.all(it => standing(it.id().first_trial) is :saved)
   toasts.show(
     import_report(sound, merger, added, refused),
     kind: if is_clean { :info } else { :warning },
@@ -168,7 +165,7 @@ pub action read_file(file: File) {
 fn import_report(sound: [Case], merger: Merger, added: Int, refused: Int) -> Text {
   var report = "Imported {added.with_noun("case", "cases")}"
   report.add(
-    if sound.all(case => is_among(case, @saved)) {
+    if sound.all(case => has_id(@saved, case.id())) {
       "."
     } else if added == 1 {
       ", but couldn't save it."
@@ -181,7 +178,7 @@ fn import_report(sound: [Case], merger: Merger, added: Int, refused: Int) -> Tex
   }
 
   if merger.filled > 0 {
-    is_saved = sound.all(case => standing(case.first_trial()) is :saved)
+    is_saved = sound.all(case => standing(case.id().first_trial) is :saved)
     report.add(" Filled in “Should win” for {merger.filled}")
     report.add(if is_saved { "." } else { ", but couldn't save that." })
   }

@@ -66,7 +66,7 @@ pub view CasesTable() {
       <data_table.Table table={@table} label="Test cases" class="in-pane">
         view cell(line, field) {
           if saved_cases.all.get(line.number - 1) is some(case) {
-            <CaseCell key={case.first_trial()} line={line} case={case} field={field}/>
+            <CaseCell key={case.id()} line={line} case={case} field={field}/>
           }
         }
       </data_table.Table>
@@ -121,9 +121,9 @@ view CaseCell(line: Line, case: Case, field: Str) {
   match field {
     "name" => <span class="case">
       "{line.number}. {line.name}" <small>{case.trial.scene.name}</small>
-      if saved_cases.standing(case.first_trial()) is :not_saved {
+      if saved_cases.standing(case.id().first_trial) is :not_saved {
         <SaveButton
-          preview={Preview { title: case.name, trial: case.first_trial() }}
+          preview={Preview { title: case.name, trial: case.id().first_trial }}
           class="small"
           aria-label="Case {line.number} is not saved. Try again"
         />
