@@ -1,9 +1,10 @@
 import json
 import test_tabs { BrowserTab, becomes_true, css, open_blank_tab, open_tab, role }
-import ./rules/cases { Case, file_text }
+import ./rules/cases { Case }
 import ./rules/examples { Example }
 import ./rules/gesture { Gesture, Tap }
 import ./rules/replay { Trial }
+import ./rules/suite_text { file_text }
 
 pub fn open_trial(trial: Trial) -> BrowserTab {
   tab = open_blank_tab()

@@ -2,11 +2,12 @@
 import json
 import test_tabs { BrowserTab, css, wait }
 import ./helpers { enter, open_cases, pick_winners, rows, searched, show_cases }
-import ./rules/cases { Case, file_text }
+import ./rules/cases { Case }
 import ./rules/examples { Example }
 import ./rules/layout { with_new_control }
 import ./rules/replay { Trial }
 import ./rules/sample_cases { eager_inbox, inbox_cases }
+import ./rules/suite_text { file_text }
 
 with test_tabs
 

@@ -1,7 +1,9 @@
-import ./cases { Suite, read_suite, stored_text }
 import ./examples { Example }
 import ./helpers { any_trial }
+import ./record { Record }
 import ./sample_cases { eager_inbox, inbox_cases, won_by }
+import ./suite { Suite }
+import ./suite_text { read_suite, stored_text }
 import ./wiring { without_gestures }
 
 test "only a case of this screen whose winners have changed is accepted" {
@@ -23,7 +25,7 @@ test "of those, the ones that fail are left, and the ones that don't count aren'
 test "any accept is stored in the case's place, and can be taken back exactly" (_run: u16) {
   (case, last) = (Case("Any", any_trial()), inbox_cases(1)[0])
   scene = without_gestures(case.trial.scene, case.winners)
-  before = Suite { cases: [case.record(), last.record()] }
+  before = Suite { cases: [Record.of(case), Record.of(last)] }
   expect (accepted(case, scene) is none) == case.winners.is_empty()
   after = accepted(case, scene) else return
 

@@ -3,10 +3,10 @@ import ../helpers {
   enter, import_text, open_cases, path, pick, pick_winners, rename, rows, searched, show_cases,
   total, verdict, wanted,
 }
-import ../rules/cases { Case, file_text }
 import ../rules/examples { Example }
 import ../rules/replay { Trial }
 import ../rules/sample_cases { eager_inbox, inbox_cases, won_by }
+import ../rules/suite_text { file_text }
 
 with test_tabs
 

@@ -2,13 +2,13 @@
 import browser
 import storage
 import widgets/toasts
-import ../rules/cases {
-  Case, Merger, Suite, case_with_id, case_with_trial, file_text, has_id, merge, read_suite,
-  stored_text,
-}
+import ../rules/cases { Case, case_with_id, case_with_trial, has_id }
+import ../rules/merging { Merger, merge }
 import ../rules/preview { Preview }
 import ../rules/replay { Trial }
 import ../rules/should_win { ShouldWin }
+import ../rules/suite { Suite }
+import ../rules/suite_text { file_text, read_suite, stored_text }
 
 // A slot keeps a change that it couldn't store, and stops following other tabs until it has. So the
 // page writes through one slot and reads through another, which only ever has what's in storage.

@@ -5,6 +5,7 @@ import ../helpers {
   import_text, open_cases, pick_winners, rows, searched, show_cases, total, wanted,
 }
 import ../rules/examples { Example }
+import ../rules/record { Record }
 import ../rules/sample_cases { inbox_cases, won_by }
 
 with test_tabs
@@ -270,7 +271,7 @@ test "trying a case again doesn't wipe who should win it, if that's been stored 
 
 test "a file that has one case three times gives it once, and the message counts every entry" {
   case = Case(lower, inbox_cases(1)[0].trial)
-  entries = [case, won_by(case, [4]), won_by(case, [])].map(it => json.encode(it.record()))
+  entries = [case, won_by(case, [4]), won_by(case, [])].map(it => json.encode(Record.of(it)))
   tab = open_tab("/")
   show_cases(tab)
   import_text(tab, "\{\"cases\":[{entries.join(",")},7]}")
