@@ -40,7 +40,7 @@ MISTAKES = {
     ],
     "views/map_view.tests": [
         ("Save stores one's own touch", "views/verdict.stet",
-         "<SaveButton preview={preview}", "<SaveButton preview={Preview { ..preview, trial: editor.own }}"),
+         "<SaveButton preview={preview}", "<SaveButton preview={Preview { ..preview, trial: editor.draft_or_own }}"),
         ("the map is upside down", "views/map_view.stet", "y={tile.cell.row}", "y={-tile.cell.row}"),
         ("the outline is on another tile", "views/map_view.stet", "x={@clicked.column}", "x={@clicked.row}"),
         ("a border is drawn on a tile's far side", "views/map_view.stet",
@@ -68,10 +68,10 @@ MISTAKES = {
     ],
     "views/should_win_menu.tests": [
         ("a preview's screen is taken for one's own", "state/editor.stet",
-         "if @steady.scene == @saved.value.scene {", "if @steady.scene.name != \"\" {"),
+         "if @steady.scene == @stored.value.scene {", "if @steady.scene.name != \"\" {"),
     ],
     "views/fix_list.tests": [
-        ("a fix takes the preview's touch", "state/editor.stet", "Trial { ..@saved.value, scene }", "Trial { ..@trial, scene }"),
+        ("a fix takes the preview's touch", "state/editor.stet", "Trial { ..@stored.value, scene }", "Trial { ..@trial, scene }"),
     ],
     "views/room.tests": [
         ("marks show on a preview's settings", "state/fixing.stet",
@@ -82,10 +82,11 @@ MISTAKES = {
         ("a tap counts wherever it landed", "views/inputs.stet", "or not event.touch", "or not event.pen"),
     ],
     "replacing.tests": [
-        ("an unheard edit isn't kept", "state/editor.stet", "  @saved.read_again()\n", ""),
+        ("an unheard edit isn't kept", "state/editor.stet", "  @stored.read_again()\n", ""),
     ],
     "old_work.tests": [
-        ("an old trial does without the edges", "state/editor.stet", "(text)?.with_edges()", "(text)"),
+        ("an old trial does without the edges", "rules/own_work.stet",
+         "as_work(try json.try_decode<Trial>(text))", "json.try_decode<Trial>(text)"),
     ],
     "rules": [
         ("what was performed is cut off too", "rules/recording.stet", "start, max_ms)", "start, min(max_ms, last_ms))"),

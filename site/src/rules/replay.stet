@@ -12,8 +12,6 @@ part proofs/replay
 pub data Trial { scene: Scene, touch: Touch } where touch.fits_the_timeline()
 pub Trial is Json
 
-pub fn Trial.with_edges(self) -> Trial { Trial { ..self, scene: @scene.with_edges() } }
-
 pub fn Trial.with_finger(self, position: Int, finger: Finger) -> Trial {
   var fingers = @touch.fingers
   fingers[position] = finger

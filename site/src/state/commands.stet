@@ -58,6 +58,6 @@ fn back_out() {
   } else if dragging.is_under_way {
     dragging.cancel()
   } else {
-    editor.look_away()
+    editor.leave_preview()
   }
 }

@@ -39,7 +39,7 @@ pub fn release(event: PointerEvent) {
 }
 
 pub fn cancel() {
-  if @drag.take() is not none { editor.abandon() }
+  if @drag.take() is not none { editor.drop_draft() }
 }
 
 // An arrow key moves a handle by one, or by ten with Shift.

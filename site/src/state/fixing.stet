@@ -54,6 +54,6 @@ pub fn room(gesture: Id, setting: Setting) -> List<Int>? {
 // A fix that isn't among those for the screen and the cases as they are now is ignored.
 pub fn apply(fix: Fix) {
   if @advice is some(advice) and advice.brief == @brief and advice.fixes.has(fix) {
-    editor.change_own_scene(applied(advice.brief.scene, fix.change))
+    editor.overwrite_own_scene(applied(advice.brief.scene, fix.change))
   }
 }

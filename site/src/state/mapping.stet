@@ -9,7 +9,7 @@ var chosen: List<Knob> = []
 pub var survey: Survey? = none
 
 live axes = nearby.findings.map(it => choose_axes(it.trial.touch, it.misses, @chosen))
-pub live is_surveying = @survey?.trial != editor.own or @survey?.axes != @axes
+pub live is_surveying = @survey?.trial != editor.draft_or_own or @survey?.axes != @axes
 
 task map_outcomes {
   restart on nearby.findings, @axes

@@ -81,7 +81,7 @@ view Buttons(results: [Bool], changed: [Line]) {
   // This takes the focus when "Accept all" goes.
   <div class="buttons" tabindex="-1">
     <SaveButton
-      preview={Preview { title: "Touch as drawn", trial: editor.own }}
+      preview={Preview { title: "Touch as drawn", trial: editor.draft_or_own }}
       save="Save my touch"
       saved="Save my touch"
       class="small"

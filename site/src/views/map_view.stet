@@ -65,7 +65,11 @@ view Grid(survey: Survey) {
 
   fn pick(cell: Cell) {
     @clicked = cell
-    if survey.preview_of(cell) is some(preview) { nearby.show(preview) } else { editor.look_away() }
+    if survey.preview_of(cell) is some(preview) {
+      nearby.show(preview)
+    } else {
+      editor.leave_preview()
+    }
   }
 
   // Another map may have been drawn since the button went down.

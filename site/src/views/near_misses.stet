@@ -59,7 +59,7 @@ view Row(findings: Findings, miss: NearMiss) {
     <ItemButton
       class="plain miss"
       aria-pressed={@is_shown}
-      on.click={if @is_shown { editor.look_away() } else { nearby.show(@preview) }}
+      on.click={if @is_shown { editor.leave_preview() } else { nearby.show(@preview) }}
     >
       {@preview.title}
     </ItemButton>

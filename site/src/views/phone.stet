@@ -40,8 +40,8 @@ pub view Phone() {
 
 view Overlay() {
   // A near miss is drawn over the touch that it came from.
-  if editor.preview?.trial.scene == editor.own.scene {
-    for i, finger in editor.own.touch.fingers key i {
+  if editor.preview?.trial.scene == editor.draft_or_own.scene {
+    for i, finger in editor.draft_or_own.touch.fingers key i {
       <polyline class="ghost-path" points={corners(finger)}/>
     }
   }

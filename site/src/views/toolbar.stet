@@ -53,13 +53,13 @@ pub view Toolbar() {
 action open_example(example: Example) {
   skip if running
 
-  if not await editor.replace_own(example.trial) { return }
+  if not await editor.ask_to_replace_own(example.trial) { return }
   start_afresh()
   if example is :blank { inspector.show(:layout) }
 }
 
 fn bring_back(trial: Trial) {
-  editor.switch_to(trial)
+  editor.replace_own_unasked(trial)
   start_afresh()
 }
 

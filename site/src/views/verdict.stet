@@ -65,5 +65,5 @@ view Previewing(preview: Preview) {
   >
     "Edit this"
   </button>
-  <button class="small" on.click={editor.look_away()}>"Back to mine"</button>
+  <button class="small" on.click={editor.leave_preview()}>"Back to mine"</button>
 }
