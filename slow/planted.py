@@ -53,8 +53,8 @@ MISTAKES = {
          "control.renamed(value)", "Control { ..control, name: value }"),
     ],
     "state/saved_cases.tests": [
-        ("the page believes the slot that it writes", "state/saved_cases.stet",
-         "@stored.value.verified()", "@writer.value.verified()"),
+        ("the page believes the slot that it writes", "state/case_storage.stet",
+         "@reader.value.verified()", "@writer.value.verified()"),
     ],
     "state/accepting.tests": [
         ("accepting takes a preview's screen", "state/accepting.stet",
@@ -64,7 +64,7 @@ MISTAKES = {
         ("accepting lets an unsaved case overtake others", "state/saved_cases.stet",
          "present[..last + 1]", "present[last..last + 1]"),
         ("a choice undoes another tab's accepting", "state/saved_cases.stet",
-         "case_with_id(newest(), case.id())", "case_with_id(@all, case.id())"),
+         "has to stay.\n  read_again()", "has to stay."),
     ],
     "views/should_win_menu.tests": [
         ("a preview's screen is taken for one's own", "state/editor.stet",

@@ -7,6 +7,7 @@ import ../helpers {
 import ../rules/examples { Example }
 import ../rules/record { Record }
 import ../rules/sample_cases { inbox_cases, won_by }
+import ../rules/suite_text { file_text, read_suite }
 
 with test_tabs
 

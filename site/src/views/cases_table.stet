@@ -10,6 +10,7 @@ import ../rules/should_win { is_met }
 import ../rules/summary { names }
 import ../rules/preview { Preview }
 import ../state/accepting
+import ../state/case_files
 import ../state/editor
 import ../state/nearby
 import ../state/playback
@@ -98,7 +99,7 @@ view Buttons(results: [Bool], changed: [Line]) {
       <uploads.FileButton
         class="ghost small"
         accept=".json,application/json"
-        on.files={for file in value { saved_cases.read_file(file) }}
+        on.files={for file in value { case_files.import_file(file) }}
       >
         <Icon name={icons.upload}/>
         "Import"
@@ -106,7 +107,7 @@ view Buttons(results: [Bool], changed: [Line]) {
       <button
         class="ghost small"
         disabled={saved_cases.all.is_empty()}
-        on.click={saved_cases.download()}
+        on.click={case_files.download()}
       >
         <Icon name={icons.download}/>
         "Export JSON"
@@ -121,7 +122,7 @@ view CaseCell(line: Line, case: Case, field: Str) {
   match field {
     "name" => <span class="case">
       "{line.number}. {line.name}" <small>{case.trial.scene.name}</small>
-      if saved_cases.standing(case.id().first_trial) is :not_saved {
+      if saved_cases.is_marked_unsaved(case) {
         <SaveButton
           preview={Preview { title: case.name, trial: case.id().first_trial }}
           class="small"
