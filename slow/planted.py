@@ -98,7 +98,7 @@ MISTAKES = {
          "if not is_path(keyframes) {", "if not is_path(keyframes) or (position == 2 and nudge.amount > 0) {"),
     ],
     "prove": [
-        ("accepting takes another screen's case", "rules/acceptance.stet",
+        ("accepting takes another screen's case", "rules/comparison.stet",
          "if not case.belongs_to(scene) {", "if not case.belongs_to(scene) and case.name != \"x\" {"),
         ("accepting twice makes it another case", "rules/cases.stet",
          "first = @id().first_trial.scene", "first = @trial.scene"),

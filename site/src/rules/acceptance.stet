@@ -1,20 +1,8 @@
 // Makes a case's winners on an edited scene the ones that it's saved with.
 import ./cases { Case }
+import ./comparison { compare, is_changed, is_failing }
 import ./replay { outcome }
 import ./scene { Scene }
-import ./should_win { is_met }
-
-// The table's marks, on this scene.
-spec fn is_changed(case: Case, scene: Scene) -> Bool {
-  case.trial.scene.name == scene.name
-    and not case.agrees_with(scene, outcome(scene, case.trial.touch))
-}
-
-spec fn is_failing(case: Case, scene: Scene) -> Bool {
-  case.trial.scene.name == scene.name
-    and case.should_win is some(should_win)
-    and not is_met(should_win, scene, outcome(scene, case.trial.touch))
-}
 
 // Returns none unless the case is "Changed".
 pub fn accepted(case: Case, scene: Scene) -> Case? {
@@ -38,9 +26,8 @@ pub fn accepted(case: Case, scene: Scene) -> Case? {
     }
   }
 
-  if not case.belongs_to(scene) { return none }
-  after = case.moved_to(scene)
-  if case.agrees_with(scene, after.winners) { none } else { after }
+  compared = try compare(case, scene)
+  if compared.is_changed { compared.edited } else { none }
 }
 
 // `cases` has just those that were accepted, as they now are. `left` counts those still "Changed".
@@ -57,11 +44,12 @@ pub fn accept_unless_failing(cases: [Case], scene: Scene) -> Acceptance {
 
   var acceptance = Acceptance {}
   for case in cases {
-    after = accepted(case, scene) else continue
-    if after.should_win is some(should_win) and not is_met(should_win, scene, after.winners) {
+    compared = compare(case, scene) else continue
+    if not compared.is_changed { continue }
+    if compared.passes == false {
       acceptance.left += 1
     } else {
-      acceptance.cases.push(after)
+      acceptance.cases.push(compared.edited)
     }
   }
 

@@ -4,11 +4,9 @@ import icons { Icon }
 import uploads
 import extra/data_table
 import ../rules/cases { Case }
-import ../rules/replay { Outcome, Trial, outcome }
-import ../rules/scene { Scene }
-import ../rules/should_win { is_met }
-import ../rules/summary { names }
+import ../rules/comparison { Comparison, compare }
 import ../rules/preview { Preview }
+import ../rules/summary { names }
 import ../state/accepting
 import ../state/case_files
 import ../state/editor
@@ -21,15 +19,15 @@ import ./save_button { SaveButton }
 import ./should_win_menu { ShouldWinMenu, wanted_names }
 import ./tones { outcome_tones }
 
-// `passes` is none unless the case counts.
+// What a row says. The table sorts by the texts, and `passes` is none unless the case counts.
 data Line {
   number: Int,
   name: Text,
   saved: Text,
   wanted: Text,
-  now: Text = "",
-  is_changed: Bool = false,
-  passes: Bool? = none,
+  now: Text,
+  is_changed: Bool,
+  passes: Bool?,
 }
 
 Line is fields.Fields
@@ -42,7 +40,9 @@ pub view CasesTable() {
     data_table.column("wanted", "Should win"),
     data_table.actions_column("Actions", width: 90),
   ]
-  live lines = List.filled_by(saved_cases.all.size, i => line_for(i + 1, saved_cases.all[i]))
+  live comparisons = saved_cases.all.map(case => compare(case, editor.own_scene))
+  live lines =
+    List.filled_by(@comparisons.size, i => line_for(i + 1, saved_cases.all[i], @comparisons[i]))
   live table = data_table.table(@lines, line => "{line.number}", @columns, is_paged: false)
 
   <Buttons
@@ -67,7 +67,13 @@ pub view CasesTable() {
       <data_table.Table table={@table} label="Test cases" class="in-pane">
         view cell(line, field) {
           if saved_cases.all.get(line.number - 1) is some(case) {
-            <CaseCell key={case.id()} line={line} case={case} field={field}/>
+            <CaseCell
+              key={case.id()}
+              line={line}
+              case={case}
+              comparison={@comparisons[line.number - 1]}
+              field={field}
+            />
           }
         }
       </data_table.Table>
@@ -116,9 +122,7 @@ view Buttons(results: [Bool], changed: [Line]) {
   </div>
 }
 
-view CaseCell(line: Line, case: Case, field: Str) {
-  live edited = Trial { ..case.trial, scene: editor.own_scene }
-
+view CaseCell(line: Line, case: Case, comparison: Comparison?, field: Str) {
   match field {
     "name" => <span class="case">
       "{line.number}. {line.name}" <small>{case.trial.scene.name}</small>
@@ -130,31 +134,11 @@ view CaseCell(line: Line, case: Case, field: Str) {
         />
       }
     </span>
-    "saved" => <Winner scene={case.trial.scene} winners={case.winners}/>
-    "now" if line.now.is_empty() => <span class="winner muted">"Another screen"</span>
-    // This takes the focus when "Accept" goes.
-    "now" => <span class="edited" tabindex="-1">
-      <ItemButton
-        class="plain with-edits"
-        aria-label="Replay case {line.number} with your edits"
-        on.click={play(Preview { title: "{case.name}, with your edits", trial: @edited })}
-      >
-        <Winner scene={@edited.scene} winners={outcome(@edited.scene, @edited.touch)}/>
-      </ItemButton>
-      if line.is_changed {
-        <span class="change">
-          <span class="badge warning">"Changed"</span>
-          <ItemButton
-            key={line.now}
-            class="small"
-            aria-label="Accept case {line.number}"
-            on.click={accepting.accept(case)}
-          >
-            "Accept"
-          </ItemButton>
-        </span>
-      }
-    </span>
+    "saved" => <Winner case={case}/>
+    "now" => match comparison {
+      some(it) => <WithEdits line={line} case={case} edited={it.edited}/>
+      none => <span class="winner muted">"Another screen"</span>
+    }
     "wanted" => <span class="wanted">
       <ShouldWinMenu case={case} aria-label="Should win case {line.number}"/>
       if line.passes is some(passes) { <Result case={case} passes={passes}/> }
@@ -174,6 +158,32 @@ view CaseCell(line: Line, case: Case, field: Str) {
   }
 }
 
+view WithEdits(line: Line, case: Case, edited: Case) {
+  // This takes the focus when "Accept" goes.
+  <span class="edited" tabindex="-1">
+    <ItemButton
+      class="plain with-edits"
+      aria-label="Replay case {line.number} with your edits"
+      on.click={play(Preview { title: "{case.name}, with your edits", trial: edited.trial })}
+    >
+      <Winner case={edited}/>
+    </ItemButton>
+    if line.is_changed {
+      <span class="change">
+        <span class="badge warning">"Changed"</span>
+        <ItemButton
+          key={line.now}
+          class="small"
+          aria-label="Accept case {line.number}"
+          on.click={accepting.accept(case)}
+        >
+          "Accept"
+        </ItemButton>
+      </span>
+    }
+  </span>
+}
+
 view Result(case: Case, passes: Bool) {
   if passes {
     <span class="badge success">"Passes"</span>
@@ -185,29 +195,23 @@ view Result(case: Case, passes: Bool) {
   }
 }
 
-view Winner(scene: Scene, winners: Outcome) {
-  <span class="winner {outcome_tones(winners)}">
-    <span class="swatch"></span>{names(scene, winners)}
+view Winner(case: Case) {
+  <span class="winner {outcome_tones(case.winners)}">
+    <span class="swatch"></span>{winner_names(case)}
   </span>
 }
 
-fn line_for(number: Int, case: Case) -> Line {
-  scene = editor.own_scene
-  line = Line {
+fn winner_names(case: Case) -> Text { names(case.trial.scene, case.winners) }
+
+fn line_for(number: Int, case: Case, comparison: Comparison?) -> Line {
+  Line {
     number,
     name: case.name,
-    saved: names(case.trial.scene, case.winners),
+    saved: winner_names(case),
     wanted: wanted_names(case),
-  }
-
-  if not case.belongs_to(scene) { return line }
-
-  winners = outcome(scene, case.trial.touch)
-  Line {
-    ..line,
-    now: names(scene, winners),
-    is_changed: not case.agrees_with(scene, winners),
-    passes: case.should_win.map(it => is_met(it, scene, winners)),
+    now: comparison.map(it => winner_names(it.edited)) else "",
+    is_changed: comparison?.is_changed == true,
+    passes: comparison?.passes,
   }
 }
 

@@ -1,6 +1,7 @@
 import test_tabs { BrowserTab, css, open_tab, wait }
 import ../helpers { enter, import_text, open_cases, path, rename, rows, searched, verdict }
 import ../rules/examples { Example }
+import ../rules/replay { Trial }
 import ../rules/sample_cases { eager_inbox, inbox_cases }
 
 with test_tabs
