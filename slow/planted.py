@@ -30,8 +30,7 @@ MISTAKES = {
     ],
     "views/near_misses.tests": [
         ("Show me shows the farthest miss", "views/verdict.stet",
-         "if findings.misses.first() is some(miss) {\n    <ItemButton",
-         "if findings.misses.last() is some(miss) {\n    <ItemButton"),
+         "if findings.misses.first() is some(miss) {", "if findings.misses.last() is some(miss) {"),
         ("higher and lower are swapped", "rules/nudge_names.stet", '("higher", "lower")', '("lower", "higher")'),
         ("left and right are swapped", "rules/nudge_names.stet",
          '("to the left", "to the right")', '("to the right", "to the left")'),
@@ -78,8 +77,8 @@ MISTAKES = {
          "editor.scene.gestures == @brief.scene.gestures", "editor.scene.gestures.size == @brief.scene.gestures.size"),
     ],
     "presses.tests": [
-        ("a case's row is known by its number", "views/cases_table.stet", "key={case.id()}", "key={line.number}"),
-        ("a tap counts wherever it landed", "views/inputs.stet", "or not event.touch", "or not event.pen"),
+        ("a case's row is known by its number", "views/cases_table.stet", "meaning={case.id()}", "meaning={line.number}"),
+        ("a tap counts wherever it landed", "views/guard.stet", "or not event.touch", "or not event.pen"),
     ],
     "replacing.tests": [
         ("an unheard edit isn't kept", "state/editor.stet", "  @stored.read_again()\n", ""),

@@ -14,7 +14,8 @@ import ../state/nearby
 import ../state/playback
 import ../state/saved_cases
 import ./fix_list { FixList }
-import ./inputs { IconButton, ItemButton }
+import ./guard { Guard, ItemButton }
+import ./inputs { IconButton }
 import ./save_button { SaveButton }
 import ./should_win_menu { ShouldWinMenu, wanted_names }
 import ./tones { outcome_tones }
@@ -67,13 +68,12 @@ pub view CasesTable() {
       <data_table.Table table={@table} label="Test cases" class="in-pane">
         view cell(line, field) {
           if saved_cases.all.get(line.number - 1) is some(case) {
-            <CaseCell
-              key={case.id()}
-              line={line}
-              case={case}
-              comparison={@comparisons[line.number - 1]}
-              field={field}
-            />
+            comparison = @comparisons[line.number - 1]
+
+            // A row's number is another case's once one above it is deleted.
+            <Guard meaning={case.id()}>
+              <CaseCell line={line} case={case} comparison={comparison} field={field}/>
+            </Guard>
           }
         }
       </data_table.Table>
@@ -97,9 +97,10 @@ view Buttons(results: [Bool], changed: [Line]) {
       if not results.is_empty() { "{@passing} of {results.size} pass" }
     </strong>
     if not changed.is_empty() {
-      <ItemButton key={changed.list()} class="small" on.click={accepting.accept_all()}>
-        "Accept all"
-      </ItemButton>
+      // It may accept only the cases, and the winners, that the table showed.
+      <Guard meaning={changed.list()}>
+        <ItemButton class="small" on.click={accepting.accept_all()}>"Accept all"</ItemButton>
+      </Guard>
     }
     <span class="files">
       <uploads.FileButton
@@ -171,14 +172,16 @@ view WithEdits(line: Line, case: Case, edited: Case) {
     if line.is_changed {
       <span class="change">
         <span class="badge warning">"Changed"</span>
-        <ItemButton
-          key={line.now}
-          class="small"
-          aria-label="Accept case {line.number}"
-          on.click={accepting.accept(case)}
-        >
-          "Accept"
-        </ItemButton>
+        // An edit can give the case another winner than the one that was shown.
+        <Guard meaning={line.now}>
+          <ItemButton
+            class="small"
+            aria-label="Accept case {line.number}"
+            on.click={accepting.accept(case)}
+          >
+            "Accept"
+          </ItemButton>
+        </Guard>
       </span>
     }
   </span>

@@ -3,7 +3,8 @@ import ../rules/layout
 import ../rules/scene { Control, Look }
 import ../state/editor
 import ../state/inspector
-import ./inputs { ItemButton, NameField, NumberField }
+import ./guard { ItemButton }
+import ./inputs { NameField, NumberField }
 
 pub view ControlForm(control: Control) {
   live frame = control.frame

@@ -2,7 +2,7 @@
 import ../rules/advice { Advice, Fix }
 import ../rules/fix_names { describe, in_words }
 import ../state/fixing
-import ./inputs { ItemButton }
+import ./guard { Guard, ItemButton }
 
 pub view FixList() {
   <section class="fixes" aria-label="Fixes" aria-busy={fixing.is_searching}>
@@ -14,8 +14,11 @@ pub view FixList() {
     </header>
     if fixing.advice is some(advice) and not fixing.is_slow {
       <ol>
-        for fix in advice.fixes key (fix, describe(fix.change, advice.brief.scene)) {
-          <Row advice={advice} fix={fix}/>
+        for fix in advice.fixes key fix {
+          // A fix goes by ids, which another screen's gestures can have too.
+          <Guard meaning={describe(fix.change, advice.brief.scene)}>
+            <Row advice={advice} fix={fix}/>
+          </Guard>
         }
       </ol>
       if advice.fixes.is_empty() and not fixing.is_searching {

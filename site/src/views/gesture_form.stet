@@ -5,7 +5,8 @@ import ../rules/thresholds { Setting, adjusted, no_limit, thresholds }
 import ../rules/wiring
 import ../state/editor
 import ../state/fixing
-import ./inputs { ItemButton, NumberField }
+import ./guard { ItemButton }
+import ./inputs { NumberField }
 import ./room { RoomToSpare }
 
 pub view GestureForm(gesture: Gesture) {

@@ -8,12 +8,13 @@ import ../rules/wiring
 import ../state/editor
 import ../state/inspector
 import ./gesture_form { GestureForm }
+import ./guard { Guard }
 import ./tones { tone }
 
 pub view GesturesPanel() {
-  // Another screen, or something that's added later, can have the same ids.
-  for control in editor.scene.controls key (editor.scene.name, control.id, control.name) {
-    <ControlGroup control={control}/>
+  for control in editor.scene.controls {
+    // Another screen's control, or one that's added later, can have the same id.
+    <Guard meaning={(editor.scene.name, control.name)}><ControlGroup control={control}/></Guard>
   }
   if editor.scene.controls.is_empty() {
     <p class="note">"A gesture needs a control to be on. Add one under Layout."</p>
@@ -44,8 +45,9 @@ view ControlGroup(control: Control) {
         }
       </menus.Menu>
     </header>
-    for gesture in editor.scene.gestures_on(control.id) key (gesture.id, gesture.serial) {
-      <Fold gesture={gesture}/>
+    for gesture in editor.scene.gestures_on(control.id) {
+      // A new gesture can take a deleted one's id.
+      <Guard meaning={gesture.serial}><Fold gesture={gesture}/></Guard>
     }
   </div>
 }

@@ -1,27 +1,7 @@
 // Small controls that several panels use.
 import icons { Icon }
 import ../rules/scene { Name, max_name_size }
-
-// A button for one of several things, in a place that another's may take at any moment. Give it, or
-// its row, a key that says which. That ends a press by the mouse or a key. A tap goes to whatever
-// is under the finger as it lifts, so this also checks that the finger landed here.
-pub view ItemButton(on.click, children: view(), ...button) {
-  var is_pressed = false
-
-  <button
-    type="button"
-    on.pointerdown={@is_pressed = true}
-    on.pointercancel={@is_pressed = false}
-    on.click={
-      counts = @is_pressed or not event.touch
-      @is_pressed = false
-      if counts { on.click() }
-    }
-    ...
-  >
-    children()
-  </button>
-}
+import ./guard { ItemButton }
 
 pub view IconButton(label: Str, icon: icons.Drawing, on.click, ...button) {
   <ItemButton class="ghost icon" aria-label={label} data-tip={label} on.click={on.click()} ...>

@@ -10,6 +10,7 @@ import ../rules/scene { Control, Look, Scene, max_controls }
 import ../state/editor
 import ../state/inspector
 import ./control_form { ControlForm }
+import ./guard { Guard }
 import ./inputs { NameField }
 
 pub view LayoutPanel() {
@@ -25,7 +26,8 @@ pub view LayoutPanel() {
       if inspector.control is some(control) { <AddMenu words="Add inside" parent={control.id}/> }
     </div>
     if inspector.control is some(control) {
-      <ControlForm key={(control.id, control.first_name())} control={control}/>
+      // Another screen's control can have the same id. A rename leaves the first name as it was.
+      <Guard meaning={(control.id, control.first_name())}><ControlForm control={control}/></Guard>
     } else if editor.scene.controls.is_empty() {
       <p class="note">"Add a list or a card to begin, and then give it some gestures."</p>
     } else {

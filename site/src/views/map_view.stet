@@ -8,6 +8,7 @@ import ../state/dragging
 import ../state/editor
 import ../state/mapping
 import ../state/nearby
+import ./guard { Guard }
 import ./tones { outcome_tones }
 
 const columns = half_width * 2 + 1
@@ -43,14 +44,16 @@ view KnobPicker(label: Str, arrow: icons.Drawing, survey: Survey, knob: Knob, on
 
   <label>
     <Icon name={arrow}/>
-    <select
-      key={@knobs}
-      aria-label={label}
-      value={@knobs.find(knob) else 0}
-      on.change={on.pick(@knobs[value])}
-    >
-      for i, choice in @knobs key i { <option value={i}>{knob_name(choice)}</option> }
-    </select>
+    // The options go by their places, and another touch can have other knobs.
+    <Guard meaning={@knobs}>
+      <select
+        aria-label={label}
+        value={@knobs.find(knob) else 0}
+        on.change={on.pick(@knobs[value])}
+      >
+        for i, choice in @knobs key i { <option value={i}>{knob_name(choice)}</option> }
+      </select>
+    </Guard>
   </label>
 }
 
@@ -72,9 +75,10 @@ view Grid(survey: Survey) {
     }
   }
 
-  // Another map may have been drawn since the button went down.
+  // Another map may have been drawn since the button went down. A `Guard` would have to go around
+  // the whole map, and would lose a click on a tile that means what it did, so this does its job.
   fn click(cell: Cell) {
-    if caption(@pressed.take() else survey, cell) == caption(survey, cell) { pick(cell) }
+    if meaning(@pressed.take() else survey, cell) == meaning(survey, cell) { pick(cell) }
   }
 
   fn step(event: KeyEvent) {
@@ -129,7 +133,9 @@ view Grid(survey: Survey) {
       </li>
     }
   </ul>
-  <p class="note caption">{caption(survey, @pointed)}</p>
+  <p class="note caption">
+    {meaning(survey, @pointed) else "The dot is your touch. Click a tile to preview it."}
+  </p>
 }
 
 view Ends(knob: Knob, ...div) {
@@ -151,11 +157,9 @@ fn cell_under(event: PointerEvent) -> Cell {
   cell_near(column - half_width, row - half_height)
 }
 
-fn caption(survey: Survey, pointed: Cell?) -> Text {
-  if survey.tiles.first_where(it => it.cell == pointed) is some(tile)
-      and survey.preview_of(tile.cell) is some(preview) {
-    return "{preview.title}: {clause(survey.trial.scene, tile.outcome)}."
-  }
-
-  "The dot is your touch. Click a tile to preview it."
+// What a tile would preview, and who would win that. The dot and a gap in the map have none.
+fn meaning(survey: Survey, cell: Cell?) -> Text? {
+  tile = try survey.tiles.first_where(it => it.cell == cell)
+  preview = try survey.preview_of(tile.cell)
+  "{preview.title}: {clause(survey.trial.scene, tile.outcome)}."
 }

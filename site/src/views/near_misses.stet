@@ -4,7 +4,7 @@ import ../rules/search { Findings, NearMiss }
 import ../rules/summary { headline }
 import ../state/editor
 import ../state/nearby
-import ./inputs { ItemButton }
+import ./guard { Guard, ItemButton }
 import ./save_button { SaveButton }
 import ./tones { outcome_tones }
 
@@ -42,12 +42,18 @@ view Group(findings: Findings, outcome: Outcome, misses: [NearMiss]) {
         </button>
       }
     </header>
-    <ul key={(@scene.name, @heading)}>
-      for miss in misses.first_items(if @shows_all { misses.size } else { rows_at_first })
-          key (miss.nudge, findings.preview_of(miss).title) {
-        <Row findings={findings} miss={miss}/>
-      }
-    </ul>
+    // The same nudges can come to be about another screen, or to lead to other winners.
+    <Guard meaning={(@scene.name, @heading)}>
+      <ul>
+        for miss in misses.first_items(if @shows_all { misses.size } else { rows_at_first })
+            key miss.nudge {
+          // A nudge can come to move the touch otherwise, as when the screen's edge stops it.
+          <Guard meaning={findings.preview_of(miss).title}>
+            <Row findings={findings} miss={miss}/>
+          </Guard>
+        }
+      </ul>
+    </Guard>
   </div>
 }
 

@@ -1,7 +1,7 @@
 import icons { Icon }
 import ../rules/preview { Preview }
 import ../state/saved_cases
-import ./inputs { ItemButton }
+import ./guard { ItemButton }
 
 const retry_tip =
   "Not saved, so a reload would lose it. Export it, or make room and press to try again."

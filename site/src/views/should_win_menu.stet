@@ -7,6 +7,7 @@ import ../rules/should_win { ShouldWin, toggled }
 import ../rules/story { listed }
 import ../state/editor
 import ../state/saved_cases
+import ./guard { Guard }
 
 pub view ShouldWinMenu(case: Case, ...button) {
   live wanted = case.should_win else []
@@ -17,14 +18,16 @@ pub view ShouldWinMenu(case: Case, ...button) {
       <Icon name={icons.chevron_down}/>
     }
     for i, gesture in choices(case) key i {
-      <menus.CheckboxItem
-        key={gesture}
-        checked={@wanted.any(it => it.matches(gesture))}
-        on.click={saved_cases.set_should_win(case, toggled(case.should_win, gesture))}
-      >
-        {label_of(gesture, case)}
-        if case.belongs_to(editor.own_scene) and not is_on_screen(gesture, case) { " (gone)" }
-      </menus.CheckboxItem>
+      // The choices move up when one is deleted, or when one that's gone is unticked.
+      <Guard meaning={gesture}>
+        <menus.CheckboxItem
+          checked={@wanted.any(it => it.matches(gesture))}
+          on.click={saved_cases.set_should_win(case, toggled(case.should_win, gesture))}
+        >
+          {label_of(gesture, case)}
+          if case.belongs_to(editor.own_scene) and not is_on_screen(gesture, case) { " (gone)" }
+        </menus.CheckboxItem>
+      </Guard>
     }
     <menus.RadioItem
       checked={case.should_win == ShouldWin()}

@@ -4,6 +4,7 @@ import widgets/tabs
 import ../state/editor
 import ../state/inspector { Tab }
 import ./gestures_panel { GesturesPanel }
+import ./guard { Guard }
 import ./layout_panel { LayoutPanel }
 import ./touch_panel { TouchPanel }
 
@@ -28,7 +29,7 @@ pub view SidePanel() {
     <tabs.Panel id="settings">
       // A half-typed number or a held slider goes with its preview, or it would edit one's own
       // work.
-      <Forms key={editor.previews_left}/>
+      <Guard meaning={editor.previews_left}><Forms/></Guard>
     </tabs.Panel>
   </section>
 }

@@ -5,12 +5,15 @@ import ../rules/touch { Finger, Keyframe, Point, max_fingers }
 import ../state/editor
 import ../state/keyframes
 import ../state/playback
+import ./guard { Guard }
 import ./inputs { IconButton, NumberField }
 
 pub view TouchPanel() {
-  // A finger or a keyframe is known only by its place, which is another's once one comes or goes.
-  for position, finger in editor.touch.fingers key (position, editor.touch.fingers.size) {
-    <FingerForm position={position} finger={finger}/>
+  for position, finger in editor.touch.fingers key position {
+    // A finger is known only by its place, which is another's once one comes or goes.
+    <Guard meaning={editor.touch.fingers.size}>
+      <FingerForm position={position} finger={finger}/>
+    </Guard>
   }
   <button
     class="small"
@@ -45,12 +48,15 @@ view FingerForm(position: Int, finger: Finger) {
     <div class="numbers" aria-hidden="true">
       <span></span><span>"ms"</span><span>"x"</span><span>"y"</span>
     </div>
-    for index, keyframe in finger.keyframes key (index, finger.keyframes.size) {
-      <KeyframeFields
-        spot={Spot { finger: position, keyframe: index }}
-        finger={finger}
-        keyframe={keyframe}
-      />
+    for index, keyframe in finger.keyframes key index {
+      // A keyframe's place is another's once one comes or goes.
+      <Guard meaning={finger.keyframes.size}>
+        <KeyframeFields
+          spot={Spot { finger: position, keyframe: index }}
+          finger={finger}
+          keyframe={keyframe}
+        />
+      </Guard>
     }
   </div>
 }

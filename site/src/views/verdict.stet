@@ -5,7 +5,7 @@ import ../rules/preview { Preview }
 import ../state/editor
 import ../state/nearby
 import ../state/recorder
-import ./inputs { ItemButton }
+import ./guard { Guard, ItemButton }
 import ./save_button { SaveButton }
 import ./tones { outcome_tones }
 
@@ -27,7 +27,8 @@ pub view Verdict() {
     }
     <div class="footer">
       if editor.preview is some(preview) {
-        <Previewing key={preview} preview={preview}/>
+        // A key can move on to another preview, as the map's arrows do.
+        <Guard meaning={preview}><Previewing preview={preview}/></Guard>
       } else if nearby.findings is some(findings) {
         <Narrowness findings={findings}/>
       } else {
@@ -49,9 +50,12 @@ view Narrowness(findings: Findings) {
     " {@nearest else "No single nudge within reach changes this."}"
   </p>
   if findings.misses.first() is some(miss) {
-    <ItemButton key={@nearest} class="small" on.click={nearby.show(findings.preview_of(miss))}>
-      "Show me"
-    </ItemButton>
+    // A new search can put another near miss in the sentence beside it.
+    <Guard meaning={@nearest}>
+      <ItemButton class="small" on.click={nearby.show(findings.preview_of(miss))}>
+        "Show me"
+      </ItemButton>
+    </Guard>
   }
 }
 
