@@ -6,12 +6,49 @@ import ./rules/gesture { Gesture, Tap }
 import ./rules/replay { Trial }
 import ./rules/suite_text { file_text }
 
-pub fn open_trial(trial: Trial) -> BrowserTab {
+// Opens the page in a browser whose storage has these texts and nothing else. It shows the table if
+// it's given cases.
+pub fn open_stored(trial: Text? = none, cases: Text? = none) -> BrowserTab {
   tab = open_blank_tab()
-  tab.store(:local, "trial", json.encode(trial))
+  if trial is some(text) { tab.store(:local, "trial", text) }
+  if cases is some(text) { tab.store(:local, "cases", text) }
   tab.visit("/")
+  if cases is not none { show_cases(tab) }
   tab
 }
+
+pub fn open_trial(trial: Trial) -> BrowserTab { open_stored(trial: json.encode(trial)) }
+
+pub fn open_cases(trial: Trial, cases: [Case]) -> BrowserTab {
+  open_stored(trial: json.encode(trial), cases: file_text(cases))
+}
+
+// The titles of two of the inbox's near misses, which List scroll wins, and of its own touch, which
+// Card swipe wins.
+pub const lower = "Finger 1 lands 3 pt lower"
+pub const turned = "Path turned 5° clockwise"
+pub const as_drawn = "Touch as drawn"
+
+// Opens a fresh inbox, saves the touches that have these titles, and shows the table.
+pub fn with_saved(titles: [Str]) -> BrowserTab {
+  tab = open_tab("/")
+  for title in titles {
+    if title == as_drawn {
+      show_cases(tab)
+      tab.click("Save my touch")
+    } else {
+      tab.click("Near misses")
+      searched(tab)
+      tab.click("Save as a test case: {title}")
+      expect tab.is_disabled("Save as a test case: {title}")
+    }
+  }
+
+  tab.click("Test cases ({titles.size})")
+  tab
+}
+
+pub fn show_cases(tab: BrowserTab) { tab.click(css("[role=tab]", showing: "Test cases")) }
 
 // The inbox with nine gestures: Card swipe, seven taps on Reply, and List scroll.
 pub fn crowded_inbox() -> Trial {
@@ -47,17 +84,35 @@ pub fn enter(tab: BrowserTab, field: Str, text: Str) {
   tab.press("enter")
 }
 
-pub fn pick(tab: BrowserTab, field: Str, gesture: Str) {
+pub fn pick_gesture(tab: BrowserTab, field: Str, gesture: Str) {
   tab.type(field, gesture)
   tab.click(role(:option, gesture))
   tab.press("escape")
 }
 
-pub fn rename(tab: BrowserTab, control: Str, name: Str) {
+pub fn pick_control(tab: BrowserTab, name: Str) {
   tab.click("Layout")
-  tab.click(css("[role=treeitem]", showing: control))
+  tab.click(css("[role=treeitem]", showing: name))
+}
+
+pub fn rename(tab: BrowserTab, control: Str, name: Str) {
+  pick_control(tab, control)
   enter(tab, "Name", name)
   tab.click("Gestures")
+}
+
+pub fn add_gesture(tab: BrowserTab, control: Str, kind: Str) {
+  tab.click("Add a gesture to {control}")
+
+  // The first letter is left out, since the style sheet makes it a capital.
+  tab.click(css(".kind", showing: kind[1..]))
+}
+
+// Deletes a candidate and adds another like it, which takes its id.
+pub fn replace_gesture(tab: BrowserTab, control: Str, kind: Str) {
+  tab.click("Edit {control} {kind}")
+  tab.click("Delete gesture")
+  add_gesture(tab, control, kind)
 }
 
 // Waits for the background searches.
@@ -79,18 +134,6 @@ pub fn pick_winners(tab: BrowserTab, number: Int, items: [Str]) {
   for item in items { tab.click(css("[role=menu] button", text: item)) }
   if tab.count(css("[role=menu]")) > 0 { tab.press("escape") }
 }
-
-// Opens the table on these cases, in a browser that has the trial and nothing else.
-pub fn open_cases(trial: Trial, cases: [Case]) -> BrowserTab {
-  tab = open_blank_tab()
-  tab.store(:local, "trial", json.encode(trial))
-  tab.store(:local, "cases", file_text(cases))
-  tab.visit("/")
-  show_cases(tab)
-  tab
-}
-
-pub fn show_cases(tab: BrowserTab) { tab.click(css("[role=tab]", showing: "Test cases")) }
 
 pub fn import_text(tab: BrowserTab, text: Str) {
   tab.add_file("cases.json", "application/json", text.bytes)

@@ -1,7 +1,8 @@
 // Work that an earlier version of the page stored or exported, just as it wrote it.
-import test_tabs { BrowserTab, css, open_blank_tab, open_tab }
+import test_tabs { css, open_tab }
 import ./helpers {
-  enter, import_text, pick_winners, rename, rows, searched, show_cases, total, verdict, wanted,
+  enter, import_text, open_stored, pick_winners, rename, rows, searched, show_cases, total, verdict,
+  wanted,
 }
 
 with test_tabs
@@ -33,17 +34,9 @@ test "an old case of distant taps still replays as a double tap, from storage or
   expect verdict(tab) == "Photo double tap wins" and tab.is_checked("No limit")
 }
 
-fn open_old_work(trial: Str) -> BrowserTab {
-  tab = open_blank_tab()
-  tab.store(:local, "trial", trial)
-  tab.store(:local, "cases", suite)
-  tab.visit("/")
-  tab.click("Test cases (1)")
-  tab
-}
-
 test "an old trial has no limit on its taps' distance, until it's given one" {
-  tab = open_old_work(far_taps)
+  tab = open_stored(trial: far_taps, cases: suite)
+  expect tab.is_visible("Test cases (1)")
   expect verdict(tab) == "Photo double tap wins" and tab.texts(css(".now")) == ["280 ms"]
   expect tab.value("Farthest apart") == "" and tab.is_checked("No limit")
   enter(tab, "Farthest apart", "100")
@@ -54,13 +47,13 @@ test "an old trial has no limit on its taps' distance, until it's given one" {
 const row = "1. Touch as drawn Gallery Photo double tap"
 
 test "renaming a control in an old trial doesn't mark its cases" {
-  tab = open_old_work(far_taps)
+  tab = open_stored(trial: far_taps, cases: suite)
   rename(tab, "Photo", "Picture")
   expect rows(tab) == ["{row} Picture double tap"]
 }
 
 test "a name that differs in old work marks a case, until the two match again" {
-  tab = open_old_work(far_taps.replace(`"Photo"`, `"Picture"`))
+  tab = open_stored(trial: far_taps.replace(`"Photo"`, `"Picture"`), cases: suite)
   expect rows(tab) == ["{row} Picture double tap Changed Accept"]
   rename(tab, "Picture", "Photo")
   expect rows(tab) == ["{row} Photo double tap"]
@@ -108,16 +101,8 @@ const edge_suite =
 const edge_case = "1. Whole touch 3 pt to the right Inbox"
 const edge_row = "{edge_case} Nobody List scroll Changed Accept"
 
-fn open_stored(key: Str, text: Str) -> BrowserTab {
-  tab = open_blank_tab()
-  tab.store(:local, key, text)
-  tab.visit("/")
-  show_cases(tab)
-  tab
-}
-
 test "an old case that nobody won at the edge still replays so, and can be exported again" {
-  tab = open_stored("cases", edge_suite)
+  tab = open_stored(cases: edge_suite)
   expect rows(tab) == [edge_row] and tab.count(css(".alert")) == 0
   tab.click("Replay case 1")
   expect verdict(tab) == "Nobody wins"
@@ -138,7 +123,7 @@ test "an old case that nobody won at the edge still replays so, and can be expor
 }
 
 test "it can be accepted and restored, and stays the same case" {
-  tab = open_stored("cases", edge_suite)
+  tab = open_stored(cases: edge_suite)
   tab.click("Accept case 1")
   import_text(tab, edge_suite)
   expect rows(tab) == ["{edge_case} List scroll List scroll"]
@@ -147,7 +132,7 @@ test "it can be accepted and restored, and stays the same case" {
 }
 
 test "an old case at the edge fails if nobody should win it, and Accept all leaves it" {
-  tab = open_stored("cases", edge_suite)
+  tab = open_stored(cases: edge_suite)
   pick_winners(tab, 1, ["Nobody"])
   searched(tab)
   expect rows(tab) == [edge_row] and wanted(tab) == ["Nobody Fails"]
@@ -158,7 +143,7 @@ test "an old case at the edge fails if nobody should win it, and Accept all leav
 }
 
 test "work that's made from it has the edge, and can be saved beside it" {
-  tab = open_stored("cases", edge_suite)
+  tab = open_stored(cases: edge_suite)
   tab.click("Replay case 1")
   if each(true, false) { tab.click("Edit this") } else { enter(tab, "Starts after", "23") }
   expect verdict(tab) == "List scroll wins"
@@ -167,12 +152,13 @@ test "work that's made from it has the edge, and can be saved beside it" {
 }
 
 test "an old trial has the edge too, and is still known as saved if that changes nothing" {
-  expect verdict(open_stored("trial", edge_scroll)) == "List scroll wins"
-  expect open_old_work(far_taps).is_disabled("Save my touch")
+  expect verdict(open_stored(trial: edge_scroll)) == "List scroll wins"
+  tab = open_stored(trial: far_taps, cases: suite)
+  expect tab.is_visible("Test cases (1)") and tab.is_disabled("Save my touch")
 }
 
 test "a new case at the edge outlasts a save by a tab that has the earlier page" {
-  tab = open_stored("cases", edge_suite.replace(`"winners":[]`, `"winners":[5]`))
+  tab = open_stored(cases: edge_suite.replace(`"winners":[]`, `"winners":[5]`))
   expect rows(tab) == ["{edge_case} List scroll List scroll"]
   tab.store(:local, "cases", edge_suite.replace(`"winners":[]`, `"winners":[6]`))
   expect tab.is_visible("Left out: 1 stored case that didn't replay as stated.")

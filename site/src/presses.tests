@@ -1,7 +1,9 @@
 // The page can change between pressing a button and letting it go, or while a menu is open.
 import json
 import test_tabs { BrowserTab, css, wait }
-import ./helpers { enter, open_cases, pick_winners, rows, searched, show_cases }
+import ./helpers {
+  enter, lower, open_cases, pick_control, pick_winners, rows, searched, show_cases,
+}
 import ./rules/cases { Case }
 import ./rules/examples { Example }
 import ./rules/layout { with_new_control }
@@ -12,7 +14,6 @@ import ./rules/suite_text { file_text }
 with test_tabs
 
 const inbox = Example.inbox.trial
-const lower = "Finger 1 lands 3 pt lower"
 
 // The press takes the focus from a field, so what was typed there takes effect meanwhile.
 fn click_slowly(tab: BrowserTab, target: Str) {
@@ -129,16 +130,11 @@ test "nor is another winner accepted than the one that was shown" {
   expect rows(tab) == ["1. A Inbox List scroll Card hold Changed Accept"]
 }
 
-fn open_control(tab: BrowserTab, name: Str) {
-  tab.click("Layout")
-  tab.click(css("[role=treeitem]", showing: name))
-}
-
 // The map's hold and its sheet have the ids of the list's scroll and of the card.
 test "nor is another gesture or control deleted" {
   tab = open_panel("Edit List scroll", inbox)
   target = each("Delete gesture", "Delete control")
-  if target == "Delete control" { open_control(tab, "Card") }
+  if target == "Delete control" { pick_control(tab, "Card") }
   expect_nothing_of(tab, target, map, by_key: true)
 }
 
@@ -167,7 +163,7 @@ test "a menu closes once what it was opened for has gone" {
     ("Add to screen", Upset.own_trial(with_forty_controls())),
   )
   tab = open_panel("Edit List scroll", inbox)
-  if menu is "Add inside" | "Add to screen" { open_control(tab, "Card") }
+  if menu is "Add inside" | "Add to screen" { pick_control(tab, "Card") }
   tab.click(menu)
   choices = css("[role=menu], [role=option]")
   expect tab.is_visible(choices)

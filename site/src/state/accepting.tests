@@ -1,7 +1,7 @@
 import test_tabs { BrowserTab, css, open_tab }
 import ../helpers {
-  enter, import_text, open_cases, path, pick, pick_winners, rename, rows, searched, show_cases,
-  total, verdict, wanted,
+  as_drawn, enter, import_text, lower, open_cases, path, pick_gesture, pick_winners, rename,
+  replace_gesture, rows, searched, show_cases, total, turned, verdict, wanted, with_saved,
 }
 import ../rules/examples { Example }
 import ../rules/replay { Trial }
@@ -12,35 +12,21 @@ with test_tabs
 
 const inbox = Example.inbox.trial
 
-const titles: List<Text> = [
-  "Finger 1 lands 3 pt lower",
-  "Path turned 5° clockwise",
-  "Touch as drawn",
-]
-
-const a = "1. {titles[0]} Inbox"
-const b = "2. {titles[1]} Inbox"
-const c = "3. {titles[2]} Inbox"
+// How each case's row begins, when they're saved in this order.
+const lower_row = "1. {lower} Inbox"
+const turned_row = "2. {turned} Inbox"
+const drawn_row = "3. {as_drawn} Inbox"
 
 const changed = "List scroll Card swipe Changed Accept"
 const swipes = "Card swipe Card swipe"
 const refusal = "That couldn't be saved, so nothing was accepted."
 
-// Saves the first few of A, B and C.
-fn with_saved(count: Int) -> BrowserTab {
-  tab = open_tab("/")
-  searched(tab)
-  for title in titles[..min(count, 2)] { tab.click("Save as a test case: {title}") }
-  show_cases(tab)
-  if count > 2 { tab.click("Save my touch") }
-  tab
-}
+// Card swipe then wins both near misses, so their cases are "Changed".
+fn start_swipe_sooner(tab: BrowserTab) { enter(tab, "Starts after", "23") }
 
-fn make_the_edit(tab: BrowserTab) { enter(tab, "Starts after", "23") }
-
-fn with_changed(count: Int) -> BrowserTab {
-  tab = with_saved(count)
-  make_the_edit(tab)
+fn with_changed(titles: [Str]) -> BrowserTab {
+  tab = with_saved(titles)
+  start_swipe_sooner(tab)
   tab
 }
 
@@ -50,31 +36,34 @@ fn reload(tab: BrowserTab) {
 }
 
 test "an accepted case is compared with its new winner, and Undo passes over the accept" {
-  tab = with_saved(3)
+  tab = with_saved([lower, turned, as_drawn])
   expect not tab.has_text(css(".explorer"), "Accept")
-  make_the_edit(tab)
-  expect rows(tab) == ["{a} {changed}", "{b} {changed}", "{c} {swipes}"]
+  start_swipe_sooner(tab)
+  expect rows(tab) == ["{lower_row} {changed}", "{turned_row} {changed}", "{drawn_row} {swipes}"]
   own = tab.stored(:local, "trial")
   tab.click("Accept case 1")
-  expect rows(tab) == ["{a} {swipes}", "{b} {changed}", "{c} {swipes}"]
+  expect rows(tab) == ["{lower_row} {swipes}", "{turned_row} {changed}", "{drawn_row} {swipes}"]
   expect tab.stored(:local, "trial") == own and tab.is_focused(css("[aria-rowindex='2'] .edited"))
 
   tab.click("Undo")
   expect tab.value("Starts after") == "24" and tab.is_disabled("Undo")
-  expect rows(tab)
-    == ["{a} Card swipe List scroll Changed Accept", "{b} List scroll List scroll", "{c} {swipes}"]
+  expect rows(tab) == [
+    "{lower_row} Card swipe List scroll Changed Accept",
+    "{turned_row} List scroll List scroll",
+    "{drawn_row} {swipes}",
+  ]
 }
 
 test "it replays with that winner, after a reload and from a file" {
-  tab = with_changed(1)
+  tab = with_changed([lower])
   tab.click("Accept case 1")
   reload(tab)
   tab.click("Export JSON")
   other = open_tab("/", browser: "colleague")
   show_cases(other)
   import_text(other, tab.downloads()[0].text())
-  expect rows(tab) == ["{a} {swipes}"]
-    and rows(other) == ["{a} Card swipe List scroll Changed Accept"]
+  expect rows(tab) == ["{lower_row} {swipes}"]
+    and rows(other) == ["{lower_row} Card swipe List scroll Changed Accept"]
   for it in [tab, other] {
     it.click("Replay case 1")
     expect verdict(it) == "Card swipe wins" and path(it).starts_with("310,343 ")
@@ -93,9 +82,7 @@ test "the winner may be nobody, before or after" {
 
 test "a gesture that has replaced the winner can be accepted, and then renamed" {
   tab = open_cases(inbox, inbox_cases(3)[2..])
-  tab.click("Delete gesture")
-  tab.click("Add a gesture to Card")
-  tab.click(css(".kind", showing: "wipe"))
+  replace_gesture(tab, "Card", "swipe")
   tab.click("Accept case 1")
   rename(tab, "Card", "Row")
   expect rows(tab) == ["1. C Inbox Card swipe Row swipe"]
@@ -103,23 +90,23 @@ test "a gesture that has replaced the winner can be accepted, and then renamed" 
 }
 
 test "accepting goes by my own screen, and leaves a preview open" {
-  tab = with_changed(2)
+  tab = with_changed([lower, turned])
   tab.click("Replay case 2")
   tab.click("Accept case 1")
-  expect rows(tab) == ["{a} {swipes}", "{b} {changed}"]
-  expect verdict(tab) == "List scroll wins"
-    and tab.texts(css(".preview")) == ["Preview {titles[1]}"]
+  expect rows(tab) == ["{lower_row} {swipes}", "{turned_row} {changed}"]
+  expect verdict(tab) == "List scroll wins" and tab.texts(css(".preview")) == ["Preview {turned}"]
   tab.click("Back to mine")
   expect tab.value("Starts after") == "23"
 }
 
 test "so do Accept all and Restore, which leave my screen, my touch and Undo as they were" {
-  tab = with_changed(2)
+  tab = with_changed([lower, turned])
   own = tab.stored(:local, "trial")
   tab.click("Replay case 2")
   for (button, row) in [("Accept all", swipes), ("Restore", changed)] {
     tab.click(button)
-    expect rows(tab) == ["{a} {row}", "{b} {row}"] and tab.stored(:local, "trial") == own
+    expect rows(tab) == ["{lower_row} {row}", "{turned_row} {row}"]
+      and tab.stored(:local, "trial") == own
     expect verdict(tab) == "List scroll wins" and tab.count(css(".preview")) == 1
   }
 
@@ -128,18 +115,20 @@ test "so do Accept all and Restore, which leave my screen, my touch and Undo as 
 }
 
 test "an accept that can't be stored changes nothing, then or at the next save" {
-  tab = with_changed(1)
+  tab = with_changed([lower])
   tab.set_storage_full(true)
   tab.click("Accept case 1")
-  expect tab.is_visible(refusal) and tab.count("Restore") == 0 and rows(tab) == ["{a} {changed}"]
+  expect tab.is_visible(refusal)
+    and tab.count("Restore") == 0
+    and rows(tab) == ["{lower_row} {changed}"]
   tab.set_storage_full(false)
   if each(true, false) { pick_winners(tab, 1, ["Nobody"]) }
   reload(tab)
-  expect rows(tab) == ["{a} {changed}"]
+  expect rows(tab) == ["{lower_row} {changed}"]
 }
 
 test "it can be tried again, and a Restore that can't be stored says so too" {
-  tab = with_changed(1)
+  tab = with_changed([lower])
   for is_full in [true, false] {
     tab.set_storage_full(is_full)
     tab.click("Accept case 1")
@@ -148,7 +137,7 @@ test "it can be tried again, and a Restore that can't be stored says so too" {
   tab.set_storage_full(true)
   tab.click("Restore")
   expect tab.is_visible("That couldn't be saved, so nothing was restored.")
-  expect rows(tab) == ["{a} {swipes}"]
+  expect rows(tab) == ["{lower_row} {swipes}"]
 }
 
 test "a case that isn't saved is accepted once it can be stored, and keeps its place" {
@@ -165,12 +154,13 @@ test "a case that isn't saved is accepted once it can be stored, and keeps its p
 }
 
 test "Restore puts back only the winners, and only of a case that's still there" {
-  tab = with_changed(2)
+  tab = with_changed([lower, turned])
   tab.click("Accept case 1")
   if each(true, false) {
     pick_winners(tab, 1, ["Card swipe"])
     tab.click("Restore")
-    expect rows(tab) == ["{a} {changed}", "{b} {changed}"] and wanted(tab)[0] == "Card swipe Passes"
+    expect rows(tab) == ["{lower_row} {changed}", "{turned_row} {changed}"]
+      and wanted(tab)[0] == "Card swipe Passes"
   } else {
     tab.store(:local, "cases", file_text([]), is_heard: false)
     tab.click("Restore")
@@ -184,10 +174,10 @@ fn advice(tab: BrowserTab) -> List<Text> {
 }
 
 test "Accept all leaves a case that fails, which can be accepted by itself and still fails" {
-  tab = with_saved(3)
+  tab = with_saved([lower, turned, as_drawn])
   pick_winners(tab, 1, ["Card swipe"])
   pick_winners(tab, 2, ["List scroll"])
-  make_the_edit(tab)
+  start_swipe_sooner(tab)
   before = advice(tab)
   expect before.size == 2 and before[0] == "1 of 2 pass"
   expect before[1].starts_with("Card swipe’s “Time limit” to 64 ms")
@@ -195,39 +185,42 @@ test "Accept all leaves a case that fails, which can be accepted by itself and s
   expect tab.is_visible("Accepted 1 case, and left 1 that fails.")
   tab.click("Accept all")
   expect tab.is_visible("Accepted 0 cases, and left 1 that fails.") and tab.count("Restore") == 1
-  expect rows(tab) == ["{a} {swipes}", "{b} {changed}", "{c} {swipes}"]
+  expect rows(tab) == ["{lower_row} {swipes}", "{turned_row} {changed}", "{drawn_row} {swipes}"]
 
   tab.click("Accept case 2")
-  expect rows(tab) == ["{a} {swipes}", "{b} {swipes}", "{c} {swipes}"]
+  expect rows(tab) == ["{lower_row} {swipes}", "{turned_row} {swipes}", "{drawn_row} {swipes}"]
   expect wanted(tab) == ["Card swipe Passes", "List scroll Fails", "Not set"]
   expect advice(tab) == before and not tab.is_visible("Accept all")
 }
 
 test "Restore takes back all that Accept all did, and nothing is accepted if it can't be stored" {
-  tab = with_changed(2)
+  tab = with_changed([lower, turned])
   before = tab.stored(:local, "cases")
   tab.set_storage_full(true)
   tab.click("Accept all")
-  expect tab.is_visible(refusal) and rows(tab) == ["{a} {changed}", "{b} {changed}"]
+  expect tab.is_visible(refusal)
+    and rows(tab) == ["{lower_row} {changed}", "{turned_row} {changed}"]
   tab.set_storage_full(false)
   tab.click("Accept all")
   expect tab.is_visible("Accepted 2 cases, and left none.")
-  expect rows(tab) == ["{a} {swipes}", "{b} {swipes}"]
+  expect rows(tab) == ["{lower_row} {swipes}", "{turned_row} {swipes}"]
   tab.click("Restore")
-  expect rows(tab) == ["{a} {changed}", "{b} {changed}"] and tab.stored(:local, "cases") == before
+  expect rows(tab) == ["{lower_row} {changed}", "{turned_row} {changed}"]
+    and tab.stored(:local, "cases") == before
 }
 
 test "it accepts several winners together, and leaves another screen's case alone" {
-  tab = with_changed(1)
+  tab = with_changed([lower])
   for label in ["Examples", "Pinch a photo in a feed", "Replace", "Save my touch"] {
     tab.click(label)
   }
 
-  pick(tab, "May run together with", "Feed scroll")
+  pick_gesture(tab, "May run together with", "Feed scroll")
   tab.click("Accept all")
   both = "Photo pinch and Feed scroll"
   expect tab.is_visible("Accepted 1 case, and left none.")
-  expect rows(tab) == ["{a} List scroll Another screen", "2. Touch as drawn Feed {both} {both}"]
+  expect rows(tab)
+    == ["{lower_row} List scroll Another screen", "2. Touch as drawn Feed {both} {both}"]
 }
 
 // Presses "Restore" in one of several messages, counting from the oldest.
@@ -236,25 +229,25 @@ fn restore(tab: BrowserTab, number: Int) {
 }
 
 test "Restore leaves alone what another accept did to other cases" {
-  tab = with_changed(2)
+  tab = with_changed([lower, turned])
   tab.click("Accept case 1")
-  expect tab.is_visible("Accepted Card swipe for “{titles[0]}”.")
+  expect tab.is_visible("Accepted Card swipe for “{lower}”.")
   tab.click("Accept all")
   restore(tab, 2)
-  expect rows(tab) == ["{a} {swipes}", "{b} {changed}"]
+  expect rows(tab) == ["{lower_row} {swipes}", "{turned_row} {changed}"]
 }
 
 test "each Restore puts back the winner from just before its own accept" {
-  tab = with_changed(1)
+  tab = with_changed([lower])
   tab.click("Accept case 1")
   tab.click("Delete gesture")
   tab.click("Edit List scroll")
   tab.click("Delete gesture")
   tab.click("Accept case 1")
-  expect rows(tab) == ["{a} Nobody Nobody"]
+  expect rows(tab) == ["{lower_row} Nobody Nobody"]
   (number, winner) = each((1, "List scroll"), (2, "Card swipe"))
   restore(tab, number)
-  expect rows(tab) == ["{a} {winner} Nobody Changed Accept"]
+  expect rows(tab) == ["{lower_row} {winner} Nobody Changed Accept"]
 }
 
 // The same touch is saved before and after an edit, so accepting the first makes them alike.
@@ -322,57 +315,52 @@ test "Accept all goes by what another tab has just done, and brings back nothing
 }
 
 test "a choice of who should win that isn't saved outlasts an accept, in either tab" {
-  (tab, other) = (with_changed(1), open_tab("/"))
+  (tab, other) = (with_changed([lower]), open_tab("/"))
   show_cases(other)
   tab.set_storage_full(true)
   pick_winners(tab, 1, ["Nobody"])
   tab.set_storage_full(false)
   [tab, other][each(0, 1)].click("Accept case 1")
-  expect rows(tab) == ["{a} Not saved {swipes}"] and wanted(tab) == ["Nobody Fails"]
+  expect rows(tab) == ["{lower_row} Not saved {swipes}"] and wanted(tab) == ["Nobody Fails"]
   tab.click("Case 1 is not saved. Try again")
   for it in [tab, other] {
-    expect rows(it) == ["{a} {swipes}"] and wanted(it) == ["Nobody Fails"]
+    expect rows(it) == ["{lower_row} {swipes}"] and wanted(it) == ["Nobody Fails"]
   }
 }
 
 test "the example in README.md goes from a failing case to a fix that's accepted" {
-  tab = with_saved(1)
+  tab = with_saved([lower])
   pick_winners(tab, 1, ["Card swipe"])
   searched(tab)
   expect wanted(tab) == ["Card swipe Fails"] and total(tab) == "0 of 1 pass"
   expect tab.count(css(".fixes li")) == 3
   tab.click("Apply: Card swipe’s “Starts after” to 23 pt")
-  expect rows(tab) == ["{a} {changed}"] and wanted(tab) == ["Card swipe Passes"]
+  expect rows(tab) == ["{lower_row} {changed}"] and wanted(tab) == ["Card swipe Passes"]
   tab.click("Accept case 1")
   reload(tab)
   searched(tab)
-  expect rows(tab) == ["{a} {swipes}"] and wanted(tab) == ["Card swipe Passes"]
+  expect rows(tab) == ["{lower_row} {swipes}"] and wanted(tab) == ["Card swipe Passes"]
   expect verdict(tab) == "Card swipe wins" and tab.texts(css(".narrowness .badge")) == ["Narrow"]
   expect tab.texts(css(".margin"))
     == ["It claims the touch at 106 ms, 13 ms before List scroll would have."]
 }
 
 test "in a sorted table, Accept and Delete go by the case and not by its row" {
-  tab = open_tab("/")
-  searched(tab)
-  for title in [titles[1], titles[0]] { tab.click("Save as a test case: {title}") }
-  show_cases(tab)
-  tab.click("Save my touch")
-  make_the_edit(tab)
+  tab = with_changed([turned, lower, as_drawn])
   tab.click(css("th button", showing: "Case"))
-  expect rows(tab)[0] == "2. {titles[0]} Inbox {changed}"
+  expect rows(tab)[0] == "2. {lower} Inbox {changed}"
   tab.click("Accept case 2")
   tab.click("Delete case 1")
-  expect rows(tab) == ["{a} {swipes}", "2. Touch as drawn Inbox {swipes}"]
+  expect rows(tab) == ["{lower_row} {swipes}", "2. Touch as drawn Inbox {swipes}"]
 }
 
 test "an accepted case that's deleted comes back last, with its new winner and who should win" {
-  tab = with_changed(2)
+  tab = with_changed([lower, turned])
   pick_winners(tab, 1, ["Card swipe"])
   tab.click("Accept case 1")
   tab.click("Delete case 1")
   restore(tab, 2)
-  (first, second) = ("1. {titles[1]} Inbox", "2. {titles[0]} Inbox")
+  (first, second) = ("1. {turned} Inbox", "2. {lower} Inbox")
   expect rows(tab) == ["{first} {changed}", "{second} {swipes}"]
   expect wanted(tab) == ["Not set", "Card swipe Passes"]
   tab.click("Undo")

@@ -1,13 +1,14 @@
 import test_tabs { BrowserTab, css, open_tab, wait }
-import ../helpers { drag_on_phone, enter, screen, searched, verdict }
+import ../helpers {
+  add_gesture, as_drawn, drag_on_phone, enter, lower, pick_control, screen, searched, verdict,
+  with_saved,
+}
 
 with test_tabs
 
 // The case is saved with the swipe starting after 24 pt, and one's own then starts after 15.
 fn replaying_an_old_case() -> BrowserTab {
-  tab = open_tab("/")
-  tab.click("Test cases (0)")
-  tab.click("Save my touch")
+  tab = with_saved([as_drawn])
   enter(tab, "Starts after", "15")
   tab.click("Replay case 1")
   tab
@@ -37,10 +38,7 @@ fn make(tab: BrowserTab, change: Edit) {
     :slider => tab.type("Widest angle, slider", "40")
     :drag => drag_on_phone(tab, (200.0, 304.0), (210.0, 304.0))
     :key => tab.press_in("Place of keyframe 2 of finger 1", "delete")
-    :new_gesture => {
-      tab.click("Add a gesture to Reply")
-      tab.click(css(".kind", showing: "old"))
-    }
+    :new_gesture => add_gesture(tab, "Reply", "hold")
     :new_finger => {
       tab.click("Touch")
       tab.click("Add a finger")
@@ -112,11 +110,8 @@ test "a key that moves nothing leaves a preview a preview" {
 }
 
 fn typing_in_a_replayed_near_miss() -> BrowserTab {
-  tab = open_tab("/")
-  searched(tab)
-  tab.click("Save as a test case: Finger 1 lands 3 pt lower")
+  tab = with_saved([lower])
   enter(tab, "Starts after", "23")
-  tab.click("Test cases (1)")
   tab.click("Replay case 1")
   tab.type("Widest angle", "10")
   tab
@@ -158,8 +153,7 @@ fn begin(tab: BrowserTab, begun: Begun) {
       tab.type("X of keyframe 1 of finger 1", "10")
     }
     :control_field => {
-      tab.click("Layout")
-      tab.click(css("[role=treeitem]", showing: "Card"))
+      pick_control(tab, "Card")
       tab.type("Top", "100")
     }
     :name => {

@@ -2,7 +2,8 @@ import json
 import random
 import test_tabs { BrowserTab, css, open_tab }
 import ../helpers {
-  import_text, open_cases, pick_winners, rows, searched, show_cases, total, wanted,
+  as_drawn, import_text, lower, open_cases, pick_winners, rows, searched, show_cases, total, turned,
+  wanted, with_saved,
 }
 import ../rules/examples { Example }
 import ../rules/record { Record }
@@ -11,7 +12,6 @@ import ../rules/suite_text { file_text, read_suite }
 
 with test_tabs
 
-const lower = "Finger 1 lands 3 pt lower"
 const save_lower = "Save as a test case: {lower}"
 const lower_row = "1. {lower} Inbox List scroll List scroll"
 
@@ -49,10 +49,7 @@ fn a_colleagues_file() -> Text {
 
 test "so does an imported case, and those already stored are unharmed" {
   file = a_colleagues_file()
-  tab = open_tab("/")
-  searched(tab)
-  tab.click(save_lower)
-  tab.click("Test cases (1)")
+  tab = with_saved([lower])
   before = tab.stored(:local, "cases")
   tab.set_storage_full(true)
   import_text(tab, file)
@@ -98,10 +95,7 @@ test "a save keeps what's been stored unheard, and sets aside what can't be read
 }
 
 test "a case that isn't saved can be deleted and restored, and a stored one stays if it must" {
-  tab = open_tab("/")
-  searched(tab)
-  tab.click(save_lower)
-  tab.click("Test cases (1)")
+  tab = with_saved([lower])
   tab.set_storage_full(true)
   tab.click("Save my touch")
   tab.click("Delete case 2")
@@ -111,7 +105,7 @@ test "a case that isn't saved can be deleted and restored, and a stored one stay
   expect rows(tab) == [lower_row, "2. Touch as drawn Inbox Not saved Card swipe Card swipe"]
 }
 
-const titles: List<Text> = [lower, "Path turned 5° clockwise"]
+const titles: List<Text> = [lower, turned]
 
 type Which = Int where 0 <= it <= 1
 type Step = save(Which) | delete | restore | import_file
@@ -176,17 +170,10 @@ test "whatever two tabs do as storage fills and clears, only what's stored looks
   }
 }
 
-fn with_a_swipe_that_should_win() -> BrowserTab {
-  tab = open_tab("/")
-  show_cases(tab)
-  tab.click("Save my touch")
-  pick_winners(tab, 1, ["Card swipe"])
-  tab
-}
-
 test "a change to who should win that can't be stored says so, and can be tried again" {
   (pick, shown) = each(("Nobody", "Nobody Fails"), ("Clear", "Not set"))
-  tab = with_a_swipe_that_should_win()
+  tab = with_saved([as_drawn])
+  pick_winners(tab, 1, ["Card swipe"])
   tab.set_storage_full(true)
   pick_winners(tab, 1, [pick])
   tab.click("Delete case 1")
@@ -202,7 +189,8 @@ test "a change to who should win that can't be stored says so, and can be tried 
 }
 
 test "such a change is forgotten once it's taken back, or another tab has made a later one" {
-  (tab, other) = (with_a_swipe_that_should_win(), open_tab("/"))
+  (tab, other) = (with_saved([as_drawn]), open_tab("/"))
+  pick_winners(tab, 1, ["Card swipe"])
   show_cases(other)
   tab.set_storage_full(true)
   pick_winners(tab, 1, ["List scroll", "List scroll"])
@@ -250,7 +238,8 @@ test "what's filled in is marked if it can't be stored, and what's unsaved isn't
 }
 
 test "restoring a case that's been saved again doesn't replace who should win it" {
-  tab = with_a_swipe_that_should_win()
+  tab = with_saved([as_drawn])
+  pick_winners(tab, 1, ["Card swipe"])
   tab.click("Delete case 1")
   tab.click("Save my touch")
   is_set_again = each(true, false)

@@ -1,20 +1,13 @@
-import test_tabs { BrowserTab, css, open_tab, wait }
-import ../helpers { enter, import_text, open_cases, path, rename, rows, searched, verdict }
+import test_tabs { css, open_tab }
+import ../helpers {
+  add_gesture, as_drawn, enter, import_text, lower, open_cases, path, rename, replace_gesture, rows,
+  searched, turned, verdict, with_saved,
+}
 import ../rules/examples { Example }
 import ../rules/replay { Trial }
 import ../rules/sample_cases { eager_inbox, inbox_cases }
 
 with test_tabs
-
-fn with_two_cases() -> BrowserTab {
-  tab = open_tab("/")
-  searched(tab)
-  tab.click("Save as a test case: Path turned 5° clockwise")
-  expect tab.is_disabled("Save as a test case: Path turned 5° clockwise")
-  tab.click("Test cases (1)")
-  tab.click("Save my touch")
-  tab
-}
 
 const both_rows: List<Text> = [
   "1. Path turned 5° clockwise Inbox List scroll List scroll",
@@ -22,7 +15,7 @@ const both_rows: List<Text> = [
 ]
 
 test "a case replays as it was saved, however the thresholds have changed" {
-  tab = with_two_cases()
+  tab = with_saved([turned, as_drawn])
   expect rows(tab) == both_rows
   enter(tab, "Starts after", "15")
   tab.reload()
@@ -37,16 +30,9 @@ test "a case replays as it was saved, however the thresholds have changed" {
   expect verdict(tab) == "Card swipe wins" and tab.value("Starts after") == "15"
 }
 
-fn add_swipe(tab: BrowserTab) {
-  tab.click("Add a gesture to Card")
-  tab.click(css(".kind", showing: "wipe"))
-}
-
 test "a case is marked by which gesture wins, and not by its number" {
-  tab = open_tab("/")
-  tab.click("Test cases (0)")
-  tab.click("Save my touch")
-  for _ in 0..2 { add_swipe(tab) }
+  tab = with_saved([as_drawn])
+  for _ in 0..2 { add_gesture(tab, "Card", "swipe") }
   tab.click("Save my touch")
   before = rows(tab)[0]
   tab.click("Edit Card swipe 1")
@@ -57,40 +43,22 @@ test "a case is marked by which gesture wins, and not by its number" {
   ]
 }
 
-const lower = "Finger 1 lands 3 pt lower"
-
-fn with_a_case_that_the_scroll_wins() -> BrowserTab {
-  tab = open_tab("/")
-  searched(tab)
-  tab.click("Save as a test case: {lower}")
-  tab.click("Test cases (1)")
-  tab
-}
-
-// The new one takes the old one's id.
-fn replace_scroll(tab: BrowserTab, control: Str) {
-  tab.click("Edit {control} scroll")
-  tab.click("Delete gesture")
-  tab.click("Add a gesture to {control}")
-  tab.click(css(".kind", showing: "croll"))
-}
-
 test "a rename doesn't mark a case, and doesn't hide a new gesture" {
-  tab = with_a_case_that_the_scroll_wins()
+  tab = with_saved([lower])
   rename(tab, "List", "Messages")
   expect rows(tab) == ["1. {lower} Inbox List scroll Messages scroll"]
   tab.reload()
   tab.click("Test cases (1)")
   expect rows(tab) == ["1. {lower} Inbox List scroll Messages scroll"]
-  replace_scroll(tab, "Messages")
+  replace_gesture(tab, "Messages", "scroll")
   expect rows(tab) == ["1. {lower} Inbox List scroll Messages scroll Changed Accept"]
   rename(tab, "Messages", "List")
   expect rows(tab) == ["1. {lower} Inbox List scroll List scroll Changed Accept"]
 }
 
 test "a gesture that's added again is another, and one that Undo brings back isn't" {
-  tab = with_a_case_that_the_scroll_wins()
-  replace_scroll(tab, "List")
+  tab = with_saved([lower])
+  replace_gesture(tab, "List", "scroll")
   expect rows(tab) == ["1. {lower} Inbox List scroll List scroll Changed Accept"]
   for _ in 0..2 { tab.click("Undo") }
   expect rows(tab) == ["1. {lower} Inbox List scroll List scroll"]
@@ -100,18 +68,18 @@ test "a gesture that's added after an Undo isn't the one that was undone" {
   tab = open_tab("/")
   tab.click("Test cases (0)")
   tab.click("Delete gesture")
-  add_swipe(tab)
+  add_gesture(tab, "Card", "swipe")
   tab.click("Save my touch")
   expect rows(tab) == ["1. Touch as drawn Inbox Card swipe Card swipe"]
   tab.click("Undo")
   tab.reload()
-  add_swipe(tab)
+  add_gesture(tab, "Card", "swipe")
   tab.click("Test cases (1)")
   expect rows(tab) == ["1. Touch as drawn Inbox Card swipe Card swipe Changed Accept"]
 }
 
 test "a case isn't compared with another screen, but still replays" {
-  tab = with_two_cases()
+  tab = with_saved([turned, as_drawn])
   tab.click("Examples")
   tab.click("Double-tap a photo")
   expect rows(tab)[0] == "1. Path turned 5° clockwise Inbox List scroll Another screen"
@@ -120,7 +88,7 @@ test "a case isn't compared with another screen, but still replays" {
 }
 
 test "a deleted case can be restored" {
-  tab = with_two_cases()
+  tab = with_saved([turned, as_drawn])
   tab.click("Delete case 2")
   expect rows(tab) == [both_rows[0]]
   tab.click("Restore")
@@ -138,7 +106,7 @@ test "two tabs add to the same cases" {
 }
 
 test "an exported file is replayed as it's imported, and a false case is refused" {
-  tab = with_two_cases()
+  tab = with_saved([turned, as_drawn])
   tab.click("Export JSON")
   text = tab.downloads()[0].text()
 
@@ -156,7 +124,7 @@ test "an exported file is replayed as it's imported, and a false case is refused
 }
 
 test "a stored case that has been tampered with isn't shown" {
-  tab = with_two_cases()
+  tab = with_saved([turned, as_drawn])
   stored = tab.stored(:local, "cases") else ""
   tab.store(:local, "cases", stored.replace(`"winners":[5]`, `"winners":[6]`))
   expect rows(tab) == ["1. Touch as drawn Inbox Card swipe Card swipe"]
@@ -164,7 +132,7 @@ test "a stored case that has been tampered with isn't shown" {
 }
 
 test "a case that breaks a limit doesn't take the others with it" {
-  tab = with_two_cases()
+  tab = with_saved([turned, as_drawn])
   damaged = (tab.stored(:local, "cases") else "").replace(`"x":275`, `"x":975`)
   tab.store(:local, "cases", damaged)
   tab.reload()

@@ -1,6 +1,7 @@
 import test_tabs { BrowserTab, css, open_tab }
 import ../helpers {
-  enter, open_cases, path, pick_winners, rows, searched, show_cases, total, verdict, wanted,
+  enter, open_cases, path, pick_winners, replace_gesture, rows, searched, show_cases, total,
+  verdict, wanted,
 }
 import ../rules/cases { Case }
 import ../rules/examples { Example }
@@ -117,9 +118,7 @@ test "two that should both win may run together, until another screen is opened"
 
 test "a case whose gesture is gone has no fix" {
   tab = open_cases(inbox, inbox_cases(3)[2..])
-  tab.click("Delete gesture")
-  tab.click("Add a gesture to Card")
-  tab.click(css(".kind", showing: "wipe"))
+  replace_gesture(tab, "Card", "swipe")
   expect fixes(tab) == [] and tab.is_visible(no_fix)
 }
 

@@ -1,5 +1,5 @@
-import test_tabs { BrowserTab, css, open_tab, role }
-import ../helpers { pick, enter, open_example, verdict }
+import test_tabs { BrowserTab, css, open_tab }
+import ../helpers { add_gesture, enter, open_example, pick_gesture, verdict }
 
 with test_tabs
 
@@ -43,12 +43,7 @@ test "the limit on how far apart taps land can be set, lifted and put back" {
 
 test "a new tap, or an example's, has a limit of 100 pt once it's made a double" {
   tab = open_tab("/")
-  if each(true, false) {
-    tab.click("Add a gesture to List")
-    tab.click(css(".kind", showing: "ap"))
-  } else {
-    open_gesture(tab, "Reply tap")
-  }
+  if each(true, false) { add_gesture(tab, "List", "tap") } else { open_gesture(tab, "Reply tap") }
 
   expect not tab.is_visible("Farthest apart") and not tab.is_visible("No limit")
   enter(tab, "Taps", "2")
@@ -67,7 +62,7 @@ test "making the scroll wait saves the swipe" {
   enter(tab, "Starts after", "36")
   expect verdict(tab) == "List scroll wins"
   tab.click("Edit List scroll")
-  pick(tab, "Waits for these to fail", "Card swipe")
+  pick_gesture(tab, "Waits for these to fail", "Card swipe")
   expect verdict(tab) == "Card swipe wins"
   tab.type("Playhead", "125")
   expect tab.texts(css(".reason"))[3]
@@ -76,7 +71,7 @@ test "making the scroll wait saves the swipe" {
 
 test "running together shows on both gestures, and either can end it" {
   tab = open_tab("/")
-  pick(tab, "May run together with", "List scroll")
+  pick_gesture(tab, "May run together with", "List scroll")
   expect verdict(tab) == "Card swipe and List scroll win"
   open_gesture(tab, "List scroll")
   tab.click(css(".chip-remove"))
@@ -92,8 +87,7 @@ test "deleting a gesture frees the one that waited for it" {
 
 test "a new gesture joins the contest, and opens for editing" {
   tab = open_tab("/")
-  tab.click("Add a gesture to Card")
-  tab.click(css(".kind", showing: "croll"))
+  add_gesture(tab, "Card", "scroll")
   tab.type("Direction", "in any direction")
   expect verdict(tab) == "Card scroll wins"
 }

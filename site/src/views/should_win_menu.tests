@@ -1,16 +1,12 @@
-import test_tabs { BrowserTab, css, open_tab }
-import ../helpers { enter, open_cases, pick_winners, rename, rows, show_cases, total, wanted }
+import test_tabs { css }
+import ../helpers {
+  as_drawn, enter, open_cases, pick_winners, rename, replace_gesture, rows, show_cases, total,
+  wanted, with_saved,
+}
 import ../rules/examples { Example }
 import ../rules/sample_cases { inbox_cases }
 
 with test_tabs
-
-fn with_own_touch() -> BrowserTab {
-  tab = open_tab("/")
-  show_cases(tab)
-  tab.click("Save my touch")
-  tab
-}
 
 test "no case counts until it's said who should win, and the total follows each edit" {
   tab = open_cases(Example.inbox.trial, inbox_cases(5).map(case => case.wanting(none)))
@@ -30,7 +26,7 @@ test "no case counts until it's said who should win, and the total follows each 
 }
 
 test "it can be several gestures or nobody, and can be changed or cleared" {
-  tab = with_own_touch()
+  tab = with_saved([as_drawn])
   pick_winners(tab, 1, ["List scroll", "Card swipe"])
   expect wanted(tab) == ["Card swipe and List scroll Fails"]
   pick_winners(tab, 1, ["List scroll"])
@@ -47,21 +43,15 @@ test "it can be several gestures or nobody, and can be changed or cleared" {
   expect wanted(tab) == ["Not set"] and total(tab) == ""
 }
 
-fn replace_swipe(tab: BrowserTab, control: Str) {
-  tab.click("Delete gesture")
-  tab.click("Add a gesture to {control}")
-  tab.click(css(".kind", showing: "wipe"))
-}
-
 test "a wanted gesture outlasts a rename, a reload and a restore, but not its replacement" {
-  tab = with_own_touch()
+  tab = with_saved([as_drawn])
   pick_winners(tab, 1, ["Card swipe"])
   rename(tab, "Card", "Row")
   expect wanted(tab) == ["Row swipe Passes"]
   tab.reload()
   show_cases(tab)
   expect wanted(tab) == ["Row swipe Passes"]
-  replace_swipe(tab, "Row")
+  replace_gesture(tab, "Row", "swipe")
   expect wanted(tab) == ["Card swipe Fails Card swipe is gone."] and total(tab) == "0 of 1 pass"
   for _ in 0..2 { tab.click("Undo") }
   expect wanted(tab) == ["Row swipe Passes"]
@@ -71,9 +61,9 @@ test "a wanted gesture outlasts a rename, a reload and a restore, but not its re
 }
 
 test "a gesture that's added after a case was saved can take the place of one that's gone" {
-  tab = with_own_touch()
+  tab = with_saved([as_drawn])
   pick_winners(tab, 1, ["Card swipe"])
-  replace_swipe(tab, "Card")
+  replace_gesture(tab, "Card", "swipe")
   pick_winners(tab, 1, ["Card swipe", "Card swipe (gone)"])
   rename(tab, "Card", "Row")
   expect wanted(tab) == ["Row swipe Passes"]

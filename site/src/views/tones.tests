@@ -1,5 +1,5 @@
-import test_tabs { BrowserTab, css, open_tab }
-import ../helpers { crowded_inbox, open_trial, searched }
+import test_tabs { BrowserTab, css }
+import ../helpers { crowded_inbox, lower, open_trial, searched, with_saved }
 
 with test_tabs
 
@@ -28,10 +28,7 @@ test "the first gesture and the ninth have different colors when they compete" {
 }
 
 test "a gesture keeps one color after another is deleted, in a saved case and its replay" {
-  tab = open_tab("/")
-  searched(tab)
-  tab.click("Save as a test case: Finger 1 lands 3 pt lower")
-  tab.click("Test cases (1)")
+  tab = with_saved([lower])
   tab.click("Delete gesture")
   expect tones_of(tab, ".verdict, .fold, .winner", showing: "List scroll").size == 1
   tab.click("Replay case 1")
