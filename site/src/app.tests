@@ -70,7 +70,7 @@ test "the page fits every width of window" {
   }
 }
 
-test "so do the cases, who should win them, the fixes and the marks" {
+test "the cases, who should win them, the fixes and the marks fit every width of window" {
   taps = Case("Taps", Example.gallery.trial)
   pinch = Case("Pinch", Example.feed.trial)
   tab = open_cases(taps.trial, [won_by(taps, [4]), won_by(pinch, [3, 4, 5])])

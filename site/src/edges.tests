@@ -32,7 +32,7 @@ test "a scroll is clear along either side of the screen" {
   }
 }
 
-test "so is a swipe up from the bottom" {
+test "a swipe up from the bottom of the screen is clear" {
   tab = open_touch(:map, [(40, 180, 637), (200, 180, 520)])
   expect_clear(tab, "Sheet swipe")
   enter(tab, "Y of keyframe 1 of finger 1", "640")

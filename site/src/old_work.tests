@@ -122,7 +122,7 @@ test "an old case that nobody won at the edge still replays so, and can be expor
   expect rows(other) == [edge_row] and verdict(other) == "Nobody wins"
 }
 
-test "it can be accepted and restored, and stays the same case" {
+test "an old case at the edge can be accepted and restored, and stays the same case" {
   tab = open_stored(cases: edge_suite)
   tab.click("Accept case 1")
   import_text(tab, edge_suite)
@@ -142,7 +142,7 @@ test "an old case at the edge fails if nobody should win it, and Accept all leav
   expect tab.is_visible("Accepted 0 cases, and left 1 that fails.")
 }
 
-test "work that's made from it has the edge, and can be saved beside it" {
+test "work that's made from an old case has the screen's edge, and can be saved beside it" {
   tab = open_stored(cases: edge_suite)
   tab.click("Replay case 1")
   if each(true, false) { tab.click("Edit this") } else { enter(tab, "Starts after", "23") }
@@ -151,7 +151,7 @@ test "work that's made from it has the edge, and can be saved beside it" {
   expect rows(tab) == [edge_row, "2. Touch as drawn Inbox List scroll List scroll"]
 }
 
-test "an old trial has the edge too, and is still known as saved if that changes nothing" {
+test "an old trial gets the screen's edge, and is still known as saved if that changes nothing" {
   expect verdict(open_stored(trial: edge_scroll)) == "List scroll wins"
   tab = open_stored(trial: far_taps, cases: suite)
   expect tab.is_visible("Test cases (1)") and tab.is_disabled("Save my touch")

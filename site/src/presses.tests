@@ -105,7 +105,7 @@ test "nothing about a near miss acts for another that takes its place" {
 }
 
 // The first two cases are "Changed".
-test "nor does anything about a case" {
+test "no button in the table acts for a case that takes its place" {
   set_time_limit(120s)
   (target, upset) = each(
     ("Delete case 1", :first_case_deleted),
@@ -121,7 +121,7 @@ test "nor does anything about a case" {
   )
 }
 
-test "nor is another winner accepted than the one that was shown" {
+test "a press on Accept or Accept all never accepts another winner than was shown" {
   target = each("Accept case 1", "Accept all")
   tab = open_cases(Trial { ..inbox, scene: eager_inbox }, [inbox_cases(1)[0].wanting(none)])
   tab.click("Edit Card hold")
@@ -131,14 +131,14 @@ test "nor is another winner accepted than the one that was shown" {
 }
 
 // The map's hold and its sheet have the ids of the list's scroll and of the card.
-test "nor is another gesture or control deleted" {
+test "a press on Delete doesn't delete the gesture or control that takes its place" {
   tab = open_panel("Edit List scroll", inbox)
   target = each("Delete gesture", "Delete control")
   if target == "Delete control" { pick_control(tab, "Card") }
   expect_nothing_of(tab, target, map, by_key: true)
 }
 
-test "nor another finger or keyframe" {
+test "a press on Remove or Delete doesn't take the finger or keyframe that takes its place" {
   shorter = inbox.touch.fingers[0].without_keyframe(0) else panic("it has four")
   (target, trial) = each(
     ("Remove finger 2", Trial { ..inbox, touch: three_fingers.touch.without_finger(0) }),

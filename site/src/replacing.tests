@@ -24,7 +24,7 @@ fn bring_back(tab: BrowserTab, item: Str) {
   tab.click(item)
 }
 
-test "it outlasts another tab's edit, which can then be brought back too" {
+test "replaced work outlasts another tab's edit, which can then be brought back too" {
   (first, second) = (open_tab("/"), open_tab("/"))
   replace_edited_inbox(first)
   enter(second, "Hold for", "600")
@@ -38,7 +38,7 @@ test "it outlasts another tab's edit, which can then be brought back too" {
   expect first.value("Starts after") == "22"
 }
 
-test "so can an edit that the tab hadn't heard of" {
+test "another tab's edit can be brought back even if this tab hadn't heard of it" {
   tab = open_tab("/")
   replace_edited_inbox(tab)
   unheard = json.encode(Example.playlist.trial).replace(`"wait":500`, `"wait":600`)
@@ -47,7 +47,7 @@ test "so can an edit that the tab hadn't heard of" {
   expect tab.value("Hold for") == "600"
 }
 
-test "each is listed once, an example isn't, and the menu fits a phone" {
+test "Bring back lists each piece of work once, leaves out an example, and fits a phone" {
   tab = open_tab("/")
   for button in ["Examples", "Double-tap a photo", "Undo"] { tab.click(button) }
   expect not tab.is_visible("Bring back")

@@ -13,7 +13,7 @@ test "only a case of this screen whose winners have changed is accepted" {
   expect accepted(a, Example.feed.trial.scene) is none
 }
 
-test "of those, the ones that fail are left, and the ones that don't count aren't" {
+test "accepting all leaves the changed cases that fail, and takes those that don't count" {
   cases = inbox_cases(6)
   (a, b) = (cases[0].wanting(none), won_by(cases[1], [5]))
   acceptance = accept_unless_failing([a, b].list() + cases[2..], eager_inbox)

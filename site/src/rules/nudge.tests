@@ -38,7 +38,7 @@ test "a finger can be made to land before the timeline starts" {
   expect after(:delay(1), -70) == [first.delayed(10), second.delayed(-60)]
 }
 
-test "or to lift after it ends" {
+test "a finger can be made to lift after the timeline ends" {
   expect after(:delay(1), 3800) == [first.delayed(-20), second.delayed(3780)]
 }
 

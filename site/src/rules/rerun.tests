@@ -17,7 +17,7 @@ test "on each example, a rerun agrees with a replay at every value of every thre
   }
 }
 
-test "so it does on any trial, for a threshold, a wait or a partner" (_run: u16) {
+test "on any trial, a rerun agrees with a replay for a threshold, a wait or a partner" (_run: u16) {
   trial = any_trial()
   if trial.scene.gestures.size < 2 { return }
   rerun = Rerun(trial.scene, trial.touch)

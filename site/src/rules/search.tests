@@ -15,7 +15,7 @@ test "a second tap that's 13 ms later leaves a single tap" {
   expect summary(Example.gallery.trial, :turn) == []
 }
 
-test "so it does when the second tap lifts at the very end of the timeline" {
+test "a later second tap is a near miss even if it lifts at the very end of the timeline" {
   gallery = Example.gallery.trial
   touch = Touch { fingers: gallery.touch.fingers.map(it => it.delayed(3570)) }
   expect touch.ends_at() == 4000 and summary(Trial { ..gallery, touch }, :delay(1)) == [(13, [4])]

@@ -12,7 +12,7 @@ test "a finger moves steadily between its keyframes, and rests beyond them" {
   expect corner.place_at(900) == Point { x: 110.0, y: 220.0 }
 }
 
-test "so does one that has more keyframes than the timeline has room for" {
+test "a finger moves steadily even with more keyframes than the timeline has room for" {
   zigzag = finger(List.filled_by(500, i => (100 + i * 20, i % 2 * 100, i)))
   expect [0, 100, 9095, 9100, 10080, 20000].map(now => zigzag.place_at(now).y)
     == [0.0, 0.0, 449.75, 450.0, 499.0, 499.0]

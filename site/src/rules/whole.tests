@@ -81,7 +81,7 @@ test "the gauges bear out every verdict, and every moment has a reason" (
   expect_a_true_story(trial_of(plans, first, more))
 }
 
-test "so they do in scenes and touches up to the limits" (_run: u16) {
+test "the gauges bear out every verdict in scenes and touches up to the limits" (_run: u16) {
   expect_a_true_story(any_trial())
 }
 
@@ -133,7 +133,9 @@ test "when a touch begins makes no difference" (
 }
 
 // The search relies on this when it slides a touch that would run off the timeline.
-test "nor does it anywhere on the timeline, in scenes up to the limits" (_run: u16) {
+test "a touch has the same winners anywhere on the timeline, in scenes up to the limits" (
+  _run: u16,
+) {
   trial = any_trial()
   delay = between(-trial.touch.starts_at(), last_ms - trial.touch.ends_at())
   slid = Touch { fingers: trial.touch.fingers.map(finger => finger.delayed(delay)) }

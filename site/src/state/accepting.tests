@@ -54,7 +54,7 @@ test "an accepted case is compared with its new winner, and Undo passes over the
   ]
 }
 
-test "it replays with that winner, after a reload and from a file" {
+test "an accepted case replays with its new winner, after a reload and from a file" {
   tab = with_changed([lower])
   tab.click("Accept case 1")
   reload(tab)
@@ -70,7 +70,7 @@ test "it replays with that winner, after a reload and from a file" {
   }
 }
 
-test "the winner may be nobody, before or after" {
+test "a case can be accepted when nobody won it before, or nobody wins it now" {
   tab = open_cases(inbox, [inbox_cases(6)[5].wanting(none)])
   tab.click("Edit Card hold")
   for (wait, winner) in [("450", "Card hold"), ("500", "Nobody")] {
@@ -99,7 +99,7 @@ test "accepting goes by my own screen, and leaves a preview open" {
   expect tab.value("Starts after") == "23"
 }
 
-test "so do Accept all and Restore, which leave my screen, my touch and Undo as they were" {
+test "Accept all and Restore leave a preview, my screen, my touch and Undo as they were" {
   tab = with_changed([lower, turned])
   own = tab.stored(:local, "trial")
   tab.click("Replay case 2")
@@ -127,7 +127,7 @@ test "an accept that can't be stored changes nothing, then or at the next save" 
   expect rows(tab) == ["{lower_row} {changed}"]
 }
 
-test "it can be tried again, and a Restore that can't be stored says so too" {
+test "an accept can be tried again, and a Restore that can't be stored says so" {
   tab = with_changed([lower])
   for is_full in [true, false] {
     tab.set_storage_full(is_full)
@@ -209,7 +209,7 @@ test "Restore takes back all that Accept all did, and nothing is accepted if it 
     and tab.stored(:local, "cases") == before
 }
 
-test "it accepts several winners together, and leaves another screen's case alone" {
+test "Accept all accepts several winners together, and leaves another screen's case alone" {
   tab = with_changed([lower])
   for label in ["Examples", "Pinch a photo in a feed", "Replace", "Save my touch"] {
     tab.click(label)

@@ -73,7 +73,7 @@ test "however a replayed case is edited, one's own work goes only with a yes" {
   expect tab.stored(:local, "trial") == mine
 }
 
-test "it goes only with a yes for a near miss too, if another tab has changed it since" {
+test "editing a near miss asks first if another tab has changed one's own work since" {
   tab = open_tab("/")
   searched(tab)
   tab.click("Show me")
@@ -128,7 +128,7 @@ test "a number that's typed in a replayed case goes with it, on Escape" {
   }
 }
 
-test "on Enter, the page asks" {
+test "a number that's entered in a replayed case makes the page ask first" {
   tab = typing_in_a_replayed_near_miss()
   tab.press("enter")
   expect tab.is_visible("Replace your layout and touch?")

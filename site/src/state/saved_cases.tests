@@ -47,7 +47,7 @@ fn a_colleagues_file() -> Text {
   tab.downloads()[0].text()
 }
 
-test "so does an imported case, and those already stored are unharmed" {
+test "an imported case that can't be stored says so, and those already stored are unharmed" {
   file = a_colleagues_file()
   tab = with_saved([lower])
   before = tab.stored(:local, "cases")
@@ -188,7 +188,7 @@ test "a change to who should win that can't be stored says so, and can be tried 
   expect wanted(tab) == [shown]
 }
 
-test "such a change is forgotten once it's taken back, or another tab has made a later one" {
+test "an unsaved Should win is forgotten once it's taken back, or another tab changes it" {
   (tab, other) = (with_saved([as_drawn]), open_tab("/"))
   pick_winners(tab, 1, ["Card swipe"])
   show_cases(other)
@@ -225,7 +225,7 @@ test "an import brings who should win, and fills that in but never replaces it" 
   expect wanted(tab)[..2] == ["Card swipe Fails", "List scroll Passes"]
 }
 
-test "what's filled in is marked if it can't be stored, and what's unsaved isn't replaced" {
+test "an import marks a Should win that it can't store, and doesn't replace an unsaved one" {
   cases = inbox_cases(2)
   tab = open_cases(Example.inbox.trial, cases.map(case => case.wanting(none)))
   tab.set_storage_full(true)

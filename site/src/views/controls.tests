@@ -20,7 +20,7 @@ test "the card follows the finger from the moment that its swipe claims it" {
 }
 
 // The scroll claims at a height of 329.9.
-test "the list scrolls when it wins instead" {
+test "the list scrolls when its scroll beats the card's swipe" {
   tab = open_tab("/")
   enter(tab, "Starts after", "40")
   tab.type("Playhead", "400")

@@ -141,13 +141,13 @@ test "a recording that has lost its winner says so, and names both" {
     and warnings(tab) == [warning("Card swipe", "List scroll")]
 }
 
-test "one that has kept its winner has no warning" {
+test "a recording that has kept its winner has no warning" {
   tab = open_tab("/")
   record_swipe_and_trips(tab, 1)
   expect verdict(tab) == "Card swipe wins" and warnings(tab) == [] and tab.is_enabled("Undo")
 }
 
-test "so does one that's won after the end of the timeline, or by a fourth finger" {
+test "a recording warns if it's won after the end of the timeline, or by a fourth finger" {
   tab = open_example("Pinch a photo in a feed")
   tab.set_frame_rate(4)
   tab.click(record)
@@ -172,7 +172,7 @@ test "so does one that's won after the end of the timeline, or by a fourth finge
   expect verdict(tab) == "Nobody wins" and warnings(tab) == [warning(winner, "nobody")]
 }
 
-test "the warning stays with that touch, and follows the thresholds" {
+test "a recording's warning stays with its touch, and follows the thresholds" {
   tab = open_tab("/")
   record_swipe_and_trips(tab, 6)
   tab.click("Undo")
@@ -183,7 +183,7 @@ test "the warning stays with that touch, and follows the thresholds" {
   expect verdict(tab) == "List scroll wins" and warnings(tab) == []
 }
 
-test "the warning comes back with its touch, but isn't saved with it and ends at a reload" {
+test "a recording's warning comes back with its touch, but isn't saved and ends at a reload" {
   tab = open_tab("/")
   record_swipe_and_trips(tab, 6)
   show_cases(tab)

@@ -61,7 +61,7 @@ test "the marks follow a fix, and hide while a preview has other settings than m
   expect rooms(tab) == ["All cases pass at 10 to 20 pt"]
 }
 
-test "no limit is marked too, and the number of taps isn't" {
+test "the No limit box gets a mark as a slider does, and the number of taps gets none" {
   tab = open_cases(Example.gallery.trial, [won_by(Case("Taps", Example.gallery.trial), [3])])
   expect rooms(tab) == [
     "All cases pass at 3 to 120 pt",

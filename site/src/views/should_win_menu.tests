@@ -25,7 +25,7 @@ test "no case counts until it's said who should win, and the total follows each 
   expect total(tab) == "4 of 5 pass" and wanted(tab)[4] == "Card tap Fails"
 }
 
-test "it can be several gestures or nobody, and can be changed or cleared" {
+test "Should win can be several gestures or nobody, and can be changed or cleared" {
   tab = with_saved([as_drawn])
   pick_winners(tab, 1, ["List scroll", "Card swipe"])
   expect wanted(tab) == ["Card swipe and List scroll Fails"]
